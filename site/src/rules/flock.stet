@@ -1,0 +1,111 @@
+// The roost and the hens' memories together. The rest of the program can read both, but the only
+// way that it can hold a contest, or take a perch from a hen who's on it, is `challenge`.
+import ./memory { Memories }
+import ./roost { Roost }
+import ./spots { HenId, Spot }
+
+pub type Flock { pub readonly roost: Roost, pub readonly memories: Memories }
+
+// How a challenge went, for the challenger.
+pub type Outcome = dares_not | won | lost
+
+// A flock of strangers, with a hen at or near each of these spots on the floor.
+pub fn Flock.new(places: [Spot]) -> Flock {
+  require places.size <= spots.flock_size
+  claim result.size() == places.size
+
+  var roost = Roost()
+  for place in places { roost.admit(place) }
+  Flock { roost, memories: Memories() }
+}
+
+pub fn Flock.size(self) -> Size { @roost.spot_of.size }
+
+pub fn Flock.spot_of(self, hen: HenId) -> Spot { @roost.spot_of[hen] }
+
+// Who is at a spot, if there's such a spot.
+pub fn Flock.hen_at(self, spot: Spot?) -> HenId? { @roost.occupant[try spot] }
+
+pub fn Flock.is_free(self, spot: Spot) -> Bool { @roost.is_free(spot) }
+
+pub fn Flock.fears(self, hen: HenId, other: HenId) -> Bool {
+  @memories.recalls(hen, other, :lost_to)
+}
+
+// One hen challenges another for her spot. `is_stronger` says how a fight would go, but a defender
+// who remembers beating this challenger keeps her place without one. If the defender is displaced,
+// she tries to come down at `landing`.
+pub fn Flock.challenge(
+  edit self,
+  challenger: HenId,
+  defender: HenId,
+  is_stronger: Bool,
+  landing: Spot,
+) -> Outcome {
+  require challenger < @size() and defender < @size() and challenger != defender
+
+  // A hen never challenges one that she remembers losing to, and nothing else stops her.
+  claim (result == :dares_not)
+    == (old @memories.of)[challenger].any(known => known.hen == defender and known.bond == :lost_to)
+  claim if result == :dares_not { identical(self, old self) }
+
+  // Both birds record the same result.
+  claim if result == :won {
+    @memories.recalls(challenger, defender, :beat)
+      and @memories.recalls(defender, challenger, :lost_to)
+  }
+
+  claim if result == :lost {
+    @memories.recalls(challenger, defender, :lost_to)
+      and @memories.recalls(defender, challenger, :beat)
+  }
+
+  // The winner has the spot, a displaced hen is on a ramp or the floor, and nobody else moves.
+  claim if result == :won {
+    @spot_of(challenger) == (old self).spot_of(defender) and not spots.is_perch(@spot_of(defender))
+  } else {
+    @roost == old @roost
+  }
+
+  claim @size() == (old self).size()
+  claim every hen in 0..@size() {
+    hen == challenger or hen == defender or @spot_of(hen) == (old self).spot_of(hen)
+  }
+
+  if @fears(challenger, defender) { return :dares_not }
+  if not is_stronger or @memories.recalls(defender, challenger, :beat) {
+    @memories.record(challenger, defender, :lost_to)
+    return :lost
+  }
+
+  @memories.record(challenger, defender, :beat)
+  @roost.displace(challenger, defender, landing)
+  :won
+}
+
+// Makes or renews a friendship, unless either hen remembers a contest with the other.
+pub fn Flock.befriend(edit self, hen: HenId, other: HenId) -> ignorable Bool {
+  require hen != other
+  claim result == not ((old self).has_quarreled(hen, other) or (old self).has_quarreled(other, hen))
+  claim if result {
+    @memories.recalls(hen, other, :friend) and @memories.recalls(other, hen, :friend)
+  } else {
+    identical(self, old self)
+  }
+
+  claim @roost == old @roost
+
+  if @has_quarreled(hen, other) or @has_quarreled(other, hen) { return false }
+  @memories.record(hen, other, :friend)
+  true
+}
+
+fn Flock.has_quarreled(self, hen: HenId, other: HenId) -> Bool {
+  @memories.of[hen].any(known => known.hen == other and known.bond != :friend)
+}
+
+pub fn Flock.move(edit self, hen: HenId, to: Spot) -> Bool { @roost.move(hen, to) }
+
+pub fn Flock.build(edit self, spot: Spot) { @roost.build(spot) }
+
+pub fn Flock.dismantle(edit self, spot: Spot, landing: Spot) { @roost.dismantle(spot, landing) }

@@ -1,0 +1,74 @@
+// What the hens remember of each other. Memories are only ever written in pairs, so two hens can
+// forget at different times but can never disagree.
+import ./spots { HenId }
+
+pub const capacity = 6
+
+// What one hen is to another: her friend, a hen that she beat, or a hen that she lost to.
+pub type Bond = friend | beat | lost_to
+
+pub data Acquaintance { hen: HenId, bond: Bond }
+
+// The same bond, as the other hen sees it.
+table mirrored(bond: Bond) -> Bond {
+  :friend  => :friend
+  :beat    => :lost_to
+  :lost_to => :beat
+}
+
+// Each hen's acquaintances, with the one that she met most recently first.
+pub type Memories { pub readonly of: List<List<Acquaintance>> } where of.size == spots.flock_size
+  claim every known in @of { known.size <= capacity }
+  claim every one in 0..spots.flock_size {
+    every hers in @of[one] {
+      every theirs in @of[hers.hen] { theirs.hen != one or theirs.bond == mirrored(hers.bond) }
+    }
+  }
+
+pub fn Memories.new() -> Memories { Memories { of: List.filled(spots.flock_size, []) } }
+
+pub fn Memories.recalls(self, hen: HenId, other: HenId, bond: Bond) -> Bool {
+  @of[hen].has(Acquaintance { hen: other, bond })
+}
+
+pub fn Memories.knows(self, hen: HenId, other: HenId) -> Bool {
+  @of[hen].any(known => known.hen == other)
+}
+
+// A new meeting replaces any earlier one with that hen, and may crowd out the oldest memory.
+fn after_meeting(known: [Acquaintance], latest: Acquaintance) -> List<Acquaintance> {
+  claim 1 <= result.size <= capacity and result[0] == latest
+  claim every kept in result {
+    kept == latest or (known.has(kept) and kept.hen != latest.hen)
+  }
+
+  claim every age in 0..min(known.size, capacity - 1) {
+    known[age].hen == latest.hen or result.has(known[age])
+  }
+
+  var kept: List<Acquaintance> = [latest]
+  for earlier in known {
+    if earlier.hen != latest.hen and kept.size < capacity { kept.push(earlier) }
+  }
+
+  kept
+}
+
+// Writes a meeting into both hens' memories. `bond` is what `other` now is to `hen`.
+pub fn Memories.record(edit self, hen: HenId, other: HenId, bond: Bond) {
+  require hen != other
+  claim @recalls(hen, other, bond) and @recalls(other, hen, mirrored(bond))
+  claim every bystander in 0..spots.flock_size {
+    bystander == hen or bystander == other or @of[bystander] == (old @of)[bystander]
+  }
+
+  @of[hen] = after_meeting(@of[hen], Acquaintance { hen: other, bond })
+  @of[other] = after_meeting(@of[other], Acquaintance { hen, bond: mirrored(bond) })
+}
+
+// The harm that writing in pairs rules out: two hens who each think that they won, or each hide
+// from the other.
+pub proof fn no_contest_has_two_winners(memories: Memories, one: HenId, other: HenId) {
+  claim not (memories.recalls(one, other, :beat) and memories.recalls(other, one, :beat))
+  claim not (memories.recalls(one, other, :lost_to) and memories.recalls(other, one, :lost_to))
+}
