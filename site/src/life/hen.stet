@@ -1,0 +1,24 @@
+// One hen's nature, and what she's doing. Her spot and her memories are kept by the rules.
+import shading { Vec2, noise, random, vec2 }
+import ../rules/spots { HenId }
+import ./motion { Motion }
+
+pub type Plumage = speckled | copper | white
+
+// `facing` is 1 if she looks to the right, and -1 if she looks to the left.
+pub data Hen { plumage: Plumage, motion: Motion, facing: F32 }
+
+pub fn Hen.new(id: HenId, at: Vec2, seed: Int) -> Hen {
+  Hen {
+    plumage: plumage_at(at, id, seed),
+    motion: Motion.standing(at),
+    facing: if random(id + 20_000) < 0.5 { 1 } else { -1 },
+  }
+}
+
+// Hens have spent the day in drifts of their own kind, with a few strays in each.
+fn plumage_at(at: Vec2, id: HenId, seed: Int) -> Plumage {
+  if random(id + 30_000) < 0.05 { return Plumage.all[id % 3] }
+  drift = at * vec2(0.045, 0.11) + F32(seed % 100) * 7.3
+  Plumage.all.max_by(plumage => noise(drift + F32(Int(plumage)) * 31.7)) else :copper
+}
