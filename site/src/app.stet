@@ -8,6 +8,7 @@ import ./paint/scene
 
 var screen: HTMLCanvasElement? = none
 var has_gpu: Bool? = none
+var dusk: F32 = 0.2
 
 // A browser may take its GPU away, as after a long sleep, and then have none for a while.
 task find_gpu {
@@ -29,8 +30,8 @@ task play {
   loop {
     _ = await Window.next_frame()
     graphics.resize_to_display(canvas)
-    size = vec2(1, F32(canvas.height) / F32(max(canvas.width, 1))) * 24
-    scene.draw(canvas, barn, Camera2d { top_left: vec2(0, 24), size }, 0)
+    size = vec2(1, F32(canvas.height) / F32(max(canvas.width, 1))) * 296
+    scene.draw(canvas, barn, Camera2d { top_left: vec2(-148, -130), size }, 0, @dusk)
   }
 }
 
@@ -41,6 +42,7 @@ view Page() {
       aria-label="An enormous barn full of hens"
       on.mount={@screen = element}
     ></canvas>
+    <input type="range" aria-label="Sun" min="0" max="1" step="0.01" value={edit @dusk}/>
     if @has_gpu == false { <p>"This page needs WebGPU."</p> }
   </main>
 }

@@ -25,6 +25,15 @@ pub fn outside_barn(at: Vec2) -> F32 {
   max(right_half.x - wall_x, max(steep, shallow))
 }
 
+pub const window_center: Vec2 = vec2(0, -82)
+pub const window_radius: F32 = 9.5
+
+// How far a point is from the round window and the arched doorway. It's negative inside them.
+pub fn outside_openings(at: Vec2) -> F32 {
+  doorway = vec2(at.x, min(at.y + 9, 0)).length() - 11
+  min(doorway, (at - window_center).length() - window_radius)
+}
+
 // The floor comes toward the viewer, so things on it look larger the lower they are.
 pub fn scale_at(y: F32) -> F32 { 1 + max(y, 0) * 0.0095 }
 

@@ -7,6 +7,7 @@ import ../life/layout
 import ../life/motion { Motion }
 import ../rules/spots
 import ./feathers { Coat, Pose }
+import ./light { Light }
 
 // How far a figure's quad reaches from its middle, which is this far above her feet.
 const reach: F32 = 1.08
@@ -58,8 +59,10 @@ fn Figure.pose(self, time: F32) -> Pose {
   }
 }
 
-// The color is premultiplied. `pixel_size` is in the barn's units.
-pub fn Figure.color_at(self, pixel: Fragment, time: F32, pixel_size: F32) -> Rgba {
+// The color is premultiplied.
+pub fn Figure.color_at(self, pixel: Fragment, light: Light) -> Rgba? {
   from_feet = (pixel.uv * 2 - 1) * reach - vec2(0, middle_height)
-  feathers.hen_color(from_feet, @coat, @pose(time), pixel_size / @size(time))
+  paint = feathers.hen_color(from_feet, @coat, @pose(light.time), light.pixel / @size(light.time))
+  if paint.a == 0 { return none }
+  paint * light.falling_on(pixel.position_2d()).opaque()
 }

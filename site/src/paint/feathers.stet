@@ -35,11 +35,14 @@ pub fn hen_color(from_feet: Vec2, coat: Coat, pose: Pose, pixel: F32) -> Rgba {
   wing_edge = 1 - 0.35 * coverage(abs(wing) - 0.015, pixel) * smoothstep(-0.72, -0.55, at.y)
   plumage = markings(at, coat, pixel) * (roundness * wing_edge)
 
+  // From afar, thousands of combs would only turn the whole flock pink.
+  comb_color = plumage.mix(comb_red, mix(0.25, 1, smoothstep(0.25, 0.08, pixel))).opaque()
+
   var paint = (horn_yellow * 0.7).opaque() * coverage(legs(from_feet, pose), pixel)
-  paint = paint.mix(comb_red.opaque(), coverage(comb(at - head), pixel))
+  paint = paint.mix(comb_color, coverage(comb(at - head), pixel))
   paint = paint.mix(horn_yellow.opaque(), coverage(beak(at - head, pose), pixel))
   paint = paint.mix(plumage.opaque(), coverage(feathered, pixel))
-  paint = paint.mix(comb_red.opaque(), coverage(disc(at - head, vec2(0.07, 0), 0.075), pixel) * 0.7)
+  paint = paint.mix(comb_color, coverage(disc(at - head, vec2(0.07, 0), 0.075), pixel) * 0.7)
   eye = ellipse(at - head, vec2(0.05, -0.02), vec2(0.036, mix(0.036, 0.009, pose.sleep)))
   paint.mix(eye_black.opaque(), coverage(eye, pixel) * smoothstep(0.2, 0.08, pixel))
 }

@@ -1,21 +1,40 @@
 // Draws the whole picture, from back to front.
 import browser
 import gpu
-import graphics { Frame }
-import shading { Camera2d, rgb }
+import graphics { Frame, RenderPass }
+import shading { Camera2d, Quad, black }
 import ../life/barn { Barn }
+import ../life/layout
 import ./birds
+import ./building
+import ./light { Light, lanterns }
 
-pub fn draw(canvas: HTMLCanvasElement, barn: Barn, camera: Camera2d, time: F32) {
+pub fn draw(canvas: HTMLCanvasElement, barn: Barn, camera: Camera2d, time: F32, dusk: F32) {
   frame = Frame.new(canvas)
-  pixel_size = camera.size.y / F32(frame.height)
-  frame.render_to_screen(rgb(0.1, 0.06, 0.03), (edit pass) => {
+  light = Light(time, dusk, camera.size.y / F32(frame.height))
+  frame.render_to_screen(black, (edit pass) => {
     pass.camera = camera
+    pass.fill(pixel => building.color(pixel.position_2d(), light))
     pass.draw_quads(
       gpu.Buffer.of(birds.figures(barn)),
       :premultiplied,
       figure => figure.quad(time),
-      (pixel, figure) => figure.color_at(pixel, time, pixel_size),
+      (pixel, figure) => figure.color_at(pixel, light),
     )
+    draw_air(edit pass, light)
+  })
+}
+
+// The lanterns, and the dust that shows where the sun comes in.
+fn draw_air(edit pass: RenderPass, light: Light) {
+  pass.draw_quads(
+    gpu.Buffer.of(lanterns),
+    :premultiplied,
+    lantern => Quad.square(lantern, 9),
+    (pixel, lantern) => light.lantern_color(pixel.position_2d() - lantern),
+  )
+  pass.fill_with_alpha(:add, pixel => {
+    at = pixel.position_2d()
+    light.shafts(at).with_alpha(if layout.outside_barn(at) < 0 and at.y < 0 { 0.075 } else { 0 })
   })
 }

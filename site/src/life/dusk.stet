@@ -1,0 +1,23 @@
+// How far the evening has gone, from 0 in the late afternoon to 1 when it's dark.
+import shading { Vec2, mix, vec2 }
+
+pub const sunset: F32 = 0.8
+pub const dark: F32 = 1
+
+// Left alone, the sun takes this long to bring the dark.
+pub const evening_seconds: F32 = 190
+
+const sun_x: F32 = 128
+const highest_sun_y: F32 = -104
+const horizon_y: F32 = -12
+
+pub fn sun_position(dusk: F32) -> Vec2 { vec2(sun_x, mix(highest_sun_y, horizon_y, dusk / sunset)) }
+
+pub fn name(dusk: F32) -> Str {
+  if dusk >= dark { return "Dark" }
+  if dusk >= sunset { return "Twilight" }
+  if dusk >= 0.55 { return "Sunset" }
+  if dusk >= 0.1 { "Golden hour" } else { "Afternoon" }
+}
+
+expect name(0.99) == "Twilight" and name(1) == "Dark"
