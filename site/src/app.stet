@@ -4,6 +4,7 @@ import gpu
 import graphics
 import shading { Camera2d, vec2 }
 import ./life/barn { Barn }
+import ./life/plans
 import ./paint/scene
 
 var screen: HTMLCanvasElement? = none
@@ -26,7 +27,8 @@ task find_gpu {
 task play {
   run while @has_gpu == true and @screen is some(canvas)
 
-  barn = Barn(1)
+  var barn = Barn(1)
+  plans.build(edit barn, :great_roost)
   loop {
     _ = await Window.next_frame()
     graphics.resize_to_display(canvas)

@@ -1,11 +1,24 @@
 // The barn and everything in it.
 import random { Rng }
+import shading { Vec2, sign }
 import ../rules/flock { Flock }
-import ../rules/spots { Spot }
+import ../rules/spots { HenId, Spot }
 import ./hen { Hen }
 import ./layout
+import ./motion { Motion }
+import ./ramp { Ramp }
 
-pub data Barn { flock: Flock, hens: List<Hen>, rng: Rng }
+pub const ticks_a_second = 8
+pub const tick_seconds: F32 = 1 / F32(ticks_a_second)
+
+// A ramp's number is its place in `ramps`.
+pub data Barn {
+  flock: Flock,
+  hens: List<Hen>,
+  ramps: List<Ramp?> = List.filled(spots.most_ramps, none),
+  rng: Rng,
+  ticks: Int = 0,
+}
 
 // A barn with no rails or ramps, whose hens are scattered over the floor.
 pub fn Barn.new(seed: Int, hen_count: Int = spots.flock_size) -> Barn {
@@ -21,4 +34,43 @@ pub fn Barn.new(seed: Int, hen_count: Int = spots.flock_size) -> Barn {
   })
 
   Barn { flock: Flock(places), hens, rng }
+}
+
+// In seconds.
+pub fn Barn.time(self) -> F32 { F32(@ticks) * tick_seconds }
+
+pub fn Barn.position(self, spot: Spot) -> Vec2 {
+  match spots.place_of(spot) {
+    :perch(column, tier) => layout.perch_position(column, tier)
+    :ramp(number, step) => (@ramps[number] else panic("a step has no ramp")).position(step)
+    :floor(column, row) => layout.floor_position(column, row)
+  }
+}
+
+pub fn Barn.position_of(self, hen: HenId) -> Vec2 { @position(@flock.spot_of(hen)) }
+
+// Sends a hen's body after the spot that the rules have just given her. She walks if it's near.
+pub fn Barn.catch_up(edit self, hen: HenId, delay: F32 = 0, walk_seconds: F32 = tick_seconds) {
+  (from, to) = (@hens[hen].motion.position(@time()), @position_of(hen))
+  @hens[hen].motion = if (to - from).length() < 2.6 {
+    Motion.walk(from, to, @time() + delay, walk_seconds)
+  } else {
+    Motion.flutter(from, to, @time() + delay)
+  }
+
+  if (to.x - from.x).abs() > 0.3 { @hens[hen].facing = sign(to.x - from.x) }
+}
+
+// A spot on the floor below a point, which is free if a few tries can find one that is. The higher
+// a hen starts, the farther she glides from the wall.
+pub fn Barn.floor_below(edit self, at: Vec2) -> Spot {
+  row = (at.y * -0.62).to_int_clamped(0, spots.floor_rows - 1)
+  column = layout.column_at(at)
+  for spread in 2..30 {
+    tried =
+      spots.on_floor(column + @rng.between(-spread, spread), row + @rng.between(-spread, spread))
+    if tried is some(spot) and @flock.is_free(spot) { return spot }
+  }
+
+  layout.floor_near(at)
 }

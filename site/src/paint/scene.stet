@@ -8,6 +8,7 @@ import ../life/layout
 import ./birds
 import ./building
 import ./light { Light, lanterns }
+import ./timber
 
 pub fn draw(canvas: HTMLCanvasElement, barn: Barn, camera: Camera2d, time: F32, dusk: F32) {
   frame = Frame.new(canvas)
@@ -15,6 +16,12 @@ pub fn draw(canvas: HTMLCanvasElement, barn: Barn, camera: Camera2d, time: F32, 
   frame.render_to_screen(black, (edit pass) => {
     pass.camera = camera
     pass.fill(pixel => building.color(pixel.position_2d(), light))
+    pass.draw_quads(
+      gpu.Buffer.of(timber.rails(barn) + timber.ramps(barn)),
+      :alpha,
+      beam => beam.quad(light),
+      (pixel, beam) => beam.color_at(pixel.position_2d(), light),
+    )
     pass.draw_quads(
       gpu.Buffer.of(birds.figures(barn)),
       :premultiplied,

@@ -1,0 +1,78 @@
+// Putting up rails and ramps, and taking them down.
+import shading { Vec2, saturate, vec2 }
+import ../rules/spots { Spot }
+import ./barn { Barn }
+import ./layout
+import ./ramp { Ramp }
+
+// The mark of a round brush that's dragged from one point to another.
+pub data Stroke { from: Vec2, to: Vec2, radius: F32 }
+
+fn Stroke.covers(self, at: Vec2) -> Bool {
+  along = saturate((at - @from).dot(@to - @from) / max((@to - @from).length_squared(), 0.0001))
+  (at - @from.mix(@to, along)).length() <= @radius
+}
+
+// The perches whose positions pass a test, leaving out any where a hen wouldn't fit under the roof.
+fn perches_where(is_wanted: fn(Vec2) -> Bool) -> List<Spot> {
+  var found = List<Spot>()
+  for tier in 0..spots.tiers {
+    for column in 0..spots.columns {
+      at = layout.perch_position(column, tier)
+      if is_wanted(at) and layout.outside_barn(at) < -2.5 {
+        found.push(tier * spots.columns + column)
+      }
+    }
+  }
+
+  found
+}
+
+pub fn fill_with_rails(edit barn: Barn, is_wanted: fn(Vec2) -> Bool) {
+  for spot in perches_where(is_wanted) { barn.flock.build(spot) }
+}
+
+pub fn lay_rails(edit barn: Barn, stroke: Stroke) {
+  fill_with_rails(edit barn, at => stroke.covers(at))
+}
+
+// The ramp that a drag between two points would make, once it's cut to fit inside the barn.
+pub fn fitted_ramp(from: Vec2, to: Vec2) -> Ramp? {
+  inside = List.filled_by(401, k => from.mix(to, F32(k) / 400)).filter(layout.is_indoors)
+  Ramp.between(grounded(try inside.first()), grounded(try inside.last()))
+}
+
+// An end that's nearly on the floor was surely meant to be.
+fn grounded(end: Vec2) -> Vec2 {
+  if -5 < end.y < 1 { vec2(end.x, 1) } else { end }
+}
+
+// Returns false if the barn already has all the ramps that it can hold.
+pub fn add_ramp(edit barn: Barn, ramp: Ramp) -> ignorable Bool {
+  number = barn.ramps.find_where(slot => slot is none) else return false
+  barn.ramps[number] = ramp
+  for step in 0..ramp.steps { barn.flock.build(spots.on_ramp(number, step)) }
+  true
+}
+
+// Cuts away the rails under a stroke, and the whole of any ramp that it touches.
+pub fn saw(edit barn: Barn, stroke: Stroke) {
+  for spot in perches_where(at => stroke.covers(at)) { take_down(edit barn, spot) }
+  for number in 0..spots.most_ramps {
+    ramp = barn.ramps[number] else continue
+    if not (any step in 0..ramp.steps { stroke.covers(ramp.position(step)) }) { continue }
+    for step in 0..ramp.steps { take_down(edit barn, spots.on_ramp(number, step)) }
+    barn.ramps[number] = none
+  }
+}
+
+pub fn clear(edit barn: Barn) {
+  saw(edit barn, Stroke { from: Vec2.zero(), to: Vec2.zero(), radius: 1000 })
+}
+
+fn take_down(edit barn: Barn, spot: Spot) {
+  evicted = barn.flock.hen_at(spot)
+  landing = if evicted is none { spot } else { barn.floor_below(barn.position(spot)) }
+  barn.flock.dismantle(spot, landing)
+  if evicted is some(hen) { barn.catch_up(hen) }
+}

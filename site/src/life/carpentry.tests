@@ -1,0 +1,57 @@
+import ./plans { Plan }
+
+fn perch_count(barn: Barn) -> Int {
+  barn.flock.roost.is_built[..spots.first_step].count(it => it)
+}
+
+test "a thin stroke lays one rail, as long as the stroke" {
+  var barn = Barn(1, hen_count: 0)
+  (from, to) = (layout.perch_position(20, 5), layout.perch_position(29, 5))
+  lay_rails(edit barn, Stroke { from, to, radius: 0.7 })
+  expect perch_count(barn) == 10
+  expect barn.flock.is_free(5 * spots.columns + 20) and barn.flock.is_free(5 * spots.columns + 29)
+}
+
+test "no rail is laid in the sky" {
+  var barn = Barn(1, hen_count: 0)
+  lay_rails(edit barn, Stroke { from: vec2(-100, -95), to: vec2(-90, -100), radius: 3 })
+  expect perch_count(barn) == 0
+}
+
+test "a ramp is cut to fit, whichever way it's drawn" {
+  ramp = fitted_ramp(vec2(0, -200), vec2(0, 100)) else panic("it should fit")
+  expect -112 < ramp.top.y < -110 and 30 < ramp.foot.y < layout.floor_depth
+}
+
+test "a tap, a drag along the floor and a drag through the sky make no ramp" {
+  expect fitted_ramp(vec2(5, -20), vec2(5, -20)) is none
+  expect fitted_ramp(vec2(-50, 10), vec2(50, 12)) is none
+  expect fitted_ramp(vec2(115, -10), vec2(130, -90)) is none
+}
+
+test "the longest ramp that the barn has room for can be built" {
+  expect fitted_ramp(vec2(-135, 31), vec2(76, -92)) is not none
+}
+
+test "a sawn ramp drops its hen to the floor, and makes room for another" {
+  var barn = Barn(1, hen_count: 1)
+  ramp = fitted_ramp(vec2(0, 5), vec2(40, -40)) else panic("it should fit")
+  for _ in 0..spots.most_ramps { expect add_ramp(edit barn, ramp) }
+  expect not add_ramp(edit barn, ramp)
+  expect barn.flock.move(0, spots.on_ramp(3, 50))
+
+  saw(edit barn, Stroke { from: ramp.foot, to: ramp.foot, radius: 1 })
+  expect spots.is_floor(barn.flock.spot_of(0))
+  expect barn.hens[0].motion.to == barn.position_of(0)
+  expect add_ramp(edit barn, ramp)
+}
+
+test "every plan but the bare one has perches for most of the flock, and not for all" {
+  plan = each(Plan.great_roost, Plan.diamonds, Plan.rainbow)
+  var barn = Barn(1, hen_count: 0)
+  plans.build(edit barn, plan)
+  expect 7000 < perch_count(barn) < spots.flock_size
+
+  plans.build(edit barn, :bare)
+  expect perch_count(barn) == 0 and barn.ramps.all(slot => slot is none)
+}

@@ -1,0 +1,32 @@
+// A straight plank with evenly spaced steps, each of which holds one hen.
+import shading { Vec2 }
+import ../rules/spots
+
+const step_length: F32 = 0.8
+const shortest: F32 = 5
+
+pub type StepCount = Int where 2 <= it <= spots.most_steps
+
+// Step 0 is at the foot.
+pub data Ramp { foot: Vec2, top: Vec2, steps: StepCount }
+
+// A ramp between two points, whichever is the lower. It's none if it would be too short to stand
+// on, too long to build, or would never leave the floor.
+pub fn Ramp.between(one: Vec2, other: Vec2) -> Ramp? {
+  (foot, top) = if one.y >= other.y { (one, other) } else { (other, one) }
+  length = (top - foot).length()
+  if length < shortest or top.y > -2 { return none }
+  Ramp { foot, top, steps: try StepCount.of((length / step_length).to_int_clamped(0, 10_000) + 1) }
+}
+
+pub fn Ramp.position(self, step: Int) -> Vec2 { @foot.mix(@top, F32(step) / F32(@steps - 1)) }
+
+pub fn Ramp.step_near(self, at: Vec2) -> Int {
+  along = (at - @foot).dot(@top - @foot) / (@top - @foot).length_squared()
+  (along * F32(@steps - 1)).round().to_int_clamped(0, @steps - 1)
+}
+
+pub fn Ramp.distance_to(self, at: Vec2) -> F32 { (@position(@step_near(at)) - at).length() }
+
+// Whether hens can walk onto it from the floor.
+pub fn Ramp.is_grounded(self) -> Bool { @foot.y >= 0 }
