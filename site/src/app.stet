@@ -3,7 +3,8 @@ import browser
 import gpu
 import graphics
 import shading { Camera2d, vec2 }
-import ./life/barn { Barn }
+import ./life/barn { Barn, tick_seconds }
+import ./life/evening
 import ./life/plans
 import ./paint/scene
 
@@ -29,11 +30,18 @@ task play {
 
   var barn = Barn(1)
   plans.build(edit barn, :great_roost)
+  var last_frame = await Window.next_frame(), time: F32 = 0
   loop {
-    _ = await Window.next_frame()
+    now = await Window.next_frame()
+
+    // A hidden tab gets no frames, so the gap is limited.
+    time += F32(min(now - last_frame, 250.0) / 1000.0)
+    last_frame = now
+    barn.dusk = @dusk
+    while barn.time() + tick_seconds <= time { evening.tick(edit barn) }
     graphics.resize_to_display(canvas)
     size = vec2(1, F32(canvas.height) / F32(max(canvas.width, 1))) * 296
-    scene.draw(canvas, barn, Camera2d { top_left: vec2(-148, -130), size }, 0, @dusk)
+    scene.draw(canvas, barn, Camera2d { top_left: vec2(-148, -130), size }, time, @dusk)
   }
 }
 

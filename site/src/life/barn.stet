@@ -7,17 +7,20 @@ import ./hen { Hen }
 import ./layout
 import ./motion { Motion }
 import ./ramp { Ramp }
+import ./survey { Survey }
 
 pub const ticks_a_second = 8
 pub const tick_seconds: F32 = 1 / F32(ticks_a_second)
 
-// A ramp's number is its place in `ramps`.
+// A ramp's number is its place in `ramps` and in `surveys`.
 pub data Barn {
   flock: Flock,
   hens: List<Hen>,
   ramps: List<Ramp?> = List.filled(spots.most_ramps, none),
+  surveys: List<Survey> = List.filled(spots.most_ramps, Survey {}),
   rng: Rng,
   ticks: Int = 0,
+  dusk: F32 = 0,
 }
 
 // A barn with no rails or ramps, whose hens are scattered over the floor.
@@ -39,15 +42,40 @@ pub fn Barn.new(seed: Int, hen_count: Int = spots.flock_size) -> Barn {
 // In seconds.
 pub fn Barn.time(self) -> F32 { F32(@ticks) * tick_seconds }
 
+pub fn Barn.ramp(self, number: Int) -> Ramp { @ramps[number] else panic("there's no such ramp") }
+
+// Whether she'll still be in the middle of something well into this tick.
+pub fn Barn.is_busy(self, hen: HenId) -> Bool {
+  @hens[hen].motion.end() > @time() + tick_seconds / 4
+}
+
+pub fn Barn.is_sleepy(self, hen: HenId) -> Bool { @dusk >= @hens[hen].bedtime }
+
+pub fn Barn.are_alike(self, hen: HenId, other: HenId) -> Bool {
+  @hens[hen].plumage == @hens[other].plumage
+}
+
 pub fn Barn.position(self, spot: Spot) -> Vec2 {
   match spots.place_of(spot) {
     :perch(column, tier) => layout.perch_position(column, tier)
-    :ramp(number, step) => (@ramps[number] else panic("a step has no ramp")).position(step)
+    :ramp(number, step) => @ramp(number).position(step)
     :floor(column, row) => layout.floor_position(column, row)
   }
 }
 
 pub fn Barn.position_of(self, hen: HenId) -> Vec2 { @position(@flock.spot_of(hen)) }
+
+// Moves a hen if the spot is free, and returns whether it was.
+pub fn Barn.go(
+  edit self,
+  hen: HenId,
+  to: Spot,
+  walk_seconds: F32 = tick_seconds,
+) -> ignorable Bool {
+  if not @flock.move(hen, to) { return false }
+  @catch_up(hen, walk_seconds: walk_seconds)
+  true
+}
 
 // Sends a hen's body after the spot that the rules have just given her. She walks if it's near.
 pub fn Barn.catch_up(edit self, hen: HenId, delay: F32 = 0, walk_seconds: F32 = tick_seconds) {

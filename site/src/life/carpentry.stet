@@ -4,6 +4,7 @@ import ../rules/spots { Spot }
 import ./barn { Barn }
 import ./layout
 import ./ramp { Ramp }
+import ./survey { Survey }
 
 // The mark of a round brush that's dragged from one point to another.
 pub data Stroke { from: Vec2, to: Vec2, radius: F32 }
@@ -51,6 +52,7 @@ fn grounded(end: Vec2) -> Vec2 {
 pub fn add_ramp(edit barn: Barn, ramp: Ramp) -> ignorable Bool {
   number = barn.ramps.find_where(slot => slot is none) else return false
   barn.ramps[number] = ramp
+  barn.surveys[number] = Survey.of(barn, number)
   for step in 0..ramp.steps { barn.flock.build(spots.on_ramp(number, step)) }
   true
 }

@@ -5,12 +5,21 @@ import ./motion { Motion }
 
 pub type Plumage = speckled | copper | white
 
-// `facing` is 1 if she looks to the right, and -1 if she looks to the left.
-pub data Hen { plumage: Plumage, motion: Motion, facing: F32 }
+pub data Hen {
+  plumage: Plumage,
+  bedtime: F32,  // How far dusk has to have gone before she wants a perch.
+  modesty: Int,  // How many steps short of the highest empty perch she'll settle for.
+  motion: Motion,
+  facing: F32,            // 1 is to the right, and -1 to the left.
+  ruffled_at: F32 = -10,  // When she was last jostled.
+  queue: Int? = none,     // The ramp that she's making for.
+}
 
 pub fn Hen.new(id: HenId, at: Vec2, seed: Int) -> Hen {
   Hen {
     plumage: plumage_at(at, id, seed),
+    bedtime: 0.06 + at.y * 0.009 + random(id + 40_000) * 0.08,
+    modesty: (random(id + 50_000).powi(2) * 16).to_int_clamped(0, 16),
     motion: Motion.standing(at),
     facing: if random(id + 20_000) < 0.5 { 1 } else { -1 },
   }

@@ -19,6 +19,10 @@ pub fn Motion.flutter(from: Vec2, to: Vec2, start: F32) -> Motion {
   Motion { gait: :flutter, from, via, to, start, seconds: 0.15 + sqrt(distance) * 0.26 }
 }
 
+pub fn Motion.peck(at: Vec2, start: F32) -> Motion {
+  Motion { gait: :peck, from: at, via: at, to: at, start, seconds: 0.75 }
+}
+
 pub fn Motion.end(self) -> F32 { @start + @seconds }
 
 // From 0 before it starts to 1 once it's over.

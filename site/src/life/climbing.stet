@@ -1,0 +1,73 @@
+// Hens on the ramps, who file up until the rails above are full, and then look for a perch.
+import ../rules/spots { HenId }
+import ./barn { Barn }
+import ./comfort
+import ./perch { Perch, longest_shuffle }
+
+// Returns false if the first steps are all taken.
+pub fn board(edit barn: Barn, hen: HenId, number: Int) -> ignorable Bool {
+  ramp = barn.ramps[number] else return false
+  for step in 0..min(3, ramp.steps) {
+    if barn.go(hen, spots.on_ramp(number, step)) { return true }
+  }
+
+  false
+}
+
+// The highest hen goes first, so that a whole file can move up together.
+pub fn tick(edit barn: Barn, number: Int) {
+  ramp = barn.ramps[number] else return
+  var hens_ahead = 0
+  for step in reverse 0..ramp.steps {
+    hen = barn.flock.hen_at(spots.on_ramp(number, step)) else continue
+    if not barn.is_busy(hen) { act(edit barn, hen, number, step, hens_ahead) }
+    hens_ahead += 1
+  }
+}
+
+fn act(edit barn: Barn, hen: HenId, number: Int, step: Int, hens_ahead: Int) {
+  if not barn.is_sleepy(hen) { return fly_down(edit barn, hen) }
+  if barn.surveys[number].turnoff is some(turn) and (turn.step - step).abs() <= 2 {
+    if board(edit barn, hen, turn.ramp) or step == turn.step { return }
+  }
+
+  is_high_enough = barn.surveys[number].room_from(step + 1 + barn.hens[hen].modesty) <= hens_ahead
+  if is_high_enough and step_off(edit barn, hen) { return }
+  if barn.surveys[number].room_from(step + 1) > hens_ahead {
+    climb(edit barn, hen, number, step)
+  } else {
+    descend(edit barn, hen, number, step)
+  }
+}
+
+// She slips past a hen or two who have stopped.
+fn climb(edit barn: Barn, hen: HenId, number: Int, step: Int) {
+  for next in step + 1..min(step + 4, barn.ramp(number).steps) {
+    spot = spots.on_ramp(number, next)
+    if barn.go(hen, spot) { return }
+    if barn.flock.hen_at(spot) is some(ahead) and barn.hens[ahead].motion.gait == :walk { return }
+  }
+}
+
+fn descend(edit barn: Barn, hen: HenId, number: Int, step: Int) {
+  if barn.surveys[number].room_from(0) > barn.surveys[number].room_from(step) {
+    for lower in reverse max(step - 24, 0)..max(step - 5, 0) {
+      if barn.go(hen, spots.on_ramp(number, lower)) { return }
+    }
+  }
+
+  fly_down(edit barn, hen)
+}
+
+pub fn fly_down(edit barn: Barn, hen: HenId) {
+  landing = barn.floor_below(barn.position_of(hen))
+  barn.go(hen, landing)
+}
+
+// Returns false if she sees no room on the rails nearby.
+pub fn step_off(edit barn: Barn, hen: HenId) -> Bool {
+  around = Perch.near(barn.position_of(hen))
+  opening = comfort.best_opening(edit barn, hen, around, longest_shuffle) else return false
+  opening.perch.squeeze_in(edit barn, hen, opening.gap)
+  true
+}

@@ -1,0 +1,34 @@
+// One tick of the whole barn, in which each hen who isn't busy may do one thing.
+import ../rules/spots
+import ./barn { Barn }
+import ./climbing
+import ./dusk
+import ./milling
+import ./survey { Survey }
+
+const ticks_between_surveys = 4
+
+pub fn tick(edit barn: Barn) {
+  // Darkness fixes the tapestry: nobody moves, and nothing is learned or forgotten.
+  claim if old barn.dusk >= dusk.dark { identical(barn.flock, old barn.flock) }
+
+  barn.ticks += 1
+  if barn.dusk < dusk.dark { stir(edit barn) }
+}
+
+fn stir(edit barn: Barn) {
+  for number in 0..spots.most_ramps {
+    if (barn.ticks + number) % ticks_between_surveys == 0 {
+      barn.surveys[number] = Survey.of(barn, number)
+    }
+
+    climbing.tick(edit barn, number)
+  }
+
+  for hen in 0..barn.hens.size {
+    if barn.is_busy(hen) { continue }
+    if spots.place_of(barn.flock.spot_of(hen)) is :floor(column, row) {
+      milling.act(edit barn, hen, column, row)
+    }
+  }
+}

@@ -1,0 +1,35 @@
+import shading { vec2 }
+import ./helpers { add_rail, add_ramp, barn_at_bedtime, count_on_tier, run_for }
+
+test "hens file up a ramp, and fill the high rail before the low one" {
+  var barn = barn_at_bedtime(40)
+  add_rail(edit barn, 30, 90, 30)
+  add_rail(edit barn, 10, 90, 30)
+  add_ramp(edit barn, vec2(-10, 5), vec2(5, -48))
+  run_for(edit barn, 90)
+  expect count_on_tier(barn, 30) == 30 and count_on_tier(barn, 10) == 10
+}
+
+test "hens change to a second ramp that begins beside the first" {
+  var barn = barn_at_bedtime(20)
+  add_rail(edit barn, 40, 90, 30)
+  add_ramp(edit barn, vec2(0, 5), vec2(30, -30))
+  add_ramp(edit barn, vec2(31, -29), vec2(0, -61))
+  run_for(edit barn, 90)
+  expect count_on_tier(barn, 40) == 20
+}
+
+test "nobody reaches a high rail that has no ramp" {
+  var barn = barn_at_bedtime(20)
+  add_rail(edit barn, 30, 90, 30)
+  run_for(edit barn, 30)
+  expect barn.flock.roost.spot_of.all(spots.is_floor)
+}
+
+test "nobody goes to bed in the afternoon" {
+  var barn = Barn { ..barn_at_bedtime(200), dusk: 0 }
+  add_rail(edit barn, 10, 90, 30)
+  add_ramp(edit barn, vec2(-10, 5), vec2(5, -20))
+  run_for(edit barn, 20)
+  expect barn.flock.roost.spot_of.all(spots.is_floor)
+}

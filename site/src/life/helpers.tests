@@ -1,0 +1,33 @@
+import shading { Vec2 }
+import ../rules/spots { HenId }
+import ./barn { Barn, ticks_a_second }
+import ./carpentry
+import ./evening
+import ./perch { Perch }
+
+// A bare barn in which every hen is sleepy.
+pub fn barn_at_bedtime(hen_count: Int) -> Barn {
+  Barn { ..Barn(1, hen_count: hen_count), dusk: 0.6 }
+}
+
+pub fn run_for(edit barn: Barn, seconds: Int) {
+  for _ in 0..seconds * ticks_a_second { evening.tick(edit barn) }
+}
+
+pub fn add_rail(edit barn: Barn, tier: Int, first_column: Int, length: Int) {
+  for column in first_column..first_column + length {
+    barn.flock.build(spots.perch(column, tier) else panic("that's outside the barn"))
+  }
+}
+
+pub fn add_ramp(edit barn: Barn, from: Vec2, to: Vec2) {
+  expect carpentry.add_ramp(edit barn, carpentry.fitted_ramp(from, to) else panic("it won't fit"))
+}
+
+pub fn seat(edit barn: Barn, hen: HenId, column: Int, tier: Int) {
+  expect barn.go(hen, spots.perch(column, tier) else panic("that's outside the barn"))
+}
+
+pub fn count_on_tier(barn: Barn, tier: Int) -> Int {
+  List.filled_by(barn.hens.size, hen => Perch.of(barn, hen)?.tier).count(found => found == tier)
+}

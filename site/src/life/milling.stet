@@ -1,0 +1,83 @@
+// Hens on the floor, who scratch about with their friends until they're sleepy, and then queue for
+// a ramp.
+import shading { Vec2, random }
+import ../rules/spots { HenId }
+import ./barn { Barn, tick_seconds }
+import ./climbing
+import ./layout
+import ./motion { Motion }
+import ./survey
+
+const stride_seconds = 2 * tick_seconds
+
+// A hen thinks again about which queue to join once in this many ticks.
+const ticks_between_choices = 16
+
+pub fn act(edit barn: Barn, hen: HenId, column: Int, row: Int) {
+  if not barn.is_sleepy(hen) { return potter(edit barn, hen, column, row) }
+  if (barn.ticks + hen) % ticks_between_choices < 2 {
+    barn.hens[hen].queue = chosen_ramp(barn, hen)
+  }
+
+  number = barn.hens[hen].queue else return potter(edit barn, hen, column, row)
+  ramp = barn.ramps[number] else return
+  is_near = (ramp.foot - barn.hens[hen].motion.to).length() < survey.boarding_distance
+  if is_near and climbing.board(edit barn, hen, number) { return }
+  walk_toward(edit barn, hen, column, row, ramp.foot)
+}
+
+// The nearest ramp that's worth climbing, as she judges it. A ramp with room high up seems nearer.
+fn chosen_ramp(barn: Barn, hen: HenId) -> Int? {
+  var chosen: Int? = none, least_effort: F32 = 10_000
+  for number, slot in barn.ramps {
+    ramp = slot else continue
+    prospect = barn.surveys[number].prospect else continue
+    distance = (ramp.foot - barn.hens[hen].motion.to).length()
+    effort = distance + prospect * 0.4 + random(hen * 64 + number) * 6
+    if ramp.is_grounded() and effort < least_effort { (chosen, least_effort) = (number, effort) }
+  }
+
+  chosen
+}
+
+// One step toward a point, or to one side if someone is in the way.
+pub fn walk_toward(edit barn: Barn, hen: HenId, column: Int, row: Int, goal: Vec2) {
+  (across, down) = (layout.column_at(goal) - column, layout.row_at(goal) - row)
+  is_mostly_across = barn.rng.below(across.abs() + down.abs() + 1) < across.abs()
+  (ahead_x, ahead_y) = if is_mostly_across {
+    (across.clamp(-1, 1), 0)
+  } else {
+    (0, down.clamp(-1, 1))
+  }
+
+  side = barn.rng.below(2) * 2 - 1
+  for swerve in [0, side, -side] {
+    spot = spots.on_floor(column + ahead_x + ahead_y * swerve, row + ahead_y + ahead_x * swerve)
+      else continue
+    if barn.go(hen, spot, stride_seconds) { return }
+  }
+}
+
+fn potter(edit barn: Barn, hen: HenId, column: Int, row: Int) {
+  whim = barn.rng.below(100)
+  if whim >= 14 { return }
+  if whim >= 8 { return peck(edit barn, hen) }
+  if whim >= 6 and first_friend(barn, hen) is some(friend) {
+    return walk_toward(edit barn, hen, column, row, barn.hens[friend].motion.to)
+  }
+
+  spot = spots.on_floor(column + barn.rng.between(-1, 1), row + barn.rng.between(-1, 1)) else return
+  if barn.flock.hen_at(spot) is some(other) {
+    if other != hen and barn.are_alike(hen, other) { barn.flock.befriend(hen, other) }
+  } else if whim < 2 {
+    barn.go(hen, spot, stride_seconds)
+  }
+}
+
+fn first_friend(barn: Barn, hen: HenId) -> HenId? {
+  barn.flock.memories.of[hen].first_where(known => known.bond == :friend)?.hen
+}
+
+pub fn peck(edit barn: Barn, hen: HenId) {
+  barn.hens[hen].motion = Motion.peck(barn.hens[hen].motion.to, barn.time())
+}
