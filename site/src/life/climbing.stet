@@ -32,7 +32,7 @@ fn act(edit barn: Barn, hen: HenId, number: Int, step: Int, hens_ahead: Int) {
   }
 
   is_high_enough = barn.surveys[number].room_from(step + 1 + barn.hens[hen].modesty) <= hens_ahead
-  if is_high_enough and step_off(edit barn, hen) { return }
+  if is_high_enough and step_off(edit barn, hen, Perch.near(barn.position_of(hen))) { return }
   if barn.surveys[number].room_from(step + 1) > hens_ahead {
     climb(edit barn, hen, number, step)
   } else {
@@ -65,8 +65,7 @@ pub fn fly_down(edit barn: Barn, hen: HenId) {
 }
 
 // Returns false if she sees no room on the rails nearby.
-pub fn step_off(edit barn: Barn, hen: HenId) -> Bool {
-  around = Perch.near(barn.position_of(hen))
+pub fn step_off(edit barn: Barn, hen: HenId, around: Perch) -> Bool {
   opening = comfort.best_opening(edit barn, hen, around, longest_shuffle) else return false
   opening.perch.squeeze_in(edit barn, hen, opening.gap)
   true

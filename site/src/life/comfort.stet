@@ -12,7 +12,7 @@ const per_neighbor_of_her_kind = 3
 pub const shunning_distance = 5
 const per_step_nearer_bully = 7
 
-pub fn comfort(barn: Barn, hen: HenId, perch: Perch) -> Int {
+pub fn comfort_at(barn: Barn, hen: HenId, perch: Perch) -> Int {
   var total = perch.tier * per_tier + kin_around(barn, hen, perch) * per_neighbor_of_her_kind
   for known in barn.flock.memories.of[hen] {
     theirs = Perch.of(barn, known.hen) else continue
@@ -54,7 +54,7 @@ pub fn best_opening(edit barn: Barn, hen: HenId, around: Perch, shuffle: Int) ->
   var best: Opening? = none
   for perch in noticed(edit barn, hen, around) {
     gap = perch.nearest_gap(barn, shuffle) else continue
-    opening = Opening { perch, gap, comfort: comfort(barn, hen, perch) - gap.abs() / 4 }
+    opening = Opening { perch, gap, comfort: comfort_at(barn, hen, perch) - gap.abs() / 4 }
     if best is some(other) and other.comfort >= opening.comfort { continue }
     best = opening
   }

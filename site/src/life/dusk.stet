@@ -1,5 +1,5 @@
 // How far the evening has gone, from 0 in the late afternoon to 1 when it's dark.
-import shading { Vec2, mix, vec2 }
+import shading { Vec2, mix, smoothstep, vec2 }
 
 pub const sunset: F32 = 0.8
 pub const dark: F32 = 1
@@ -12,6 +12,9 @@ const highest_sun_y: F32 = -104
 const horizon_y: F32 = -12
 
 pub fn sun_position(dusk: F32) -> Vec2 { vec2(sun_x, mix(highest_sun_y, horizon_y, dusk / sunset)) }
+
+// How likely a perched hen is to let a chance go by, from 0 to 1.
+pub fn drowsiness(dusk: F32) -> F32 { smoothstep(sunset, dark, dusk) }
 
 pub fn name(dusk: F32) -> Str {
   if dusk >= dark { return "Dark" }

@@ -4,9 +4,12 @@ import ./barn { Barn }
 import ./climbing
 import ./dusk
 import ./milling
+import ./perch { Perch }
+import ./roosting
 import ./survey { Survey }
 
 const ticks_between_surveys = 4
+const ticks_between_fidgets = 24
 
 pub fn tick(edit barn: Barn) {
   // Darkness fixes the tapestry: nobody moves, and nothing is learned or forgotten.
@@ -26,9 +29,13 @@ fn stir(edit barn: Barn) {
   }
 
   for hen in 0..barn.hens.size {
-    if barn.is_busy(hen) { continue }
-    if spots.place_of(barn.flock.spot_of(hen)) is :floor(column, row) {
-      milling.act(edit barn, hen, column, row)
+    match spots.place_of(barn.flock.spot_of(hen)) {
+      :floor(column, row) => if not barn.is_busy(hen) { milling.act(edit barn, hen, column, row) }
+      :perch(column, tier) => if (barn.ticks + hen) % ticks_between_fidgets == 0
+          and not barn.is_busy(hen) {
+        roosting.act(edit barn, hen, Perch { column, tier })
+      }
+      :ramp(_, _) => {}
     }
   }
 }

@@ -6,6 +6,7 @@ import ./barn { Barn, tick_seconds }
 import ./climbing
 import ./layout
 import ./motion { Motion }
+import ./perch { Perch }
 import ./survey
 
 const stride_seconds = 2 * tick_seconds
@@ -13,10 +14,19 @@ const stride_seconds = 2 * tick_seconds
 // A hen thinks again about which queue to join once in this many ticks.
 const ticks_between_choices = 16
 
+// From this near the back wall, she can hop straight up to the lowest rails.
+const hopping_rows = 10
+
 pub fn act(edit barn: Barn, hen: HenId, column: Int, row: Int) {
   if not barn.is_sleepy(hen) { return potter(edit barn, hen, column, row) }
   if (barn.ticks + hen) % ticks_between_choices < 2 {
     barn.hens[hen].queue = chosen_ramp(barn, hen)
+  }
+
+  if row < hopping_rows
+      and barn.rng.chance(0.05)
+      and climbing.step_off(edit barn, hen, Perch { column, tier: 0 }) {
+    return
   }
 
   number = barn.hens[hen].queue else return potter(edit barn, hen, column, row)

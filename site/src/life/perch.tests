@@ -1,4 +1,4 @@
-import ./comfort { comfort }
+import ./comfort { comfort_at }
 import ./helpers { add_rail, barn_at_bedtime, seat }
 
 fn sitters(barn: Barn) -> List<HenId?> {
@@ -33,11 +33,13 @@ test "a hen wants to be high, beside a friend, and away from a hen who has beate
   seat(edit barn, 2, 60, 5)
   (by_friend, alone, by_bully) =
     (Perch { column: 21, tier: 5 }, Perch { column: 40, tier: 5 }, Perch { column: 62, tier: 5 })
-  among_strangers = comfort(barn, 0, by_friend)
+  among_strangers = comfort_at(barn, 0, by_friend)
   barn.flock.befriend(0, 1)
   expect barn.flock.challenge(0, 2, false, 0) == :lost
 
-  expect comfort(barn, 0, alone.offset(0, 1)) > comfort(barn, 0, alone)
-  expect comfort(barn, 0, by_friend) > among_strangers
-  expect comfort(barn, 0, by_bully) < comfort(barn, 0, by_bully.offset(1)) < comfort(barn, 0, alone)
+  expect comfort_at(barn, 0, alone.offset(0, 1)) > comfort_at(barn, 0, alone)
+  expect comfort_at(barn, 0, by_friend) > among_strangers
+  expect comfort_at(barn, 0, by_bully)
+    < comfort_at(barn, 0, by_bully.offset(1))
+    < comfort_at(barn, 0, alone)
 }

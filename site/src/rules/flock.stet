@@ -1,5 +1,5 @@
 // The roost and the hens' memories together. The rest of the program can read both, but the only
-// way that it can hold a contest, or take a perch from a hen who's on it, is `challenge`.
+// way that it can hold a contest, or have one hen turn another off the rails, is `challenge`.
 import ./memory { Memories }
 import ./roost { Roost }
 import ./spots { HenId, Spot }
@@ -105,6 +105,14 @@ fn Flock.has_quarreled(self, hen: HenId, other: HenId) -> Bool {
 }
 
 pub fn Flock.move(edit self, hen: HenId, to: Spot) -> Bool { @roost.move(hen, to) }
+
+// Two perched hens change places, so neither is left without a perch.
+pub fn Flock.trade(edit self, hen: HenId, other: HenId) {
+  require hen < @size() and spots.is_perch(@spot_of(hen))
+  require other < @size() and spots.is_perch(@spot_of(other))
+
+  @roost.swap(hen, other)
+}
 
 pub fn Flock.build(edit self, spot: Spot) { @roost.build(spot) }
 

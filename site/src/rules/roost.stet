@@ -96,6 +96,19 @@ pub fn Roost.displace(edit self, winner: HenId, loser: HenId, wish: Spot) {
   _ = @move(winner, prize)
 }
 
+// Two hens change places.
+pub fn Roost.swap(edit self, one: HenId, other: HenId) {
+  require one < @spot_of.size and other < @spot_of.size
+  claim @spot_of.size == old @spot_of.size
+  claim @spot_of[one] == old @spot_of[other] and @spot_of[other] == old @spot_of[one]
+
+  (hers, theirs) = (@spot_of[one], @spot_of[other])
+  @spot_of[one] = theirs
+  @spot_of[other] = hers
+  @occupant[theirs] = one
+  @occupant[hers] = other
+}
+
 pub fn Roost.build(edit self, spot: Spot) {
   claim @is_built[spot] and @spot_of == old @spot_of
 

@@ -1,0 +1,76 @@
+// Hens on the rails, who get to know their neighbors and keep an eye out for somewhere better.
+import ../rules/spots { HenId }
+import ./barn { Barn }
+import ./climbing
+import ./comfort { comfort_at }
+import ./dusk
+import ./layout
+import ./perch { Perch }
+import ./survey
+
+// A hen who already has a perch won't put many others to the trouble of shuffling.
+const polite_shuffle = 5
+
+// A move has to be this much better to be worth getting up for.
+const inertia = 1
+
+pub fn act(edit barn: Barn, hen: HenId, perch: Perch) {
+  if not barn.is_sleepy(hen) { return climbing.fly_down(edit barn, hen) }
+  if perch.offset(barn.rng.below(2) * 2 - 1).sitter(barn) is some(neighbor) {
+    greet(edit barn, hen, neighbor)
+  }
+
+  if barn.rng.chance(F64(dusk.drowsiness(barn.dusk))) { return }
+  _ = move_to_gap(edit barn, hen, perch)
+    or take_ramp(edit barn, hen, perch)
+    or trade(edit barn, hen, perch)
+}
+
+fn greet(edit barn: Barn, hen: HenId, neighbor: HenId) {
+  is_friend = barn.flock.memories.recalls(hen, neighbor, :friend)
+  if is_friend or barn.rng.chance(if barn.are_alike(hen, neighbor) { 0.12 } else { 0.004 }) {
+    barn.flock.befriend(hen, neighbor)
+  }
+}
+
+fn move_to_gap(edit barn: Barn, hen: HenId, perch: Perch) -> Bool {
+  opening = comfort.best_opening(edit barn, hen, perch, polite_shuffle) else return false
+
+  // She can't be both the newcomer and one of those who shuffle to make room.
+  from_opening = perch.column - opening.perch.column
+  is_in_the_way =
+    opening.perch.tier == perch.tier and min(opening.gap, 0) <= from_opening <= max(opening.gap, 0)
+  if is_in_the_way or opening.comfort <= comfort_at(barn, hen, perch) + inertia { return false }
+  opening.perch.squeeze_in(edit barn, hen, opening.gap)
+  true
+}
+
+// A ramp that begins in the air is only of use to the hens who are perched beside it.
+fn take_ramp(edit barn: Barn, hen: HenId, perch: Perch) -> Bool {
+  at = layout.perch_position(perch.column, perch.tier)
+  for number, slot in barn.ramps {
+    ramp = slot else continue
+    if ramp.is_grounded() or (ramp.foot - at).length() > 2 * survey.boarding_distance { continue }
+    prospect = barn.surveys[number].prospect else continue
+    if prospect < at.y - 3 * layout.tier_height { return climbing.board(edit barn, hen, number) }
+  }
+
+  false
+}
+
+// Two hens clamber past each other, if one gains by it and the other hardly minds.
+fn trade(edit barn: Barn, hen: HenId, perch: Perch) -> Bool {
+  now = comfort_at(barn, hen, perch)
+  for wanted in comfort.noticed(edit barn, hen, perch) {
+    other = wanted.sitter(barn) else continue
+    if other == hen or barn.is_busy(other) { continue }
+    if comfort_at(barn, hen, wanted) <= now + inertia { continue }
+    if comfort_at(barn, other, perch) < comfort_at(barn, other, wanted) - inertia { continue }
+    barn.flock.trade(hen, other)
+    barn.catch_up(hen, walk_seconds: 0.5)
+    barn.catch_up(other, walk_seconds: 0.5)
+    return true
+  }
+
+  false
+}

@@ -1,0 +1,52 @@
+import shading { vec2 }
+import ./helpers { add_rail, add_ramp, barn_at_bedtime, count_on_tier, run_for, seat }
+
+fn column_of(barn: Barn, hen: HenId) -> Int {
+  Perch.of(barn, hen)?.column else panic("she isn't perched")
+}
+
+test "friends who are apart end up side by side" {
+  var barn = barn_at_bedtime(2)
+  add_rail(edit barn, 20, 50, 40)
+  seat(edit barn, 0, 60, 20)
+  seat(edit barn, 1, 68, 20)
+  barn.flock.befriend(0, 1)
+  run_for(edit barn, 10)
+  expect comfort.is_beside_friend(barn, 0) and comfort.is_beside_friend(barn, 1)
+}
+
+test "a hen moves away from one who has beaten her" {
+  var barn = barn_at_bedtime(2)
+  add_rail(edit barn, 20, 50, 40)
+  seat(edit barn, 0, 70, 20)
+  seat(edit barn, 1, 71, 20)
+  expect barn.flock.challenge(0, 1, false, 0) == :lost
+  run_for(edit barn, 30)
+  expect (column_of(barn, 0) - column_of(barn, 1)).abs() >= comfort.shunning_distance
+}
+
+test "hens hop from the floor up a stack of rails, to the top one" {
+  var barn = barn_at_bedtime(100)
+  for tier in 0..8 { add_rail(edit barn, tier, 0, spots.columns) }
+  run_for(edit barn, 60)
+  expect count_on_tier(barn, 7) >= 5 and count_on_tier(barn, 0) == 0
+}
+
+test "a perched hen takes a ramp that begins beside her" {
+  var barn = barn_at_bedtime(1)
+  add_rail(edit barn, 10, 100, 8)
+  add_rail(edit barn, 30, 120, 20)
+  add_ramp(edit barn, vec2(0, -19), vec2(25, -47))
+  seat(edit barn, 0, 104, 10)
+  run_for(edit barn, 30)
+  expect count_on_tier(barn, 30) == 1
+}
+
+test "the rails empty again in the morning" {
+  var barn = barn_at_bedtime(20)
+  add_rail(edit barn, 40, 90, 20)
+  for hen in 0..20 { seat(edit barn, hen, 90 + hen, 40) }
+  barn.dusk = 0
+  run_for(edit barn, 10)
+  expect barn.flock.roost.spot_of.all(spots.is_floor)
+}
