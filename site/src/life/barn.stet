@@ -1,8 +1,9 @@
 // The barn and everything in it.
 import random { Rng }
-import shading { Vec2, sign }
+import shading { Vec2 }
 import ../rules/flock { Flock }
 import ../rules/spots { HenId, Spot }
+import ./contests { Fall }
 import ./hen { Hen }
 import ./layout
 import ./motion { Motion }
@@ -21,6 +22,9 @@ pub data Barn {
   rng: Rng,
   ticks: Int = 0,
   dusk: F32 = 0,
+  falls: List<Fall> = [],
+  contests: Int = 0,
+  longest_ripple: Int = 0,
 }
 
 // A barn with no rails or ramps, whose hens are scattered over the floor.
@@ -86,7 +90,7 @@ pub fn Barn.catch_up(edit self, hen: HenId, delay: F32 = 0, walk_seconds: F32 = 
     Motion.flutter(from, to, @time() + delay)
   }
 
-  if (to.x - from.x).abs() > 0.3 { @hens[hen].facing = sign(to.x - from.x) }
+  @hens[hen].face(to)
 }
 
 // A spot on the floor below a point, which is free if a few tries can find one that is. The higher

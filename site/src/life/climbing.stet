@@ -2,6 +2,7 @@
 import ../rules/spots { HenId }
 import ./barn { Barn }
 import ./comfort
+import ./contests
 import ./perch { Perch, longest_shuffle }
 
 // Returns false if the first steps are all taken.
@@ -27,6 +28,18 @@ pub fn tick(edit barn: Barn, number: Int) {
 
 fn act(edit barn: Barn, hen: HenId, number: Int, step: Int, hens_ahead: Int) {
   if not barn.is_sleepy(hen) { return fly_down(edit barn, hen) }
+  match barn.hens[hen].mood {
+    :calm => follow_the_file(edit barn, hen, number, step, hens_ahead)
+    :ambitious(y) => if barn.position_of(hen).y > y and step < barn.ramp(number).steps - 1 {
+      climb(edit barn, hen, number, step)
+    } else {
+      insist(edit barn, hen, number, step)
+    }
+    :displaced(_) => insist(edit barn, hen, number, step)
+  }
+}
+
+fn follow_the_file(edit barn: Barn, hen: HenId, number: Int, step: Int, hens_ahead: Int) {
   if barn.surveys[number].turnoff is some(turn) and (turn.step - step).abs() <= 2 {
     if board(edit barn, hen, turn.ramp) or step == turn.step { return }
   }
@@ -35,9 +48,21 @@ fn act(edit barn: Barn, hen: HenId, number: Int, step: Int, hens_ahead: Int) {
   if is_high_enough and step_off(edit barn, hen, Perch.near(barn.position_of(hen))) { return }
   if barn.surveys[number].room_from(step + 1) > hens_ahead {
     climb(edit barn, hen, number, step)
-  } else {
+  } else if barn.surveys[number].room_from(0) > barn.surveys[number].room_from(step) {
     descend(edit barn, hen, number, step)
+  } else {
+    fly_down(edit barn, hen)
   }
+}
+
+// She wants a perch here, even if it's someone's. If she has just lost a try for one, she goes
+// lower before she tries again.
+fn insist(edit barn: Barn, hen: HenId, number: Int, step: Int) {
+  around = Perch.near(barn.position_of(hen))
+  if step_off(edit barn, hen, around) { return }
+  if barn.hens[hen].motion.gait != :lunge and contests.pick_fight(edit barn, hen, around) { return }
+  barn.hens[hen].give_way()
+  descend(edit barn, hen, number, step)
 }
 
 // She slips past a hen or two who have stopped.
@@ -50,10 +75,8 @@ fn climb(edit barn: Barn, hen: HenId, number: Int, step: Int) {
 }
 
 fn descend(edit barn: Barn, hen: HenId, number: Int, step: Int) {
-  if barn.surveys[number].room_from(0) > barn.surveys[number].room_from(step) {
-    for lower in reverse max(step - 24, 0)..max(step - 5, 0) {
-      if barn.go(hen, spots.on_ramp(number, lower)) { return }
-    }
+  for lower in reverse max(step - 24, 0)..max(step - 5, 0) {
+    if barn.go(hen, spots.on_ramp(number, lower)) { return }
   }
 
   fly_down(edit barn, hen)
@@ -68,5 +91,6 @@ pub fn fly_down(edit barn: Barn, hen: HenId) {
 pub fn step_off(edit barn: Barn, hen: HenId, around: Perch) -> Bool {
   opening = comfort.best_opening(edit barn, hen, around, longest_shuffle) else return false
   opening.perch.squeeze_in(edit barn, hen, opening.gap)
+  barn.hens[hen].mood = :calm
   true
 }

@@ -2,6 +2,7 @@
 import ../rules/spots
 import ./barn { Barn }
 import ./climbing
+import ./contests
 import ./dusk
 import ./milling
 import ./perch { Perch }
@@ -16,6 +17,8 @@ pub fn tick(edit barn: Barn) {
   claim if old barn.dusk >= dusk.dark { identical(barn.flock, old barn.flock) }
 
   barn.ticks += 1
+  time = barn.time()
+  barn.falls.retain(fall => time < fall.motion.start + contests.fall_lingers)
   if barn.dusk < dusk.dark { stir(edit barn) }
 }
 

@@ -17,23 +17,31 @@ const ticks_between_choices = 16
 // From this near the back wall, she can hop straight up to the lowest rails.
 const hopping_rows = 10
 
+// This share of the hens who board a ramp mean to fight for a perch high up.
+const ambitious_share = 0.02
+
 pub fn act(edit barn: Barn, hen: HenId, column: Int, row: Int) {
   if not barn.is_sleepy(hen) { return potter(edit barn, hen, column, row) }
   if (barn.ticks + hen) % ticks_between_choices < 2 {
     barn.hens[hen].queue = chosen_ramp(barn, hen)
-  }
-
-  if row < hopping_rows
-      and barn.rng.chance(0.05)
-      and climbing.step_off(edit barn, hen, Perch { column, tier: 0 }) {
-    return
+    if row < hopping_rows and climbing.step_off(edit barn, hen, Perch { column, tier: 0 }) {
+      return
+    }
   }
 
   number = barn.hens[hen].queue else return potter(edit barn, hen, column, row)
   ramp = barn.ramps[number] else return
   is_near = (ramp.foot - barn.hens[hen].motion.to).length() < survey.boarding_distance
-  if is_near and climbing.board(edit barn, hen, number) { return }
-  walk_toward(edit barn, hen, column, row, ramp.foot)
+  if is_near and climbing.board(edit barn, hen, number) {
+    is_ambitious = barn.rng.chance(ambitious_share * F64(2 * barn.hens[hen].pluck))
+    barn.hens[hen].mood = if is_ambitious {
+      :ambitious(ramp.top.y * F32(barn.rng.between(75, 100)) / 100)
+    } else {
+      :calm
+    }
+  } else {
+    walk_toward(edit barn, hen, column, row, ramp.foot)
+  }
 }
 
 // The nearest ramp that's worth climbing, as she judges it. A ramp with room high up seems nearer.

@@ -19,6 +19,17 @@ pub fn Motion.flutter(from: Vec2, to: Vec2, start: F32) -> Motion {
   Motion { gait: :flutter, from, via, to, start, seconds: 0.15 + sqrt(distance) * 0.26 }
 }
 
+// Knocked off a perch, she's thrown clear before she drops.
+pub fn Motion.tumble(from: Vec2, to: Vec2, start: F32) -> Motion {
+  via = vec2(from.x + (to.x - from.x) * 0.7, from.y - 1.5)
+  Motion { gait: :tumble, from, via, to, start, seconds: 0.2 + sqrt((to - from).length()) * 0.24 }
+}
+
+// Out to a rival, and back to where she was.
+pub fn Motion.lunge(from: Vec2, rival: Vec2, start: F32) -> Motion {
+  Motion { gait: :lunge, from, via: from.mix(rival, 1.8), to: from, start, seconds: 0.7 }
+}
+
 pub fn Motion.peck(at: Vec2, start: F32) -> Motion {
   Motion { gait: :peck, from: at, via: at, to: at, start, seconds: 0.75 }
 }

@@ -3,6 +3,7 @@ import ../rules/spots { HenId }
 import ./barn { Barn }
 import ./climbing
 import ./comfort { comfort_at }
+import ./contests
 import ./dusk
 import ./layout
 import ./perch { Perch }
@@ -16,21 +17,35 @@ const inertia = 1
 
 pub fn act(edit barn: Barn, hen: HenId, perch: Perch) {
   if not barn.is_sleepy(hen) { return climbing.fly_down(edit barn, hen) }
-  if perch.offset(barn.rng.below(2) * 2 - 1).sitter(barn) is some(neighbor) {
-    greet(edit barn, hen, neighbor)
-  }
-
   if barn.rng.chance(F64(dusk.drowsiness(barn.dusk))) { return }
+  neighbor = perch.offset(barn.rng.below(2) * 2 - 1).sitter(barn)
+  if neighbor is some(other) and greet(edit barn, hen, other) { return }
   _ = move_to_gap(edit barn, hen, perch)
     or take_ramp(edit barn, hen, perch)
     or trade(edit barn, hen, perch)
 }
 
-fn greet(edit barn: Barn, hen: HenId, neighbor: HenId) {
-  is_friend = barn.flock.memories.recalls(hen, neighbor, :friend)
-  if is_friend or barn.rng.chance(if barn.are_alike(hen, neighbor) { 0.12 } else { 0.004 }) {
+// Friends keep each other in mind, and strangers may take to each other or come to blows. Returns
+// whether they fought.
+fn greet(edit barn: Barn, hen: HenId, neighbor: HenId) -> Bool {
+  if barn.flock.memories.knows(hen, neighbor) {
     barn.flock.befriend(hen, neighbor)
+    return false
   }
+
+  (friendly, quarrelsome) = if barn.are_alike(hen, neighbor) {
+    (0.12, 0.0002)
+  } else {
+    (0.004, 0.003)
+  }
+
+  if barn.rng.chance(friendly) {
+    barn.flock.befriend(hen, neighbor)
+  } else if barn.rng.chance(quarrelsome) and not barn.is_busy(neighbor) {
+    return contests.hold(edit barn, hen, neighbor) != :dares_not
+  }
+
+  false
 }
 
 fn move_to_gap(edit barn: Barn, hen: HenId, perch: Perch) -> Bool {

@@ -1,0 +1,101 @@
+// Pecking contests, and the ripples that they send down the roost. A displaced hen lands on a ramp
+// a few rails lower and picks on someone there, who does the same in her turn.
+import shading { Vec2, vec2 }
+import ../rules/flock { Outcome }
+import ../rules/spots { HenId, Spot }
+import ./barn { Barn }
+import ./comfort { comfort_at }
+import ./hen { Plumage }
+import ./layout
+import ./motion { Motion }
+import ./perch { Perch }
+
+const tiers_fallen: F32 = 4
+const farthest_glide: F32 = 18
+
+// A flinch runs this many hens along the rail each way, taking this long from one to the next.
+const flinch_reach = 9
+const flinch_seconds: F32 = 0.06
+
+// How long a fall is kept, for the feathers that it leaves in the air.
+pub const fall_lingers: F32 = 4
+
+// `ripple` counts the displacements that led to this one, itself included.
+pub data Fall { motion: Motion, plumage: Plumage, ripple: Int }
+
+// She challenges for the best perch nearby whose sitter she doesn't fear, and leaves her friends
+// alone. Returns false if there's none.
+pub fn pick_fight(edit barn: Barn, hen: HenId, around: Perch) -> Bool {
+  open_to_her = comfort.noticed(edit barn, hen, around)
+    .filter(perch => perch.sitter(barn) is some(rival) and is_fair_game(barn, hen, rival))
+  wanted = open_to_her.max_by(perch => comfort_at(barn, hen, perch)) else return false
+  hold(edit barn, hen, wanted.sitter(barn) else return false) != :dares_not
+}
+
+fn is_fair_game(barn: Barn, hen: HenId, rival: HenId) -> Bool {
+  rival != hen
+    and not barn.is_busy(rival)
+    and not barn.flock.fears(hen, rival)
+    and not barn.flock.memories.recalls(hen, rival, :friend)
+}
+
+pub fn hold(edit barn: Barn, hen: HenId, rival: HenId) -> ignorable Outcome {
+  prize = barn.position_of(rival)
+  (hers, theirs) = (barn.hens[hen].strength(), barn.hens[rival].strength())
+  is_stronger = barn.rng.chance(F64(hers / (hers + theirs)))
+  landing = ramp_below(barn, prize) else barn.floor_below(prize)
+  outcome = barn.flock.challenge(hen, rival, is_stronger, landing)
+  match outcome {
+    :dares_not => return outcome
+    :won => unseat(edit barn, hen, rival)
+    :lost => {
+      barn.hens[hen].motion = Motion.lunge(barn.position_of(hen), prize, barn.time())
+      barn.hens[rival].ruffled_at = barn.time() + 0.2
+    }
+  }
+
+  barn.contests += 1
+  barn.hens[hen].face(prize)
+  outcome
+}
+
+// The rules have already moved both hens. This plays it out.
+fn unseat(edit barn: Barn, winner: HenId, loser: HenId) {
+  ripple = if barn.hens[winner].mood is :displaced(earlier) { earlier + 1 } else { 1 }
+  barn.longest_ripple = max(barn.longest_ripple, ripple)
+  barn.hens[winner].mood = :calm
+  barn.hens[loser].mood = :displaced(ripple)
+
+  (start, prize) = (barn.hens[winner].motion.position(barn.time()), barn.position_of(winner))
+  barn.hens[winner].motion = Motion.flutter(start, prize, barn.time())
+  blow = barn.hens[winner].motion.end() - 0.1
+  motion = Motion.tumble(prize, barn.position_of(loser), blow)
+  barn.hens[loser].motion = motion
+  barn.falls.push(Fall { motion, plumage: barn.hens[loser].plumage, ripple })
+
+  for across in -flinch_reach..=flinch_reach {
+    neighbor = Perch.near(prize).offset(across).sitter(barn) else continue
+    barn.hens[neighbor].ruffled_at = blow + F32(across.abs()) * flinch_seconds
+  }
+}
+
+// The nearest free step that's a few rails below a perch.
+fn ramp_below(barn: Barn, from: Vec2) -> Spot? {
+  aim = from + vec2(0, tiers_fallen * layout.tier_height)
+  var best: Spot? = none, least_distance = farthest_glide
+  for number, slot in barn.ramps {
+    ramp = slot else continue
+    nearest = ramp.step_near(aim)
+    for step in reverse max(nearest - 20, 0)..=nearest {
+      (at, spot) = (ramp.position(step), spots.on_ramp(number, step))
+      if at.y < aim.y or not barn.flock.is_free(spot) { continue }
+      if (at - aim).length() < least_distance {
+        (best, least_distance) = (spot, (at - aim).length())
+      }
+
+      break
+    }
+  }
+
+  best
+}

@@ -1,0 +1,44 @@
+import ./helpers { add_rail, add_ramp, barn_at_bedtime, run_for, seat }
+
+// Hens 1 to 600 fill thirty rails beside a steep ramp, and hen 0 is at the top of it.
+fn full_roost() -> Barn {
+  var barn = barn_at_bedtime(601)
+  add_ramp(edit barn, vec2(-2, 5), vec2(2, -60))
+  for tier in 10..40 { add_rail(edit barn, tier, 94, 20) }
+  for k in 0..600 { seat(edit barn, k + 1, 94 + k % 20, 10 + k / 20) }
+  expect barn.go(0, spots.on_ramp(0, barn.ramp(0).steps - 1))
+  barn.ticks += 100
+  barn
+}
+
+test "a displaced hen tumbles to a ramp lower down, and her neighbors flinch in turn" {
+  var barn = full_roost()
+  barn.hens[0].pluck = 1_000_000
+  perch = barn.position_of(590)
+  expect hold(edit barn, 0, 590) == :won
+  expect spots.place_of(barn.flock.spot_of(590)) is :ramp(0, _)
+  expect 5 < barn.position_of(590).y - perch.y < 8
+  expect barn.hens[590].motion.from == perch and barn.hens[590].motion.to == barn.position_of(590)
+  expect barn.time() < barn.hens[591].ruffled_at < barn.hens[592].ruffled_at
+  expect barn.contests == 1 and barn.falls.size == 1
+}
+
+test "one ambitious hen starts a ripple, which ends with one hen on the floor" {
+  var barn = full_roost()
+  barn.hens[0].mood = :ambitious(-100)
+  run_for(edit barn, 25)
+  expect barn.longest_ripple >= 3
+  expect barn.flock.roost.spot_of.count(spots.is_floor) == 1
+}
+
+test "a hen picks no fight with a friend, or with one who has beaten her" {
+  is_friend = each(true, false)
+  var barn = barn_at_bedtime(2)
+  add_rail(edit barn, 10, 100, 1)
+  seat(edit barn, 1, 100, 10)
+  barn.ticks += 100
+  if is_friend { barn.flock.befriend(0, 1) } else { _ = barn.flock.challenge(0, 1, false, 0) }
+  for _ in 0..200 {
+    expect not pick_fight(edit barn, 0, Perch { column: 100, tier: 10 })
+  }
+}
