@@ -1,58 +1,60 @@
-// The page: a canvas with the barn on it.
+// The page: the barn fills the window, with a few figures and controls over it.
 import browser
-import gpu
-import graphics
-import shading { Camera2d, vec2 }
-import ./life/barn { Barn, tick_seconds }
-import ./life/evening
-import ./life/plans
-import ./paint/scene
-
-var screen: HTMLCanvasElement? = none
-var has_gpu: Bool? = none
-var dusk: F32 = 0.2
-
-// A browser may take its GPU away, as after a long sleep, and then have none for a while.
-task find_gpu {
-  loop {
-    @has_gpu = await gpu.start()
-    if @has_gpu == true {
-      await gpu.lost()
-      @has_gpu = none
-    }
-
-    await sleep(2s)
-  }
-}
-
-task play {
-  run while @has_gpu == true and @screen is some(canvas)
-
-  var barn = Barn(1)
-  plans.build(edit barn, :great_roost)
-  var last_frame = await Window.next_frame(), time: F32 = 0
-  loop {
-    now = await Window.next_frame()
-
-    // A hidden tab gets no frames, so the gap is limited.
-    time += F32(min(now - last_frame, 250.0) / 1000.0)
-    last_frame = now
-    barn.dusk = @dusk
-    while barn.time() + tick_seconds <= time { evening.tick(edit barn) }
-    graphics.resize_to_display(canvas)
-    size = vec2(1, F32(canvas.height) / F32(max(canvas.width, 1))) * 296
-    scene.draw(canvas, barn, Camera2d { top_left: vec2(-148, -130), size }, time, @dusk)
-  }
-}
+import extra/gestures
+import extra/zoomable/buttons
+import ./life/tally { Tally }
+import ./page/lens
+import ./page/pointer
+import ./page/toolbar { Toolbar }
+import ./page/viewing
+import ./page/world
 
 view Page() {
-  <main>
+  <main class="dark">
     <canvas
       role="img"
-      aria-label="An enormous barn full of hens"
-      on.mount={@screen = element}
+      aria-label="An enormous barn at dusk, where ten thousand hens climb ramps to their perches"
+      tabindex="0"
+      on.mount={world.show_on(element)}
+      on.pointerdown={pointer.press(event)}
+      on.pointermove={pointer.move(event)}
+      on.pointerup={pointer.lift(event)}
+      on.pointercancel={pointer.cancel(event)}
+      on.wheel.prevent={viewing.follow(gestures.wheel(event, always_zooms: true))}
+      on.keydown={steer(event)}
     ></canvas>
-    <input type="range" aria-label="Sun" min="0" max="1" step="0.01" value={edit @dusk}/>
-    if @has_gpu == false { <p>"This page needs WebGPU."</p> }
+    <header>
+      <h1>"Bedtime for Ten Thousand Hens"</h1>
+      if world.has_gpu == false { <p role="alert">"This page needs WebGPU."</p> }
+      if world.has_gpu == true { <Figures tally={world.tally}/> }
+    </header>
+    if world.has_gpu == true {
+      <div class="zoom">
+        <buttons.Buttons
+          can_zoom_in={viewing.lens.zoom < lens.most_zoom}
+          can_zoom_out={viewing.lens.zoom > 1}
+          on.zoom={viewing.zoom_by(F32(value))}
+        />
+      </div>
+      <Toolbar/>
+    }
   </main>
+}
+
+fn steer(event: KeyEvent) {
+  size = viewing.lens.window.to_f64()
+  if gestures.key(event, size.x, size.y) is some(motion) { viewing.follow(motion) }
+}
+
+view Figures(tally: Tally) {
+  <dl class="figures">
+    <div>
+      <dt>"Perched"</dt><dd>"{tally.perched.with_commas()} of {tally.perches.with_commas()}"</dd>
+    </div>
+    <div><dt>"Beside a friend"</dt><dd>{tally.beside_friend.with_commas()}</dd></div>
+    <div><dt>"On ramps"</dt><dd>{tally.climbing.with_commas()}</dd></div>
+    <div><dt>"On the floor"</dt><dd>{tally.on_floor.with_commas()}</dd></div>
+    <div><dt>"Contests"</dt><dd>{tally.contests.with_commas()}</dd></div>
+    <div><dt>"Longest ripple"</dt><dd>{tally.longest_ripple.with_noun("hen", "hens")}</dd></div>
+  </dl>
 }

@@ -2,41 +2,102 @@ import test_tabs { BrowserTab, TestColor, css, open_blank_tab, open_tab, wait }
 
 with test_tabs
 
-// At this size, the whole barn is two pixels to the unit.
+const canvas = "canvas"
+
+// The whole barn, at three pixels to the unit, with the sun held still. Drawing is slow without a
+// real GPU, so it's off until a test looks.
 fn open_barn() -> BrowserTab {
   tab = open_blank_tab()
   tab.add_gpu()
-  tab.resize(592, 370)
+  tab.resize(888, 555)
+  tab.set_frame_rate(4)
+  tab.set_gpu_drawing(false)
   tab.visit("/")
-  wait(50ms)
+  tab.click("Hold sun")
+  tab.click("Show all")
+  wait(500ms)
   tab
 }
 
-fn color_at(tab: BrowserTab, x: F64, y: F64) -> TestColor {
-  tab.color_at(css("canvas"), (x + 148.0) * 2.0, (y + 130.0) * 2.0)
+fn draw_a_frame(tab: BrowserTab) {
+  wait(250ms)
+  tab.set_gpu_drawing(true)
+  wait(250ms)
+  tab.set_gpu_drawing(false)
 }
+
+// These take the barn's units.
+fn color_at(tab: BrowserTab, x: F64, y: F64) -> TestColor {
+  tab.color_at(css(canvas), (x + 148.0) * 3.0, (y + 130.0) * 3.0)
+}
+
+fn point_at(tab: BrowserTab, x: F64, y: F64) {
+  tab.point_at(css(canvas), (x + 148.0) * 3.0, (y + 130.0) * 3.0)
+}
+
+fn drag(tab: BrowserTab, from: (F64, F64), to: (F64, F64)) {
+  point_at(tab, from.0, from.1)
+  tab.pointer_down()
+  point_at(tab, to.0, to.1)
+  tab.pointer_up()
+}
+
+// The first number in one row of the figures.
+fn figure(tab: BrowserTab, title: Str) -> Int {
+  row = tab.texts(css(".figures div", showing: title))[0]
+  (row[title.size..].trim().cut(' ').0).replace(",", "").to_int() else panic("no number in {row}")
+}
+
+fn is_white(color: TestColor) -> Bool { color.r > 170 and color.g > 160 and color.b > 130 }
+
+fn is_copper(color: TestColor) -> Bool { color.r > 150 and color.r > color.g + 45 and color.b < 80 }
+
+fn is_speckled(color: TestColor) -> Bool { 60 < color.r < 140 and color.b > color.r - 15 }
 
 test "a browser without WebGPU is told so" {
   expect open_tab("/").is_visible("This page needs WebGPU.")
 }
 
-test "hens of all three plumages are drawn" {
-  set_time_limit(3m)
+test "ten thousand hens in three plumages are counted and drawn" {
+  set_time_limit(5m)
   tab = open_barn()
-  colors = List.filled_by(32, k => color_at(tab, F64(k) * 6.0 - 96.0, 16.0))
-  expect colors.any(color => color.r > 180 and color.b > 150)
-  expect colors.any(color => color.r > 150 and color.b < 70)
-  expect colors.any(color => color.r < 130 and color.b > 70)
+  expect figure(tab, "Perched") + figure(tab, "On ramps") + figure(tab, "On the floor") == 10_000
+  expect figure(tab, "On ramps") > 500
+
+  draw_a_frame(tab)
+  colors = List.filled_by(40, k => color_at(tab, F64(k) * 5.0 - 100.0, 22.0 + F64(k % 2) * 6.0))
+  expect colors.any(is_white) and colors.any(is_copper) and colors.any(is_speckled)
 }
 
-test "lowering the sun brings out the moon and lights the lanterns" {
-  set_time_limit(3m)
+test "dragging the sun down brings out the moon and the lanterns, and stops the hens" {
+  set_time_limit(5m)
   tab = open_barn()
-  expect color_at(tab, 128.0, -81.0).g > 240
-  expect color_at(tab, -122.5, -76.0).r < 200 and color_at(tab, 47.0, -62.0).r < 180
+  draw_a_frame(tab)
+  expect tab.is_visible("Golden hour") and color_at(tab, 128.0, -83.0).g > 240
+  expect color_at(tab, -122.5, -76.0).r < 200 and color_at(tab, 47.0, -62.0).r < 220
 
-  tab.type("Sun", "1")
-  wait(50ms)
-  expect color_at(tab, 128.0, -81.0).g < 60
+  drag(tab, (128.0, -83.0), (128.0, 15.0))
+  draw_a_frame(tab)
+  expect tab.is_visible("Dark") and color_at(tab, 128.0, -83.0).g < 60
   expect color_at(tab, -122.5, -76.0).r > 220 and color_at(tab, 47.0, -62.0).r > 240
+
+  wait(1s)
+  at_dark = tab.texts(css(".figures"))
+  wait(3s)
+  expect tab.texts(css(".figures")) == at_dark
+
+  tab.click("Morning")
+  wait(12s)
+  expect tab.is_visible("Afternoon") and figure(tab, "On the floor") == 10_000
+}
+
+test "the evening goes on where it was after the GPU is lost" {
+  set_time_limit(5m)
+  tab = open_barn()
+  wait(3s)
+  perched = figure(tab, "Perched")
+  tab.lose_gpu(missing_for: 1s)
+  wait(3s)
+  draw_a_frame(tab)
+  expect figure(tab, "Perched") > perched and color_at(tab, 128.0, -83.0).g > 240
 }

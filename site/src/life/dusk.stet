@@ -13,6 +13,8 @@ const horizon_y: F32 = -12
 
 pub fn sun_position(dusk: F32) -> Vec2 { vec2(sun_x, mix(highest_sun_y, horizon_y, dusk / sunset)) }
 
+pub fn with_sun_at(y: F32) -> F32 { (y - highest_sun_y) / (horizon_y - highest_sun_y) * sunset }
+
 // How likely a perched hen is to let a chance go by, from 0 to 1.
 pub fn drowsiness(dusk: F32) -> F32 { smoothstep(sunset, dark, dusk) }
 

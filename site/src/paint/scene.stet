@@ -5,25 +5,35 @@ import graphics { Frame, RenderPass }
 import shading { Camera2d, Quad, black }
 import ../life/barn { Barn }
 import ../life/layout
-import ./birds
+import ./birds { Figure }
 import ./building
 import ./light { Light, lanterns }
-import ./timber
+import ./timber { Beam }
 
-pub fn draw(canvas: HTMLCanvasElement, barn: Barn, camera: Camera2d, time: F32, dusk: F32) {
+// All that the GPU needs to draw any frame until the barn next changes.
+pub type Scene { beams: gpu.Buffer<Beam>, figures: gpu.Buffer<Figure> }
+
+pub fn Scene.of(barn: Barn) -> Scene {
+  Scene {
+    beams: gpu.Buffer.of(timber.rails(barn) + timber.ramps(barn)),
+    figures: gpu.Buffer.of(birds.figures(barn)),
+  }
+}
+
+pub fn Scene.draw(self, canvas: HTMLCanvasElement, camera: Camera2d, time: F32, dusk: F32) {
   frame = Frame.new(canvas)
   light = Light(time, dusk, camera.size.y / F32(frame.height))
   frame.render_to_screen(black, (edit pass) => {
     pass.camera = camera
     pass.fill(pixel => building.color(pixel.position_2d(), light))
     pass.draw_quads(
-      gpu.Buffer.of(timber.rails(barn) + timber.ramps(barn)),
+      @beams,
       :alpha,
       beam => beam.quad(light),
       (pixel, beam) => beam.color_at(pixel.position_2d(), light),
     )
     pass.draw_quads(
-      gpu.Buffer.of(birds.figures(barn)),
+      @figures,
       :premultiplied,
       figure => figure.quad(time),
       (pixel, figure) => figure.color_at(pixel, light),

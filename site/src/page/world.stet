@@ -1,0 +1,82 @@
+// The one barn that the page shows, and the loop that moves and draws it.
+import browser
+import gpu
+import graphics
+import shading { vec2 }
+import ../life/barn { Barn, tick_seconds, ticks_a_second }
+import ../life/evening
+import ../life/plans
+import ../life/tally { Tally }
+import ../paint/scene { Scene }
+import ./sun
+import ./viewing
+
+// The evening is already this old when the page opens, so that the ramps are busy.
+const head_start_seconds = 20
+
+// A hidden tab gets no frames, and a slow one can't catch up, so a frame counts for this at most.
+const longest_frame_seconds = 0.25
+
+pub var has_gpu: Bool? = none
+pub var tally = Tally {}
+var screen: HTMLCanvasElement? = none
+var barn = opening_barn(Random.below(1_000_000))
+
+fn opening_barn(seed: Int) -> Barn {
+  var opening = Barn { ..Barn(seed), dusk: sun.opening_dusk }
+  plans.build(edit opening, :great_roost)
+  for _ in 0..head_start_seconds * ticks_a_second { evening.tick(edit opening) }
+  opening
+}
+
+pub fn show_on(canvas: HTMLCanvasElement) { @screen = canvas }
+
+// A browser may take its GPU away, as after a long sleep, and then have none for a while.
+task find_gpu {
+  loop {
+    @has_gpu = await gpu.start()
+    if @has_gpu == true {
+      await gpu.lost()
+      @has_gpu = none
+    }
+
+    await sleep(2s)
+  }
+}
+
+task play {
+  run while @has_gpu == true and @screen is some(canvas)
+
+  var scene = Scene.of(@barn)
+  var last_frame = await Window.next_frame(), since_tick: F32 = 0
+  @tally = Tally.of(@barn)
+  loop {
+    now = await Window.next_frame()
+    seconds = F32(min((now - last_frame) / 1000.0, longest_frame_seconds))
+    last_frame = now
+    sun.advance(seconds)
+    viewing.advance(
+      seconds,
+      vec2(F32(max(canvas.client_width, 1)), F32(max(canvas.client_height, 1))),
+    )
+
+    since_tick += seconds
+    if since_tick >= tick_seconds {
+      while since_tick >= tick_seconds {
+        tick()
+        since_tick -= tick_seconds
+      }
+
+      scene = Scene.of(@barn)
+    }
+
+    graphics.resize_to_display(canvas)
+    scene.draw(canvas, viewing.lens.camera(), @barn.time() + since_tick, sun.dusk)
+  }
+}
+
+fn tick() {
+  @barn.dusk = sun.dusk
+  evening.tick(edit @barn)
+  if @barn.ticks % (ticks_a_second / 2) == 0 { @tally = Tally.of(@barn) }
+}
