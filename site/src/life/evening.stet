@@ -1,5 +1,5 @@
 // One tick of the whole barn, in which each hen who isn't busy may do one thing.
-import ../rules/spots
+import ../rules/spots { HenId }
 import ./barn { Barn }
 import ./climbing
 import ./contests
@@ -12,33 +12,47 @@ import ./survey { Survey }
 const ticks_between_surveys = 4
 const ticks_between_fidgets = 24
 
+// A tick of ten thousand hens is too much work for one frame, so it comes in slices.
+pub const slices = 6
+
+pub type Slice = Int where 0 <= it < slices
+
 pub fn tick(edit barn: Barn) {
+  for slice in 0..slices { run_slice(edit barn, slice) }
+}
+
+pub fn run_slice(edit barn: Barn, slice: Slice) {
   // Darkness fixes the tapestry: nobody moves, and nothing is learned or forgotten.
   claim if old barn.dusk >= dusk.dark { identical(barn.flock, old barn.flock) }
 
+  if slice == 0 { begin_tick(edit barn) }
+  if barn.dusk >= dusk.dark { return }
+  for number in slice..spots.most_ramps by slices { stir_ramp(edit barn, number) }
+  for hen in barn.hens.size * slice / slices..barn.hens.size * (slice + 1) / slices {
+    stir_hen(edit barn, hen)
+  }
+}
+
+fn begin_tick(edit barn: Barn) {
   barn.ticks += 1
   time = barn.time()
   barn.falls.retain(fall => time < fall.motion.start + contests.fall_lingers)
-  if barn.dusk < dusk.dark { stir(edit barn) }
 }
 
-fn stir(edit barn: Barn) {
-  for number in 0..spots.most_ramps {
-    if (barn.ticks + number) % ticks_between_surveys == 0 {
-      barn.surveys[number] = Survey.of(barn, number)
-    }
-
-    climbing.tick(edit barn, number)
+fn stir_ramp(edit barn: Barn, number: Int) {
+  if (barn.ticks + number) % ticks_between_surveys == 0 {
+    barn.surveys[number] = Survey.of(barn, number)
   }
 
-  for hen in 0..barn.hens.size {
-    match spots.place_of(barn.flock.spot_of(hen)) {
-      :floor(column, row) => if not barn.is_busy(hen) { milling.act(edit barn, hen, column, row) }
-      :perch(column, tier) => if (barn.ticks + hen) % ticks_between_fidgets == 0
-          and not barn.is_busy(hen) {
-        roosting.act(edit barn, hen, Perch { column, tier })
-      }
-      :ramp(_, _) => {}
-    }
+  climbing.tick(edit barn, number)
+}
+
+fn stir_hen(edit barn: Barn, hen: HenId) {
+  is_her_turn = (barn.ticks + hen) % ticks_between_fidgets == 0
+  match spots.place_of(barn.flock.spot_of(hen)) {
+    :floor(column, row) if not barn.is_busy(hen) => milling.act(edit barn, hen, column, row)
+    :perch(column, tier) if is_her_turn and not barn.is_busy(hen) =>
+      roosting.act(edit barn, hen, Perch { column, tier })
+    else => {}
   }
 }

@@ -17,10 +17,13 @@ const head_start_seconds = 20
 // A hidden tab gets no frames, and a slow one can't catch up, so a frame counts for this at most.
 const longest_frame_seconds = 0.25
 
+const ticks_between_tallies = 4
+
 pub var has_gpu: Bool? = none
 pub var tally = Tally {}
 var screen: HTMLCanvasElement? = none
 var barn = opening_barn(Random.below(1_000_000))
+var slices_done = 0
 
 fn opening_barn(seed: Int) -> Barn {
   var opening = Barn { ..Barn(seed), dusk: sun.opening_dusk }
@@ -60,23 +63,28 @@ task play {
       vec2(F32(max(canvas.client_width, 1)), F32(max(canvas.client_height, 1))),
     )
 
+    // While one tick is on the screen, the next is being worked out.
     since_tick += seconds
-    if since_tick >= tick_seconds {
-      while since_tick >= tick_seconds {
-        tick()
-        since_tick -= tick_seconds
-      }
-
-      scene = Scene.of(@barn)
+    while since_tick >= tick_seconds {
+      work_ahead(evening.slices)
+      @slices_done = 0
+      since_tick -= tick_seconds
+      if since_tick < tick_seconds { scene = Scene.of(@barn) }
     }
 
+    work_ahead(
+      (since_tick / tick_seconds * F32(evening.slices + 1)).to_int_clamped(0, evening.slices)
+    )
     graphics.resize_to_display(canvas)
-    scene.draw(canvas, viewing.lens.camera(), @barn.time() + since_tick, sun.dusk)
+    scene.draw(canvas, viewing.lens.camera(), since_tick, sun.dusk)
   }
 }
 
-fn tick() {
-  @barn.dusk = sun.dusk
-  evening.tick(edit @barn)
-  if @barn.ticks % (ticks_a_second / 2) == 0 { @tally = Tally.of(@barn) }
+fn work_ahead(slices_due: Int) {
+  while @slices_done < slices_due {
+    @barn.dusk = sun.dusk
+    evening.run_slice(edit @barn, @slices_done)
+    if @slices_done == 0 and @barn.ticks % ticks_between_tallies == 0 { @tally = Tally.of(@barn) }
+    @slices_done += 1
+  }
 }

@@ -11,16 +11,19 @@ import ./light { Light, lanterns }
 import ./timber { Beam }
 
 // All that the GPU needs to draw any frame until the barn next changes.
-pub type Scene { beams: gpu.Buffer<Beam>, figures: gpu.Buffer<Figure> }
+pub type Scene { time: F32, beams: gpu.Buffer<Beam>, figures: gpu.Buffer<Figure> }
 
 pub fn Scene.of(barn: Barn) -> Scene {
   Scene {
+    time: barn.time(),
     beams: gpu.Buffer.of(timber.rails(barn) + timber.ramps(barn)),
     figures: gpu.Buffer.of(birds.figures(barn)),
   }
 }
 
-pub fn Scene.draw(self, canvas: HTMLCanvasElement, camera: Camera2d, time: F32, dusk: F32) {
+// `age` is how many seconds have passed since the scene was taken.
+pub fn Scene.draw(self, canvas: HTMLCanvasElement, camera: Camera2d, age: F32, dusk: F32) {
+  time = @time + age
   frame = Frame.new(canvas)
   light = Light(time, dusk, camera.size.y / F32(frame.height))
   frame.render_to_screen(black, (edit pass) => {
