@@ -21,3 +21,7 @@ h1 { margin: 0; font-size: 15px; font-weight: 400; font-style: italic; color: #f
 .sun input { width: 130px; }
 .sun button { width: 7.6em; }
 .hour { width: 6.2em; text-align: right; white-space: nowrap; color: #ffdca6; }
+.hint { margin: 0 8px; padding: 2px 10px; border-radius: 10px; background: var(--glass); font-size: 12px; text-align: center; }
+.toasts { --toasts-inset: auto 1rem 6rem auto; }
+canvas { cursor: crosshair; }
+canvas.panning { cursor: grab; }

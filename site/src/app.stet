@@ -2,10 +2,12 @@
 import browser
 import extra/gestures
 import extra/zoomable/buttons
+import widgets/toasts
 import ./life/tally { Tally }
 import ./page/lens
 import ./page/pointer
 import ./page/toolbar { Toolbar }
+import ./page/tools
 import ./page/viewing
 import ./page/world
 
@@ -15,11 +17,14 @@ view Page() {
       role="img"
       aria-label="An enormous barn at dusk, where ten thousand hens climb ramps to their perches"
       tabindex="0"
+      class.panning={tools.chosen == :look}
       on.mount={world.show_on(element)}
       on.pointerdown={pointer.press(event)}
       on.pointermove={pointer.move(event)}
       on.pointerup={pointer.lift(event)}
       on.pointercancel={pointer.cancel(event)}
+      on.pointerleave={pointer.leave()}
+      on.contextmenu.prevent={}
       on.wheel.prevent={viewing.follow(gestures.wheel(event, always_zooms: true))}
       on.keydown={steer(event)}
     ></canvas>
@@ -38,6 +43,7 @@ view Page() {
       </div>
       <Toolbar/>
     }
+    <toasts.ToastList/>
   </main>
 }
 

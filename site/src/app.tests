@@ -91,6 +91,53 @@ test "dragging the sun down brings out the moon and the lanterns, and stops the 
   expect tab.is_visible("Afternoon") and figure(tab, "On the floor") == 10_000
 }
 
+// The most red in a short line down from a point, which finds a beam that's thinner than a pixel.
+fn most_red_below(tab: BrowserTab, x: F64, y: F64) -> Int {
+  List.filled_by(5, k => color_at(tab, x, y + F64(k) / 3.0).r).max() else 0
+}
+
+test "hens climb a ramp that the viewer draws to the viewer's rails, and fall when they're sawn" {
+  set_time_limit(5m)
+  tab = open_barn()
+  tab.click("Rebuild")
+  tab.click("Bare barn")
+  wait(5s)
+  draw_a_frame(tab)
+  expect tab.has_text(css(".figures"), "0 of 0") and figure(tab, "On the floor") == 10_000
+  (bare_wall, bare_air) = (most_red_below(tab, -50.0, -35.0), most_red_below(tab, -40.0, -17.0))
+
+  tab.click("Rails")
+  drag(tab, (-56.0, -34.0), (-44.0, -34.0))
+  tab.click("Ramp")
+  drag(tab, (-30.0, 5.0), (-50.0, -38.0))
+  draw_a_frame(tab)
+  expect most_red_below(tab, -50.0, -35.0) > bare_wall + 15
+  expect most_red_below(tab, -40.0, -17.0) > bare_air + 40
+
+  wait(30s)
+  draw_a_frame(tab)
+  expect figure(tab, "Perched") > 100
+  on_rails = List.filled_by(12, k => color_at(tab, F64(k) - 55.5, -36.3))
+  expect on_rails.count(color => is_white(color) or is_copper(color) or is_speckled(color)) >= 8
+
+  tab.click("Saw")
+  drag(tab, (-60.0, -32.0), (-40.0, -32.0))
+  drag(tab, (-60.0, -37.0), (-40.0, -37.0))
+  point_at(tab, -40.0, -16.5)
+  tab.pointer_down()
+  tab.pointer_up()
+  wait(1s)
+  expect tab.has_text(css(".figures"), "0 of 0") and figure(tab, "On the floor") == 10_000
+}
+
+test "a ramp that can't be built is explained" {
+  set_time_limit(5m)
+  tab = open_barn()
+  tab.click("Ramp")
+  drag(tab, (-40.0, 10.0), (40.0, 12.0))
+  expect tab.is_visible("A ramp has to rise inside the barn.")
+}
+
 test "the evening goes on where it was after the GPU is lost" {
   set_time_limit(5m)
   tab = open_barn()

@@ -57,19 +57,28 @@ pub fn add_ramp(edit barn: Barn, ramp: Ramp) -> ignorable Bool {
   true
 }
 
-// Cuts away the rails under a stroke, and the whole of any ramp that it touches.
-pub fn saw(edit barn: Barn, stroke: Stroke) {
+pub fn saw_rails(edit barn: Barn, stroke: Stroke) {
   for spot in perches_where(at => stroke.covers(at)) { take_down(edit barn, spot) }
-  for number in 0..spots.most_ramps {
-    ramp = barn.ramps[number] else continue
-    if not (any step in 0..ramp.steps { stroke.covers(ramp.position(step)) }) { continue }
-    for step in 0..ramp.steps { take_down(edit barn, spots.on_ramp(number, step)) }
-    barn.ramps[number] = none
-  }
+}
+
+// Takes down the nearest ramp, and returns false if there's none within reach.
+pub fn remove_ramp_near(edit barn: Barn, at: Vec2, reach: F32) -> Bool {
+  distances = barn.ramps.map(slot => slot?.distance_to(at) else reach)
+  least = distances.min() else reach
+  if least >= reach { return false }
+  remove_ramp(edit barn, distances.find(least) else return false)
+  true
+}
+
+fn remove_ramp(edit barn: Barn, number: Int) {
+  ramp = barn.ramps[number] else return
+  for step in 0..ramp.steps { take_down(edit barn, spots.on_ramp(number, step)) }
+  barn.ramps[number] = none
 }
 
 pub fn clear(edit barn: Barn) {
-  saw(edit barn, Stroke { from: Vec2.zero(), to: Vec2.zero(), radius: 1000 })
+  for spot in perches_where(_ => true) { take_down(edit barn, spot) }
+  for number in 0..spots.most_ramps { remove_ramp(edit barn, number) }
 }
 
 fn take_down(edit barn: Barn, spot: Spot) {

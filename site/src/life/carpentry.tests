@@ -38,12 +38,24 @@ test "a sawn ramp drops its hen to the floor, and makes room for another" {
   ramp = fitted_ramp(vec2(0, 5), vec2(40, -40)) else panic("it should fit")
   for _ in 0..spots.most_ramps { expect add_ramp(edit barn, ramp) }
   expect not add_ramp(edit barn, ramp)
-  expect barn.flock.move(0, spots.on_ramp(3, 50))
+  expect barn.flock.move(0, spots.on_ramp(0, 50))
 
-  saw(edit barn, Stroke { from: ramp.foot, to: ramp.foot, radius: 1 })
+  expect not remove_ramp_near(edit barn, vec2(-10, 5), 3)
+  expect remove_ramp_near(edit barn, ramp.foot, 3)
   expect spots.is_floor(barn.flock.spot_of(0))
   expect barn.hens[0].motion.to == barn.position_of(0)
   expect add_ramp(edit barn, ramp)
+}
+
+test "the saw cuts only the rails under it, and drops their hens to the floor" {
+  var barn = Barn(1, hen_count: 2)
+  (from, to) = (layout.perch_position(20, 5), layout.perch_position(29, 5))
+  lay_rails(edit barn, Stroke { from, to, radius: 0.7 })
+  expect barn.go(0, 5 * spots.columns + 20) and barn.go(1, 5 * spots.columns + 29)
+
+  saw_rails(edit barn, Stroke { from, to: from, radius: 2.5 })
+  expect perch_count(barn) == 7
+  expect barn.flock.roost.spot_of.map(spots.is_floor) == [true, false]
 }
 
 test "every plan but the bare one has perches for most of the flock, and not for all" {

@@ -2,33 +2,65 @@
 import shading { Vec2, vec2 }
 import extra/gestures
 import ../life/dusk
+import ../paint/marks { Mark }
 import ./sun
+import ./tools
 import ./viewing
 
-const sun_grip: F32 = 11
+const sun_reach: F32 = 11
+
+// What a press has taken hold of. A tool's points are in the barn's units.
+type Grip = nothing | the_view | the_sun | tool(start: Vec2, latest: Vec2)
 
 var pointers = gestures.Pointers.new()
-var is_holding_sun = false
+var grip = Grip.nothing
+var hovering: Vec2? = none
 
-fn point_of(event: PointerEvent) -> Vec2 {
-  viewing.lens.point_under(vec2(F32(event.x), F32(event.y)))
-}
+fn pixel_of(event: PointerEvent) -> Vec2 { vec2(F32(event.x), F32(event.y)) }
 
+// A second finger or another button always moves the view, whichever tool is chosen.
 pub fn press(event: PointerEvent) {
   @pointers.press(event)
   viewing.hold_still()
-  @is_holding_sun = (point_of(event) - dusk.sun_position(sun.dusk)).length() < sun_grip
-}
-
-pub fn move(event: PointerEvent) {
-  motion = @pointers.move(event) else return
-  if @is_holding_sun {
-    sun.move_to(dusk.with_sun_at(point_of(event).y))
+  at = viewing.lens.point_under(pixel_of(event))
+  @grip = if @pointers.count() > 1 or event.button != 0 {
+    :the_view
+  } else if (at - dusk.sun_position(sun.dusk)).length() < sun_reach {
+    :the_sun
   } else {
-    viewing.follow(motion)
+    :tool(at, at)
   }
 }
 
-pub fn lift(event: PointerEvent) { @pointers.lift(event) }
+pub fn move(event: PointerEvent) {
+  @hovering = pixel_of(event)
+  motion = @pointers.move(event) else return
+  at = viewing.lens.point_under(pixel_of(event))
+  match @grip {
+    :the_sun => sun.move_to(dusk.with_sun_at(at.y))
+    :tool(start, latest) if tools.chosen != :look => {
+      tools.drag(latest, at)
+      @grip = :tool(start, at)
+    }
+    else => viewing.follow(motion)
+  }
+}
 
-pub fn cancel(event: PointerEvent) { @pointers.cancel(event) }
+pub fn lift(event: PointerEvent) {
+  is_tap = @pointers.lift(event)
+  if replace(edit @grip, :nothing) is :tool(start, latest) {
+    if is_tap { tools.tap(start) } else { tools.finish_drag(start, latest) }
+  }
+}
+
+pub fn cancel(event: PointerEvent) {
+  @pointers.cancel(event)
+  @grip = :nothing
+}
+
+pub fn leave() { @hovering = none }
+
+pub fn preview() -> Mark? {
+  at = viewing.lens.point_under(try @hovering)
+  tools.preview(at, if @grip is :tool(start, _) { start } else { none })
+}

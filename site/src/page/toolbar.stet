@@ -1,12 +1,45 @@
 // The controls along the bottom of the window.
 import icons { Icon }
+import widgets/menus
 import ../life/dusk
+import ../life/plans { Plan }
 import ./sun
+import ./tools { Tool }
+import ./world
 
 pub view Toolbar() {
   <footer class="toolbar">
-    <div class="bar"><SunControls/></div>
+    <p class="hint">{tools.chosen.hint}</p>
+    <div class="bar">
+      <div class="segmented" role="group" aria-label="Tools">
+        for tool in Tool.all {
+          <button aria-pressed={tools.chosen == tool} on.click={tools.choose(tool)}>
+            <ToolIcon tool={tool}/>{tool.title}
+          </button>
+        }
+      </div>
+      <PlanMenu/>
+      <SunControls/>
+    </div>
   </footer>
+}
+
+view ToolIcon(tool: Tool) {
+  match tool {
+    :look => <Icon name={icons.hand}/>
+    :rails => <Icon name={icons.menu}/>
+    :ramp => <Icon name={icons.triangle_right}/>
+    :saw => <Icon name={icons.axe}/>
+  }
+}
+
+view PlanMenu() {
+  <menus.Menu>
+    view label() { <Icon name={icons.warehouse}/>"Rebuild" }
+    for plan in Plan.all {
+      <menus.MenuItem on.click={world.rebuild(plan)}>{plan.title}</menus.MenuItem>
+    }
+  </menus.Menu>
 }
 
 view SunControls() {

@@ -2,12 +2,15 @@
 import browser
 import gpu
 import graphics
-import shading { vec2 }
+import shading { Vec2, vec2 }
 import ../life/barn { Barn, tick_seconds, ticks_a_second }
+import ../life/carpentry { Stroke }
 import ../life/evening
-import ../life/plans
+import ../life/plans { Plan }
+import ../life/ramp { Ramp }
 import ../life/tally { Tally }
 import ../paint/scene { Scene }
+import ./pointer
 import ./sun
 import ./viewing
 
@@ -33,6 +36,18 @@ fn opening_barn(seed: Int) -> Barn {
 }
 
 pub fn show_on(canvas: HTMLCanvasElement) { @screen = canvas }
+
+pub fn lay_rails(stroke: Stroke) { carpentry.lay_rails(edit @barn, stroke) }
+
+pub fn saw_rails(stroke: Stroke) { carpentry.saw_rails(edit @barn, stroke) }
+
+pub fn add_ramp(ramp: Ramp) -> Bool { carpentry.add_ramp(edit @barn, ramp) }
+
+pub fn remove_ramp(at: Vec2, reach: F32) -> Bool {
+  carpentry.remove_ramp_near(edit @barn, at, reach)
+}
+
+pub fn rebuild(plan: Plan) { plans.build(edit @barn, plan) }
 
 // A browser may take its GPU away, as after a long sleep, and then have none for a while.
 task find_gpu {
@@ -75,8 +90,9 @@ task play {
     work_ahead(
       (since_tick / tick_seconds * F32(evening.slices + 1)).to_int_clamped(0, evening.slices)
     )
+    marks = [pointer.preview()].filter_map(mark => mark)
     graphics.resize_to_display(canvas)
-    scene.draw(canvas, viewing.lens.camera(), since_tick, sun.dusk)
+    scene.draw(canvas, viewing.lens.camera(), marks, since_tick, sun.dusk)
   }
 }
 

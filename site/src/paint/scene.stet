@@ -8,6 +8,7 @@ import ../life/layout
 import ./birds { Figure }
 import ./building
 import ./light { Light, lanterns }
+import ./marks { Mark }
 import ./timber { Beam }
 
 // All that the GPU needs to draw any frame until the barn next changes.
@@ -22,7 +23,14 @@ pub fn Scene.of(barn: Barn) -> Scene {
 }
 
 // `age` is how many seconds have passed since the scene was taken.
-pub fn Scene.draw(self, canvas: HTMLCanvasElement, camera: Camera2d, age: F32, dusk: F32) {
+pub fn Scene.draw(
+  self,
+  canvas: HTMLCanvasElement,
+  camera: Camera2d,
+  marks: [Mark],
+  age: F32,
+  dusk: F32,
+) {
   time = @time + age
   frame = Frame.new(canvas)
   light = Light(time, dusk, camera.size.y / F32(frame.height))
@@ -42,6 +50,12 @@ pub fn Scene.draw(self, canvas: HTMLCanvasElement, camera: Camera2d, age: F32, d
       (pixel, figure) => figure.color_at(pixel, light),
     )
     draw_air(edit pass, light)
+    pass.draw_quads(
+      gpu.Buffer.of(marks),
+      :alpha,
+      mark => mark.quad(light.pixel),
+      (pixel, mark) => mark.color_at(pixel.position_2d(), light.pixel),
+    )
   })
 }
 
