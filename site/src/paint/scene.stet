@@ -7,18 +7,32 @@ import ../life/barn { Barn }
 import ../life/layout
 import ./birds { Figure }
 import ./building
+import ./falls { Feather, Streak }
 import ./light { Light, lanterns }
 import ./marks { Mark }
 import ./timber { Beam }
 
-// All that the GPU needs to draw any frame until the barn next changes.
-pub type Scene { time: F32, beams: gpu.Buffer<Beam>, figures: gpu.Buffer<Figure> }
+// All that the GPU needs to draw any frame until the barn's next tick.
+pub type Scene {
+  time: F32,
+  rails: gpu.Buffer<Beam>,
+  sitting: gpu.Buffer<Figure>,
+  ramps: gpu.Buffer<Beam>,
+  streaks: gpu.Buffer<Streak>,
+  moving: gpu.Buffer<Figure>,
+  feathers: gpu.Buffer<Feather>,
+}
 
 pub fn Scene.of(barn: Barn) -> Scene {
+  (sitting, moving) = birds.figures(barn)
   Scene {
     time: barn.time(),
-    beams: gpu.Buffer.of(timber.rails(barn) + timber.ramps(barn)),
-    figures: gpu.Buffer.of(birds.figures(barn)),
+    rails: gpu.Buffer.of(timber.rails(barn)),
+    sitting: gpu.Buffer.of(sitting),
+    ramps: gpu.Buffer.of(timber.ramps(barn)),
+    streaks: gpu.Buffer.of(barn.falls.flat_map(falls.streaks)),
+    moving: gpu.Buffer.of(moving),
+    feathers: gpu.Buffer.of(barn.falls.flat_map(falls.shed)),
   }
 }
 
@@ -31,32 +45,52 @@ pub fn Scene.draw(
   age: F32,
   dusk: F32,
 ) {
-  time = @time + age
   frame = Frame.new(canvas)
-  light = Light(time, dusk, camera.size.y / F32(frame.height))
+  light = Light(@time + age, dusk, camera.size.y / F32(frame.height))
   frame.render_to_screen(black, (edit pass) => {
     pass.camera = camera
     pass.fill(pixel => building.color(pixel.position_2d(), light))
-    pass.draw_quads(
-      @beams,
-      :alpha,
-      beam => beam.quad(light),
-      (pixel, beam) => beam.color_at(pixel.position_2d(), light),
-    )
-    pass.draw_quads(
-      @figures,
-      :premultiplied,
-      figure => figure.quad(time),
-      (pixel, figure) => figure.color_at(pixel, light),
-    )
+    draw_beams(edit pass, @rails, light)
+    draw_hens(edit pass, @sitting, light)
+    draw_beams(edit pass, @ramps, light)
+    draw_hens(edit pass, @moving, light)
+    @draw_falls(edit pass, light)
     draw_air(edit pass, light)
-    pass.draw_quads(
-      gpu.Buffer.of(marks),
-      :alpha,
-      mark => mark.quad(light.pixel),
-      (pixel, mark) => mark.color_at(pixel.position_2d(), light.pixel),
-    )
+    draw_marks(edit pass, marks, light)
   })
+}
+
+fn draw_beams(edit pass: RenderPass, beams: gpu.Buffer<Beam>, light: Light) {
+  pass.draw_quads(
+    beams,
+    :alpha,
+    beam => beam.quad(light),
+    (pixel, beam) => beam.color_at(pixel.position_2d(), light),
+  )
+}
+
+fn draw_hens(edit pass: RenderPass, figures: gpu.Buffer<Figure>, light: Light) {
+  pass.draw_quads(
+    figures,
+    :premultiplied,
+    figure => figure.quad(light.time),
+    (pixel, figure) => figure.color_at(pixel, light),
+  )
+}
+
+fn Scene.draw_falls(self, edit pass: RenderPass, light: Light) {
+  pass.draw_quads(
+    @streaks,
+    :premultiplied,
+    streak => streak.quad(light),
+    (pixel, streak) => streak.color_at(pixel.position_2d(), light),
+  )
+  pass.draw_quads(
+    @feathers,
+    :alpha,
+    feather => feather.quad(light.time),
+    (pixel, feather) => feather.color_at(pixel.uv, light),
+  )
 }
 
 // The lanterns, and the dust that shows where the sun comes in.
@@ -69,6 +103,15 @@ fn draw_air(edit pass: RenderPass, light: Light) {
   )
   pass.fill_with_alpha(:add, pixel => {
     at = pixel.position_2d()
-    light.shafts(at).with_alpha(if layout.outside_barn(at) < 0 and at.y < 0 { 0.075 } else { 0 })
+    light.shafts(at).with_alpha(if layout.outside_barn(at) < 0 and at.y < 0 { 0.06 } else { 0 })
   })
+}
+
+fn draw_marks(edit pass: RenderPass, marks: [Mark], light: Light) {
+  pass.draw_quads(
+    gpu.Buffer.of(marks),
+    :alpha,
+    mark => mark.quad(light.pixel),
+    (pixel, mark) => mark.color_at(pixel.position_2d(), light.pixel),
+  )
 }
