@@ -52,7 +52,7 @@ fn is_white(color: TestColor) -> Bool { color.r > 170 and color.g > 160 and colo
 
 fn is_copper(color: TestColor) -> Bool { color.r > 150 and color.r > color.g + 45 and color.b < 80 }
 
-fn is_speckled(color: TestColor) -> Bool { 60 < color.r < 140 and color.b > color.r - 15 }
+fn is_speckled(color: TestColor) -> Bool { color.r < 120 and color.b > color.r + 10 }
 
 test "a browser without WebGPU is told so" {
   expect open_tab("/").is_visible("This page needs WebGPU.")

@@ -35,11 +35,13 @@ pub fn Barn.new(seed: Int, hen_count: Int = spots.flock_size) -> Barn {
   rng.shuffle(edit places)
   places.truncate(hen_count)
 
-  hens = List.filled_by(hen_count, id => {
-    :floor(column, row) = spots.place_of(places[id]) else panic("a hen began off the floor")
-    Hen(id, layout.floor_position(column, row), seed)
+  positions = places.map(spot => {
+    :floor(column, row) = spots.place_of(spot) else panic("a hen began off the floor")
+    layout.floor_position(column, row)
   })
 
+  plumages = hen.plumages(positions, seed)
+  hens = List.filled_by(hen_count, id => Hen(id, positions[id], plumages[id]))
   Barn { flock: Flock(places), hens, rng }
 }
 
@@ -79,6 +81,12 @@ pub fn Barn.go(
   if not @flock.move(hen, to) { return false }
   @catch_up(hen, walk_seconds: walk_seconds)
   true
+}
+
+pub fn Barn.trade(edit self, one: HenId, other: HenId, walk_seconds: F32) {
+  @flock.trade(one, other)
+  @catch_up(one, walk_seconds: walk_seconds)
+  @catch_up(other, walk_seconds: walk_seconds)
 }
 
 // Sends a hen's body after the spot that the rules have just given her. She walks if it's near.

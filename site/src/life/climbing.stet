@@ -5,6 +5,9 @@ import ./comfort
 import ./contests
 import ./perch { Perch, longest_shuffle }
 
+// A hen who is cross would sooner fight than wait for more than this many to shuffle along.
+const impatient_shuffle = 3
+
 // Returns false if the first steps are all taken.
 pub fn board(edit barn: Barn, hen: HenId, number: Int) -> ignorable Bool {
   ramp = barn.ramps[number] else return false
@@ -30,7 +33,7 @@ fn act(edit barn: Barn, hen: HenId, number: Int, step: Int, hens_ahead: Int) {
   if not barn.is_sleepy(hen) { return fly_down(edit barn, hen) }
   match barn.hens[hen].mood {
     :calm => follow_the_file(edit barn, hen, number, step, hens_ahead)
-    :ambitious(y) => if barn.position_of(hen).y > y and step < barn.ramp(number).steps - 1 {
+    :ambitious => if step + 1 + barn.hens[hen].modesty * 2 < barn.ramp(number).steps {
       climb(edit barn, hen, number, step)
     } else {
       insist(edit barn, hen, number, step)
@@ -45,7 +48,11 @@ fn follow_the_file(edit barn: Barn, hen: HenId, number: Int, step: Int, hens_ahe
   }
 
   is_high_enough = barn.surveys[number].room_from(step + 1 + barn.hens[hen].modesty) <= hens_ahead
-  if is_high_enough and step_off(edit barn, hen, Perch.near(barn.position_of(hen))) { return }
+  if is_high_enough
+      and step_off(edit barn, hen, Perch.near(barn.position_of(hen)), longest_shuffle) {
+    return
+  }
+
   if barn.surveys[number].room_from(step + 1) > hens_ahead {
     climb(edit barn, hen, number, step)
   } else if barn.surveys[number].room_from(0) > barn.surveys[number].room_from(step) {
@@ -59,7 +66,7 @@ fn follow_the_file(edit barn: Barn, hen: HenId, number: Int, step: Int, hens_ahe
 // lower before she tries again.
 fn insist(edit barn: Barn, hen: HenId, number: Int, step: Int) {
   around = Perch.near(barn.position_of(hen))
-  if step_off(edit barn, hen, around) { return }
+  if step_off(edit barn, hen, around, impatient_shuffle) { return }
   if barn.hens[hen].motion.gait != :lunge and contests.pick_fight(edit barn, hen, around) { return }
   barn.hens[hen].give_way()
   descend(edit barn, hen, number, step)
@@ -88,8 +95,8 @@ pub fn fly_down(edit barn: Barn, hen: HenId) {
 }
 
 // Returns false if she sees no room on the rails nearby.
-pub fn step_off(edit barn: Barn, hen: HenId, around: Perch) -> Bool {
-  opening = comfort.best_opening(edit barn, hen, around, longest_shuffle) else return false
+pub fn step_off(edit barn: Barn, hen: HenId, around: Perch, shuffle: Int) -> Bool {
+  opening = comfort.best_opening(edit barn, hen, around, shuffle) else return false
   opening.perch.squeeze_in(edit barn, hen, opening.gap)
   barn.hens[hen].mood = :calm
   true

@@ -25,7 +25,7 @@ test "a displaced hen tumbles to a ramp lower down, and her neighbors flinch in 
 
 test "one ambitious hen starts a ripple, which ends with one hen on the floor" {
   var barn = full_roost()
-  barn.hens[0].mood = :ambitious(-100)
+  barn.hens[0].mood = :ambitious
   run_for(edit barn, 25)
   expect barn.longest_ripple >= 3
   expect barn.flock.roost.spot_of.count(spots.is_floor) == 1

@@ -5,7 +5,7 @@ pub const sunset: F32 = 0.8
 pub const dark: F32 = 1
 
 // Left alone, the sun takes this long to bring the dark.
-pub const evening_seconds: F32 = 190
+pub const evening_seconds: F32 = 215
 
 const sun_x: F32 = 128
 const highest_sun_y: F32 = -104

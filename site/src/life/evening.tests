@@ -1,5 +1,7 @@
 import shading { vec2 }
 import ./helpers { add_rail, add_ramp, barn_at_bedtime, count_on_tier, run_for }
+import ./plans
+import ./tally { Tally }
 
 test "hens file up a ramp, and fill the high rail before the low one" {
   var barn = barn_at_bedtime(40)
@@ -32,4 +34,22 @@ test "nobody goes to bed in the afternoon" {
   add_ramp(edit barn, vec2(-10, 5), vec2(5, -20))
   run_for(edit barn, 20)
   expect barn.flock.roost.spot_of.all(spots.is_floor)
+}
+
+test "a whole evening seats nine hens in ten, mostly beside friends, and then holds still" {
+  set_time_limit(3m)
+  var barn = Barn(7)
+  plans.build(edit barn, :great_roost)
+  for second in 0..=200 {
+    barn.dusk = 0.1 + F32(second) / dusk.evening_seconds
+    run_for(edit barn, 1)
+  }
+
+  tally = Tally.of(barn)
+  expect tally.perched > 9000 and tally.beside_friend > 6000
+  expect tally.contests > 1000 and tally.longest_ripple >= 8
+
+  at_dark = barn.flock
+  run_for(edit barn, 5)
+  expect barn.flock == at_dark and barn.falls.is_empty()
 }

@@ -5,9 +5,9 @@ import ./motion { Motion }
 
 pub type Plumage = speckled | copper | white
 
-// An ambitious hen climbs past the empty perches to fight for one at the height `y`. A displaced
+// An ambitious hen climbs past the empty perches to fight for one near the top. A displaced
 // hen has just lost hers, as the latest of so many in a ripple.
-pub type Mood = calm | ambitious(y: F32) | displaced(ripple: Int)
+pub type Mood = calm | ambitious | displaced(ripple: Int)
 
 pub data Hen {
   plumage: Plumage,
@@ -21,9 +21,9 @@ pub data Hen {
   queue: Int? = none,     // The ramp that she's making for.
 }
 
-pub fn Hen.new(id: HenId, at: Vec2, seed: Int) -> Hen {
+pub fn Hen.new(id: HenId, at: Vec2, plumage: Plumage) -> Hen {
   Hen {
-    plumage: plumage_at(at, id, seed),
+    plumage,
     pluck: random(id + 60_000),
     bedtime: 0.06 + at.y * 0.009 + random(id + 40_000) * 0.08,
     modesty: (random(id + 50_000).powi(2) * 16).to_int_clamped(0, 16),
@@ -39,7 +39,7 @@ pub fn Hen.strength(self) -> F32 {
 
 // She gives up on the height that she wanted, but is as cross as if she had lost a perch there.
 pub fn Hen.give_way(edit self) {
-  if @mood is :ambitious(_) { @mood = :displaced(0) }
+  if @mood is :ambitious { @mood = :displaced(0) }
 }
 
 pub fn Hen.face(edit self, toward: Vec2) {
@@ -47,9 +47,26 @@ pub fn Hen.face(edit self, toward: Vec2) {
   if across.abs() > 0.3 { @facing = sign(across) }
 }
 
-// Hens have spent the day in drifts of their own kind, with a few strays in each.
-fn plumage_at(at: Vec2, id: HenId, seed: Int) -> Plumage {
-  if random(id + 30_000) < 0.05 { return Plumage.all[id % 3] }
-  drift = at * vec2(0.045, 0.11) + F32(seed % 100) * 7.3
-  Plumage.all.max_by(plumage => noise(drift + F32(Int(plumage)) * 31.7)) else :copper
+// A third of the hens have each plumage. They've spent the day in drifts of their own kind, with a
+// few strays in each.
+pub fn plumages(positions: [Vec2], seed: Int) -> List<Plumage> {
+  var ids = List.filled_by(positions.size, id => id)
+  var chosen = List.filled(positions.size, Plumage.white)
+  for round, plumage in [Plumage.speckled, Plumage.copper] {
+    offset = F32(seed % 100) * 7.3 + F32(round) * 31.7
+    ids.sort_by(id => if random(id * 2 + round) < 0.04 {
+      random(id + 30_000)
+    } else {
+      noise(positions[id] * vec2(0.05, 0.1) + offset)
+    })
+
+    for _ in 0..positions.size / 3 { chosen[ids.pop() else break] = plumage }
+  }
+
+  chosen
+}
+
+test "there are as many hens of each plumage" {
+  chosen = plumages(List.filled_by(300, k => vec2(F32(k), 10)), each(0..5))
+  expect Plumage.all.all(plumage => chosen.count(hers => hers == plumage) == 100)
 }

@@ -17,14 +17,18 @@ const ticks_between_choices = 16
 // From this near the back wall, she can hop straight up to the lowest rails.
 const hopping_rows = 10
 
-// This share of the hens who board a ramp mean to fight for a perch high up.
-const ambitious_share = 0.02
+// Each time that she thinks, a plucky hen may resolve to fight for a high perch. That's likelier
+// when there's no other way to get one.
+const ambition = 0.004
+const ambition_when_full = 0.02
 
 pub fn act(edit barn: Barn, hen: HenId, column: Int, row: Int) {
+  // A ripple ends when it reaches the floor.
+  if barn.hens[hen].mood is :displaced(_) { barn.hens[hen].mood = :calm }
   if not barn.is_sleepy(hen) { return potter(edit barn, hen, column, row) }
   if (barn.ticks + hen) % ticks_between_choices < 2 {
-    barn.hens[hen].queue = chosen_ramp(barn, hen)
-    if row < hopping_rows and climbing.step_off(edit barn, hen, Perch { column, tier: 0 }) {
+    think(edit barn, hen)
+    if row < hopping_rows and climbing.step_off(edit barn, hen, Perch { column, tier: 0 }, 0) {
       return
     }
   }
@@ -32,47 +36,51 @@ pub fn act(edit barn: Barn, hen: HenId, column: Int, row: Int) {
   number = barn.hens[hen].queue else return potter(edit barn, hen, column, row)
   ramp = barn.ramps[number] else return
   is_near = (ramp.foot - barn.hens[hen].motion.to).length() < survey.boarding_distance
-  if is_near and climbing.board(edit barn, hen, number) {
-    is_ambitious = barn.rng.chance(ambitious_share * F64(2 * barn.hens[hen].pluck))
-    barn.hens[hen].mood = if is_ambitious {
-      :ambitious(ramp.top.y * F32(barn.rng.between(75, 100)) / 100)
-    } else {
-      :calm
-    }
-  } else {
-    walk_toward(edit barn, hen, column, row, ramp.foot)
-  }
+  if is_near and climbing.board(edit barn, hen, number) { return }
+  walk_toward(edit barn, hen, column, row, ramp.foot)
 }
 
-// The nearest ramp that's worth climbing, as she judges it. A ramp with room high up seems nearer.
+fn think(edit barn: Barn, hen: HenId) {
+  barn.hens[hen].queue = chosen_ramp(barn, hen)
+  odds = if barn.hens[hen].queue is none { ambition_when_full } else { ambition }
+  if barn.rng.chance(odds * F64(barn.hens[hen].pluck)) { barn.hens[hen].mood = :ambitious }
+}
+
+// A ramp seems nearer if it has room high up or hens of her own kind on it. The later it gets, the
+// more she minds a long queue.
 fn chosen_ramp(barn: Barn, hen: HenId) -> Int? {
   var chosen: Int? = none, least_effort: F32 = 10_000
   for number, slot in barn.ramps {
     ramp = slot else continue
-    prospect = barn.surveys[number].prospect else continue
-    distance = (ramp.foot - barn.hens[hen].motion.to).length()
-    effort = distance + prospect * 0.4 + random(hen * 64 + number) * 6
+    seen = barn.surveys[number]
+    prospect =
+      (if barn.hens[hen].mood == :ambitious { ramp.top.y } else { seen.prospect }) else continue
+    effort = (ramp.foot - barn.hens[hen].motion.to).length()
+      + prospect * 0.25
+      + F32(seen.crowd) * (0.05 + barn.dusk * barn.dusk * 0.2)
+      - seen.share_of(barn.hens[hen].plumage) * 32
+      + random(hen * spots.most_ramps + number) * 8
     if ramp.is_grounded() and effort < least_effort { (chosen, least_effort) = (number, effort) }
   }
 
   chosen
 }
 
-// One step toward a point, or to one side if someone is in the way.
+// One step toward a point. If someone is in the way, she steps to one side or pushes past.
 pub fn walk_toward(edit barn: Barn, hen: HenId, column: Int, row: Int, goal: Vec2) {
   (across, down) = (layout.column_at(goal) - column, layout.row_at(goal) - row)
-  is_mostly_across = barn.rng.below(across.abs() + down.abs() + 1) < across.abs()
-  (ahead_x, ahead_y) = if is_mostly_across {
-    (across.clamp(-1, 1), 0)
-  } else {
-    (0, down.clamp(-1, 1))
-  }
-
+  is_sideways = barn.rng.below(across.abs() + down.abs() + 1) < across.abs()
+  (ahead_x, ahead_y) = if is_sideways { (across.clamp(-1, 1), 0) } else { (0, down.clamp(-1, 1)) }
   side = barn.rng.below(2) * 2 - 1
   for swerve in [0, side, -side] {
     spot = spots.on_floor(column + ahead_x + ahead_y * swerve, row + ahead_y + ahead_x * swerve)
       else continue
     if barn.go(hen, spot, stride_seconds) { return }
+  }
+
+  blocker = barn.flock.hen_at(spots.on_floor(column + ahead_x, row + ahead_y)) else return
+  if barn.hens[blocker].queue != barn.hens[hen].queue and not barn.is_busy(blocker) {
+    barn.trade(hen, blocker, stride_seconds)
   }
 }
 

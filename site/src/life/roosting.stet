@@ -34,9 +34,9 @@ fn greet(edit barn: Barn, hen: HenId, neighbor: HenId) -> Bool {
   }
 
   (friendly, quarrelsome) = if barn.are_alike(hen, neighbor) {
-    (0.12, 0.0002)
+    (0.12, 0.0006)
   } else {
-    (0.004, 0.003)
+    (0.004, 0.008)
   }
 
   if barn.rng.chance(friendly) {
@@ -81,9 +81,7 @@ fn trade(edit barn: Barn, hen: HenId, perch: Perch) -> Bool {
     if other == hen or barn.is_busy(other) { continue }
     if comfort_at(barn, hen, wanted) <= now + inertia { continue }
     if comfort_at(barn, other, perch) < comfort_at(barn, other, wanted) - inertia { continue }
-    barn.flock.trade(hen, other)
-    barn.catch_up(hen, walk_seconds: 0.5)
-    barn.catch_up(other, walk_seconds: 0.5)
+    barn.trade(hen, other, 0.5)
     return true
   }
 

@@ -1,6 +1,9 @@
 // What the hens can tell about a ramp by looking up it.
+import shading { Vec2 }
 import ../rules/spots
 import ./barn { Barn }
+import ./hen { Plumage }
+import ./layout
 import ./perch { Perch }
 import ./ramp { Ramp }
 
@@ -10,10 +13,19 @@ pub const boarding_distance: F32 = 4
 // A few stray perches don't make a ramp look any better from the floor.
 const room_worth_noticing = 14
 
+const tail_length = 40
+
 // `room` has, for each step, the empty perches that can be reached from there or higher. `prospect`
 // is the y of the highest fair share of them, or none if the hens on the ramp will fill them all.
-// `turnoff` leads to better perches than the ramp's own.
-pub data Survey { room: List<Int> = [], prospect: F32? = none, turnoff: Turnoff? = none }
+// `turnoff` leads to better perches than the ramp's own. `crowd` counts the hens around its foot,
+// and `tail` counts each plumage among those who have just gone up.
+pub data Survey {
+  room: List<Int> = [],
+  prospect: F32? = none,
+  turnoff: Turnoff? = none,
+  crowd: Int = 0,
+  tail: List<Int> = [0, 0, 0],
+}
 
 pub data Turnoff { step: Int, ramp: Int }
 
@@ -29,9 +41,36 @@ pub fn Survey.of(barn: Barn, number: Int) -> Survey {
     prospect = barn.surveys[turn.ramp].prospect
   }
 
-  first = spots.on_ramp(number, 0)
-  climbers = barn.flock.roost.occupant[first..first + ramp.steps].count(hen => hen is not none)
-  Survey { prospect: if room[0] > climbers { prospect } else { none }, room, turnoff }
+  climbers = List
+    .filled_by(ramp.steps, step => barn.flock.hen_at(spots.on_ramp(number, step)))
+    .filter_map(hen => hen)
+  tail = Plumage.all.map(
+    plumage => climbers[..min(climbers.size, tail_length)].count(
+      hen => barn.hens[hen].plumage == plumage
+    )
+  )
+  Survey {
+    prospect: if room[0] > climbers.size { prospect } else { none },
+    room,
+    turnoff,
+    crowd: crowd_at(barn, ramp.foot),
+    tail,
+  }
+}
+
+// From 0 to 1.
+pub fn Survey.share_of(self, plumage: Plumage) -> F32 { F32(@tail[Int(plumage)]) / tail_length }
+
+fn crowd_at(barn: Barn, foot: Vec2) -> Int {
+  (column, row) = (layout.column_at(foot), layout.row_at(foot))
+  var crowd = 0
+  for down in -8..24 {
+    for across in -9..=9 {
+      if barn.flock.hen_at(spots.on_floor(column + across, row + down)) is not none { crowd += 1 }
+    }
+  }
+
+  crowd
 }
 
 fn room_beside(barn: Barn, ramp: Ramp) -> List<Int> {

@@ -21,7 +21,7 @@ pub fn streaks(fall: Fall) -> List<Streak> {
       from: fall.motion.point(start) - vec2(0, 0.6),
       to: fall.motion.point(end) - vec2(0, 0.6),
       drawn_at: fall.motion.start + fall.motion.seconds * end,
-      heat: saturate(F32(fall.ripple - 1) / 7),
+      heat: saturate(F32(fall.ripple - 1) / 5),
     }
   })
 }
@@ -34,7 +34,7 @@ pub fn Streak.color_at(self, at: Vec2, light: Light) -> Rgba {
   strength = smoothstep(-0.1, 0, age) * smoothstep(2.4, 0, age)
     * mix(0.3, 1, smoothstep(0.04, 0.14, light.pixel))
   distance = stroke(at, @from, @to, 0) / light.pixel
-  core = rgb(1, 0.85, 0.4).mix(rgb(1, 0.3, 0.16), @heat) * 1.3 * smoothstep(1.6, 0.4, distance)
+  core = rgb(1.2, 0.72, 0.14).mix(rgb(1.3, 0.16, 0.12), @heat) * smoothstep(1.6, 0.4, distance)
   core.with_alpha(smoothstep(3, 1, distance) * 0.7) * strength
 }
 

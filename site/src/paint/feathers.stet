@@ -15,7 +15,7 @@ pub data Coat { plumage: Plumage, quirk: F32 }
 
 pub fn Coat.color(self) -> Rgb {
   match @plumage {
-    :speckled => rgb(0.035, 0.042, 0.06).mix(rgb(0.085, 0.095, 0.12), @quirk)
+    :speckled => rgb(0.018, 0.032, 0.065).mix(rgb(0.045, 0.075, 0.13), @quirk)
     :copper => rgb(0.46, 0.1, 0.018).mix(rgb(0.72, 0.24, 0.04), @quirk)
     :white => rgb(0.8, 0.7, 0.54).mix(rgb(0.92, 0.9, 0.85), @quirk)
   }
@@ -90,8 +90,8 @@ fn markings(at: Vec2, coat: Coat, pixel: F32) -> Rgb {
   match coat.plumage {
     :speckled => {
       cell = (at.rotate(direction(0.6)) * 6.5 + coat.quirk * 9).map(fract)
-      spot = coverage((disc(cell, vec2(0.5, 0.5), 0.2 + grain * 0.14)) / 6.5, pixel)
-      base.mix(rgb(0.8, 0.8, 0.78), mix(0.05 + coat.quirk * 0.12, spot, nearness))
+      spot = coverage((disc(cell, vec2(0.5, 0.5), 0.17 + grain * 0.2)) / 6.5, pixel)
+      base.mix(rgb(0.66, 0.76, 0.86), mix(0.03 + coat.quirk.powi(3) * 0.2, spot, nearness))
     }
     :copper => {
       hackles = base.mix(

@@ -21,21 +21,21 @@ const afternoon = Hour {
 
 const golden = Hour {
   sunshine: rgb(1.05, 0.56, 0.18),
-  ambient: rgb(0.68, 0.58, 0.5),
+  ambient: rgb(0.72, 0.64, 0.58),
   zenith: rgb(0.09, 0.17, 0.4),
   horizon: rgb(1.1, 0.52, 0.16),
 }
 
 const sunset = Hour {
   sunshine: rgb(0.8, 0.2, 0.08),
-  ambient: rgb(0.46, 0.37, 0.43),
+  ambient: rgb(0.54, 0.45, 0.52),
   zenith: rgb(0.05, 0.045, 0.18),
   horizon: rgb(0.85, 0.17, 0.1),
 }
 
 const moonlit = Hour {
   sunshine: rgb(0, 0, 0),
-  ambient: rgb(0.15, 0.19, 0.33),
+  ambient: rgb(0.2, 0.24, 0.38),
   zenith: rgb(0.003, 0.006, 0.025),
   horizon: rgb(0.02, 0.035, 0.09),
 }
@@ -71,9 +71,9 @@ pub fn Light.new(time: F32, dusk: F32, pixel: F32) -> Light {
 pub fn Light.shafts(self, at: Vec2) -> Rgb {
   away = at - (@sun_at * vec2(1, 1.5) + vec2(70, 10))
   slope = away.y / max(-away.x, 20)
-  gaps = noise(vec2(slope * 15 + @dusk * 9, 0.5)) * 0.75
-    + noise(vec2(slope * 52 + @dusk * 31, 7.5)) * 0.25
-  @hour.sunshine * (smoothstep(0.45, 0.75, gaps) * exp((at.x - 110) * 0.005))
+  gaps = noise(vec2(slope * 24 + @dusk * 9, 0.5)) * 0.75
+    + noise(vec2(slope * 70 + @dusk * 31, 7.5)) * 0.25
+  @hour.sunshine * (smoothstep(0.38, 0.72, gaps) * exp((at.x - 110) * 0.005))
 }
 
 pub fn Light.lamplight(self, at: Vec2) -> Rgb {

@@ -106,10 +106,10 @@ fn Flock.has_quarreled(self, hen: HenId, other: HenId) -> Bool {
 
 pub fn Flock.move(edit self, hen: HenId, to: Spot) -> Bool { @roost.move(hen, to) }
 
-// Two perched hens change places, so neither is left without a perch.
+// Two hens change places, but only if neither loses a perch by it.
 pub fn Flock.trade(edit self, hen: HenId, other: HenId) {
-  require hen < @size() and spots.is_perch(@spot_of(hen))
-  require other < @size() and spots.is_perch(@spot_of(other))
+  require hen < @size() and other < @size()
+  require spots.is_perch(@spot_of(hen)) == spots.is_perch(@spot_of(other))
 
   @roost.swap(hen, other)
 }
