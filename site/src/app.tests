@@ -35,6 +35,12 @@ fn point_at(tab: BrowserTab, x: F64, y: F64) {
   tab.point_at(css(canvas), (x + 148.0) * 3.0, (y + 130.0) * 3.0)
 }
 
+fn tap(tab: BrowserTab, x: F64, y: F64) {
+  point_at(tab, x, y)
+  tab.pointer_down()
+  tab.pointer_up()
+}
+
 fn drag(tab: BrowserTab, from: (F64, F64), to: (F64, F64)) {
   point_at(tab, from.0, from.1)
   tab.pointer_down()
@@ -123,11 +129,25 @@ test "hens climb a ramp that the viewer draws to the viewer's rails, and fall wh
   tab.click("Saw")
   drag(tab, (-60.0, -32.0), (-40.0, -32.0))
   drag(tab, (-60.0, -37.0), (-40.0, -37.0))
-  point_at(tab, -40.0, -16.5)
-  tab.pointer_down()
-  tab.pointer_up()
+  tap(tab, -40.0, -16.5)
   wait(1s)
   expect tab.has_text(css(".figures"), "0 of 0") and figure(tab, "On the floor") == 10_000
+}
+
+fn is_golden(color: TestColor) -> Bool { color.r > 200 and color.g > 170 and color.b < 135 }
+
+test "grain lies where it's scattered, until the hens have eaten it" {
+  set_time_limit(5m)
+  tab = open_barn()
+  tab.click("Grain")
+  tap(tab, -30.0, 20.0)
+  wait(1250ms)
+  draw_a_frame(tab)
+  expect List.filled_by(8, k => color_at(tab, F64(k) / 2.0 - 32.0, 19.5)).count(is_golden) >= 4
+
+  wait(20s)
+  draw_a_frame(tab)
+  expect List.filled_by(8, k => color_at(tab, F64(k) / 2.0 - 32.0, 19.5)).count(is_golden) == 0
 }
 
 test "a ramp that can't be built is explained" {

@@ -2,6 +2,7 @@
 import random { Rng }
 import shading { Vec2 }
 import ../rules/flock { Flock }
+import ../rules/grain { Grain }
 import ../rules/spots { HenId, Spot }
 import ./contests { Fall }
 import ./hen { Hen }
@@ -19,6 +20,7 @@ pub data Barn {
   hens: List<Hen>,
   ramps: List<Ramp?> = List.filled(spots.most_ramps, none),
   surveys: List<Survey> = List.filled(spots.most_ramps, Survey {}),
+  grain: Grain = Grain(),
   rng: Rng,
   ticks: Int = 0,
   dusk: F32 = 0,
@@ -56,6 +58,8 @@ pub fn Barn.is_busy(self, hen: HenId) -> Bool {
 }
 
 pub fn Barn.is_sleepy(self, hen: HenId) -> Bool { @dusk >= @hens[hen].bedtime }
+
+pub fn Barn.is_hungry(self, hen: HenId) -> Bool { @time() >= @hens[hen].full_until }
 
 pub fn Barn.are_alike(self, hen: HenId, other: HenId) -> Bool {
   @hens[hen].plumage == @hens[other].plumage

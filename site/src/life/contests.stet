@@ -41,7 +41,7 @@ fn is_fair_game(barn: Barn, hen: HenId, rival: HenId) -> Bool {
 
 pub fn hold(edit barn: Barn, hen: HenId, rival: HenId) -> ignorable Outcome {
   prize = barn.position_of(rival)
-  (hers, theirs) = (barn.hens[hen].strength(), barn.hens[rival].strength())
+  (hers, theirs) = (barn.hens[hen].strength(barn.time()), barn.hens[rival].strength(barn.time()))
   is_stronger = barn.rng.chance(F64(hers / (hers + theirs)))
   landing = ramp_below(barn, prize) else barn.floor_below(prize)
   outcome = barn.flock.challenge(hen, rival, is_stronger, landing)

@@ -18,6 +18,7 @@ pub data Hen {
   motion: Motion,
   facing: F32,            // 1 is to the right, and -1 to the left.
   ruffled_at: F32 = -10,  // When she was last jostled.
+  full_until: F32 = 0,    // When she'll next want grain.
   queue: Int? = none,     // The ramp that she's making for.
 }
 
@@ -32,9 +33,10 @@ pub fn Hen.new(id: HenId, at: Vec2, plumage: Plumage) -> Hen {
   }
 }
 
-// Her odds against a stranger are the ratio of their strengths. Indignation helps.
-pub fn Hen.strength(self) -> F32 {
-  (0.5 + @pluck) * (if @mood == :calm { 1 } else { 2 })
+// Her odds against a stranger are the ratio of their strengths. A temper helps, and so does
+// a full crop.
+pub fn Hen.strength(self, time: F32) -> F32 {
+  (0.5 + @pluck) * (if @mood == :calm { 1 } else { 2 }) * (if time < @full_until { 2 } else { 1 })
 }
 
 // She gives up on the height that she wanted, but is as cross as if she had lost a perch there.

@@ -4,6 +4,7 @@ import shading { Vec2, random }
 import ../rules/spots { HenId }
 import ./barn { Barn, tick_seconds }
 import ./climbing
+import ./feeding
 import ./layout
 import ./motion { Motion }
 import ./perch { Perch }
@@ -25,6 +26,7 @@ const ambition_when_full = 0.02
 pub fn act(edit barn: Barn, hen: HenId, column: Int, row: Int) {
   // A ripple ends when it reaches the floor.
   if barn.hens[hen].mood is :displaced(_) { barn.hens[hen].mood = :calm }
+  if feeding.forage(edit barn, hen, column, row) { return }
   if not barn.is_sleepy(hen) { return potter(edit barn, hen, column, row) }
   if (barn.ticks + hen) % ticks_between_choices < 2 {
     think(edit barn, hen)
@@ -66,22 +68,25 @@ fn chosen_ramp(barn: Barn, hen: HenId) -> Int? {
   chosen
 }
 
-// One step toward a point. If someone is in the way, she steps to one side or pushes past.
+// One step toward a point. If someone is in the way, she steps to one side or pushes past. Rows
+// are close together, so a step crosses two.
 pub fn walk_toward(edit barn: Barn, hen: HenId, column: Int, row: Int, goal: Vec2) {
   (across, down) = (layout.column_at(goal) - column, layout.row_at(goal) - row)
   is_sideways = barn.rng.below(across.abs() + down.abs() + 1) < across.abs()
-  (ahead_x, ahead_y) = if is_sideways { (across.clamp(-1, 1), 0) } else { (0, down.clamp(-1, 1)) }
+  (ahead_x, ahead_y) = if is_sideways { (across.clamp(-1, 1), 0) } else { (0, down.clamp(-2, 2)) }
   side = barn.rng.below(2) * 2 - 1
   for swerve in [0, side, -side] {
-    spot = spots.on_floor(column + ahead_x + ahead_y * swerve, row + ahead_y + ahead_x * swerve)
-      else continue
+    spot = spots.on_floor(
+      column + ahead_x + (if is_sideways { 0 } else { swerve }),
+      row + ahead_y + ahead_x * swerve,
+    ) else continue
     if barn.go(hen, spot, stride_seconds) { return }
   }
 
   blocker = barn.flock.hen_at(spots.on_floor(column + ahead_x, row + ahead_y)) else return
-  if barn.hens[blocker].queue != barn.hens[hen].queue and not barn.is_busy(blocker) {
-    barn.trade(hen, blocker, stride_seconds)
-  }
+  has_other_plans = barn.hens[blocker].queue != barn.hens[hen].queue
+    or barn.is_hungry(blocker) != barn.is_hungry(hen)
+  if has_other_plans and not barn.is_busy(blocker) { barn.trade(hen, blocker, stride_seconds) }
 }
 
 fn potter(edit barn: Barn, hen: HenId, column: Int, row: Int) {

@@ -30,6 +30,7 @@ view ToolIcon(tool: Tool) {
     :rails => <Icon name={icons.menu}/>
     :ramp => <Icon name={icons.triangle_right}/>
     :saw => <Icon name={icons.axe}/>
+    :grain => <Icon name={icons.wheat}/>
   }
 }
 

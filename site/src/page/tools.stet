@@ -2,6 +2,7 @@
 import shading { Vec2 }
 import widgets/toasts
 import ../life/carpentry { Stroke }
+import ../life/layout
 import ../paint/marks { Mark }
 import ./viewing
 import ./world
@@ -11,6 +12,7 @@ pub table Tool | title: Str | hint: Str {
   rails        | "Rails"    | "Drag across the wall to put up rails. Come closer to draw them one at a time."
   ramp         | "Ramp"     | "Drag from the floor, or from a rail or another ramp, up to where the hens should go."
   saw          | "Saw"      | "Drag to cut rails away, or tap a ramp to take it down."
+  grain        | "Grain"    | "Tap to scatter a handful. Drop it from high up, and hens will dive after it."
 }
 
 const brush_pixels: F32 = 15
@@ -27,12 +29,28 @@ pub fn drag(from: Vec2, to: Vec2) {
   match @chosen {
     :rails => world.lay_rails(stroke)
     :saw => world.saw_rails(stroke)
-    :look | :ramp => {}
+    :look | :ramp | :grain => {}
   }
 }
 
 pub fn finish_drag(start: Vec2, end: Vec2) {
-  if @chosen != :ramp { return }
+  match @chosen {
+    :ramp => build_ramp(start, end)
+    :grain => scatter_grain(end)
+    :look | :rails | :saw => {}
+  }
+}
+
+pub fn tap(at: Vec2) {
+  match @chosen {
+    :rails => drag(at, at)
+    :saw => if not world.remove_ramp(at, brush_radius()) { drag(at, at) }
+    :grain => scatter_grain(at)
+    :look | :ramp => {}
+  }
+}
+
+fn build_ramp(start: Vec2, end: Vec2) {
   ramp =
     carpentry.fitted_ramp(start, end) else return toasts.show("A ramp has to rise inside the barn.")
   if not world.add_ramp(ramp) {
@@ -40,9 +58,9 @@ pub fn finish_drag(start: Vec2, end: Vec2) {
   }
 }
 
-pub fn tap(at: Vec2) {
-  if @chosen == :saw and world.remove_ramp(at, brush_radius()) { return }
-  drag(at, at)
+fn scatter_grain(from: Vec2) {
+  if not layout.is_indoors(from) { return toasts.show("Scatter the grain inside the barn.") }
+  if not world.scatter_grain(from) { toasts.show("Let them finish what's on the floor first.") }
 }
 
 // What shows under the pointer: the brush's outline, or the ramp that letting go would build.
@@ -53,6 +71,6 @@ pub fn preview(at: Vec2, drag_start: Vec2?) -> Mark? {
       ramp = try carpentry.fitted_ramp(try drag_start, at)
       Mark.line(ramp.foot, ramp.top, marks.chalk)
     }
-    :look => none
+    :look | :grain => none
   }
 }

@@ -6,6 +6,7 @@ import shading { Vec2, vec2 }
 import ../life/barn { Barn, tick_seconds, ticks_a_second }
 import ../life/carpentry { Stroke }
 import ../life/evening
+import ../life/feeding
 import ../life/plans { Plan }
 import ../life/ramp { Ramp }
 import ../life/tally { Tally }
@@ -46,6 +47,8 @@ pub fn add_ramp(ramp: Ramp) -> Bool { carpentry.add_ramp(edit @barn, ramp) }
 pub fn remove_ramp(at: Vec2, reach: F32) -> Bool {
   carpentry.remove_ramp_near(edit @barn, at, reach)
 }
+
+pub fn scatter_grain(from: Vec2) -> Bool { feeding.scatter(edit @barn, from) }
 
 pub fn rebuild(plan: Plan) { plans.build(edit @barn, plan) }
 

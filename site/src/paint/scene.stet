@@ -8,6 +8,7 @@ import ../life/layout
 import ./birds { Figure }
 import ./building
 import ./falls { Feather, Streak }
+import ./kernels { Pile }
 import ./light { Light, lanterns }
 import ./marks { Mark }
 import ./timber { Beam }
@@ -21,6 +22,7 @@ pub type Scene {
   streaks: gpu.Buffer<Streak>,
   moving: gpu.Buffer<Figure>,
   feathers: gpu.Buffer<Feather>,
+  piles: List<Pile>,
 }
 
 pub fn Scene.of(barn: Barn) -> Scene {
@@ -33,6 +35,7 @@ pub fn Scene.of(barn: Barn) -> Scene {
     streaks: gpu.Buffer.of(barn.falls.flat_map(falls.streaks)),
     moving: gpu.Buffer.of(moving),
     feathers: gpu.Buffer.of(barn.falls.flat_map(falls.shed)),
+    piles: kernels.piles(barn),
   }
 }
 
@@ -53,6 +56,7 @@ pub fn Scene.draw(
     draw_beams(edit pass, @rails, light)
     draw_hens(edit pass, @sitting, light)
     draw_beams(edit pass, @ramps, light)
+    for pile in @piles { draw_pile(edit pass, pile, light) }
     draw_hens(edit pass, @moving, light)
     @draw_falls(edit pass, light)
     draw_air(edit pass, light)
@@ -76,6 +80,10 @@ fn draw_hens(edit pass: RenderPass, figures: gpu.Buffer<Figure>, light: Light) {
     figure => figure.quad(light.time),
     (pixel, figure) => figure.color_at(pixel, light),
   )
+}
+
+fn draw_pile(edit pass: RenderPass, pile: Pile, light: Light) {
+  pass.draw_quads(gpu.Buffer.filled_by(pile.kernels, kernel => u32.wrap(kernel)), :alpha, kernel => pile.kernel_quad(kernel, light), (pixel, kernel) => pile.kernel_color(kernel, pixel.uv, light))
 }
 
 fn Scene.draw_falls(self, edit pass: RenderPass, light: Light) {

@@ -1,0 +1,45 @@
+import ./helpers { add_rail, barn_at_bedtime, run_for, seat }
+
+test "hens gather to a handful and eat all of it" {
+  var barn = barn_at_bedtime(2000)
+  heap_at = vec2(20, 15)
+  near_before = barn.hens.count(hen => (hen.motion.to - heap_at).length() < 12)
+  expect scatter(edit barn, heap_at)
+  run_for(edit barn, 6)
+  expect barn.hens.count(hen => (hen.motion.to - heap_at).length() < 12) > 2 * near_before
+  expect 0 < barn.grain.eaten < grain.handful
+
+  run_for(edit barn, 40)
+  expect barn.grain.heaps.is_empty() and barn.grain.eaten == grain.handful
+  expect barn.hens.count(hen => hen.full_until > 0) > 150
+}
+
+// Hens 0 to 99 are on a high rail, and the rest are on a low one. Grain is dropped between them.
+fn drop_between_rails(at_dusk: F32) -> Barn {
+  var barn = Barn { ..barn_at_bedtime(200), dusk: at_dusk }
+  for tier in [10, 40] { add_rail(edit barn, tier, 54, 100) }
+  for hen in 0..200 {
+    seat(edit barn, hen, 54 + hen % 100, if hen < 100 { 40 } else { 10 })
+  }
+
+  expect scatter(edit barn, vec2(0, -40))
+  barn
+}
+
+test "grain tempts down only the hens that it falls past" {
+  barn = drop_between_rails(0.6)
+  tempted = List.filled_by(200, hen => hen).filter(hen => spots.is_floor(barn.flock.spot_of(hen)))
+  expect not tempted.is_empty() and tempted.all(hen => 142 <= hen <= 157)
+}
+
+test "nobody stirs for grain in the dark" {
+  var barn = drop_between_rails(1)
+  run_for(edit barn, 5)
+  expect barn.flock.roost.spot_of.all(spots.is_perch) and barn.grain.eaten == 0
+}
+
+test "the floor takes only so many handfuls" {
+  var barn = barn_at_bedtime(0)
+  for _ in 0..grain.most_heaps { expect scatter(edit barn, vec2(500, -500)) }
+  expect not scatter(edit barn, vec2(0, 0))
+}
