@@ -25,3 +25,42 @@ h1 { margin: 0; font-size: 15px; font-weight: 400; font-style: italic; color: #f
 .toasts { --toasts-inset: auto 1rem 6rem auto; }
 canvas { cursor: crosshair; }
 canvas.panning { cursor: grab; }
+
+.hen { position: fixed; top: 12px; right: 12px; width: 236px; padding: 8px 8px 10px 14px; border-radius: 12px; background: var(--glass); font-size: 12px; }
+.hen header { display: flex; align-items: center; justify-content: space-between; }
+.hen h2 { margin: 0; font-size: 15px; font-weight: 400; color: #ffdca6; }
+.hen p { margin: 0 0 4px; }
+.hen ul { margin: 0; padding: 0; list-style: none; }
+.hen li { display: grid; grid-template-columns: 5em 1fr; align-items: center; margin: 0; }
+.hen li button { justify-self: start; font-size: inherit; }
+.hen li button:hover { text-decoration: underline; }
+.swatch { display: inline-block; width: 0.75em; height: 0.75em; margin-right: 0.45em; border-radius: 50%; }
+.plumage-speckled { background: radial-gradient(#dde 22%, transparent 30%) 0 0 / 4px 4px, #46566e; }
+.plumage-copper { background: #cf7428; }
+.plumage-white { background: #f3ecdf; }
+.bond-friend { color: #7cf3a0; }
+.bond-beat { color: #89cbff; }
+.bond-lost_to { color: #ff7c88; }
+
+/* A narrower window has no room for the zoom buttons beside the toolbar, or for every word in it. */
+@media (max-width: 1270px) {
+  .zoom { bottom: 78px; }
+}
+
+@media (max-width: 1040px) {
+  .optional { display: none; }
+}
+
+@media (max-width: 860px) {
+  .zoom { bottom: 140px; }
+  .bar { margin: 0 6px; gap: 6px; }
+}
+
+@media (max-width: 520px) {
+  main:has(.hen) > header { display: none; }
+  .segmented button { padding-inline: 8px; }
+  .sun { gap: 4px; }
+  .sun input { width: 72px; }
+  .sun button { width: auto; }
+  .sun .hour { width: auto; font-size: 12px; }
+}

@@ -4,11 +4,13 @@ import extra/gestures
 import extra/zoomable/buttons
 import widgets/toasts
 import ./life/tally { Tally }
+import ./page/card { Card }
 import ./page/lens
 import ./page/pointer
 import ./page/toolbar { Toolbar }
 import ./page/tools
 import ./page/viewing
+import ./page/watching
 import ./page/world
 
 view Page() {
@@ -38,9 +40,10 @@ view Page() {
         <buttons.Buttons
           can_zoom_in={viewing.lens.zoom < lens.most_zoom}
           can_zoom_out={viewing.lens.zoom > 1}
-          on.zoom={viewing.zoom_by(F32(value))}
+          on.zoom={viewing.zoom_by(value)}
         />
       </div>
+      if watching.profile is some(profile) { <Card profile={profile}/> }
       <Toolbar/>
     }
     <toasts.ToastList/>

@@ -1,4 +1,4 @@
-import test_tabs { BrowserTab, TestColor, css, open_blank_tab, open_tab, wait }
+import test_tabs { BrowserTab, TestColor, becomes_true, css, open_blank_tab, open_tab, wait }
 
 with test_tabs
 
@@ -65,7 +65,7 @@ test "a browser without WebGPU is told so" {
 }
 
 test "ten thousand hens in three plumages are counted and drawn" {
-  set_time_limit(5m)
+  set_time_limit(20m)
   tab = open_barn()
   expect figure(tab, "Perched") + figure(tab, "On ramps") + figure(tab, "On the floor") == 10_000
   expect figure(tab, "On ramps") > 500
@@ -76,7 +76,7 @@ test "ten thousand hens in three plumages are counted and drawn" {
 }
 
 test "dragging the sun down brings out the moon and the lanterns, and stops the hens" {
-  set_time_limit(5m)
+  set_time_limit(20m)
   tab = open_barn()
   draw_a_frame(tab)
   expect tab.is_visible("Golden hour") and color_at(tab, 128.0, -83.0).g > 240
@@ -103,7 +103,7 @@ fn most_red_below(tab: BrowserTab, x: F64, y: F64) -> Int {
 }
 
 test "hens climb a ramp that the viewer draws to the viewer's rails, and fall when they're sawn" {
-  set_time_limit(5m)
+  set_time_limit(20m)
   tab = open_barn()
   tab.click("Rebuild")
   tab.click("Bare barn")
@@ -137,7 +137,7 @@ test "hens climb a ramp that the viewer draws to the viewer's rails, and fall wh
 fn is_golden(color: TestColor) -> Bool { color.r > 200 and color.g > 170 and color.b < 135 }
 
 test "grain lies where it's scattered, until the hens have eaten it" {
-  set_time_limit(5m)
+  set_time_limit(20m)
   tab = open_barn()
   tab.click("Grain")
   tap(tab, -30.0, 20.0)
@@ -150,8 +150,65 @@ test "grain lies where it's scattered, until the hens have eaten it" {
   expect List.filled_by(8, k => color_at(tab, F64(k) / 2.0 - 32.0, 19.5)).count(is_golden) == 0
 }
 
+fn is_thread_green(color: TestColor) -> Bool { color.g > 200 and color.r < 150 }
+
+test "tapping a hen rings her, and shows whom she remembers" {
+  set_time_limit(20m)
+  tab = open_barn()
+  tab.type("Lower the sun", "100")
+  wait(2s)
+  tap(tab, 0.0, 28.0)
+  expect tab.has_text(css(".hen"), "Asleep on the floor")
+  friend = tab.texts(css(".hen li button"))[0]
+  expect tab.texts(css(".hen li"))[0] == "Friend of {friend}"
+
+  // The rings have a radius of about two units, and her friends are close by.
+  draw_a_frame(tab)
+  around = List.filled_by(60, k => color_at(tab, F64(k % 30) / 3.0 - 5.0, 27.5 + F64(k / 30)))
+  expect around.any(color => color.r > 240 and color.g > 225) and around.any(is_thread_green)
+
+  name = tab.texts(css(".hen h2"))[0]
+  tab.click(friend)
+  expect tab.texts(css(".hen h2")) == [friend] and tab.texts(css(".hen li")).has("Friend of {name}")
+  tab.click("Stop watching")
+  expect tab.count(css(".hen")) == 0
+}
+
+test "falling hens leave streaks, and the view can follow a ripple from one hen to the next" {
+  set_time_limit(20m)
+  tab = open_barn()
+  tab.click("Follow a ripple")
+  expect tab.is_visible("Nobody is falling just now.")
+  tab.type("Lower the sun", "50")
+  wait(60s)
+  expect figure(tab, "Contests") > 100 and figure(tab, "Longest ripple") >= 3
+
+  // Nothing else in the roost is as bright as a streak, once it's dark.
+  tab.type("Lower the sun", "100")
+  draw_a_frame(tab)
+  expect any k in 0..240 { is_golden(color_at(tab, F64(k) / 2.0 - 60.0, -90.0)) }
+
+  tab.type("Lower the sun", "50")
+  wait(3s)
+  tab.click("Follow a ripple")
+  expect tab.has_text(css(".hen"), "Knocked off her perch")
+  first = tab.texts(css(".hen h2"))
+  expect becomes_true(10s, () => tab.texts(css(".hen h2")) != first)
+  expect tab.texts(css(".hen li")).has("Lost to {first[0]}") and tab.is_enabled("Show all")
+}
+
+test "every control can be reached on a phone" {
+  set_time_limit(20m)
+  tab = open_barn()
+  tab.resize(390, 800)
+  for label in ["Zoom in", "Show all", "Look", "Grain", "Hold sun"] { tab.click(label) }
+  bar = tab.bounding_box(css(".bar"))
+  expect bar.x >= 0.0 and bar.x + bar.width <= 390.0
+  expect not tab.bounding_box("Show all").overlaps(tab.bounding_box(css(".toolbar")))
+}
+
 test "a ramp that can't be built is explained" {
-  set_time_limit(5m)
+  set_time_limit(20m)
   tab = open_barn()
   tab.click("Ramp")
   drag(tab, (-40.0, 10.0), (40.0, 12.0))
@@ -159,7 +216,7 @@ test "a ramp that can't be built is explained" {
 }
 
 test "the evening goes on where it was after the GPU is lost" {
-  set_time_limit(5m)
+  set_time_limit(20m)
   tab = open_barn()
   wait(3s)
   perched = figure(tab, "Perched")

@@ -21,7 +21,7 @@ const flinch_seconds: F32 = 0.06
 pub const fall_lingers: F32 = 4
 
 // `ripple` counts the displacements that led to this one, itself included.
-pub data Fall { motion: Motion, plumage: Plumage, ripple: Int }
+pub data Fall { winner: HenId, loser: HenId, motion: Motion, plumage: Plumage, ripple: Int }
 
 // She challenges for the best perch nearby whose sitter she doesn't fear, and leaves her friends
 // alone. Returns false if there's none.
@@ -71,7 +71,7 @@ fn unseat(edit barn: Barn, winner: HenId, loser: HenId) {
   blow = barn.hens[winner].motion.end() - 0.1
   motion = Motion.tumble(prize, barn.position_of(loser), blow)
   barn.hens[loser].motion = motion
-  barn.falls.push(Fall { motion, plumage: barn.hens[loser].plumage, ripple })
+  barn.falls.push(Fall { winner, loser, motion, plumage: barn.hens[loser].plumage, ripple })
 
   for across in -flinch_reach..=flinch_reach {
     neighbor = Perch.near(prize).offset(across).sitter(barn) else continue

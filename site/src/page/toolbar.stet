@@ -5,6 +5,7 @@ import ../life/dusk
 import ../life/plans { Plan }
 import ./sun
 import ./tools { Tool }
+import ./watching
 import ./world
 
 pub view Toolbar() {
@@ -19,6 +20,7 @@ pub view Toolbar() {
         }
       </div>
       <PlanMenu/>
+      <button aria-label="Follow a ripple" on.click={watching.follow_ripple()}><Icon name={icons.zap}/><span class="optional">"Follow a ripple"</span></button>
       <SunControls/>
     </div>
   </footer>
@@ -35,8 +37,8 @@ view ToolIcon(tool: Tool) {
 }
 
 view PlanMenu() {
-  <menus.Menu>
-    view label() { <Icon name={icons.warehouse}/>"Rebuild" }
+  <menus.Menu aria-label="Rebuild">
+    view label() { <Icon name={icons.warehouse}/><span class="optional">"Rebuild"</span> }
     for plan in Plan.all {
       <menus.MenuItem on.click={world.rebuild(plan)}>{plan.title}</menus.MenuItem>
     }

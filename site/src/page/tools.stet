@@ -5,10 +5,11 @@ import ../life/carpentry { Stroke }
 import ../life/layout
 import ../paint/marks { Mark }
 import ./viewing
+import ./watching
 import ./world
 
 pub table Tool | title: Str | hint: Str {
-  look         | "Look"     | "Drag to move about, and scroll or pinch to come closer. You can drag the sun, too."
+  look         | "Look"     | "Tap a hen to meet her. Scroll or pinch to come closer, and drag the sun to hurry the night."
   rails        | "Rails"    | "Drag across the wall to put up rails. Come closer to draw them one at a time."
   ramp         | "Ramp"     | "Drag from the floor, or from a rail or another ramp, up to where the hens should go."
   saw          | "Saw"      | "Drag to cut rails away, or tap a ramp to take it down."
@@ -46,7 +47,8 @@ pub fn tap(at: Vec2) {
     :rails => drag(at, at)
     :saw => if not world.remove_ramp(at, brush_radius()) { drag(at, at) }
     :grain => scatter_grain(at)
-    :look | :ramp => {}
+    :look => watching.pick(at)
+    :ramp => {}
   }
 }
 

@@ -1,5 +1,5 @@
 // Where the viewer is looking.
-import shading { Vec2, smoothstep, vec2 }
+import shading { Vec2, exp, mix, smoothstep, vec2 }
 import extra/gestures
 import ./lens { Lens }
 
@@ -10,33 +10,48 @@ const opening_seconds: F32 = 11
 
 pub var lens = Lens { center: opening_center, zoom: opening_zoom }
 
-// How long the opening shot has run. It's none once it's over, or the viewer has taken a hand.
-var opening: F32? = 0
+// The view moves by itself during the opening shot, and to keep up with a hen who's being watched.
+type Movement = opening(elapsed: F32) | tracking(zoom: F32) | still
 
-pub fn advance(seconds: F32, window: Vec2) {
+var movement = Movement.opening(0)
+
+// `watched` is where the watched hen is, if there is one.
+pub fn advance(seconds: F32, window: Vec2, watched: Vec2?) {
   @lens.window = window
-  if @opening is some(elapsed) {
-    nearness = smoothstep(opening_seconds, 3, elapsed)
-    @lens.zoom = opening_zoom.pow(nearness)
-    @lens.center = opening_center
-    @opening = if nearness > 0 { elapsed + seconds } else { none }
+  match @movement {
+    :opening(elapsed) => {
+      nearness = smoothstep(opening_seconds, 3, elapsed)
+      @lens.zoom = opening_zoom.pow(nearness)
+      @lens.center = opening_center
+      @movement = if nearness > 0 { :opening(elapsed + seconds) } else { :still }
+    }
+    :tracking(zoom) if watched is some(at) => {
+      easing = 1 - exp(seconds * -2.5)
+      @lens.zoom = mix(@lens.zoom, zoom, easing)
+      @lens.center = @lens.center.mix(at, easing)
+    }
+    else => {}
   }
 
   @lens.look_at(@lens.center)
 }
 
-pub fn hold_still() { @opening = none }
+pub fn start_tracking(zoom: F32) { @movement = :tracking(zoom) }
 
+pub fn hold_still() { @movement = :still }
+
+// Zooming keeps up with a watched hen, but moving the view lets her go.
 pub fn follow(motion: gestures.Motion) {
-  hold_still()
-  @lens.follow(
-    vec2(F32(motion.x), F32(motion.y)),
-    vec2(F32(motion.dx), F32(motion.dy)),
-    F32(motion.scale),
-  )
+  moved = vec2(F32(motion.dx), F32(motion.dy))
+  @lens.follow(vec2(F32(motion.x), F32(motion.y)), moved, F32(motion.scale))
+  @movement = if @movement is :tracking(_) and moved == Vec2.zero() {
+    :tracking(@lens.zoom)
+  } else {
+    :still
+  }
 }
 
-pub fn zoom_by(factor: F32) {
-  hold_still()
-  @lens.follow(@lens.window / 2, Vec2.zero(), factor)
+pub fn zoom_by(factor: F64) {
+  middle = (@lens.window / 2).to_f64()
+  follow(gestures.Motion { x: middle.x, y: middle.y, scale: factor })
 }

@@ -14,6 +14,7 @@ import ../paint/scene { Scene }
 import ./pointer
 import ./sun
 import ./viewing
+import ./watching
 
 // The evening is already this old when the page opens, so that the ramps are busy.
 const head_start_seconds = 20
@@ -26,7 +27,7 @@ const ticks_between_tallies = 4
 pub var has_gpu: Bool? = none
 pub var tally = Tally {}
 var screen: HTMLCanvasElement? = none
-var barn = opening_barn(Random.below(1_000_000))
+pub var barn = opening_barn(Random.below(1_000_000))
 var slices_done = 0
 
 fn opening_barn(seed: Int) -> Barn {
@@ -76,16 +77,11 @@ task play {
     seconds = F32(min((now - last_frame) / 1000.0, longest_frame_seconds))
     last_frame = now
     sun.advance(seconds)
-    viewing.advance(
-      seconds,
-      vec2(F32(max(canvas.client_width, 1)), F32(max(canvas.client_height, 1))),
-    )
 
     // While one tick is on the screen, the next is being worked out.
     since_tick += seconds
     while since_tick >= tick_seconds {
-      work_ahead(evening.slices)
-      @slices_done = 0
+      finish_tick()
       since_tick -= tick_seconds
       if since_tick < tick_seconds { scene = Scene.of(@barn) }
     }
@@ -93,10 +89,24 @@ task play {
     work_ahead(
       (since_tick / tick_seconds * F32(evening.slices + 1)).to_int_clamped(0, evening.slices)
     )
-    marks = [pointer.preview()].filter_map(mark => mark)
-    graphics.resize_to_display(canvas)
-    scene.draw(canvas, viewing.lens.camera(), marks, since_tick, sun.dusk)
+    draw(canvas, scene, scene.time + since_tick, seconds)
   }
+}
+
+fn draw(canvas: HTMLCanvasElement, scene: Scene, time: F32, seconds: F32) {
+  size = vec2(F32(max(canvas.client_width, 1)), F32(max(canvas.client_height, 1)))
+  viewing.advance(seconds, size, watching.position(time))
+  var marks = watching.threads(time)
+  if pointer.preview() is some(preview) { marks.push(preview) }
+
+  graphics.resize_to_display(canvas)
+  scene.draw(canvas, viewing.lens.camera(), marks, time, sun.dusk)
+}
+
+fn finish_tick() {
+  work_ahead(evening.slices)
+  @slices_done = 0
+  watching.catch_up()
 }
 
 fn work_ahead(slices_due: Int) {

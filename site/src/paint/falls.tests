@@ -1,6 +1,8 @@
 import ../life/motion { Motion }
 
 const fall = Fall {
+  winner: 0,
+  loser: 1,
   motion: Motion.tumble(vec2(10, -50), vec2(14, -44), 100),
   plumage: :white,
   ripple: 1,

@@ -15,7 +15,7 @@ import ./timber { Beam }
 
 // All that the GPU needs to draw any frame until the barn's next tick.
 pub type Scene {
-  time: F32,
+  pub readonly time: F32,
   rails: gpu.Buffer<Beam>,
   sitting: gpu.Buffer<Figure>,
   ramps: gpu.Buffer<Beam>,
@@ -39,17 +39,16 @@ pub fn Scene.of(barn: Barn) -> Scene {
   }
 }
 
-// `age` is how many seconds have passed since the scene was taken.
 pub fn Scene.draw(
   self,
   canvas: HTMLCanvasElement,
   camera: Camera2d,
   marks: [Mark],
-  age: F32,
+  time: F32,
   dusk: F32,
 ) {
   frame = Frame.new(canvas)
-  light = Light(@time + age, dusk, camera.size.y / F32(frame.height))
+  light = Light(time, dusk, camera.size.y / F32(frame.height))
   frame.render_to_screen(black, (edit pass) => {
     pass.camera = camera
     pass.fill(pixel => building.color(pixel.position_2d(), light))
@@ -83,7 +82,12 @@ fn draw_hens(edit pass: RenderPass, figures: gpu.Buffer<Figure>, light: Light) {
 }
 
 fn draw_pile(edit pass: RenderPass, pile: Pile, light: Light) {
-  pass.draw_quads(gpu.Buffer.filled_by(pile.kernels, kernel => u32.wrap(kernel)), :alpha, kernel => pile.kernel_quad(kernel, light), (pixel, kernel) => pile.kernel_color(kernel, pixel.uv, light))
+  pass.draw_quads(
+    gpu.Buffer.filled_by(pile.kernels, kernel => u32.wrap(kernel)),
+    :alpha,
+    kernel => pile.kernel_quad(kernel, light),
+    (pixel, kernel) => pile.kernel_color(kernel, pixel.uv, light),
+  )
 }
 
 fn Scene.draw_falls(self, edit pass: RenderPass, light: Light) {
