@@ -20,7 +20,9 @@ pub view Toolbar() {
         }
       </div>
       <PlanMenu/>
-      <button aria-label="Follow a ripple" on.click={watching.follow_ripple()}><Icon name={icons.zap}/><span class="optional">"Follow a ripple"</span></button>
+      <button aria-label="Follow a ripple" on.click={watching.follow_ripple()}>
+        <Icon name={icons.zap}/><span class="optional">"Follow a ripple"</span>
+      </button>
       <SunControls/>
     </div>
   </footer>
@@ -38,7 +40,9 @@ view ToolIcon(tool: Tool) {
 
 view PlanMenu() {
   <menus.Menu aria-label="Rebuild">
-    view label() { <Icon name={icons.warehouse}/><span class="optional">"Rebuild"</span> }
+    view label() {
+      <Icon name={icons.warehouse}/><span class="optional">"Rebuild"</span>
+    }
     for plan in Plan.all {
       <menus.MenuItem on.click={world.rebuild(plan)}>{plan.title}</menus.MenuItem>
     }

@@ -73,7 +73,10 @@ pub fn catch_up() {
   @profile = Profile.of(world.barn, current.hen)
   @sighting = Sighting {
     motion: world.barn.hens[current.hen].motion,
-    threads: world.barn.flock.memories.of[current.hen].map(known => Thread { motion: world.barn.hens[known.hen].motion, bond: known.bond }),
+    threads: world.barn.flock.memories.of[current.hen].map(known => Thread {
+      motion: world.barn.hens[known.hen].motion,
+      bond: known.bond,
+    }),
   }
 }
 

@@ -43,6 +43,7 @@ pub fn Flock.challenge(
   landing: Spot,
 ) -> Outcome {
   require challenger < @size() and defender < @size() and challenger != defender
+  claim never panics
 
   // A hen never challenges one that she remembers losing to, and nothing else stops her.
   claim (result == :dares_not)

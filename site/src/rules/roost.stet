@@ -84,6 +84,7 @@ pub fn Roost.move(edit self, hen: HenId, to: Spot) -> Bool {
 // The winner takes the loser's spot, and the loser comes down on a ramp or the floor.
 pub fn Roost.displace(edit self, winner: HenId, loser: HenId, wish: Spot) {
   require winner < @spot_of.size and loser < @spot_of.size and winner != loser
+  claim never panics
   claim @spot_of.size == old @spot_of.size and @is_built == old @is_built
   claim @spot_of[winner] == old @spot_of[loser]
   claim not spots.is_perch(@spot_of[loser])
@@ -118,6 +119,7 @@ pub fn Roost.build(edit self, spot: Spot) {
 // Takes away a perch or a step. Whoever stood there comes down on a ramp or the floor.
 pub fn Roost.dismantle(edit self, spot: Spot, wish: Spot) {
   require not spots.is_floor(spot)
+  claim never panics
   claim not @is_built[spot] and @spot_of.size == old @spot_of.size
   claim every hen in 0..@spot_of.size {
     if (old @spot_of)[hen] == spot {
