@@ -14,6 +14,7 @@ const polite_shuffle = 5
 
 // A move has to be this much better to be worth getting up for.
 const inertia = 1
+const tiers_worth_climbing: F32 = 10
 
 pub fn act(edit barn: Barn, hen: HenId, perch: Perch) {
   if not barn.is_sleepy(hen) { return climbing.fly_down(edit barn, hen) }
@@ -60,14 +61,16 @@ fn move_to_gap(edit barn: Barn, hen: HenId, perch: Perch) -> Bool {
   true
 }
 
-// A ramp that begins in the air is only of use to the hens who are perched beside it.
+// A hen gives up her perch for a passing ramp, if it leads to room that's a good way higher.
 fn take_ramp(edit barn: Barn, hen: HenId, perch: Perch) -> Bool {
   at = layout.perch_position(perch.column, perch.tier)
   for number, slot in barn.ramps {
     ramp = slot else continue
-    if ramp.is_grounded() or (ramp.foot - at).length() > 2 * survey.boarding_distance { continue }
     prospect = barn.surveys[number].prospect else continue
-    if prospect < at.y - 3 * layout.tier_height { return climbing.board(edit barn, hen, number) }
+    is_worth_it = prospect < at.y - tiers_worth_climbing * layout.tier_height
+    if is_worth_it and ramp.distance_to(at) < survey.boarding_distance {
+      return barn.go(hen, spots.on_ramp(number, ramp.step_near(at)))
+    }
   }
 
   false

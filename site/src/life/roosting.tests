@@ -42,6 +42,19 @@ test "a perched hen takes a ramp that begins beside her" {
   expect count_on_tier(barn, 30) == 1
 }
 
+test "a perched hen leaves for a rail that's put up high above her" {
+  var barn = barn_at_bedtime(1)
+  add_rail(edit barn, 10, 101, 6)
+  add_ramp(edit barn, vec2(0, 5), vec2(0, -47))
+  seat(edit barn, 0, 104, 10)
+  run_for(edit barn, 20)
+  expect count_on_tier(barn, 10) == 1
+
+  add_rail(edit barn, 30, 94, 20)
+  run_for(edit barn, 20)
+  expect count_on_tier(barn, 30) == 1
+}
+
 test "the rails empty again in the morning" {
   var barn = barn_at_bedtime(20)
   add_rail(edit barn, 40, 90, 20)
