@@ -3,6 +3,7 @@ import ../rules/spots { HenId }
 import ./barn { Barn }
 import ./comfort
 import ./contests
+import ./dusk
 import ./perch { Perch, longest_shuffle }
 
 // A hen who is cross would sooner fight than wait for more than this many to shuffle along.
@@ -31,6 +32,9 @@ pub fn tick(edit barn: Barn, number: Int) {
 
 fn act(edit barn: Barn, hen: HenId, number: Int, step: Int, hens_ahead: Int) {
   if not barn.is_sleepy(hen) { return fly_down(edit barn, hen) }
+
+  // Tempers cool as the light goes, so the last ripples die away before dark.
+  if barn.rng.chance(F64(dusk.drowsiness(barn.dusk).powi(3)) * 0.1) { barn.hens[hen].mood = :calm }
   match barn.hens[hen].mood {
     :calm => follow_the_file(edit barn, hen, number, step, hens_ahead)
     :ambitious => if step + 1 + barn.hens[hen].modesty * 2 < barn.ramp(number).steps {

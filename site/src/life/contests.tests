@@ -1,4 +1,5 @@
-import ./helpers { add_rail, add_ramp, barn_at_bedtime, run_for, seat }
+import ./climbing
+import ./helpers { add_rail, add_ramp, barn_at_bedtime, seat }
 
 // Hens 1 to 600 fill thirty rails beside a steep ramp, and hen 0 is at the top of it.
 fn full_roost() -> Barn {
@@ -26,8 +27,19 @@ test "a displaced hen tumbles to a ramp lower down, and her neighbors flinch in 
 test "one ambitious hen starts a ripple, which ends with one hen on the floor" {
   var barn = full_roost()
   barn.hens[0].mood = :ambitious
-  run_for(edit barn, 25)
-  expect barn.longest_ripple >= 3
+
+  // Only the ramp is run, so that no quarrel between neighbors starts a second ripple.
+  for _ in 0..200 {
+    barn.ticks += 1
+    climbing.tick(edit barn, 0)
+  }
+
+  expect barn.longest_ripple >= 3 and barn.falls.size == barn.longest_ripple
+  for k in 1..barn.falls.size {
+    expect barn.falls[k].winner == barn.falls[k - 1].loser
+    expect barn.falls[k].motion.from.y > barn.falls[k - 1].motion.from.y
+  }
+
   expect barn.flock.roost.spot_of.count(spots.is_floor) == 1
 }
 

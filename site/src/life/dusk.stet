@@ -2,6 +2,9 @@
 import shading { Vec2, mix, smoothstep, vec2 }
 
 pub const sunset: F32 = 0.8
+
+// After this, there isn't light enough to start up a ramp.
+pub const last_call: F32 = 0.955
 pub const dark: F32 = 1
 
 // Left alone, the sun takes this long to bring the dark.

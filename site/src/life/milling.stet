@@ -1,9 +1,10 @@
 // Hens on the floor, who scratch about with their friends until they're sleepy, and then queue for
 // a ramp.
 import shading { Vec2, random }
-import ../rules/spots { HenId }
+import ../rules/spots { HenId, Spot }
 import ./barn { Barn, tick_seconds }
 import ./climbing
+import ./dusk
 import ./feeding
 import ./layout
 import ./motion { Motion }
@@ -43,29 +44,38 @@ pub fn act(edit barn: Barn, hen: HenId, column: Int, row: Int) {
 }
 
 fn think(edit barn: Barn, hen: HenId) {
+  if barn.dusk > dusk.last_call {
+    barn.hens[hen].queue = none
+    return
+  }
+
   barn.hens[hen].queue = chosen_ramp(barn, hen)
   odds = if barn.hens[hen].queue is none { ambition_when_full } else { ambition }
   if barn.rng.chance(odds * F64(barn.hens[hen].pluck)) { barn.hens[hen].mood = :ambitious }
 }
 
-// A ramp seems nearer if it has room high up or hens of her own kind on it. The later it gets, the
-// more she minds a long queue.
 fn chosen_ramp(barn: Barn, hen: HenId) -> Int? {
   var chosen: Int? = none, least_effort: F32 = 10_000
-  for number, slot in barn.ramps {
-    ramp = slot else continue
-    seen = barn.surveys[number]
-    prospect =
-      (if barn.hens[hen].mood == :ambitious { ramp.top.y } else { seen.prospect }) else continue
-    effort = (ramp.foot - barn.hens[hen].motion.to).length()
-      + prospect * 0.25
-      + F32(seen.crowd) * (0.05 + barn.dusk * barn.dusk * 0.2)
-      - seen.share_of(barn.hens[hen].plumage) * 32
-      + random(hen * spots.most_ramps + number) * 8
-    if ramp.is_grounded() and effort < least_effort { (chosen, least_effort) = (number, effort) }
+  for number in 0..spots.most_ramps {
+    effort = effort_of(barn, hen, number) else continue
+    if effort < least_effort { (chosen, least_effort) = (number, effort) }
   }
 
   chosen
+}
+
+// How far away a ramp seems, or none if it's no use to her. It seems nearer if it has room high up,
+// or hens of her own kind on it. The later it gets, the more she minds a long queue.
+fn effort_of(barn: Barn, hen: HenId, number: Int) -> F32? {
+  ramp = try barn.ramps[number]
+  if not ramp.is_grounded() { return none }
+  seen = barn.surveys[number]
+  prospect = if barn.hens[hen].mood == :ambitious { ramp.top.y } else { try seen.prospect }
+  (ramp.foot - barn.hens[hen].motion.to).length()
+    + prospect * 0.25
+    + F32(seen.crowd) * (0.05 + barn.dusk * barn.dusk * 0.2)
+    - seen.share_of(barn.hens[hen].plumage) * 32
+    + random(hen * spots.most_ramps + number) * 8
 }
 
 // One step toward a point. If someone is in the way, she steps to one side or pushes past. Rows
@@ -89,20 +99,25 @@ pub fn walk_toward(edit barn: Barn, hen: HenId, column: Int, row: Int, goal: Vec
   if has_other_plans and not barn.is_busy(blocker) { barn.trade(hen, blocker, stride_seconds) }
 }
 
+// Mostly she just stands there.
 fn potter(edit barn: Barn, hen: HenId, column: Int, row: Int) {
-  whim = barn.rng.below(100)
-  if whim >= 14 { return }
-  if whim >= 8 { return peck(edit barn, hen) }
-  if whim >= 6 and first_friend(barn, hen) is some(friend) {
-    return walk_toward(edit barn, hen, column, row, barn.hens[friend].motion.to)
+  match barn.rng.below(50) {
+    0..=2 => peck(edit barn, hen)
+    3 => if first_friend(barn, hen) is some(friend) {
+      walk_toward(edit barn, hen, column, row, barn.hens[friend].motion.to)
+    }
+    4 => if spot_beside(edit barn, column, row) is some(spot) { barn.go(hen, spot, stride_seconds) }
+    5..=7 => {
+      spot = spot_beside(edit barn, column, row)
+      other = barn.flock.hen_at(spot) else return
+      if other != hen and barn.are_alike(hen, other) { barn.flock.befriend(hen, other) }
+    }
+    else => {}
   }
+}
 
-  spot = spots.on_floor(column + barn.rng.between(-1, 1), row + barn.rng.between(-1, 1)) else return
-  if barn.flock.hen_at(spot) is some(other) {
-    if other != hen and barn.are_alike(hen, other) { barn.flock.befriend(hen, other) }
-  } else if whim < 2 {
-    barn.go(hen, spot, stride_seconds)
-  }
+fn spot_beside(edit barn: Barn, column: Int, row: Int) -> Spot? {
+  spots.on_floor(column + barn.rng.between(-1, 1), row + barn.rng.between(-1, 1))
 }
 
 fn first_friend(barn: Barn, hen: HenId) -> HenId? {

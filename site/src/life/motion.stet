@@ -1,6 +1,6 @@
 // How a hen gets from one spot to the next. The rules move her at once, and her body follows along
 // a curve, which the GPU can work out for any moment without being told again.
-import shading { Vec2, saturate, sqrt, vec2 }
+import shading { Vec2, mix, saturate, sqrt, vec2 }
 
 pub type Gait = walk | flutter | tumble | lunge | peck
 
@@ -15,7 +15,9 @@ pub fn Motion.walk(from: Vec2, to: Vec2, start: F32, seconds: F32) -> Motion {
 
 pub fn Motion.flutter(from: Vec2, to: Vec2, start: F32) -> Motion {
   distance = (to - from).length()
-  via = vec2((from.x + to.x) / 2, min(from.y, to.y) - 0.8 - distance * 0.1)
+
+  // On a long drop she turns late, which keeps her inside the walls.
+  via = vec2(mix(from.x, to.x, if distance > 20 { 0.1 } else { 0.5 }), min(from.y, to.y) - 0.8 - distance * 0.1)
   Motion { gait: :flutter, from, via, to, start, seconds: 0.15 + sqrt(distance) * 0.26 }
 }
 
