@@ -1,34 +1,52 @@
 @import "stet/look";
 @palette { color: #e39a3b; gray: warm }
 
-:root { --font-size: 14px; --font-heading: Georgia, "Iowan Old Style", serif; --glass: rgb(24 15 10 / 0.78); }
-html, body { margin: 0; height: 100%; overflow: hidden; background: #120c09; }
-canvas { position: fixed; inset: 0; width: 100%; height: 100%; touch-action: none; outline: none; }
+:root {
+  --font-size: 14px;
+  --font-heading: Georgia, "Iowan Old Style", serif;
+  --glass: rgb(24 15 10 / 0.84);
+  --candle: #ffdca6;
+}
 
-main > header { position: fixed; top: 12px; left: 12px; padding: 10px 14px; border-radius: 12px; background: var(--glass); pointer-events: none; }
-h1 { margin: 0; font-size: 15px; font-weight: 400; font-style: italic; color: #ffdca6; }
+html, body { margin: 0; height: 100%; overflow: hidden; background: #120c09; }
+
+canvas { position: fixed; inset: 0; width: 100%; height: 100%; touch-action: none; cursor: crosshair; }
+canvas.panning { cursor: grab; }
+canvas:focus-visible { outline-offset: -2px; }
+
+main > header, .hen, .bar, .hint { border-radius: 12px; background: var(--glass); }
+h1, .hen h2 { margin: 0; font-size: 15px; font-weight: 400; color: var(--candle); }
+
+/* The title and the figures. */
+main > header { position: fixed; top: 12px; left: 12px; padding: 10px 14px; pointer-events: none; }
+h1 { font-style: italic; }
 .figures { margin: 6px 0 0; font-size: 12px; line-height: 1.45; font-variant-numeric: tabular-nums; }
 .figures div { display: flex; justify-content: space-between; gap: 12px; }
 .figures dt { color: var(--muted-foreground); font-weight: 400; }
 .figures dd { margin: 0; }
 
-.zoom { position: fixed; right: 0; bottom: 0; width: 10rem; }
-
+/* The controls. */
 .toolbar { position: fixed; inset: auto 0 10px; display: grid; justify-items: center; gap: 4px; pointer-events: none; }
-.bar { display: flex; flex-wrap: wrap; justify-content: center; align-items: center; gap: 8px 14px; padding: 7px 10px; border-radius: 12px; background: var(--glass); pointer-events: auto; }
-.sun { display: flex; align-items: center; gap: 10px; }
-.sun label { display: flex; align-items: center; gap: 8px; }
+.hint { margin: 0 8px; padding: 2px 10px; font-size: 12px; text-align: center; }
+.bar {
+  display: flex;
+  flex-wrap: wrap;
+  justify-content: center;
+  align-items: center;
+  gap: 8px 14px;
+  padding: 7px 10px;
+  pointer-events: auto;
+}
+.sun, .sun label { display: flex; align-items: center; gap: 9px; }
 .sun input { width: 130px; }
 .sun button { width: 7.6em; }
-.hour { width: 6.2em; text-align: right; white-space: nowrap; color: #ffdca6; }
-.hint { margin: 0 8px; padding: 2px 10px; border-radius: 10px; background: var(--glass); font-size: 12px; text-align: center; }
-.toasts { --toasts-inset: auto 1rem 6rem auto; }
-canvas { cursor: crosshair; }
-canvas.panning { cursor: grab; }
+.hour { width: 6.2em; text-align: right; white-space: nowrap; color: var(--candle); }
+.zoom { position: fixed; right: 0; bottom: 0; width: 10rem; }
+.toasts { --toasts-inset: auto 1rem 8rem auto; }
 
-.hen { position: fixed; top: 12px; right: 12px; width: 236px; padding: 8px 8px 10px 14px; border-radius: 12px; background: var(--glass); font-size: 12px; }
+/* The card about one hen. */
+.hen { position: fixed; top: 12px; right: 12px; width: 236px; padding: 8px 8px 10px 14px; font-size: 12px; }
 .hen header { display: flex; align-items: center; justify-content: space-between; }
-.hen h2 { margin: 0; font-size: 15px; font-weight: 400; color: #ffdca6; }
 .hen p { margin: 0 0 4px; }
 .hen ul { margin: 0; padding: 0; list-style: none; }
 .hen li { display: grid; grid-template-columns: 5em 1fr; align-items: center; margin: 0; }
@@ -59,8 +77,7 @@ canvas.panning { cursor: grab; }
 @media (max-width: 520px) {
   main:has(.hen) > header { display: none; }
   .segmented button { padding-inline: 8px; }
-  .sun { gap: 4px; }
   .sun input { width: 72px; }
   .sun button { width: auto; }
-  .sun .hour { width: auto; font-size: 12px; }
+  .hour { width: auto; font-size: 12px; }
 }

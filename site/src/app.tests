@@ -73,6 +73,14 @@ test "ten thousand hens in three plumages are counted and drawn" {
   draw_a_frame(tab)
   colors = List.filled_by(40, k => color_at(tab, F64(k) * 5.0 - 100.0, 22.0 + F64(k % 2) * 6.0))
   expect colors.any(is_white) and colors.any(is_copper) and colors.any(is_speckled)
+
+  // These points are a hen's height above the lower parts of the ramps that rise to the right.
+  on_ramps = List.filled_by(30, k => {
+    rise = 14.0 + F64(k % 5) * 1.7
+    color_at(tab, -105.0 + F64(k / 5) * 28.0 + rise / 1.2, 6.3 - rise)
+  })
+
+  expect on_ramps.count(color => is_white(color) or is_speckled(color)) >= 4
 }
 
 test "dragging the sun down brings out the moon and the lanterns, and stops the hens" {

@@ -17,7 +17,10 @@ pub fn Motion.flutter(from: Vec2, to: Vec2, start: F32) -> Motion {
   distance = (to - from).length()
 
   // On a long drop she turns late, which keeps her inside the walls.
-  via = vec2(mix(from.x, to.x, if distance > 20 { 0.1 } else { 0.5 }), min(from.y, to.y) - 0.8 - distance * 0.1)
+  via = vec2(
+    mix(from.x, to.x, if distance > 20 { 0.1 } else { 0.5 }),
+    min(from.y, to.y) - 0.8 - distance * 0.1,
+  )
   Motion { gait: :flutter, from, via, to, start, seconds: 0.15 + sqrt(distance) * 0.26 }
 }
 

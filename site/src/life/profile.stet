@@ -21,7 +21,9 @@ const family_starts = [
   "Barley", "Bramble", "Clucken", "Corn", "Feather", "Hay", "Nettle", "Oat", "Peck", "Thistle",
 ]
 
-const family_ends = ["bottom", "by", "comb", "foot", "ham", "ley", "more", "wick", "wing", "worth"]
+const family_ends = [
+  "bottom", "by", "comb", "foot", "ham", "stock", "more", "wick", "wing", "worth",
+]
 
 pub fn name_of(hen: HenId) -> Text {
   "{given_names[hen % 100]} {family_starts[hen / 100 % 10]}{family_ends[hen / 1000]}"

@@ -37,7 +37,10 @@ fn opening_barn(seed: Int) -> Barn {
   opening
 }
 
-pub fn show_on(canvas: HTMLCanvasElement) { @screen = canvas }
+pub fn show_on(canvas: HTMLCanvasElement) {
+  @screen = canvas
+  if window.match_media("(prefers-reduced-motion: reduce)").matches { viewing.zoom_by(0.0) }
+}
 
 pub fn lay_rails(stroke: Stroke) { carpentry.lay_rails(edit @barn, stroke) }
 

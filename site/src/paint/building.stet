@@ -23,15 +23,15 @@ pub fn color(at: Vec2, light: Light) -> Rgb {
   }
 
   opening = layout.outside_openings(at)
+  frame = trim_white * 0.4 * light.falling_on(at)
   if opening < 0 {
-    return with_glazing_bars(outdoors.color(at, light), at, light)
+    beyond = with_glazing_bars(outdoors.color(at, light), at, light)
+    return beyond.mix(frame, coverage(-opening - light.pixel / 2, light.pixel))
   }
 
-  wall = back_wall(at, outside, light).mix(trim_white * 0.4, coverage(opening - 0.9, light.pixel))
-  (wall * light.falling_on(at)).mix(
-    trim_white * light.hour.ambient,
-    coverage(-outside - light.pixel / 2, light.pixel),
-  )
+  (back_wall(at, outside, light) * light.falling_on(at))
+    .mix(frame, coverage(opening - 0.9, light.pixel))
+    .mix(trim_white * light.hour.ambient, coverage(-outside - light.pixel / 2, light.pixel))
 }
 
 fn with_shell(behind: Rgb, at: Vec2, outside: F32, light: Light) -> Rgb {

@@ -100,6 +100,7 @@ pub fn Light.lantern_color(self, at: Vec2) -> Rgba {
   )
   iron = coverage(min(caps, disc(at, vec2(0, -1.6), 0.5).abs() - 0.08), @pixel)
   halo = flame * (@night * 0.9 * smoothstep(9, 0, at.length()).powi(5))
-  glow = rgb(0.25, 0.2, 0.13).mix(flame * (3.2 - at.length() * 2), @night)
+  wick = smoothstep(0.55, 0.1, (at * vec2(1.5, 0.8)).length())
+  glow = (flame * (0.14 + wick * 0.8)).mix(flame * (3.2 - at.length() * 2), @night)
   halo.with_alpha(0).mix(glow.opaque(), glass).mix(rgb(0.03, 0.02, 0.015).opaque(), iron)
 }

@@ -4,18 +4,16 @@ import ./light { Light }
 import ./shapes { coverage, disc }
 
 pub fn color(at: Vec2, light: Light) -> Rgb {
-  far_hills = -9 - noise(vec2(at.x * 0.022, 3.5)) * 9
-  hedges = -4 - noise(vec2(at.x * 0.04, 9.5)) * 3 - noise(vec2(at.x * 0.45, 1.5)).powi(2) * 2.6
-  daylight = light.hour.ambient * light.hour.ambient + light.hour.sunshine * 0.35
+  mountains = -10 - noise(vec2(at.x * 0.03, 3.5)) * 8 - noise(vec2(at.x * 0.13, 5.5)) * 2
+  downs = -6.5 - noise(vec2(at.x * 0.045, 14.5)) * 6
+  hedges = -3 - noise(vec2(at.x * 0.04, 9.5)) * 2 - noise(vec2(at.x * 0.6, 1.5)).powi(2) * 2.4
+  daylight =
+    light.hour.ambient * light.hour.ambient * (1 - light.night * 0.55) + light.hour.sunshine * 0.35
+  haze = light.hour.horizon
   sky(at, light)
-    .mix(
-      (rgb(0.07, 0.14, 0.24) * daylight).mix(light.hour.horizon, 0.1),
-      coverage(far_hills - at.y, light.pixel),
-    )
-    .mix(
-      (rgb(0.03, 0.07, 0.03) * daylight).mix(light.hour.horizon, 0.04),
-      coverage(hedges - at.y, light.pixel),
-    )
+    .mix((rgb(0.1, 0.2, 0.55) * daylight).mix(haze, 0.14), coverage(mountains - at.y, light.pixel))
+    .mix((rgb(0.08, 0.2, 0.12) * daylight).mix(haze, 0.05), coverage(downs - at.y, light.pixel))
+    .mix(rgb(0.03, 0.075, 0.03) * daylight, coverage(hedges - at.y, light.pixel))
     .mix(grass(at) * daylight, coverage(-2.5 - at.y, light.pixel))
 }
 

@@ -2,7 +2,7 @@
 import browser
 import gpu
 import graphics { Frame, RenderPass }
-import shading { Camera2d, Quad, black }
+import shading { Camera2d, Quad, black, rgb }
 import ../life/barn { Barn }
 import ../life/layout
 import ./birds { Figure }
@@ -115,7 +115,9 @@ fn draw_air(edit pass: RenderPass, light: Light) {
   )
   pass.fill_with_alpha(:add, pixel => {
     at = pixel.position_2d()
-    light.shafts(at).with_alpha(if layout.outside_barn(at) < 0 and at.y < 0 { 0.06 } else { 0 })
+    (light.shafts(at) * rgb(1, 0.8, 0.5)).with_alpha(
+      if layout.outside_barn(at) < 0 and at.y < 0 { 0.06 } else { 0 }
+    )
   })
 }
 
