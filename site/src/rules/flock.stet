@@ -96,6 +96,11 @@ pub fn Flock.befriend(edit self, hen: HenId, other: HenId) -> ignorable Bool {
 
   claim @roost == old @roost
 
+  // Nobody gets out of a defeat by making up.
+  claim if (old self).fears(hen, other) or (old self).fears(other, hen) {
+    identical(self, old self)
+  }
+
   if @has_quarreled(hen, other) or @has_quarreled(other, hen) { return false }
   @memories.record(hen, other, :friend)
   true
@@ -117,4 +122,10 @@ pub fn Flock.trade(edit self, hen: HenId, other: HenId) {
 
 pub fn Flock.build(edit self, spot: Spot) { @roost.build(spot) }
 
-pub fn Flock.dismantle(edit self, spot: Spot, landing: Spot) { @roost.dismantle(spot, landing) }
+pub fn Flock.dismantle(edit self, spot: Spot, landing: Spot) {
+  require not spots.is_floor(spot)
+  claim never panics
+  claim if (old self).hen_at(spot) is some(hen) { not spots.is_perch(@spot_of(hen)) }
+
+  @roost.dismantle(spot, landing)
+}

@@ -58,6 +58,14 @@ fn after_meeting(known: [Acquaintance], latest: Acquaintance) -> List<Acquaintan
 pub fn Memories.record(edit self, hen: HenId, other: HenId, bond: Bond) {
   require hen != other
   claim @recalls(hen, other, bond) and @recalls(other, hen, mirrored(bond))
+  claim every age in 0..min((old @of)[hen].size, capacity - 1) {
+    (old @of)[hen][age].hen == other or @of[hen].has((old @of)[hen][age])
+  }
+
+  claim every age in 0..min((old @of)[other].size, capacity - 1) {
+    (old @of)[other][age].hen == hen or @of[other].has((old @of)[other][age])
+  }
+
   claim every bystander in 0..spots.flock_size {
     bystander == hen or bystander == other or @of[bystander] == (old @of)[bystander]
   }
