@@ -1,10 +1,34 @@
 // The roost and the hens' memories together. The rest of the program can read both, but the only
 // way that it can hold a contest, or have one hen turn another off the rails, is `challenge`.
-import ./memory { Memories }
+import ./memory { Bond, Memories }
 import ./roost { Roost }
 import ./spots { HenId, Spot }
 
 pub type Flock { pub readonly roost: Roost, pub readonly memories: Memories }
+  // Only a meeting changes a memory. This binds any method that's added later, too.
+  claim every method except [challenge, befriend] { identical(@memories, old @memories) }
+
+// All that a meeting does to the flock's memories: each of the two hens notes what the other now is
+// to her, and nobody else learns or forgets anything.
+pub spec fn is_one_meeting(
+  was: Memories,
+  now: Memories,
+  hen: HenId,
+  hers: Bond,
+  other: HenId,
+  theirs: Bond,
+) -> Bool {
+  memory.is_after_meeting(now.of[hen], was.of[hen], other, hers)
+    and memory.is_after_meeting(now.of[other], was.of[other], hen, theirs)
+    and every bystander in 0..spots.flock_size {
+      bystander == hen or bystander == other or now.of[bystander] == was.of[bystander]
+    }
+}
+
+// This is apart from the code's own questions, so that a slip in one of those can't hide.
+spec fn remembers(memories: Memories, hen: HenId, other: HenId, bond: Bond) -> Bool {
+  any known in memories.of[hen] { known.hen == other and known.bond == bond }
+}
 
 // How a challenge went, for the challenger.
 pub type Outcome = dares_not | won | lost
@@ -13,6 +37,7 @@ pub type Outcome = dares_not | won | lost
 pub fn Flock.new(places: [Spot]) -> Flock {
   require places.size <= spots.flock_size
   claim result.size() == places.size
+  claim every known in result.memories.of { known.is_empty() }
 
   var roost = Roost()
   for place in places { roost.admit(place) }
@@ -46,9 +71,18 @@ pub fn Flock.challenge(
   claim never panics
 
   // A hen never challenges one that she remembers losing to, and nothing else stops her.
-  claim (result == :dares_not)
-    == (old @memories.of)[challenger].any(known => known.hen == defender and known.bond == :lost_to)
+  claim (result == :dares_not) == remembers(old @memories, challenger, defender, :lost_to)
   claim if result == :dares_not { identical(self, old self) }
+
+  // She wins if she's the stronger, unless the defender remembers beating her.
+  claim if result != :dares_not {
+    (result == :won) == (is_stronger and not remembers(old @memories, defender, challenger, :beat))
+  }
+
+  // The harm: a hen loses her perch to one that she remembers beating.
+  claim if remembers(old @memories, defender, challenger, :beat) {
+    @spot_of(defender) == (old self).spot_of(defender)
+  }
 
   // Both birds record the same result.
   claim if result == :won {
@@ -59,6 +93,14 @@ pub fn Flock.challenge(
   claim if result == :lost {
     @memories.recalls(challenger, defender, :lost_to)
       and @memories.recalls(defender, challenger, :beat)
+  }
+
+  claim if result == :won {
+    is_one_meeting(old @memories, @memories, challenger, :beat, defender, :lost_to)
+  }
+
+  claim if result == :lost {
+    is_one_meeting(old @memories, @memories, challenger, :lost_to, defender, :beat)
   }
 
   // The winner has the spot, a displaced hen is on a ramp or the floor, and nobody else moves.
@@ -87,9 +129,15 @@ pub fn Flock.challenge(
 // Makes or renews a friendship, unless either hen remembers a contest with the other.
 pub fn Flock.befriend(edit self, hen: HenId, other: HenId) -> ignorable Bool {
   require hen != other
-  claim result == not ((old self).has_quarreled(hen, other) or (old self).has_quarreled(other, hen))
+  claim result == every bond in [Bond.beat, Bond.lost_to] {
+    not remembers(old @memories, hen, other, bond)
+      and not remembers(old @memories, other, hen, bond)
+  }
+
   claim if result {
-    @memories.recalls(hen, other, :friend) and @memories.recalls(other, hen, :friend)
+    @memories.recalls(hen, other, :friend)
+      and @memories.recalls(other, hen, :friend)
+      and is_one_meeting(old @memories, @memories, hen, :friend, other, :friend)
   } else {
     identical(self, old self)
   }

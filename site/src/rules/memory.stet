@@ -18,14 +18,41 @@ table mirrored(bond: Bond) -> Bond {
 
 // Each hen's acquaintances, with the one that she met most recently first.
 pub type Memories { pub readonly of: List<List<Acquaintance>> } where of.size == spots.flock_size
-  claim every known in @of { known.size <= capacity }
+  // A hen remembers at most six others, and one thing about each.
+  claim every known in @of { known.size <= 6 and has_no_repeats(known) }
+  claim every one in 0..spots.flock_size {
+    every hers in @of[one] { hers.hen != one }
+  }
+  // Two hens who remember each other agree.
   claim every one in 0..spots.flock_size {
     every hers in @of[one] {
       every theirs in @of[hers.hen] { theirs.hen != one or theirs.bond == mirrored(hers.bond) }
     }
   }
 
-pub fn Memories.new() -> Memories { Memories { of: List.filled(spots.flock_size, []) } }
+spec fn has_no_repeats(known: [Acquaintance]) -> Bool {
+  every later in 0..known.size {
+    every earlier in 0..later { known[earlier].hen != known[later].hen }
+  }
+}
+
+// All that a meeting does to one hen's memories. The hen that she met comes first, and then her
+// five latest others, as they were and in the same order.
+pub spec fn is_after_meeting(
+  now: [Acquaintance],
+  was: [Acquaintance],
+  met: HenId,
+  bond: Bond,
+) -> Bool {
+  others = was.filter(known => known.hen != met)
+  now == [Acquaintance { hen: met, bond }] + others[..min(others.size, 5)]
+}
+
+pub fn Memories.new() -> Memories {
+  claim every known in result.of { known.is_empty() }
+
+  Memories { of: List.filled(spots.flock_size, []) }
+}
 
 pub fn Memories.recalls(self, hen: HenId, other: HenId, bond: Bond) -> Bool {
   @of[hen].has(Acquaintance { hen: other, bond })
@@ -37,6 +64,8 @@ pub fn Memories.knows(self, hen: HenId, other: HenId) -> Bool {
 
 // A new meeting replaces any earlier one with that hen, and may crowd out the oldest memory.
 fn after_meeting(known: [Acquaintance], latest: Acquaintance) -> List<Acquaintance> {
+  claim is_after_meeting(result, known, latest.hen, latest.bond)
+  claim if has_no_repeats(known) { has_no_repeats(result) }
   claim 1 <= result.size <= capacity and result[0] == latest
   claim every kept in result {
     kept == latest or (known.has(kept) and kept.hen != latest.hen)
@@ -57,6 +86,8 @@ fn after_meeting(known: [Acquaintance], latest: Acquaintance) -> List<Acquaintan
 // Writes a meeting into both hens' memories. `bond` is what `other` now is to `hen`.
 pub fn Memories.record(edit self, hen: HenId, other: HenId, bond: Bond) {
   require hen != other
+  claim is_after_meeting(@of[hen], (old @of)[hen], other, bond)
+  claim is_after_meeting(@of[other], (old @of)[other], hen, mirrored(bond))
   claim @recalls(hen, other, bond) and @recalls(other, hen, mirrored(bond))
   claim every age in 0..min((old @of)[hen].size, capacity - 1) {
     (old @of)[hen][age].hen == other or @of[hen].has((old @of)[hen][age])
