@@ -5,8 +5,17 @@ import ./roost { Roost }
 import ./spots { HenId, Spot }
 
 pub type Flock { pub readonly roost: Roost, pub readonly memories: Memories }
-  // Only a meeting changes a memory. This binds any method that's added later, too.
+  // These bind any method that's added later, too. No hen is ever lost, only a meeting changes a
+  // memory, and only carpentry changes what's built.
+  claim every method { @size() == (old self).size() }
   claim every method except [challenge, befriend] { identical(@memories, old @memories) }
+  claim every method except [build, dismantle] { @roost.is_built == old @roost.is_built }
+  // Only by a contest does a hen end up off the rails with another in her place.
+  claim every method except [challenge] {
+    every hen, spot in old @roost.spot_of {
+      if spots.is_perch(spot) and not spots.is_perch(@spot_of(hen)) { @hen_at(spot) is none }
+    }
+  }
 
 // All that a meeting does to the flock's memories: each of the two hens notes what the other now is
 // to her, and nobody else learns or forgets anything.
@@ -38,6 +47,7 @@ pub fn Flock.new(places: [Spot]) -> Flock {
   require places.size <= spots.flock_size
   claim result.size() == places.size
   claim every known in result.memories.of { known.is_empty() }
+  claim every spot in 0..spots.first_on_floor { not result.roost.is_built[spot] }
 
   var roost = Roost()
   for place in places { roost.admit(place) }
@@ -110,9 +120,9 @@ pub fn Flock.challenge(
     @roost == old @roost
   }
 
-  claim @size() == (old self).size()
-  claim every hen in 0..@size() {
-    hen == challenger or hen == defender or @spot_of(hen) == (old self).spot_of(hen)
+  claim roost.moves_only(old @roost, @roost, challenger, defender)
+  claim if result == :won and (old self).is_free(landing) and not spots.is_perch(landing) {
+    @spot_of(defender) == landing
   }
 
   if @fears(challenger, defender) { return :dares_not }
@@ -158,22 +168,41 @@ fn Flock.has_quarreled(self, hen: HenId, other: HenId) -> Bool {
   @memories.of[hen].any(known => known.hen == other and known.bond != :friend)
 }
 
-pub fn Flock.move(edit self, hen: HenId, to: Spot) -> Bool { @roost.move(hen, to) }
+// Moves a hen if the spot is free, and returns whether it was.
+pub fn Flock.move(edit self, hen: HenId, to: Spot) -> Bool {
+  require hen < @size()
+  claim result == (old self).is_free(to)
+  claim if result { @spot_of(hen) == to } else { identical(self, old self) }
+  claim roost.moves_only(old @roost, @roost, hen, hen)
+
+  @roost.move(hen, to)
+}
 
 // Two hens change places, but only if neither loses a perch by it.
 pub fn Flock.trade(edit self, hen: HenId, other: HenId) {
   require hen < @size() and other < @size()
   require spots.is_perch(@spot_of(hen)) == spots.is_perch(@spot_of(other))
+  claim @spot_of(hen) == (old self).spot_of(other) and @spot_of(other) == (old self).spot_of(hen)
+  claim roost.moves_only(old @roost, @roost, hen, other)
 
   @roost.swap(hen, other)
 }
 
-pub fn Flock.build(edit self, spot: Spot) { @roost.build(spot) }
+pub fn Flock.build(edit self, spot: Spot) {
+  claim @roost.is_built[spot] and roost.alters_only(old @roost, @roost, spot)
+  claim @roost.spot_of == old @roost.spot_of
 
+  @roost.build(spot)
+}
+
+// The spot is gone, whoever stood there comes down on a ramp or the floor, and nobody else moves.
 pub fn Flock.dismantle(edit self, spot: Spot, landing: Spot) {
   require not spots.is_floor(spot)
   claim never panics
-  claim if (old self).hen_at(spot) is some(hen) { not spots.is_perch(@spot_of(hen)) }
+  claim not @roost.is_built[spot] and roost.alters_only(old @roost, @roost, spot)
+  claim every hen, was in old @roost.spot_of {
+    if was == spot { not spots.is_perch(@spot_of(hen)) } else { @spot_of(hen) == was }
+  }
 
   @roost.dismantle(spot, landing)
 }

@@ -28,6 +28,7 @@ fn is_taken(occupant: HenId?) -> Bool { occupant is not none }
 // A bare floor, with no hens on it.
 pub fn Roost.new() -> Roost {
   claim result.spot_of.is_empty()
+  claim every spot in 0..spots.first_on_floor { not result.is_built[spot] }
 
   Roost {
     spot_of: [],
@@ -36,7 +37,23 @@ pub fn Roost.new() -> Roost {
   }
 }
 
-pub fn Roost.is_free(self, spot: Spot) -> Bool { @is_built[spot] and @occupant[spot] is none }
+pub fn Roost.is_free(self, spot: Spot) -> Bool {
+  claim result == (@is_built[spot] and not @spot_of.has(spot))
+
+  @is_built[spot] and @occupant[spot] is none
+}
+
+// Every hen is where she was, but for these two, who may be the same one.
+pub spec fn moves_only(was: Roost, now: Roost, one: HenId, other: HenId) -> Bool {
+  now.spot_of.size == was.spot_of.size and every hen in 0..was.spot_of.size {
+    hen == one or hen == other or now.spot_of[hen] == was.spot_of[hen]
+  }
+}
+
+// No other spot has been put up or taken down.
+pub spec fn alters_only(was: Roost, now: Roost, spot: Spot) -> Bool {
+  every other in 0..spots.count { other == spot or now.is_built[other] == was.is_built[other] }
+}
 
 // Where a hen comes down: at `wish` if that's a free spot on a ramp or the floor, and otherwise
 // somewhere on the floor. There's always room.
@@ -59,7 +76,8 @@ fn Roost.landing(self, wish: Spot) -> Spot {
 // Lets one more hen into the barn.
 pub fn Roost.admit(edit self, wish: Spot) {
   require @spot_of.size < spots.flock_size
-  claim @spot_of.size == old @spot_of.size + 1
+  claim @spot_of.size == old @spot_of.size + 1 and @spot_of.starts_with(old @spot_of)
+  claim @is_built == old @is_built
 
   spot = @landing(wish)
   @occupant[spot] = @spot_of.size
@@ -70,9 +88,8 @@ pub fn Roost.admit(edit self, wish: Spot) {
 pub fn Roost.move(edit self, hen: HenId, to: Spot) -> Bool {
   require hen < @spot_of.size
   claim result == (old self).is_free(to)
-  claim @spot_of.size == old @spot_of.size and @is_built == old @is_built
-  claim @spot_of[hen] == (if result { to } else { old @spot_of[hen] })
-  claim every other in 0..@spot_of.size { other == hen or @spot_of[other] == (old @spot_of)[other] }
+  claim if result { @spot_of[hen] == to } else { identical(self, old self) }
+  claim moves_only(old self, self, hen, hen) and @is_built == old @is_built
 
   if not @is_free(to) { return false }
   @occupant[@spot_of[hen]] = none
@@ -85,12 +102,10 @@ pub fn Roost.move(edit self, hen: HenId, to: Spot) -> Bool {
 pub fn Roost.displace(edit self, winner: HenId, loser: HenId, wish: Spot) {
   require winner < @spot_of.size and loser < @spot_of.size and winner != loser
   claim never panics
-  claim @spot_of.size == old @spot_of.size and @is_built == old @is_built
+  claim moves_only(old self, self, winner, loser) and @is_built == old @is_built
   claim @spot_of[winner] == old @spot_of[loser]
   claim not spots.is_perch(@spot_of[loser])
-  claim every other in 0..@spot_of.size {
-    other == winner or other == loser or @spot_of[other] == (old @spot_of)[other]
-  }
+  claim if (old self).is_free(wish) and not spots.is_perch(wish) { @spot_of[loser] == wish }
 
   prize = @spot_of[loser]
   _ = @move(loser, @landing(wish))
@@ -100,7 +115,7 @@ pub fn Roost.displace(edit self, winner: HenId, loser: HenId, wish: Spot) {
 // Two hens change places.
 pub fn Roost.swap(edit self, one: HenId, other: HenId) {
   require one < @spot_of.size and other < @spot_of.size
-  claim @spot_of.size == old @spot_of.size
+  claim moves_only(old self, self, one, other) and @is_built == old @is_built
   claim @spot_of[one] == old @spot_of[other] and @spot_of[other] == old @spot_of[one]
 
   (hers, theirs) = (@spot_of[one], @spot_of[other])
@@ -111,7 +126,7 @@ pub fn Roost.swap(edit self, one: HenId, other: HenId) {
 }
 
 pub fn Roost.build(edit self, spot: Spot) {
-  claim @is_built[spot] and @spot_of == old @spot_of
+  claim @is_built[spot] and alters_only(old self, self, spot) and @spot_of == old @spot_of
 
   @is_built[spot] = true
 }
@@ -120,7 +135,8 @@ pub fn Roost.build(edit self, spot: Spot) {
 pub fn Roost.dismantle(edit self, spot: Spot, wish: Spot) {
   require not spots.is_floor(spot)
   claim never panics
-  claim not @is_built[spot] and @spot_of.size == old @spot_of.size
+  claim not @is_built[spot] and alters_only(old self, self, spot)
+  claim @spot_of.size == old @spot_of.size
   claim every hen in 0..@spot_of.size {
     if (old @spot_of)[hen] == spot {
       not spots.is_perch(@spot_of[hen])
