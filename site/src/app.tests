@@ -182,6 +182,28 @@ test "tapping a hen rings her, and shows whom she remembers" {
   expect tab.count(css(".hen")) == 0
 }
 
+test "a hen keeps her memories through Rebuild and Morning" {
+  set_time_limit(20m)
+  tab = open_barn()
+  tab.type("Lower the sun", "100")
+  wait(2s)
+  tap(tab, 0.0, 28.0)
+  at_dark = tab.texts(css(".hen li"))
+  expect not at_dark.is_empty()
+
+  tab.click("Rebuild")
+  tab.click("Bare barn")
+  wait(1s)
+  expect tab.has_text(css(".figures"), "0 of 0") and tab.texts(css(".hen li")) == at_dark
+
+  // She may make new friends on the floor, but only a seventh could crowd out an old one.
+  tab.click("Morning")
+  wait(7s)
+  next_day = tab.texts(css(".hen li"))
+  expect tab.is_visible("Afternoon") and next_day.has(at_dark[0])
+  expect next_day.size == 6 or at_dark.all(known => next_day.has(known))
+}
+
 test "falling hens leave streaks, and the view can follow a ripple from one hen to the next" {
   set_time_limit(20m)
   tab = open_barn()

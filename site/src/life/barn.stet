@@ -1,7 +1,8 @@
-// The barn and everything in it.
+// The barn and everything in it. Other modules can read the flock and the grain, but can only
+// change them through the methods here.
 import random { Rng }
 import shading { Vec2 }
-import ../rules/flock { Flock }
+import ../rules/flock { Flock, Outcome }
 import ../rules/grain { Grain }
 import ../rules/spots { HenId, Spot }
 import ./contests { Fall }
@@ -15,22 +16,34 @@ pub const ticks_a_second = 8
 pub const tick_seconds: F32 = 1 / F32(ticks_a_second)
 
 // A ramp's number is its place in `ramps` and in `surveys`.
-pub data Barn {
-  flock: Flock,
-  hens: List<Hen>,
-  ramps: List<Ramp?> = List.filled(spots.most_ramps, none),
-  surveys: List<Survey> = List.filled(spots.most_ramps, Survey {}),
-  grain: Grain = Grain(),
-  rng: Rng,
-  ticks: Int = 0,
-  dusk: F32 = 0,
-  falls: List<Fall> = [],
-  contests: Int = 0,
-  longest_ripple: Int = 0,
+pub type Barn {
+  pub readonly flock: Flock,
+  pub hens: List<Hen>,
+  pub ramps: List<Ramp?> = List.filled(spots.most_ramps, none),
+  pub surveys: List<Survey> = List.filled(spots.most_ramps, Survey {}),
+  pub readonly grain: Grain = Grain(),
+  pub rng: Rng,
+  pub ticks: Int = 0,
+  pub dusk: F32,
+  pub falls: List<Fall> = [],
+  pub contests: Int = 0,
+  pub longest_ripple: Int = 0,
+}
+  // These keep any method here from swapping in another flock, or other grain.
+  claim every method { @flock.size() == (old @flock).size() }
+  claim every method except [challenge, befriend] {
+    identical(@flock.memories, old @flock.memories)
+  }
+  claim every method except [scatter_grain, eat_kernel] { identical(@grain, old @grain) }
+
+pub spec fn keeps_memories(was: Barn, now: Barn) -> Bool {
+  identical(now.flock.memories, was.flock.memories)
 }
 
 // A barn with no rails or ramps, whose hens are scattered over the floor.
-pub fn Barn.new(seed: Int, hen_count: Int = spots.flock_size) -> Barn {
+pub fn Barn.new(seed: Int, hen_count: Int = spots.flock_size, dusk: F32 = 0) -> Barn {
+  claim result.flock.size() == hen_count
+
   var rng = random.new(seed)
   var places =
     List.filled_by(spots.count - spots.first_on_floor, k => Spot(spots.first_on_floor + k))
@@ -44,7 +57,7 @@ pub fn Barn.new(seed: Int, hen_count: Int = spots.flock_size) -> Barn {
 
   plumages = hen.plumages(positions, seed)
   hens = List.filled_by(hen_count, id => Hen(id, positions[id], plumages[id]))
-  Barn { flock: Flock(places), hens, rng }
+  Barn { flock: Flock(places), hens, rng, dusk }
 }
 
 // In seconds.
@@ -81,9 +94,10 @@ pub fn Barn.go(
   hen: HenId,
   to: Spot,
   walk_seconds: F32 = tick_seconds,
+  delay: F32 = 0,
 ) -> ignorable Bool {
   if not @flock.move(hen, to) { return false }
-  @catch_up(hen, walk_seconds: walk_seconds)
+  @catch_up(hen, delay, walk_seconds)
   true
 }
 
@@ -93,8 +107,58 @@ pub fn Barn.trade(edit self, one: HenId, other: HenId, walk_seconds: F32) {
   @catch_up(other, walk_seconds: walk_seconds)
 }
 
+// It's for the caller to send both bodies where the contest leaves them.
+pub fn Barn.challenge(
+  edit self,
+  hen: HenId,
+  rival: HenId,
+  is_stronger: Bool,
+  landing: Spot,
+) -> Outcome {
+  claim if result == :dares_not { identical(@flock, old @flock) }
+  claim if result == :won {
+    flock.is_one_meeting(old @flock.memories, @flock.memories, hen, :beat, rival, :lost_to)
+  }
+
+  claim if result == :lost {
+    flock.is_one_meeting(old @flock.memories, @flock.memories, hen, :lost_to, rival, :beat)
+  }
+
+  @flock.challenge(hen, rival, is_stronger, landing)
+}
+
+pub fn Barn.befriend(edit self, hen: HenId, other: HenId) {
+  claim keeps_memories(old self, self)
+    or flock.is_one_meeting(old @flock.memories, @flock.memories, hen, :friend, other, :friend)
+
+  @flock.befriend(hen, other)
+}
+
+pub fn Barn.build(edit self, spot: Spot) { @flock.build(spot) }
+
+pub fn Barn.take_down(edit self, spot: Spot) {
+  evicted = @flock.hen_at(spot)
+  landing = if evicted is none { spot } else { @floor_below(@position(spot)) }
+  @flock.dismantle(spot, landing)
+  if evicted is some(hen) { @catch_up(hen) }
+}
+
+// Returns false if there are too many heaps already.
+pub fn Barn.scatter_grain(edit self, spot: Spot, height: Int) -> Bool {
+  claim @grain.eaten == old @grain.eaten
+  claim @grain.scattered == old @grain.scattered + (if result { grain.handful } else { 0 })
+
+  @grain.scatter(spot, @ticks, height)
+}
+
+pub fn Barn.eat_kernel(edit self, heap: Size) {
+  claim @grain.eaten == old @grain.eaten + 1 and @grain.scattered == old @grain.scattered
+
+  @grain.peck(heap)
+}
+
 // Sends a hen's body after the spot that the rules have just given her. She walks if it's near.
-pub fn Barn.catch_up(edit self, hen: HenId, delay: F32 = 0, walk_seconds: F32 = tick_seconds) {
+fn Barn.catch_up(edit self, hen: HenId, delay: F32 = 0, walk_seconds: F32 = tick_seconds) {
   (from, to) = (@hens[hen].motion.position(@time()), @position_of(hen))
   @hens[hen].motion = if (to - from).length() < 2.6 {
     Motion.walk(from, to, @time() + delay, walk_seconds)

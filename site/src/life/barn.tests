@@ -42,7 +42,7 @@ fn perform(edit barn: Barn, act: Act) {
 
 // A small roost, with too few perches, that its hens are already fighting over.
 fn squabbling_barn() -> Barn {
-  var barn = Barn { ..Barn(3, hen_count: 300), dusk: 0.6 }
+  var barn = Barn(3, hen_count: 300, dusk: 0.6)
   carpentry.lay_rails(edit barn, Stroke { from: vec2(0, -12), to: vec2(0, -24), radius: 5 })
   for x in [-30, 30] { helpers.add_ramp(edit barn, vec2(F32(x), 10), vec2(0, -28)) }
   for edit hen in barn.hens[..100] { hen.mood = :ambitious }

@@ -1,7 +1,7 @@
 // Putting up rails and ramps, and taking them down.
 import shading { Vec2, saturate, vec2 }
 import ../rules/spots { Spot }
-import ./barn { Barn }
+import ./barn { Barn, keeps_memories }
 import ./layout
 import ./ramp { Ramp }
 import ./survey { Survey }
@@ -30,10 +30,12 @@ fn perches_where(is_wanted: fn(Vec2) -> Bool) -> List<Spot> {
 }
 
 pub fn fill_with_rails(edit barn: Barn, is_wanted: fn(Vec2) -> Bool) {
-  for spot in perches_where(is_wanted) { barn.flock.build(spot) }
+  for spot in perches_where(is_wanted) { barn.build(spot) }
 }
 
 pub fn lay_rails(edit barn: Barn, stroke: Stroke) {
+  claim keeps_memories(old barn, barn)
+
   fill_with_rails(edit barn, at => stroke.covers(at))
 }
 
@@ -50,19 +52,25 @@ fn grounded(end: Vec2) -> Vec2 {
 
 // Returns false if the barn already has all the ramps that it can hold.
 pub fn add_ramp(edit barn: Barn, ramp: Ramp) -> ignorable Bool {
+  claim keeps_memories(old barn, barn)
+
   number = barn.ramps.find_where(slot => slot is none) else return false
   barn.ramps[number] = ramp
   barn.surveys[number] = Survey.of(barn, number)
-  for step in 0..ramp.steps { barn.flock.build(spots.on_ramp(number, step)) }
+  for step in 0..ramp.steps { barn.build(spots.on_ramp(number, step)) }
   true
 }
 
 pub fn saw_rails(edit barn: Barn, stroke: Stroke) {
-  for spot in perches_where(at => stroke.covers(at)) { take_down(edit barn, spot) }
+  claim keeps_memories(old barn, barn)
+
+  for spot in perches_where(at => stroke.covers(at)) { barn.take_down(spot) }
 }
 
 // Takes down the nearest ramp, and returns false if there's none within reach.
 pub fn remove_ramp_near(edit barn: Barn, at: Vec2, reach: F32) -> Bool {
+  claim keeps_memories(old barn, barn)
+
   distances = barn.ramps.map(slot => slot?.distance_to(at) else reach)
   least = distances.min() else reach
   if least >= reach { return false }
@@ -72,18 +80,11 @@ pub fn remove_ramp_near(edit barn: Barn, at: Vec2, reach: F32) -> Bool {
 
 fn remove_ramp(edit barn: Barn, number: Int) {
   ramp = barn.ramps[number] else return
-  for step in 0..ramp.steps { take_down(edit barn, spots.on_ramp(number, step)) }
+  for step in 0..ramp.steps { barn.take_down(spots.on_ramp(number, step)) }
   barn.ramps[number] = none
 }
 
 pub fn clear(edit barn: Barn) {
-  for spot in perches_where(_ => true) { take_down(edit barn, spot) }
+  for spot in perches_where(_ => true) { barn.take_down(spot) }
   for number in 0..spots.most_ramps { remove_ramp(edit barn, number) }
-}
-
-fn take_down(edit barn: Barn, spot: Spot) {
-  evicted = barn.flock.hen_at(spot)
-  landing = if evicted is none { spot } else { barn.floor_below(barn.position(spot)) }
-  barn.flock.dismantle(spot, landing)
-  if evicted is some(hen) { barn.catch_up(hen) }
 }

@@ -38,7 +38,7 @@ test "a sawn ramp drops its hen to the floor, and makes room for another" {
   ramp = fitted_ramp(vec2(0, 5), vec2(40, -40)) else panic("it should fit")
   for _ in 0..spots.most_ramps { expect add_ramp(edit barn, ramp) }
   expect not add_ramp(edit barn, ramp)
-  expect barn.flock.move(0, spots.on_ramp(0, 50))
+  expect barn.go(0, spots.on_ramp(0, 50))
 
   expect not remove_ramp_near(edit barn, vec2(-10, 5), 3)
   expect remove_ramp_near(edit barn, ramp.foot, 3)

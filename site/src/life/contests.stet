@@ -44,7 +44,7 @@ pub fn hold(edit barn: Barn, hen: HenId, rival: HenId) -> ignorable Outcome {
   (hers, theirs) = (barn.hens[hen].strength(barn.time()), barn.hens[rival].strength(barn.time()))
   is_stronger = barn.rng.chance(F64(hers / (hers + theirs)))
   landing = ramp_below(barn, prize) else barn.floor_below(prize)
-  outcome = barn.flock.challenge(hen, rival, is_stronger, landing)
+  outcome = barn.challenge(hen, rival, is_stronger, landing)
   match outcome {
     :dares_not => return outcome
     :won => unseat(edit barn, hen, rival)

@@ -49,7 +49,7 @@ test "a hen picks no fight with a friend, or with one who has beaten her" {
   add_rail(edit barn, 10, 100, 1)
   seat(edit barn, 1, 100, 10)
   barn.ticks += 100
-  if is_friend { barn.flock.befriend(0, 1) } else { _ = barn.flock.challenge(0, 1, false, 0) }
+  if is_friend { barn.befriend(0, 1) } else { _ = barn.challenge(0, 1, false, 0) }
   for _ in 0..200 {
     expect not pick_fight(edit barn, 0, Perch { column: 100, tier: 10 })
   }

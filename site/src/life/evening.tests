@@ -1,5 +1,5 @@
 import shading { vec2 }
-import ./helpers { add_rail, add_ramp, barn_at_bedtime, count_on_tier, run_for }
+import ./helpers { add_rail, add_ramp, barn_at_bedtime, count_on_tier, run_for, seat }
 import ./plans
 import ./tally { Tally }
 
@@ -31,11 +31,33 @@ test "nobody reaches a high rail that has no ramp" {
 }
 
 test "nobody goes to bed in the afternoon" {
-  var barn = Barn { ..barn_at_bedtime(200), dusk: 0 }
+  var barn = Barn(1, hen_count: 200, dusk: 0)
   add_rail(edit barn, 10, 90, 30)
   add_ramp(edit barn, vec2(-10, 5), vec2(5, -20))
   run_for(edit barn, 20)
   expect barn.flock.roost.spot_of.all(spots.is_floor)
+}
+
+test "memories last through the night, the morning and a rebuilt barn" {
+  var barn = barn_at_bedtime(3)
+  add_rail(edit barn, 30, 90, 3)
+
+  // Each hen has fought both of the others, so there's no friend left to make.
+  for hen in 0..3 {
+    seat(edit barn, hen, 90 + hen, 30)
+    expect barn.challenge(hen, (hen + 1) % 3, false, 0) == :lost
+  }
+
+  at_dark = barn.flock.memories
+  for hour in [dusk.dark, 0] {
+    barn.dusk = hour
+    run_for(edit barn, 20)
+    expect barn.flock.memories == at_dark
+  }
+
+  expect barn.flock.roost.spot_of.all(spots.is_floor)
+  plans.build(edit barn, :rainbow)
+  expect barn.flock.memories == at_dark and barn.flock.fears(0, 1)
 }
 
 test "a whole evening seats nine hens in ten, mostly beside friends, and then holds still" {

@@ -4,7 +4,7 @@ import math { tau }
 import shading { Vec2, direction, sqrt, vec2 }
 import ../rules/grain { Heap }
 import ../rules/spots { HenId, Spot }
-import ./barn { Barn, tick_seconds }
+import ./barn { Barn, keeps_memories, tick_seconds }
 import ./dusk
 import ./layout
 import ./milling
@@ -24,11 +24,14 @@ pub fn fall_seconds(height: F32) -> F32 { sqrt(max(height, 0)) * 0.16 }
 
 // Returns false if there's too much grain on the floor already.
 pub fn scatter(edit barn: Barn, from: Vec2) -> Bool {
+  claim keeps_memories(old barn, barn)
+  claim if old barn.dusk >= dusk.dark { identical(barn.flock, old barn.flock) }
+
   target =
     layout.floor_near(vec2(from.x, if from.y < 0 { layout.floor_depth * 0.65 } else { from.y }))
   at = barn.position(target)
   height = max(at.y - from.y, 7)
-  if not barn.grain.scatter(target, barn.ticks, height.to_int_clamped(0, 200)) { return false }
+  if not barn.scatter_grain(target, height.to_int_clamped(0, 200)) { return false }
   if barn.dusk < dusk.dark { cause_a_stir(edit barn, at, at.y - height) }
   true
 }
@@ -46,7 +49,7 @@ fn cause_a_stir(edit barn: Barn, heap_at: Vec2, top_y: F32) {
       and barn.rng.chance(F64(nearness) * 0.6)
     if not (is_underneath or is_tempted) { continue }
     landing = free_spot_around(edit barn, heap_at) else continue
-    if barn.flock.move(hen, landing) { barn.catch_up(hen, delay: fall_seconds(at.y - top_y)) }
+    barn.go(hen, landing, delay: fall_seconds(at.y - top_y))
   }
 }
 
@@ -94,7 +97,7 @@ fn has_landed(heap: Heap, time: F32) -> Bool {
 }
 
 fn eat(edit barn: Barn, hen: HenId, heap: Size) {
-  barn.grain.peck(heap)
+  barn.eat_kernel(heap)
   milling.peck(edit barn, hen)
   if not barn.rng.chance(chance_of_filling) { return }
   barn.hens[hen].full_until = barn.time() + full_seconds

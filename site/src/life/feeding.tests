@@ -16,7 +16,7 @@ test "hens gather to a handful and eat all of it" {
 
 // Hens 0 to 99 are on a high rail, and the rest are on a low one. Grain is dropped between them.
 fn drop_between_rails(at_dusk: F32) -> Barn {
-  var barn = Barn { ..barn_at_bedtime(200), dusk: at_dusk }
+  var barn = Barn(1, hen_count: 200, dusk: at_dusk)
   for tier in [10, 40] { add_rail(edit barn, tier, 54, 100) }
   for hen in 0..200 {
     seat(edit barn, hen, 54 + hen % 100, if hen < 100 { 40 } else { 10 })

@@ -6,9 +6,7 @@ import ./evening
 import ./perch { Perch }
 
 // A bare barn in which every hen is sleepy.
-pub fn barn_at_bedtime(hen_count: Int) -> Barn {
-  Barn { ..Barn(1, hen_count: hen_count), dusk: 0.6 }
-}
+pub fn barn_at_bedtime(hen_count: Int) -> Barn { Barn(1, hen_count: hen_count, dusk: 0.6) }
 
 pub fn run_for(edit barn: Barn, seconds: Int) {
   for _ in 0..seconds * ticks_a_second { evening.tick(edit barn) }
@@ -16,7 +14,7 @@ pub fn run_for(edit barn: Barn, seconds: Int) {
 
 pub fn add_rail(edit barn: Barn, tier: Int, first_column: Int, length: Int) {
   for column in first_column..first_column + length {
-    barn.flock.build(spots.perch(column, tier) else panic("that's outside the barn"))
+    barn.build(spots.perch(column, tier) else panic("that's outside the barn"))
   }
 }
 

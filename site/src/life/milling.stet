@@ -110,7 +110,7 @@ fn potter(edit barn: Barn, hen: HenId, column: Int, row: Int) {
     5..=7 => {
       spot = spot_beside(edit barn, column, row)
       other = barn.flock.hen_at(spot) else return
-      if other != hen and barn.are_alike(hen, other) { barn.flock.befriend(hen, other) }
+      if other != hen and barn.are_alike(hen, other) { barn.befriend(hen, other) }
     }
     else => {}
   }

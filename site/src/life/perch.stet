@@ -76,6 +76,5 @@ pub fn Perch.squeeze_in(self, edit barn: Barn, hen: HenId, gap: Int) {
 
 fn Perch.seat(self, edit barn: Barn, hen: HenId, delay: F32) {
   spot = @spot(barn) else panic("there's no rail here")
-  if not barn.flock.move(hen, spot) { panic("the perch is taken") }
-  barn.catch_up(hen, delay, walk_seconds: 0.24)
+  if not barn.go(hen, spot, walk_seconds: 0.24, delay: delay) { panic("the perch is taken") }
 }

@@ -34,8 +34,8 @@ test "a hen wants to be high, beside a friend, and away from a hen who has beate
   (by_friend, alone, by_bully) =
     (Perch { column: 21, tier: 5 }, Perch { column: 40, tier: 5 }, Perch { column: 62, tier: 5 })
   among_strangers = comfort_at(barn, 0, by_friend)
-  barn.flock.befriend(0, 1)
-  expect barn.flock.challenge(0, 2, false, 0) == :lost
+  barn.befriend(0, 1)
+  expect barn.challenge(0, 2, false, 0) == :lost
 
   expect comfort_at(barn, 0, alone.offset(0, 1)) > comfort_at(barn, 0, alone)
   expect comfort_at(barn, 0, by_friend) > among_strangers

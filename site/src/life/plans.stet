@@ -1,7 +1,7 @@
 // Ready-made arrangements of rails and ramps, for the viewer to start from.
 import math { pi }
 import shading { Vec2, abs, cos, modulo, vec2 }
-import ./barn { Barn }
+import ./barn { Barn, keeps_memories }
 import ./carpentry
 import ./layout
 
@@ -14,6 +14,8 @@ pub table Plan | title: Str {
 
 // Takes down whatever is there, and puts this up in its place.
 pub fn build(edit barn: Barn, plan: Plan) {
+  claim keeps_memories(old barn, barn)
+
   carpentry.clear(edit barn)
   carpentry.fill_with_rails(edit barn, at => layout.outside_openings(at) > 3 and has_rail(plan, at))
   for (foot, toward) in left_ramps(plan) {

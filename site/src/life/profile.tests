@@ -11,9 +11,9 @@ test "a profile says where she is, and whom she remembers, latest first" {
   seat(edit barn, 1, 51, 11)
   expect Profile.of(barn, 0).doing == "Perched on rail 12, with no friend beside her"
 
-  barn.flock.befriend(0, 1)
-  expect barn.flock.challenge(2, 0, false, 0) == :lost
-  expect barn.flock.challenge(0, 3, false, 0) == :lost
+  barn.befriend(0, 1)
+  expect barn.challenge(2, 0, false, 0) == :lost
+  expect barn.challenge(0, 3, false, 0) == :lost
   barn.dusk = 1
   profile = Profile.of(barn, 0)
   expect profile.doing == "Asleep on rail 12, beside a friend"

@@ -30,7 +30,7 @@ pub fn act(edit barn: Barn, hen: HenId, perch: Perch) {
 // whether they fought.
 fn greet(edit barn: Barn, hen: HenId, neighbor: HenId) -> Bool {
   if barn.flock.memories.knows(hen, neighbor) {
-    barn.flock.befriend(hen, neighbor)
+    barn.befriend(hen, neighbor)
     return false
   }
 
@@ -41,7 +41,7 @@ fn greet(edit barn: Barn, hen: HenId, neighbor: HenId) -> Bool {
   }
 
   if barn.rng.chance(friendly) {
-    barn.flock.befriend(hen, neighbor)
+    barn.befriend(hen, neighbor)
   } else if barn.rng.chance(quarrelsome) and not barn.is_busy(neighbor) {
     return contests.hold(edit barn, hen, neighbor) != :dares_not
   }

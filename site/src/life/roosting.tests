@@ -10,7 +10,7 @@ test "friends who are apart end up side by side" {
   add_rail(edit barn, 20, 50, 40)
   seat(edit barn, 0, 60, 20)
   seat(edit barn, 1, 68, 20)
-  barn.flock.befriend(0, 1)
+  barn.befriend(0, 1)
   run_for(edit barn, 10)
   expect comfort.is_beside_friend(barn, 0) and comfort.is_beside_friend(barn, 1)
 }
@@ -20,7 +20,7 @@ test "a hen moves away from one who has beaten her" {
   add_rail(edit barn, 20, 50, 40)
   seat(edit barn, 0, 70, 20)
   seat(edit barn, 1, 71, 20)
-  expect barn.flock.challenge(0, 1, false, 0) == :lost
+  expect barn.challenge(0, 1, false, 0) == :lost
   run_for(edit barn, 30)
   expect (column_of(barn, 0) - column_of(barn, 1)).abs() >= comfort.shunning_distance
 }

@@ -7,8 +7,8 @@ test "each hen is counted once, where she is" {
   add_ramp(edit barn, vec2(0, 5), vec2(20, -20))
   for hen in 0..4 { seat(edit barn, hen, 10 + hen, 5) }
   expect barn.go(4, spots.on_ramp(0, 3))
-  barn.flock.befriend(0, 1)
-  barn.flock.befriend(0, 3)
+  barn.befriend(0, 1)
+  barn.befriend(0, 3)
   expect Tally.of(barn)
     == Tally { perches: 7, perched: 4, beside_friend: 2, climbing: 1, on_floor: 5 }
 }

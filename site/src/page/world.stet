@@ -31,7 +31,7 @@ pub var barn = opening_barn(Random.below(1_000_000))
 var slices_done = 0
 
 fn opening_barn(seed: Int) -> Barn {
-  var opening = Barn { ..Barn(seed), dusk: sun.opening_dusk }
+  var opening = Barn(seed, dusk: sun.opening_dusk)
   plans.build(edit opening, :great_roost)
   for _ in 0..head_start_seconds * ticks_a_second { evening.tick(edit opening) }
   opening
