@@ -1,9 +1,10 @@
-// The barn and everything in it. Other modules can read the flock and the grain, but can only
-// change them through the methods here.
+// The barn and everything in it. Other modules can read the flock, the ramps and the grain, but
+// can only change them through the methods here.
 import random { Rng }
 import shading { Vec2 }
 import ../rules/flock { Flock, Outcome }
 import ../rules/grain { Grain }
+import ../rules/roost
 import ../rules/spots { HenId, Spot }
 import ./contests { Fall }
 import ./hen { Hen }
@@ -19,7 +20,7 @@ pub const tick_seconds: F32 = 1 / F32(ticks_a_second)
 pub type Barn {
   pub readonly flock: Flock,
   pub hens: List<Hen>,
-  pub ramps: List<Ramp?> = List.filled(spots.most_ramps, none),
+  pub readonly ramps: List<Ramp?> = List.filled(spots.most_ramps, none),
   pub surveys: List<Survey> = List.filled(spots.most_ramps, Survey {}),
   pub readonly grain: Grain = Grain(),
   pub rng: Rng,
@@ -28,13 +29,36 @@ pub type Barn {
   pub falls: List<Fall> = [],
   pub contests: Int = 0,
   pub longest_ripple: Int = 0,
-}
+} where ramps.size == spots.most_ramps
+  // The steps that hens can stand on are exactly those of the ramps that are drawn.
+  claim every spot in spots.first_step..spots.first_on_floor {
+    @flock.roost.is_built[spot] == is_on_a_ramp(@ramps, spot)
+  }
   // These keep any method here from swapping in another flock, or other grain.
   claim every method { @flock.size() == (old @flock).size() }
   claim every method except [challenge, befriend] {
     identical(@flock.memories, old @flock.memories)
   }
+  claim every method except [add_ramp, remove_ramp] { identical(@ramps, old @ramps) }
   claim every method except [scatter_grain, eat_kernel] { identical(@grain, old @grain) }
+
+spec fn is_on_a_ramp(ramps: [Ramp?], spot: Spot) -> Bool {
+  spots.place_of(spot) is :ramp(number, step) and ramps[number] is some(ramp) and step < ramp.steps
+}
+
+// Nothing has been put up. A hen whose perch or step has gone is on the floor, and every other hen
+// is where she was.
+pub spec fn only_takes_down(was: Flock, now: Flock) -> Bool {
+  now.size() == was.size()
+    and (every spot in 0..spots.count { was.roost.is_built[spot] or not now.roost.is_built[spot] })
+    and every hen, spot in was.roost.spot_of {
+      if now.roost.is_built[spot] {
+        now.spot_of(hen) == spot
+      } else {
+        spots.is_floor(now.spot_of(hen))
+      }
+    }
+}
 
 pub spec fn keeps_memories(was: Barn, now: Barn) -> Bool {
   identical(now.flock.memories, was.flock.memories)
@@ -63,7 +87,16 @@ pub fn Barn.new(seed: Int, hen_count: Int = spots.flock_size, dusk: F32 = 0) -> 
 // In seconds.
 pub fn Barn.time(self) -> F32 { F32(@ticks) * tick_seconds }
 
-pub fn Barn.ramp(self, number: Int) -> Ramp { @ramps[number] else panic("there's no such ramp") }
+pub spec fn Barn.has_ramp(self, number: Int) -> Bool {
+  0 <= number < spots.most_ramps and @ramps[number] is not none
+}
+
+pub fn Barn.ramp(self, number: Int) -> Ramp {
+  proved require @has_ramp(number)
+  claim never panics
+
+  @ramps[number] else panic("there's no such ramp")
+}
 
 // Whether she'll still be in the middle of something well into this tick.
 pub fn Barn.is_busy(self, hen: HenId) -> Bool {
@@ -79,6 +112,9 @@ pub fn Barn.are_alike(self, hen: HenId, other: HenId) -> Bool {
 }
 
 pub fn Barn.position(self, spot: Spot) -> Vec2 {
+  proved require @flock.roost.is_built[spot]
+  claim never panics
+
   match spots.place_of(spot) {
     :perch(column, tier) => layout.perch_position(column, tier)
     :ramp(number, step) => @ramp(number).position(step)
@@ -134,17 +170,91 @@ pub fn Barn.befriend(edit self, hen: HenId, other: HenId) {
   @flock.befriend(hen, other)
 }
 
-pub fn Barn.build(edit self, spot: Spot) { @flock.build(spot) }
+pub fn Barn.add_perch(edit self, spot: Spot) {
+  proved require spots.is_perch(spot)
+  claim @flock.roost.is_built[spot] and @flock.roost.spot_of == old @flock.roost.spot_of
 
-pub fn Barn.take_down(edit self, spot: Spot) {
-  evicted = @flock.hen_at(spot)
-  landing = if evicted is none { spot } else { @floor_below(@position(spot)) }
-  @flock.dismantle(spot, landing)
-  if evicted is some(hen) { @catch_up(hen) }
+  @flock.build(spot)
+}
+
+pub fn Barn.remove_perch(edit self, spot: Spot) {
+  proved require spots.is_perch(spot)
+  claim not @flock.roost.is_built[spot] and roost.alters_only(old @flock.roost, @flock.roost, spot)
+  claim only_takes_down(old @flock, @flock)
+
+  if not @flock.roost.is_built[spot] { return }
+  at = @position(spot)
+  if take_down(edit @flock, edit @rng, spot, at) is some(hen) { @catch_up(hen) }
+}
+
+// Returns its number, or none if the barn already has all the ramps that it can hold.
+pub fn Barn.add_ramp(edit self, ramp: Ramp) -> Size? {
+  claim (result is none) == (old @ramps).all(slot => slot is not none)
+  claim if result is some(number) {
+    (old @ramps)[number] is none and identical(@ramps[number], some(ramp))
+  }
+
+  claim every other in 0..spots.most_ramps {
+    other == result or identical(@ramps[other], (old @ramps)[other])
+  }
+
+  claim @flock.roost.spot_of == old @flock.roost.spot_of
+
+  number = try @ramps.find_where(slot => slot is none)
+  spec first = spots.on_ramp(number, 0)
+  for step in 0..ramp.steps {
+    invariant every spot in 0..spots.count {
+      @flock.roost.is_built[spot]
+        == ((old @flock).roost.is_built[spot] or first <= spot < first + step)
+    }
+
+    @flock.build(spots.on_ramp(number, step))
+  }
+
+  @ramps[number] = ramp
+  number
+}
+
+pub fn Barn.remove_ramp(edit self, number: Int) {
+  claim @ramps[number] is none
+  claim every other in 0..spots.most_ramps {
+    other == number or identical(@ramps[other], (old @ramps)[other])
+  }
+
+  claim only_takes_down(old @flock, @flock)
+
+  ramp = @ramps[number] else return
+  var evicted = List<HenId>()
+  spec first = spots.on_ramp(number, 0)
+  for step in 0..ramp.steps {
+    invariant every spot in 0..spots.count {
+      @flock.roost.is_built[spot]
+        == ((old @flock).roost.is_built[spot] and not first <= spot < first + step)
+    }
+
+    invariant only_takes_down(old @flock, @flock)
+
+    spot = spots.on_ramp(number, step)
+    if take_down(edit @flock, edit @rng, spot, ramp.position(step)) is some(hen) {
+      evicted.push(hen)
+    }
+  }
+
+  @ramps[number] = none
+  for hen in evicted { @catch_up(hen) }
+}
+
+// Takes away a perch or a step, and returns whoever stood there. It isn't a method, because a
+// barn with half of a ramp gone doesn't keep its claims.
+fn take_down(edit flock: Flock, edit rng: Rng, spot: Spot, at: Vec2) -> HenId? {
+  evicted = flock.hen_at(spot)
+  flock.dismantle(spot, if evicted is none { spot } else { free_floor_below(flock, edit rng, at) })
+  evicted
 }
 
 // Returns false if there are too many heaps already.
 pub fn Barn.scatter_grain(edit self, spot: Spot, height: Int) -> Bool {
+  proved require spots.is_floor(spot)
   claim @grain.eaten == old @grain.eaten
   claim @grain.scattered == old @grain.scattered + (if result { grain.handful } else { 0 })
 
@@ -171,13 +281,17 @@ fn Barn.catch_up(edit self, hen: HenId, delay: F32 = 0, walk_seconds: F32 = tick
 
 // A spot on the floor below a point, which is free if a few tries can find one that is. The higher
 // a hen starts, the farther she glides from the wall.
-pub fn Barn.floor_below(edit self, at: Vec2) -> Spot {
+pub fn Barn.floor_below(edit self, at: Vec2) -> Spot { free_floor_below(@flock, edit @rng, at) }
+
+fn free_floor_below(flock: Flock, edit rng: Rng, at: Vec2) -> Spot {
+  claim spots.is_floor(result)
+
   row = (at.y * -0.62).to_int_clamped(0, spots.floor_rows - 1)
   column = layout.column_at(at)
   for spread in 2..30 {
     tried =
-      spots.on_floor(column + @rng.between(-spread, spread), row + @rng.between(-spread, spread))
-    if tried is some(spot) and @flock.is_free(spot) { return spot }
+      spots.on_floor(column + rng.between(-spread, spread), row + rng.between(-spread, spread))
+    if tried is some(spot) and flock.is_free(spot) { return spot }
   }
 
   layout.floor_near(at)

@@ -1,7 +1,7 @@
 // Putting up rails and ramps, and taking them down.
 import shading { Vec2, saturate, vec2 }
 import ../rules/spots { Spot }
-import ./barn { Barn, keeps_memories }
+import ./barn { Barn, only_takes_down, keeps_memories }
 import ./layout
 import ./ramp { Ramp }
 import ./survey { Survey }
@@ -16,6 +16,8 @@ fn Stroke.covers(self, at: Vec2) -> Bool {
 
 // The perches whose positions pass a test, leaving out any where a hen wouldn't fit under the roof.
 fn perches_where(is_wanted: fn(Vec2) -> Bool) -> List<Spot> {
+  claim result.all(spots.is_perch)
+
   var found = List<Spot>()
   for tier in 0..spots.tiers {
     for column in 0..spots.columns {
@@ -30,7 +32,7 @@ fn perches_where(is_wanted: fn(Vec2) -> Bool) -> List<Spot> {
 }
 
 pub fn fill_with_rails(edit barn: Barn, is_wanted: fn(Vec2) -> Bool) {
-  for spot in perches_where(is_wanted) { barn.build(spot) }
+  for spot in perches_where(is_wanted) { barn.add_perch(spot) }
 }
 
 pub fn lay_rails(edit barn: Barn, stroke: Stroke) {
@@ -54,37 +56,31 @@ fn grounded(end: Vec2) -> Vec2 {
 pub fn add_ramp(edit barn: Barn, ramp: Ramp) -> ignorable Bool {
   claim keeps_memories(old barn, barn)
 
-  number = barn.ramps.find_where(slot => slot is none) else return false
-  barn.ramps[number] = ramp
+  number = barn.add_ramp(ramp) else return false
   barn.surveys[number] = Survey.of(barn, number)
-  for step in 0..ramp.steps { barn.build(spots.on_ramp(number, step)) }
   true
 }
 
 pub fn saw_rails(edit barn: Barn, stroke: Stroke) {
-  claim keeps_memories(old barn, barn)
+  claim keeps_memories(old barn, barn) and only_takes_down(old barn.flock, barn.flock)
 
-  for spot in perches_where(at => stroke.covers(at)) { barn.take_down(spot) }
+  for spot in perches_where(at => stroke.covers(at)) { barn.remove_perch(spot) }
 }
 
 // Takes down the nearest ramp, and returns false if there's none within reach.
 pub fn remove_ramp_near(edit barn: Barn, at: Vec2, reach: F32) -> Bool {
-  claim keeps_memories(old barn, barn)
+  claim keeps_memories(old barn, barn) and only_takes_down(old barn.flock, barn.flock)
 
   distances = barn.ramps.map(slot => slot?.distance_to(at) else reach)
   least = distances.min() else reach
   if least >= reach { return false }
-  remove_ramp(edit barn, distances.find(least) else return false)
+  barn.remove_ramp(distances.find(least) else return false)
   true
 }
 
-fn remove_ramp(edit barn: Barn, number: Int) {
-  ramp = barn.ramps[number] else return
-  for step in 0..ramp.steps { barn.take_down(spots.on_ramp(number, step)) }
-  barn.ramps[number] = none
-}
-
 pub fn clear(edit barn: Barn) {
-  for spot in perches_where(_ => true) { barn.take_down(spot) }
-  for number in 0..spots.most_ramps { remove_ramp(edit barn, number) }
+  claim only_takes_down(old barn.flock, barn.flock)
+
+  for spot in perches_where(_ => true) { barn.remove_perch(spot) }
+  for number in 0..spots.most_ramps { barn.remove_ramp(number) }
 }

@@ -31,6 +31,8 @@ pub fn tick(edit barn: Barn, number: Int) {
 }
 
 fn act(edit barn: Barn, hen: HenId, number: Int, step: Int, hens_ahead: Int) {
+  proved require barn.has_ramp(number)
+
   if not barn.is_sleepy(hen) { return fly_down(edit barn, hen) }
 
   // Tempers cool as the light goes, so the last ripples die away before dark.
@@ -47,6 +49,8 @@ fn act(edit barn: Barn, hen: HenId, number: Int, step: Int, hens_ahead: Int) {
 }
 
 fn follow_the_file(edit barn: Barn, hen: HenId, number: Int, step: Int, hens_ahead: Int) {
+  proved require barn.has_ramp(number)
+
   if barn.surveys[number].turnoff is some(turn) and (turn.step - step).abs() <= 2 {
     if board(edit barn, hen, turn.ramp) or step == turn.step { return }
   }
@@ -78,6 +82,8 @@ fn insist(edit barn: Barn, hen: HenId, number: Int, step: Int) {
 
 // She slips past a hen or two who have stopped.
 fn climb(edit barn: Barn, hen: HenId, number: Int, step: Int) {
+  proved require barn.has_ramp(number)
+
   for next in step + 1..min(step + 4, barn.ramp(number).steps) {
     spot = spots.on_ramp(number, next)
     if barn.go(hen, spot) { return }

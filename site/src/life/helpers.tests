@@ -14,7 +14,7 @@ pub fn run_for(edit barn: Barn, seconds: Int) {
 
 pub fn add_rail(edit barn: Barn, tier: Int, first_column: Int, length: Int) {
   for column in first_column..first_column + length {
-    barn.build(spots.perch(column, tier) else panic("that's outside the barn"))
+    barn.add_perch(spots.perch(column, tier) else panic("that's outside the barn"))
   }
 }
 

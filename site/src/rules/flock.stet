@@ -201,7 +201,12 @@ pub fn Flock.dismantle(edit self, spot: Spot, landing: Spot) {
   claim never panics
   claim not @roost.is_built[spot] and roost.alters_only(old @roost, @roost, spot)
   claim every hen, was in old @roost.spot_of {
-    if was == spot { not spots.is_perch(@spot_of(hen)) } else { @spot_of(hen) == was }
+    if was == spot {
+      not spots.is_perch(@spot_of(hen))
+        and (@spot_of(hen) == landing or spots.is_floor(@spot_of(hen)))
+    } else {
+      @spot_of(hen) == was
+    }
   }
 
   @roost.dismantle(spot, landing)

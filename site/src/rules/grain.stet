@@ -14,11 +14,13 @@ pub type Grain {
 }
   claim @scattered == @eaten + @heaps.sum(heap => heap.kernels)
   claim @heaps.size <= most_heaps and every heap in @heaps { 0 < heap.kernels <= handful }
+  claim every heap in @heaps { spots.is_floor(heap.spot) }
 
 pub fn Grain.new() -> Grain { Grain { heaps: [], scattered: 0, eaten: 0 } }
 
 // Returns false if there are too many heaps already.
 pub fn Grain.scatter(edit self, spot: Spot, thrown_at: Int, height: Int) -> Bool {
+  proved require spots.is_floor(spot)
   claim result == (old @heaps.size < most_heaps)
   claim @eaten == old @eaten and @scattered == old @scattered + (if result { handful } else { 0 })
 

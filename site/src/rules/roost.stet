@@ -60,7 +60,11 @@ pub spec fn alters_only(was: Roost, now: Roost, spot: Spot) -> Bool {
 fn Roost.landing(self, wish: Spot) -> Spot {
   claim never panics
   claim @is_free(result) and not spots.is_perch(result)
-  claim if @is_free(wish) and not spots.is_perch(wish) { result == wish }
+  claim if @is_free(wish) and not spots.is_perch(wish) {
+    result == wish
+  } else {
+    spots.is_floor(result)
+  }
 
   if @is_free(wish) and not spots.is_perch(wish) { return wish }
   for spot in spots.first_on_floor..spots.count {
@@ -139,7 +143,7 @@ pub fn Roost.dismantle(edit self, spot: Spot, wish: Spot) {
   claim @spot_of.size == old @spot_of.size
   claim every hen in 0..@spot_of.size {
     if (old @spot_of)[hen] == spot {
-      not spots.is_perch(@spot_of[hen])
+      not spots.is_perch(@spot_of[hen]) and (@spot_of[hen] == wish or spots.is_floor(@spot_of[hen]))
     } else {
       @spot_of[hen] == (old @spot_of)[hen]
     }
