@@ -29,7 +29,7 @@ pub type Barn {
   pub falls: List<Fall> = [],
   pub contests: Int = 0,
   pub longest_ripple: Int = 0,
-} where ramps.size == spots.most_ramps
+} where ramps.size == spots.most_ramps and hens.size == flock.roost.spot_of.size
   // The steps that hens can stand on are exactly those of the ramps that are drawn.
   claim every spot in spots.first_step..spots.first_on_floor {
     @flock.roost.is_built[spot] == is_on_a_ramp(@ramps, spot)
@@ -38,6 +38,9 @@ pub type Barn {
   claim every method { @flock.size() == (old @flock).size() }
   claim every method except [challenge, befriend] {
     identical(@flock.memories, old @flock.memories)
+  }
+  claim every method except [add_perch, remove_perch, add_ramp, remove_ramp] {
+    @flock.roost.is_built == old @flock.roost.is_built
   }
   claim every method except [add_ramp, remove_ramp] { identical(@ramps, old @ramps) }
   claim every method except [scatter_grain, eat_kernel] { identical(@grain, old @grain) }
@@ -132,6 +135,10 @@ pub fn Barn.go(
   walk_seconds: F32 = tick_seconds,
   delay: F32 = 0,
 ) -> ignorable Bool {
+  claim result == (old @flock).is_free(to)
+  claim if result { @flock.spot_of(hen) == to } else { identical(self, old self) }
+  claim roost.moves_only(old @flock.roost, @flock.roost, hen, hen)
+
   if not @flock.move(hen, to) { return false }
   @catch_up(hen, delay, walk_seconds)
   true

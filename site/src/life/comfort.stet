@@ -51,6 +51,9 @@ pub data Opening { perch: Perch, gap: Int, comfort: Int }
 // The best opening that a hen notices around a perch. Nobody looks everywhere, so it's a few
 // perches at random, and those beside any friend who is within calling distance.
 pub fn best_opening(edit barn: Barn, hen: HenId, around: Perch, shuffle: Int) -> Opening? {
+  claim identical(barn.flock, old barn.flock)
+  claim if result is some(found) { found.perch.has_gap_at(barn.flock, found.gap) }
+
   var best: Opening? = none
   for perch in noticed(edit barn, hen, around) {
     gap = perch.nearest_gap(barn, shuffle) else continue

@@ -1,5 +1,6 @@
 // A place on a rail, and how a hen gets into it when the rail is crowded.
 import shading { Vec2 }
+import ../rules/flock { Flock }
 import ../rules/spots { HenId, Spot }
 import ./barn { Barn }
 import ./layout
@@ -34,13 +35,30 @@ pub fn Perch.spot(self, barn: Barn) -> Spot? {
 
 pub fn Perch.sitter(self, barn: Barn) -> HenId? { barn.flock.hen_at(spots.perch(@column, @tier)) }
 
+// There's an empty perch this far along the rail, and a hen on every perch before it.
+pub spec fn Perch.has_gap_at(self, flock: Flock, gap: Int) -> Bool {
+  here = @tier * spots.columns + @column
+  0 <= @tier < spots.tiers
+    and 0 <= @column < spots.columns
+    and 0 <= @column + gap < spots.columns
+    and flock.roost.is_built[here + gap]
+    and every spot in here + min(gap, 0)..=here + max(gap, 0) {
+      (flock.roost.occupant[spot] is none) == (spot == here + gap)
+    }
+}
+
 // How far along the same rail the nearest empty perch is, counting to the left as negative.
 pub fn Perch.nearest_gap(self, barn: Barn, limit: Int = longest_shuffle) -> Int? {
+  claim if result is some(gap) { @has_gap_at(barn.flock, gap) and gap.abs() <= limit }
+
   right = @gap_toward(barn, 1, limit)
   @gap_toward(barn, -1, (right else limit + 1) - 1) else right
 }
 
 fn Perch.gap_toward(self, barn: Barn, side: Int, limit: Int) -> Int? {
+  proved require side == 1 or side == -1
+  claim if result is some(gap) { @has_gap_at(barn.flock, gap) and 0 <= gap * side <= limit }
+
   for distance in 0..=limit {
     if barn.flock.is_free(try @offset(side * distance).spot(barn)) { return side * distance }
   }
@@ -61,10 +79,35 @@ pub fn Perch.room(self, barn: Barn) -> Int {
   room
 }
 
+// She's where she was, or on the next perch of the same rail.
+spec fn is_nudge(from: Spot, to: Spot) -> Bool {
+  to == from
+    or (spots.is_perch(from)
+      and from / spots.columns == to / spots.columns
+      and (to - from).abs() == 1)
+}
+
 // A hen takes this perch, and everyone between it and the gap shuffles along by one.
 pub fn Perch.squeeze_in(self, edit barn: Barn, hen: HenId, gap: Int) {
+  proved require @has_gap_at(barn.flock, gap)
+  require hen < barn.hens.size
+  claim never panics
+  claim barn.flock.spot_of(hen) == spots.perch(@column, @tier)
+
+  // The harm: a shuffle pushes someone off the end of a rail, or drags her along it.
+  claim every other, was in old barn.flock.roost.spot_of {
+    other == hen or is_nudge(was, barn.flock.spot_of(other))
+  }
+
   side = if gap < 0 { -1 } else { 1 }
+  spec here = @tier * spots.columns + @column
   for distance in reverse 0..gap.abs() {
+    invariant @has_gap_at(barn.flock, side * distance)
+    invariant every other, was in old barn.flock.roost.spot_of {
+      barn.flock.spot_of(other)
+        == (if distance <= (was - here) * side < gap.abs() { was + side } else { was })
+    }
+
     nudged = @offset(side * distance).sitter(barn) else panic("the gap wasn't the nearest")
     delay: F32 = if barn.is_busy(nudged) { 0 } else { F32(distance + 3) * nudge_seconds }
     @offset(side * (distance + 1)).seat(edit barn, nudged, delay)
