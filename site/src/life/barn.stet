@@ -145,6 +145,8 @@ pub fn Barn.go(
 }
 
 pub fn Barn.trade(edit self, one: HenId, other: HenId, walk_seconds: F32) {
+  proved require spots.is_perch(@flock.spot_of(one)) == spots.is_perch(@flock.spot_of(other))
+
   @flock.trade(one, other)
   @catch_up(one, walk_seconds: walk_seconds)
   @catch_up(other, walk_seconds: walk_seconds)

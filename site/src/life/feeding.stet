@@ -66,6 +66,8 @@ fn free_spot_around(edit barn: Barn, center: Vec2) -> Spot? {
 // A hungry hen on the floor goes to the nearest heap, and pecks at it. Returns false if she has no
 // heap to go to.
 pub fn forage(edit barn: Barn, hen: HenId, column: Int, row: Int) -> Bool {
+  proved require spots.is_floor(barn.flock.spot_of(hen))
+
   if barn.grain.heaps.is_empty() or not barn.is_hungry(hen) { return false }
   at = barn.hens[hen].motion.to
   number = nearest_heap(barn, at) else return false

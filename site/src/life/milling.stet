@@ -25,6 +25,8 @@ const ambition = 0.004
 const ambition_when_full = 0.02
 
 pub fn act(edit barn: Barn, hen: HenId, column: Int, row: Int) {
+  proved require spots.is_floor(barn.flock.spot_of(hen))
+
   // A ripple ends when it reaches the floor.
   if barn.hens[hen].mood is :displaced(_) { barn.hens[hen].mood = :calm }
   if feeding.forage(edit barn, hen, column, row) { return }
@@ -81,6 +83,8 @@ fn effort_of(barn: Barn, hen: HenId, number: Int) -> F32? {
 // One step toward a point. If someone is in the way, she steps to one side or pushes past. Rows
 // are close together, so a step crosses two.
 pub fn walk_toward(edit barn: Barn, hen: HenId, column: Int, row: Int, goal: Vec2) {
+  proved require spots.is_floor(barn.flock.spot_of(hen))
+
   (across, down) = (layout.column_at(goal) - column, layout.row_at(goal) - row)
   is_sideways = barn.rng.below(across.abs() + down.abs() + 1) < across.abs()
   (ahead_x, ahead_y) = if is_sideways { (across.clamp(-1, 1), 0) } else { (0, down.clamp(-2, 2)) }
@@ -101,6 +105,8 @@ pub fn walk_toward(edit barn: Barn, hen: HenId, column: Int, row: Int, goal: Vec
 
 // Mostly she just stands there.
 fn potter(edit barn: Barn, hen: HenId, column: Int, row: Int) {
+  proved require spots.is_floor(barn.flock.spot_of(hen))
+
   match barn.rng.below(50) {
     0..=2 => peck(edit barn, hen)
     3 => if first_friend(barn, hen) is some(friend) {

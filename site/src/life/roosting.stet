@@ -17,6 +17,8 @@ const inertia = 1
 const tiers_worth_climbing: F32 = 10
 
 pub fn act(edit barn: Barn, hen: HenId, perch: Perch) {
+  proved require spots.is_perch(barn.flock.spot_of(hen))
+
   if not barn.is_sleepy(hen) { return climbing.fly_down(edit barn, hen) }
   if barn.rng.chance(F64(dusk.drowsiness(barn.dusk))) { return }
   neighbor = perch.offset(barn.rng.below(2) * 2 - 1).sitter(barn)
@@ -78,6 +80,8 @@ fn take_ramp(edit barn: Barn, hen: HenId, perch: Perch) -> Bool {
 
 // Two hens clamber past each other, if one gains by it and the other hardly minds.
 fn trade(edit barn: Barn, hen: HenId, perch: Perch) -> Bool {
+  proved require spots.is_perch(barn.flock.spot_of(hen))
+
   now = comfort_at(barn, hen, perch)
   for wanted in comfort.noticed(edit barn, hen, perch) {
     other = wanted.sitter(barn) else continue

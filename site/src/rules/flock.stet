@@ -181,7 +181,7 @@ pub fn Flock.move(edit self, hen: HenId, to: Spot) -> Bool {
 // Two hens change places, but only if neither loses a perch by it.
 pub fn Flock.trade(edit self, hen: HenId, other: HenId) {
   require hen < @size() and other < @size()
-  require spots.is_perch(@spot_of(hen)) == spots.is_perch(@spot_of(other))
+  proved require spots.is_perch(@spot_of(hen)) == spots.is_perch(@spot_of(other))
   claim @spot_of(hen) == (old self).spot_of(other) and @spot_of(other) == (old self).spot_of(hen)
   claim roost.moves_only(old @roost, @roost, hen, other)
 
