@@ -7,5 +7,7 @@ limits site
   only site/src/rules/flock may use site/src/rules/roost.Roost.new, site/src/rules/memory.Memories.new
   only site/src/life/barn may use site/src/rules/flock.Flock.new, site/src/rules/grain.Grain.new
   only site/src/page/world may use site/src/life/barn.Barn.new
+  // Every contest goes through `hold`.
+  only site/src/life/contests may use site/src/life/barn.Barn.challenge
 
 ui site/

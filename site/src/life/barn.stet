@@ -152,7 +152,7 @@ pub fn Barn.trade(edit self, one: HenId, other: HenId, walk_seconds: F32) {
   @catch_up(other, walk_seconds: walk_seconds)
 }
 
-// It's for the caller to send both bodies where the contest leaves them.
+// Only `contests.hold` may call this, since that sends both bodies where the contest leaves them.
 pub fn Barn.challenge(
   edit self,
   hen: HenId,
@@ -160,21 +160,20 @@ pub fn Barn.challenge(
   is_stronger: Bool,
   landing: Spot,
 ) -> Outcome {
-  claim if result == :dares_not { identical(@flock, old @flock) }
-  claim if result == :won {
-    flock.is_one_meeting(old @flock.memories, @flock.memories, hen, :beat, rival, :lost_to)
-  }
-
-  claim if result == :lost {
-    flock.is_one_meeting(old @flock.memories, @flock.memories, hen, :lost_to, rival, :beat)
+  claim if result != :dares_not {
+    (result == :won)
+      == (is_stronger and not flock.remembers(old @flock.memories, rival, hen, :beat))
   }
 
   @flock.challenge(hen, rival, is_stronger, landing)
 }
 
 pub fn Barn.befriend(edit self, hen: HenId, other: HenId) {
-  claim keeps_memories(old self, self)
-    or flock.is_one_meeting(old @flock.memories, @flock.memories, hen, :friend, other, :friend)
+  claim if flock.either_remembers_a_contest(old @flock.memories, hen, other) {
+    keeps_memories(old self, self)
+  } else {
+    flock.is_one_meeting(old @flock.memories, @flock.memories, hen, :friend, other, :friend)
+  }
 
   @flock.befriend(hen, other)
 }
@@ -264,7 +263,7 @@ fn take_down(edit flock: Flock, edit rng: Rng, spot: Spot, at: Vec2) -> HenId? {
 // Returns false if there are too many heaps already.
 pub fn Barn.scatter_grain(edit self, spot: Spot, height: Int) -> Bool {
   proved require spots.is_floor(spot)
-  claim @grain.eaten == old @grain.eaten
+  claim result == (old @grain.heaps.size < grain.most_heaps) and @grain.eaten == old @grain.eaten
   claim @grain.scattered == old @grain.scattered + (if result { grain.handful } else { 0 })
 
   @grain.scatter(spot, @ticks, height)

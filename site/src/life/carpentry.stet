@@ -36,7 +36,7 @@ pub fn fill_with_rails(edit barn: Barn, is_wanted: fn(Vec2) -> Bool) {
 }
 
 pub fn lay_rails(edit barn: Barn, stroke: Stroke) {
-  claim keeps_memories(old barn, barn)
+  claim keeps_memories(old barn, barn) and barn.flock.roost.spot_of == old barn.flock.roost.spot_of
 
   fill_with_rails(edit barn, at => stroke.covers(at))
 }
@@ -54,7 +54,7 @@ fn grounded(end: Vec2) -> Vec2 {
 
 // Returns false if the barn already has all the ramps that it can hold.
 pub fn add_ramp(edit barn: Barn, ramp: Ramp) -> ignorable Bool {
-  claim keeps_memories(old barn, barn)
+  claim keeps_memories(old barn, barn) and barn.flock.roost.spot_of == old barn.flock.roost.spot_of
 
   number = barn.add_ramp(ramp) else return false
   barn.surveys[number] = Survey.of(barn, number)

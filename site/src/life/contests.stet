@@ -2,6 +2,7 @@
 // a few rails lower and picks on someone there, who does the same in her turn.
 import shading { Vec2, vec2 }
 import ../rules/flock { Outcome }
+import ../rules/roost
 import ../rules/spots { HenId, Spot }
 import ./barn { Barn }
 import ./comfort { comfort_at }
@@ -40,6 +41,23 @@ fn is_fair_game(barn: Barn, hen: HenId, rival: HenId) -> Bool {
 }
 
 pub fn hold(edit barn: Barn, hen: HenId, rival: HenId) -> ignorable Outcome {
+  // The flock's rules, of the one function that the hens fight through.
+  spec was = old barn.flock
+  claim (result == :dares_not) == flock.remembers(was.memories, hen, rival, :lost_to)
+  claim match result {
+    :dares_not => identical(barn.flock, was)
+    :won => flock.is_one_meeting(was.memories, barn.flock.memories, hen, :beat, rival, :lost_to)
+    :lost => flock.is_one_meeting(was.memories, barn.flock.memories, hen, :lost_to, rival, :beat)
+  }
+
+  claim if result == :won {
+    barn.flock.spot_of(hen) == was.spot_of(rival)
+      and not spots.is_perch(barn.flock.spot_of(rival))
+      and roost.moves_only(was.roost, barn.flock.roost, hen, rival)
+  } else {
+    barn.flock.roost == was.roost
+  }
+
   prize = barn.position_of(rival)
   (hers, theirs) = (barn.hens[hen].strength(barn.time()), barn.hens[rival].strength(barn.time()))
   is_stronger = barn.rng.chance(F64(hers / (hers + theirs)))

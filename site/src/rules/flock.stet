@@ -34,9 +34,15 @@ pub spec fn is_one_meeting(
     }
 }
 
-// This is apart from the code's own questions, so that a slip in one of those can't hide.
-spec fn remembers(memories: Memories, hen: HenId, other: HenId, bond: Bond) -> Bool {
+// These two are apart from the code's own questions, so that a slip in one of those can't hide.
+pub spec fn remembers(memories: Memories, hen: HenId, other: HenId, bond: Bond) -> Bool {
   any known in memories.of[hen] { known.hen == other and known.bond == bond }
+}
+
+pub spec fn either_remembers_a_contest(memories: Memories, hen: HenId, other: HenId) -> Bool {
+  any bond in [Bond.beat, Bond.lost_to] {
+    remembers(memories, hen, other, bond) or remembers(memories, other, hen, bond)
+  }
 }
 
 // How a challenge went, for the challenger.
@@ -139,11 +145,7 @@ pub fn Flock.challenge(
 // Makes or renews a friendship, unless either hen remembers a contest with the other.
 pub fn Flock.befriend(edit self, hen: HenId, other: HenId) -> ignorable Bool {
   require hen != other
-  claim result == every bond in [Bond.beat, Bond.lost_to] {
-    not remembers(old @memories, hen, other, bond)
-      and not remembers(old @memories, other, hen, bond)
-  }
-
+  claim result == not either_remembers_a_contest(old @memories, hen, other)
   claim if result {
     @memories.recalls(hen, other, :friend)
       and @memories.recalls(other, hen, :friend)

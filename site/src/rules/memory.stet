@@ -111,3 +111,9 @@ pub proof fn no_contest_has_two_winners(memories: Memories, one: HenId, other: H
   claim not (memories.recalls(one, other, :beat) and memories.recalls(other, one, :beat))
   claim not (memories.recalls(one, other, :lost_to) and memories.recalls(other, one, :lost_to))
 }
+
+// Nor does a hen take for a friend one who remembers their last meeting as a fight.
+pub proof fn no_friendship_is_half_a_contest(memories: Memories, one: HenId, other: HenId) {
+  require memories.recalls(one, other, :friend)
+  claim not memories.recalls(other, one, :beat) and not memories.recalls(other, one, :lost_to)
+}

@@ -57,3 +57,8 @@ pub fn on_floor(column: Int, row: Int) -> Spot? {
   if not (0 <= column < columns and 0 <= row < floor_rows) { return none }
   first_on_floor + row * columns + column
 }
+
+// Hens on different spots are in different places, and not just under different numbers.
+pub proof fn no_two_spots_are_one_place(one: Spot, other: Spot) {
+  claim (place_of(one) == place_of(other)) == (one == other)
+}
