@@ -54,3 +54,14 @@ test "a hen picks no fight with a friend, or with one who has beaten her" {
     expect not pick_fight(edit barn, 0, Perch { column: 100, tier: 10 })
   }
 }
+
+test "a lost contest is counted, but not one that she then dares not try" {
+  var barn = full_roost()
+  barn.hens[590].pluck = 1_000_000
+  expect hold(edit barn, 0, 590) == :lost and barn.hens[0].motion.gait == :lunge
+  expect barn.contests == 1 and barn.falls.is_empty()
+
+  barn.hens[0].motion = Motion.standing(barn.position_of(0))
+  expect hold(edit barn, 0, 590) == :dares_not and barn.hens[0].motion.gait != :lunge
+  expect barn.contests == 1
+}

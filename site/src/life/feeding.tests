@@ -43,3 +43,12 @@ test "the floor takes only so many handfuls" {
   for _ in 0..grain.most_heaps { expect scatter(edit barn, vec2(500, -500)) }
   expect not scatter(edit barn, vec2(0, 0))
 }
+
+test "many who have eaten their fill want a fight, and in the afternoon nobody else does" {
+  var barn = Barn(1, hen_count: 2000)
+  expect scatter(edit barn, vec2(20, 15))
+  run_for(edit barn, 30)
+  fed = barn.hens.count(hen => hen.full_until > 0)
+  ambitious = barn.hens.filter(hen => hen.mood == :ambitious)
+  expect ambitious.all(hen => hen.full_until > 0) and fed / 4 < ambitious.size < fed * 3 / 4
+}

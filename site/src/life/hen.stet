@@ -72,3 +72,11 @@ test "there are as many hens of each plumage" {
   chosen = plumages(List.filled_by(300, k => vec2(F32(k), 10)), each(0..5))
   expect Plumage.all.all(plumage => chosen.count(hers => hers == plumage) == 100)
 }
+
+test "a temper doubles a hen's strength, and so does a full crop while it lasts" {
+  calm = Hen { ..Hen(0, vec2(0, 0), :white), pluck: 0.5 }
+  expect calm.strength(10) == 1
+  expect Hen { ..calm, mood: each(Mood.ambitious, Mood.displaced(1)) }.strength(10) == 2
+  fed = Hen { ..calm, full_until: 60 }
+  expect fed.strength(59) == 2 and fed.strength(60) == 1
+}

@@ -32,3 +32,13 @@ test "when every perch is taken, hens on the floor go up to fight for one" {
   run_for(edit barn, 90)
   expect barn.flock.roost.spot_of[20..].any(spots.is_perch) and barn.contests > 0
 }
+
+test "hens on the floor make friends, but only with their own kind" {
+  var barn = Barn(1, hen_count: 2000)
+  run_for(edit barn, 20)
+  memories = barn.flock.memories.of
+  expect memories.count(known => not known.is_empty()) > 500
+  for hen in 0..2000 {
+    expect memories[hen].all(known => known.bond == :friend and barn.are_alike(hen, known.hen))
+  }
+}

@@ -1,5 +1,6 @@
 import ./comfort { comfort_at }
 import ./helpers { add_rail, barn_at_bedtime, seat }
+import ./hen { Plumage }
 
 fn sitters(barn: Barn) -> List<HenId?> {
   List.filled_by(6, k => Perch { column: 10 + k, tier: 5 }.sitter(barn))
@@ -42,4 +43,20 @@ test "a hen wants to be high, beside a friend, and away from a hen who has beate
   expect comfort_at(barn, 0, by_bully)
     < comfort_at(barn, 0, by_bully.offset(1))
     < comfort_at(barn, 0, alone)
+}
+
+test "a hen prefers a neighbor of her own plumage, and doesn't mind one that she has beaten" {
+  var barn = barn_at_bedtime(3)
+  for hen, plumage in [Plumage.white, Plumage.white, Plumage.copper] {
+    barn.hens[hen].plumage = plumage
+  }
+
+  add_rail(edit barn, 5, 0, 100)
+  seat(edit barn, 1, 20, 5)
+  seat(edit barn, 2, 60, 5)
+  expect barn.challenge(2, 0, false, 0) == :lost
+
+  alone = comfort_at(barn, 0, Perch { column: 40, tier: 5 })
+  expect comfort_at(barn, 0, Perch { column: 21, tier: 5 }) > alone
+  expect comfort_at(barn, 0, Perch { column: 61, tier: 5 }) == alone
 }

@@ -63,3 +63,13 @@ test "the rails empty again in the morning" {
   run_for(edit barn, 10)
   expect barn.flock.roost.spot_of.all(spots.is_floor)
 }
+
+test "a friend on the next perch is kept fresh in mind" {
+  var barn = barn_at_bedtime(3)
+  add_rail(edit barn, 20, 50, 2)
+  for hen in 0..2 { seat(edit barn, hen, 50 + hen, 20) }
+  barn.befriend(0, 1)
+  barn.befriend(0, 2)
+  run_for(edit barn, 30)
+  expect barn.flock.memories.of[0].map(known => known.hen) == [1, 2]
+}
