@@ -187,6 +187,7 @@ pub fn Barn.add_perch(edit self, spot: Spot) {
 
 pub fn Barn.remove_perch(edit self, spot: Spot) {
   proved require spots.is_perch(spot)
+  claim never panics
   claim not @flock.roost.is_built[spot] and roost.alters_only(old @flock.roost, @flock.roost, spot)
   claim only_takes_down(old @flock, @flock)
 
@@ -224,6 +225,8 @@ pub fn Barn.add_ramp(edit self, ramp: Ramp) -> Size? {
 }
 
 pub fn Barn.remove_ramp(edit self, number: Int) {
+  require 0 <= number < spots.most_ramps
+  claim never panics
   claim @ramps[number] is none
   claim every other in 0..spots.most_ramps {
     other == number or identical(@ramps[other], (old @ramps)[other])
@@ -241,6 +244,7 @@ pub fn Barn.remove_ramp(edit self, number: Int) {
     }
 
     invariant only_takes_down(old @flock, @flock)
+    invariant every hen in evicted { hen < @hens.size }
 
     spot = spots.on_ramp(number, step)
     if take_down(edit @flock, edit @rng, spot, ramp.position(step)) is some(hen) {
