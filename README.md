@@ -21,24 +21,44 @@ whatever tapestry of speckled, copper and white feathers they've made.
   everyone down for another evening, with their memories intact.
 
 ## The rules
-These are proved. The state that they're about is in site/src/rules, and no other code can write it.
+These are proved.
 - **A hen never challenges one that she remembers losing to.** Every contest goes through one
-  function, which then changes nothing. It refuses no other challenge.
+  function, which then changes no spot or memory. It refuses no other challenge.
+- **A challenger wins if she's the stronger,** unless the defender remembers beating her. Then the
+  defender wins again.
 - **Both birds record the same result of any contest.** Either may forget it later, but two hens who
   remember each other never disagree. Making friends can't overwrite a contest that either remembers.
 - **Each perch holds one hen,** as does each step of a ramp and each spot on the floor. Every hen is
-  on exactly one spot, and it's one that has been built.
-- **A displaced hen always gets a place on a ramp or the floor,** whether she lost a contest or her
-  rail was sawn away. There's always room. In a contest the winner has the perch, and nobody else moves.
-- **A hen remembers at most six others,** and a new meeting never crowds out her five latest.
-- **No grain is lost.** Every kernel that's scattered is in a heap, or has been eaten.
-- **Once it's dark, the passing of time changes no hen's spot or memories.** The saw still works.
+  on exactly one spot, and it's one that has been built. The built steps are exactly those of the
+  barn's ramps, so every hen has a position.
+- **A displaced hen always gets a place on a ramp or the floor.** There's always room. In a contest
+  the winner has the perch, and nobody else moves. Taking away a perch or a ramp drops its hens to
+  the floor, moves nobody else, and can't panic.
+- **Trading and shuffling cost nobody her perch.** Two hens who trade places are both perched, or
+  both not. A shuffle moves each sitter by at most one perch along her rail, and can't panic.
+- **A hen remembers at most six others,** and one thing about each. A meeting puts that hen first,
+  and keeps her five latest others as they were, in order.
+- **Only a meeting changes a memory,** and only those of the two who met. Building, sawing,
+  rebuilding and scattering grain change none.
+- **No grain is lost.** Every kernel that's scattered is in a heap on the floor, or has been eaten.
+- **Once it's dark, neither the passing of time nor grain changes any hen's spot or memories.** The
+  saw still works.
 
-That two hens who trade places are both perched, or both not, is checked on every call.
+Where the proofs stop:
+- Spots, memories, ramps and grain can only be changed by site/src/rules and life/barn.stet, and
+  package.stet says who may make fresh ones. But code that can edit a whole barn could put back an
+  earlier copy, and page/world.stet could make a new one. Neither is done, and tests follow memories
+  through Rebuild and Morning, both in the barn and on the page.
+- Who is the stronger is a weighted toss of a coin. The weights are only tested.
+- That the page tells the barn how dark it is, and draws the ramps that the barn has, is only tested.
+- A whole tick or stroke of a tool isn't proved free of panics. Some indexes and sums are checked as
+  it runs, and so is that a meeting is between two different hens. That hens begin on the floor, and
+  that a plan's ramps fit, are checked on every call and tried by the tests.
 
 These are only tested:
-- What hens choose: to climb high, sit by friends, shun bullies, follow their own kind, shuffle
-  along, pass a displacement down, and go to grain, but not in the dark.
+- What hens choose: to climb high, make friends and sit by them, shun bullies, follow their own
+  kind, shuffle along, pass a displacement down, go to grain, and want a fight once they've fed.
+- That each tool puts up or takes down what's under it.
 - That a hen's body heads for the spot that the rules gave her, whatever the viewer does. She has the
   spot from the moment that she sets off, so bodies can overlap on the way.
 - The page. Tests read its figures and its card, and look in the picture for hens on the floor, the
