@@ -1,3 +1,4 @@
+import ./helpers { add_rail, pack_floor, seat }
 import ./plans { Plan }
 
 fn perch_count(barn: Barn) -> Int {
@@ -56,6 +57,15 @@ test "the saw cuts only the rails under it, and drops their hens to the floor" {
   saw_rails(edit barn, Stroke { from, to: from, radius: 2.5 })
   expect perch_count(barn) == 7
   expect barn.flock.roost.spot_of.map(spots.is_floor) == [true, false]
+}
+
+test "a hen who is dropped over a packed floor lands at the edge of the crowd" {
+  var barn = Barn(1, hen_count: 6000)
+  add_rail(edit barn, 10, 190, 1)
+  seat(edit barn, 0, 190, 10)
+  pack_floor(edit barn, 140, 68)
+  clear(edit barn)
+  expect layout.column_at(barn.position_of(0)) == 139
 }
 
 test "every plan but the bare one has perches for most of the flock, and not for all" {

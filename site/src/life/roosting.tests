@@ -1,5 +1,5 @@
 import shading { vec2 }
-import ./helpers { add_rail, add_ramp, barn_at_bedtime, count_on_tier, run_for, seat }
+import ./helpers { add_rail, add_ramp, barn_at_bedtime, count_on_tier, pack_floor, run_for, seat }
 
 fn column_of(barn: Barn, hen: HenId) -> Int {
   Perch.of(barn, hen)?.column else panic("she isn't perched")
@@ -62,6 +62,16 @@ test "the rails empty again in the morning" {
   barn.dusk = 0
   run_for(edit barn, 10)
   expect barn.flock.roost.spot_of.all(spots.is_floor)
+}
+
+test "morning brings a hen down even if the floor below her is packed" {
+  var barn = barn_at_bedtime(6000)
+  add_rail(edit barn, 10, 190, 1)
+  seat(edit barn, 0, 190, 10)
+  pack_floor(edit barn, 140, 68)
+  barn.dusk = 0
+  run_for(edit barn, 6)
+  expect count_on_tier(barn, 10) == 0
 }
 
 test "a friend on the next perch is kept fresh in mind" {
