@@ -296,7 +296,7 @@ fn Barn.catch_up(edit self, hen: HenId, delay: F32 = 0, walk_seconds: F32 = tick
 pub fn Barn.floor_below(edit self, at: Vec2) -> Spot { free_floor_below(@flock, edit @rng, at) }
 
 fn free_floor_below(flock: Flock, edit rng: Rng, at: Vec2) -> Spot {
-  claim spots.is_floor(result)
+  claim spots.is_floor(result) and flock.is_free(result)
 
   row = (at.y * -0.62).to_int_clamped(0, spots.floor_rows - 1)
   column = layout.column_at(at)

@@ -32,6 +32,7 @@ pub fn tick(edit barn: Barn, number: Int) {
 
 fn act(edit barn: Barn, hen: HenId, number: Int, step: Int, hens_ahead: Int) {
   proved require barn.has_ramp(number)
+  claim if not (old barn).is_sleepy(hen) { spots.is_floor(barn.flock.spot_of(hen)) }
 
   if not barn.is_sleepy(hen) { return fly_down(edit barn, hen) }
 
@@ -100,6 +101,8 @@ fn descend(edit barn: Barn, hen: HenId, number: Int, step: Int) {
 }
 
 pub fn fly_down(edit barn: Barn, hen: HenId) {
+  claim spots.is_floor(barn.flock.spot_of(hen))
+
   landing = barn.floor_below(barn.position_of(hen))
   barn.go(hen, landing)
 }

@@ -32,10 +32,12 @@ pub fn count_on_tier(barn: Barn, tier: Int) -> Int {
 
 // Fills every spot on the floor in these columns, with the last hens who are standing elsewhere.
 pub fn pack_floor(edit barn: Barn, first_column: Int, width: Int) {
-  var spare = List.filled_by(barn.hens.size, hen => HenId(hen)).filter(
-    hen => spots.place_of(barn.flock.spot_of(hen)) is :floor(column, _)
-      and not (first_column <= column < first_column + width)
-  )
+  var spare = List
+    .filled_by(barn.hens.size, hen => HenId(hen))
+    .filter(
+      hen => spots.place_of(barn.flock.spot_of(hen)) is :floor(column, _)
+        and not (first_column <= column < first_column + width)
+    )
   for column in first_column..first_column + width {
     for row in 0..spots.floor_rows {
       spot = spots.on_floor(column, row) else panic("that's outside the barn")

@@ -18,6 +18,7 @@ const tiers_worth_climbing: F32 = 10
 
 pub fn act(edit barn: Barn, hen: HenId, perch: Perch) {
   proved require spots.is_perch(barn.flock.spot_of(hen))
+  claim if not (old barn).is_sleepy(hen) { spots.is_floor(barn.flock.spot_of(hen)) }
 
   if not barn.is_sleepy(hen) { return climbing.fly_down(edit barn, hen) }
   if barn.rng.chance(F64(dusk.drowsiness(barn.dusk))) { return }

@@ -55,8 +55,15 @@ pub spec fn alters_only(was: Roost, now: Roost, spot: Spot) -> Bool {
   every other in 0..spots.count { other == spot or now.is_built[other] == was.is_built[other] }
 }
 
+// How many columns apart two spots on the floor are.
+spec fn columns_between(one: Spot, other: Spot) -> Int {
+  (
+    (one - spots.first_on_floor) % spots.columns - (other - spots.first_on_floor) % spots.columns
+  ).abs()
+}
+
 // Where a hen comes down: at `wish` if that's a free spot on a ramp or the floor, and otherwise
-// somewhere on the floor. There's always room.
+// on the floor. There's always room.
 fn Roost.landing(self, wish: Spot) -> Spot {
   claim never panics
   claim @is_free(result) and not spots.is_perch(result)
@@ -64,6 +71,13 @@ fn Roost.landing(self, wish: Spot) -> Spot {
     result == wish
   } else {
     spots.is_floor(result)
+  }
+
+  // The harm: she crosses the barn, past room that she could have had.
+  claim every spot in spots.first_on_floor..spots.count {
+    if spots.is_floor(wish) and @is_free(spot) {
+      columns_between(result, wish) <= columns_between(spot, wish)
+    }
   }
 
   if @is_free(wish) and not spots.is_perch(wish) { return wish }
