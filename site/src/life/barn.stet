@@ -291,8 +291,8 @@ fn Barn.catch_up(edit self, hen: HenId, delay: F32 = 0, walk_seconds: F32 = tick
   @hens[hen].face(to)
 }
 
-// A spot on the floor below a point, which is free if a few tries can find one that is. The higher
-// a hen starts, the farther she glides from the wall.
+// A free spot on the floor below a point, or at the edge of the crowd that's there. The higher a
+// hen starts, the farther she glides from the wall.
 pub fn Barn.floor_below(edit self, at: Vec2) -> Spot { free_floor_below(@flock, edit @rng, at) }
 
 fn free_floor_below(flock: Flock, edit rng: Rng, at: Vec2) -> Spot {
@@ -306,5 +306,5 @@ fn free_floor_below(flock: Flock, edit rng: Rng, at: Vec2) -> Spot {
     if tried is some(spot) and flock.is_free(spot) { return spot }
   }
 
-  layout.floor_near(at)
+  flock.roost.landing(layout.floor_near(at))
 }

@@ -55,16 +55,11 @@ pub spec fn alters_only(was: Roost, now: Roost, spot: Spot) -> Bool {
   every other in 0..spots.count { other == spot or now.is_built[other] == was.is_built[other] }
 }
 
-// How many columns apart two spots on the floor are.
-spec fn columns_between(one: Spot, other: Spot) -> Int {
-  (
-    (one - spots.first_on_floor) % spots.columns - (other - spots.first_on_floor) % spots.columns
-  ).abs()
-}
+spec fn floor_column(spot: Int) -> Int { (spot - spots.first_on_floor) % spots.columns }
 
 // Where a hen comes down: at `wish` if that's a free spot on a ramp or the floor, and otherwise
-// on the floor. There's always room.
-fn Roost.landing(self, wish: Spot) -> Spot {
+// on the floor, in the nearest column that has room. There's always one.
+pub fn Roost.landing(self, wish: Spot) -> Spot {
   claim never panics
   claim @is_free(result) and not spots.is_perch(result)
   claim if @is_free(wish) and not spots.is_perch(wish) {
@@ -76,19 +71,48 @@ fn Roost.landing(self, wish: Spot) -> Spot {
   // The harm: she crosses the barn, past room that she could have had.
   claim every spot in spots.first_on_floor..spots.count {
     if spots.is_floor(wish) and @is_free(spot) {
-      columns_between(result, wish) <= columns_between(spot, wish)
+      (floor_column(result) - floor_column(wish)).abs()
+        <= (floor_column(spot) - floor_column(wish)).abs()
     }
   }
 
   if @is_free(wish) and not spots.is_perch(wish) { return wish }
-  for spot in spots.first_on_floor..spots.count {
-    if @occupant[spot] is none { return spot }
+  column = if spots.place_of(wish) is :floor(wished, _) { wished } else { 0 }
+  for distance in 0..spots.columns {
+    invariant every spot in spots.first_on_floor..spots.count {
+      (floor_column(spot) - column).abs() >= distance or @occupant[spot] is not none
+    }
+
+    if @room_in(column - distance) is some(spot) { return spot }
+    if @room_in(column + distance) is some(spot) { return spot }
   }
 
   // Only a floor with more hens on it than the whole flock could be full.
   proof count_join(@occupant[..spots.first_on_floor], @occupant[spots.first_on_floor..], is_taken)
   prove @occupant[spots.first_on_floor..].count(is_taken) > spots.flock_size
   panic("the floor is full")
+}
+
+// A free spot in one column of the floor.
+fn Roost.room_in(self, column: Int) -> Spot? {
+  claim if result is some(spot) {
+    spots.is_floor(spot) and floor_column(spot) == column and @occupant[spot] is none
+  } else {
+    every spot in spots.first_on_floor..spots.count {
+      floor_column(spot) != column or @occupant[spot] is not none
+    }
+  }
+
+  for row in 0..spots.floor_rows {
+    invariant every spot in spots.first_on_floor..spots.first_on_floor + row * spots.columns {
+      floor_column(spot) != column or @occupant[spot] is not none
+    }
+
+    spot = try spots.on_floor(column, row)
+    if @occupant[spot] is none { return spot }
+  }
+
+  none
 }
 
 // Lets one more hen into the barn.
