@@ -30,6 +30,10 @@ test "a tap, a drag along the floor and a drag through the sky make no ramp" {
   expect fitted_ramp(vec2(115, -10), vec2(130, -90)) is none
 }
 
+test "no ramp leaves the barn on its way from the front of the floor to the wall" {
+  expect fitted_ramp(vec2(-134, 31), vec2(-100, -55)) is none
+}
+
 test "the longest ramp that the barn has room for can be built" {
   expect fitted_ramp(vec2(-135, 31), vec2(76, -92)) is not none
 }
