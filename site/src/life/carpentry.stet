@@ -43,7 +43,7 @@ pub fn lay_rails(edit barn: Barn, stroke: Stroke) {
 
 // The ramp that a drag between two points would make, once it's cut to fit inside the barn.
 pub fn fitted_ramp(from: Vec2, to: Vec2) -> Ramp? {
-  inside = List.filled_by(401, k => from.mix(to, F32(k) / 400)).filter(layout.is_indoors)
+  inside = List.filled_by(401, k => from.mix(to, F32(k) / 400)).filter(at => layout.is_indoors(at))
   Ramp.between(grounded(try inside.first()), grounded(try inside.last()))
 }
 

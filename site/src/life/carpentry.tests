@@ -34,6 +34,24 @@ test "no ramp leaves the barn on its way from the front of the floor to the wall
   expect fitted_ramp(vec2(-134, 31), vec2(-100, -55)) is none
 }
 
+const points_all_over = [-134, -110, -100, -60, 0, 60, 100, 110, 134].flat_map(
+  x => [-120, -90, -55, -20, -6, 5, 20, 31].map(y => vec2(F32(x), F32(y)))
+)
+
+test "wherever it's drawn, a ramp is all indoors, and one that rises well inside is never refused" {
+  from = each(points_all_over)
+  for to in points_all_over {
+    if fitted_ramp(from, to) is some(ramp) {
+      expect every step in 0..ramp.steps {
+        ramp.position(step).y > 0 or layout.outside_barn(ramp.position(step)) < 0
+      }
+    } else {
+      is_well_inside = [from, to].all(end => layout.is_indoors(end) and end.x.abs() <= 100)
+      expect not (is_well_inside and from != to and min(from.y, to.y) < 0)
+    }
+  }
+}
+
 test "the longest ramp that the barn has room for can be built" {
   expect fitted_ramp(vec2(-135, 31), vec2(76, -92)) is not none
 }

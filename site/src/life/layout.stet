@@ -25,10 +25,11 @@ pub fn outside_barn(at: Vec2) -> F32 {
   max(right_half.x - wall_x, max(steep, shallow))
 }
 
-// Whether a point is on the floor, or under the roof with room for a hen's head.
-pub fn is_indoors(at: Vec2) -> Bool {
-  if at.y < 0 { return outside_barn(at) < -2.5 }
-  at.y < floor_depth and abs(at.x) < (wall_x - 2.5) * scale_at(at.y)
+// Whether a point is on the floor or under the roof, and this far from the walls. Unless that's
+// given, there's room for a hen's head.
+pub fn is_indoors(at: Vec2, clearance: F32 = 2.5) -> Bool {
+  if at.y < 0 { return outside_barn(at) < -clearance }
+  at.y < floor_depth and abs(at.x) < (wall_x - clearance) * scale_at(at.y)
 }
 
 pub const window_center: Vec2 = vec2(0, -82)

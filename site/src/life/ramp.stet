@@ -1,6 +1,7 @@
 // A straight plank with evenly spaced steps, each of which holds one hen.
 import shading { Vec2 }
 import ../rules/spots
+import ./layout
 
 const step_length: F32 = 0.8
 const shortest: F32 = 5
@@ -8,7 +9,13 @@ const shortest: F32 = 5
 pub type StepCount = Int where 2 <= it <= spots.most_steps
 
 // Step 0 is at the foot.
-pub data Ramp { foot: Vec2, top: Vec2, steps: StepCount }
+pub data Ramp { foot: Vec2, top: Vec2, steps: StepCount } where stays_indoors(foot, top, steps)
+
+// The floor widens toward the viewer, so a line can leave the barn between two points inside it.
+// A step may come as near to the wall as a hen's width.
+fn stays_indoors(foot: Vec2, top: Vec2, steps: StepCount) -> Bool {
+  every step in 0..steps { layout.is_indoors(foot.mix(top, F32(step) / F32(steps - 1)), clearance: 1) }
+}
 
 // A ramp between two points, whichever is the lower. It's none if it would be too short to stand
 // on, too long to build, or would never leave the floor.
