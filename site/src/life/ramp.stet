@@ -14,16 +14,19 @@ pub data Ramp { foot: Vec2, top: Vec2, steps: StepCount } where stays_indoors(fo
 // The floor widens toward the viewer, so a line can leave the barn between two points inside it.
 // A step may come as near to the wall as a hen's width.
 fn stays_indoors(foot: Vec2, top: Vec2, steps: StepCount) -> Bool {
-  every step in 0..steps { layout.is_indoors(foot.mix(top, F32(step) / F32(steps - 1)), clearance: 1) }
+  every step in 0..steps {
+    layout.is_indoors(foot.mix(top, F32(step) / F32(steps - 1)), clearance: 1)
+  }
 }
 
 // A ramp between two points, whichever is the lower. It's none if it would be too short to stand
-// on, too long to build, or would never leave the floor.
+// on, too long to build, or would either lie on the floor or leave the barn.
 pub fn Ramp.between(one: Vec2, other: Vec2) -> Ramp? {
   (foot, top) = if one.y >= other.y { (one, other) } else { (other, one) }
   length = (top - foot).length()
   if length < shortest or top.y > -2 { return none }
-  Ramp { foot, top, steps: try StepCount.of((length / step_length).to_int_clamped(0, 10_000) + 1) }
+  steps = try StepCount.of((length / step_length).to_int_clamped(0, 10_000) + 1)
+  if stays_indoors(foot, top, steps) { Ramp { foot, top, steps } } else { none }
 }
 
 pub fn Ramp.position(self, step: Int) -> Vec2 { @foot.mix(@top, F32(step) / F32(@steps - 1)) }
