@@ -105,6 +105,14 @@ test "dragging the sun down brings out the moon and the lanterns, and stops the 
   expect tab.is_visible("Afternoon") and figure(tab, "On the floor") == 10_000
 }
 
+test "a drag in the field, over where the sun went down, doesn't bring the light back" {
+  set_time_limit(20m)
+  tab = open_barn()
+  tab.type("Lower the sun", "100")
+  drag(tab, (130.0, 5.0), (130.0, -3.0))
+  expect tab.is_visible("Dark")
+}
+
 // The most red in a short line down from a point, which finds a beam that's thinner than a pixel.
 fn most_red_below(tab: BrowserTab, x: F64, y: F64) -> Int {
   List.filled_by(5, k => color_at(tab, x, y + F64(k) / 3.0).r).max() else 0
