@@ -7,8 +7,6 @@ import ./sun
 import ./tools
 import ./viewing
 
-const sun_reach: F32 = 11
-
 // What a press has taken hold of. A tool's points are in the barn's units.
 type Grip = nothing | the_view | the_sun | tool(start: Vec2, latest: Vec2)
 
@@ -25,7 +23,7 @@ pub fn press(event: PointerEvent) {
   at = viewing.lens.point_under(pixel_of(event))
   @grip = if @pointers.count() > 1 or event.button != 0 {
     :the_view
-  } else if (at - dusk.sun_position(sun.dusk)).length() < sun_reach {
+  } else if dusk.grabs_sun(at, sun.dusk) {
     :the_sun
   } else {
     :tool(at, at)
