@@ -19,8 +19,10 @@ pub fn sun_position(dusk: F32) -> Vec2 { vec2(sun_x, mix(highest_sun_y, horizon_
 
 pub fn with_sun_at(y: F32) -> F32 { (y - highest_sun_y) / (horizon_y - highest_sun_y) * sunset }
 
-// Whether a press here takes hold of the sun.
-pub fn grabs_sun(at: Vec2, dusk: F32) -> Bool { (at - sun_position(dusk)).length() < sun_reach }
+// Whether a press here takes hold of the sun. Whatever has sunk behind the hills is out of reach.
+pub fn grabs_sun(at: Vec2, dusk: F32) -> Bool {
+  at.y < horizon_y and (at - sun_position(dusk)).length() < sun_reach
+}
 
 // How likely a perched hen is to let a chance go by, from 0 to 1.
 pub fn drowsiness(dusk: F32) -> F32 { smoothstep(sunset, dark, dusk) }
