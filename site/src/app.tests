@@ -113,6 +113,14 @@ test "a drag in the field, over where the sun went down, doesn't bring the light
   expect tab.is_visible("Dark")
 }
 
+test "the arrow keys step the sun's slider along" {
+  set_time_limit(20m)
+  tab = open_barn()
+  tab.type("Lower the sun", "52")
+  tab.press_in("Lower the sun", "right")
+  expect tab.value("Lower the sun") == "53"
+}
+
 // The most red in a short line down from a point, which finds a beam that's thinner than a pixel.
 fn most_red_below(tab: BrowserTab, x: F64, y: F64) -> Int {
   List.filled_by(5, k => color_at(tab, x, y + F64(k) / 3.0).r).max() else 0
