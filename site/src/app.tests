@@ -113,12 +113,14 @@ test "a drag in the field, over where the sun went down, doesn't bring the light
   expect tab.is_visible("Dark")
 }
 
-test "the arrow keys step the sun's slider along" {
+test "the arrow keys step the sun through every notch of its slider, and only the last is dark" {
   set_time_limit(20m)
   tab = open_barn()
-  tab.type("Lower the sun", "52")
-  tab.press_in("Lower the sun", "right")
-  expect tab.value("Lower the sun") == "53"
+  tab.type("Lower the sun", "0")
+  for notch in 1..=100 {
+    tab.press_in("Lower the sun", "right")
+    expect tab.value("Lower the sun") == "{notch}" and tab.is_visible("Dark") == (notch == 100)
+  }
 }
 
 // The most red in a short line down from a point, which finds a beam that's thinner than a pixel.
