@@ -27,6 +27,16 @@ pub fn grabs_sun(at: Vec2, dusk: F32) -> Bool {
 // How likely a perched hen is to let a chance go by, from 0 to 1.
 pub fn drowsiness(dusk: F32) -> F32 { smoothstep(sunset, dark, dusk) }
 
+pub fn from_percent(percent: Int) -> F32 { F32(percent) / 100 }
+
+// The last whole percent that the evening has reached. Just multiplying would turn 0.53 into 52.
+pub fn to_percent(dusk: F32) -> Int {
+  nearest = (dusk * 100).round().to_int_clamped(0, 100)
+  if from_percent(nearest) > dusk { nearest - 1 } else { nearest }
+}
+
+expect to_percent(from_percent(53)) == 53 and to_percent(0.999) == 99
+
 pub fn name(dusk: F32) -> Str {
   if dusk >= dark { return "Dark" }
   if dusk >= sunset { return "Twilight" }

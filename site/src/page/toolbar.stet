@@ -50,7 +50,7 @@ view PlanMenu() {
 }
 
 view SunControls() {
-  live percent = (sun.dusk * 100).to_int_clamped(0, 100)
+  live percent = dusk.to_percent(sun.dusk)
 
   <div class="sun">
     <label>
@@ -61,7 +61,7 @@ view SunControls() {
         min="0"
         max="100"
         value={@percent}
-        on.input={sun.move_to(F32(value) / 100)}
+        on.input={sun.move_to(dusk.from_percent(value))}
       />
     </label>
     if sun.is_dark {
