@@ -1,3 +1,4 @@
+import ./climbing
 import ./helpers { add_rail, barn_at_bedtime, run_for, seat }
 
 test "hens gather to a handful and eat all of it" {
@@ -30,6 +31,21 @@ test "grain tempts down only the hens that it falls past" {
   barn = drop_between_rails(0.6)
   tempted = List.filled_by(200, hen => hen).filter(hen => spots.is_floor(barn.flock.spot_of(hen)))
   expect not tempted.is_empty() and tempted.all(hen => 142 <= hen <= 157)
+}
+
+test "a hen who is flying down to where grain is thrown doesn't hang in the air" {
+  var barn = barn_at_bedtime(1)
+  add_rail(edit barn, 52, 104, 1)
+  seat(edit barn, 0, 104, 52)
+  barn.ticks += 100
+  climbing.fly_down(edit barn, 0)
+  barn.ticks += 8
+
+  landing = barn.flock.spot_of(0)
+  expect scatter(edit barn, vec2(barn.position(landing).x, -100))
+  motion = barn.hens[0].motion
+  expect barn.flock.spot_of(0) != landing
+  expect motion.position(barn.time() + 1) != motion.position(barn.time())
 }
 
 test "nobody stirs for grain in the dark" {
