@@ -139,6 +139,9 @@ pub fn Barn.go(
   claim if result { @flock.spot_of(hen) == to } else { identical(self, old self) }
   claim roost.moves_only(old @flock.roost, @flock.roost, hen, hen)
 
+  // Nobody is made to wait in the air.
+  claim if (old @hens)[hen].motion.is_in_the_air(@time()) { @hens[hen].motion.start <= @time() }
+
   if not @flock.move(hen, to) { return false }
   @catch_up(hen, delay, walk_seconds)
   true

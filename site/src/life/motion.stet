@@ -41,6 +41,10 @@ pub fn Motion.peck(at: Vec2, start: F32) -> Motion {
 
 pub fn Motion.end(self) -> F32 { @start + @seconds }
 
+pub fn Motion.has_wings_out(self) -> Bool { @gait is :flutter | :tumble | :lunge }
+
+pub fn Motion.is_in_the_air(self, time: F32) -> Bool { @has_wings_out() and @start < time < @end() }
+
 // From 0 before it starts to 1 once it's over.
 pub fn Motion.progress(self, time: F32) -> F32 { saturate((time - @start) / @seconds) }
 

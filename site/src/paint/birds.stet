@@ -37,7 +37,7 @@ pub fn figures(barn: Barn) -> (List<Figure>, List<Figure>) {
     is_step = spots.first_step <= position < spots.first_on_floor
     spot = if is_step { spots.first_step + spots.first_on_floor - 1 - position } else { position }
     figure = Figure.of(barn, barn.flock.roost.occupant[spot] else continue)
-    if figure.has_wings_out() and figure.motion.end() > barn.time() {
+    if figure.motion.has_wings_out() and figure.motion.end() > barn.time() {
       flying.push(figure)
     } else if figure.is_perched {
       sitting.push(figure)
@@ -49,8 +49,6 @@ pub fn figures(barn: Barn) -> (List<Figure>, List<Figure>) {
   standing.append(flying)
   (sitting, standing)
 }
-
-fn Figure.has_wings_out(self) -> Bool { @motion.gait is :flutter | :tumble | :lunge }
 
 // These two rise from 0 to 1 and fall again: one as she moves, and one as she's jostled.
 fn Figure.effort(self, time: F32) -> F32 { smoothstep(0, 0.4, sin(@motion.progress(time) * pi)) }
@@ -96,7 +94,7 @@ fn Figure.pose(self, light: Light) -> Pose {
       glance
     },
     sleep,
-    spread: if @has_wings_out() { effort } else { ruffle * 0.4 },
+    spread: if @motion.has_wings_out() { effort } else { ruffle * 0.4 },
     wing_angle: -2.5 + sin(beat * 30) * 0.85,
   }
 }
