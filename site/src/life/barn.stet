@@ -285,10 +285,11 @@ pub fn Barn.eat_kernel(edit self, heap: Size) {
 // Sends a hen's body after the spot that the rules have just given her. She walks if it's near.
 fn Barn.catch_up(edit self, hen: HenId, delay: F32 = 0, walk_seconds: F32 = tick_seconds) {
   (from, to) = (@hens[hen].motion.position(@time()), @position_of(hen))
+  start = if @hens[hen].motion.is_in_the_air(@time()) { @time() } else { @time() + delay }
   @hens[hen].motion = if (to - from).length() < 2.6 {
-    Motion.walk(from, to, @time() + delay, walk_seconds)
+    Motion.walk(from, to, start, walk_seconds)
   } else {
-    Motion.flutter(from, to, @time() + delay)
+    Motion.flutter(from, to, start)
   }
 
   @hens[hen].face(to)
