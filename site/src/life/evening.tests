@@ -1,4 +1,5 @@
 import shading { vec2 }
+import ./carpentry
 import ./helpers { add_rail, add_ramp, barn_at_bedtime, count_on_tier, run_for, seat }
 import ./plans
 import ./tally { Tally }
@@ -21,6 +22,22 @@ test "hens change to a second ramp that begins beside the first" {
   add_ramp(edit barn, vec2(31, -29), vec2(0, -61))
   run_for(edit barn, 90)
   expect count_on_tier(barn, 40) == 20
+}
+
+test "hens don't turn off to a far ramp that's put up in the dark, after the near one is sawn" {
+  var barn = barn_at_bedtime(200)
+  for tier in 38..42 { add_rail(edit barn, tier, 80, 60) }
+  add_ramp(edit barn, vec2(0, 5), vec2(30, -30))
+  add_ramp(edit barn, vec2(31, -29), vec2(0, -61))
+  run_for(edit barn, 20)
+
+  barn.dusk = dusk.dark
+  expect carpentry.remove_ramp_near(edit barn, vec2(0, -61), 2)
+  add_ramp(edit barn, vec2(-80, -70), vec2(-60, -90))
+  run_for(edit barn, 5)
+  barn.dusk = 0.6
+  run_for(edit barn, 1)
+  expect barn.flock.roost.spot_of.all(spot => spots.place_of(spot) is not :ramp(1, _))
 }
 
 test "nobody reaches a high rail that has no ramp" {
