@@ -5,12 +5,20 @@ import ./comfort
 import ./contests
 import ./dusk
 import ./perch { Perch, longest_shuffle }
+import ./survey
 
 // A hen who is cross would sooner fight than wait for more than this many to shuffle along.
 const impatient_shuffle = 3
 
+// A hen may be two steps short of a turnoff, or past it, when she hops across.
+const longest_hop = survey.boarding_distance + 2
+
 // Returns false if the first steps are all taken.
 pub fn board(edit barn: Barn, hen: HenId, number: Int) -> ignorable Bool {
+  claim if result {
+    (barn.ramp(number).foot - (old barn).position_of(hen)).length() < longest_hop
+  }
+
   ramp = barn.ramps[number] else return false
   for step in 0..min(3, ramp.steps) {
     if barn.go(hen, spots.on_ramp(number, step)) { return true }
