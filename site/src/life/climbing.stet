@@ -13,13 +13,17 @@ const impatient_shuffle = 3
 // A hen may be two steps short of a turnoff, or past it, when she hops across.
 const longest_hop = survey.boarding_distance + 2
 
-// Returns false if the first steps are all taken.
+// Returns false if the first steps are all taken, or are out of reach. They can be, since a sawn
+// ramp's number is given to the next one that's built.
 pub fn board(edit barn: Barn, hen: HenId, number: Int) -> ignorable Bool {
+  require hen < barn.hens.size
   claim if result {
     (barn.ramp(number).foot - (old barn).position_of(hen)).length() < longest_hop
   }
 
   ramp = barn.ramps[number] else return false
+  is_in_reach = (ramp.foot - barn.position_of(hen)).length() < longest_hop
+  if not is_in_reach { return false }
   for step in 0..min(3, ramp.steps) {
     if barn.go(hen, spots.on_ramp(number, step)) { return true }
   }
