@@ -261,6 +261,9 @@ test "a ramp that can't be built is explained" {
   tab.click("Ramp")
   drag(tab, (-40.0, 10.0), (40.0, 12.0))
   expect tab.is_visible("A ramp has to rise inside the barn.")
+  expect not tab.is_visible("That's too short for a ramp.")
+  drag(tab, (-40.0, -20.0), (-37.0, -23.0))
+  expect tab.is_visible("That's too short for a ramp.")
 }
 
 test "the evening goes on where it was after the GPU is lost" {
