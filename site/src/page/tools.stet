@@ -3,6 +3,7 @@ import shading { Vec2 }
 import widgets/toasts
 import ../life/carpentry { Stroke }
 import ../life/layout
+import ../life/ramp { shortest }
 import ../paint/marks { Mark }
 import ./viewing
 import ./watching
@@ -53,8 +54,11 @@ pub fn tap(at: Vec2) {
 }
 
 fn build_ramp(start: Vec2, end: Vec2) {
-  ramp =
-    carpentry.fitted_ramp(start, end) else return toasts.show("A ramp has to rise inside the barn.")
+  ramp = carpentry.fitted_ramp(start, end) else {
+    if (end - start).length() < shortest { return toasts.show("That's too short for a ramp.") }
+    return toasts.show("A ramp has to rise inside the barn.")
+  }
+
   if not world.add_ramp(ramp) {
     toasts.show("There's no timber left. Saw down a ramp first.")
   }
