@@ -160,6 +160,29 @@ test "hens climb a ramp that the viewer draws to the viewer's rails, and fall wh
   expect tab.has_text(css(".figures"), "0 of 0") and figure(tab, "On the floor") == 10_000
 }
 
+fn press_keys(tab: BrowserTab, keys: [Str]) {
+  for key in keys { tab.press(key) }
+}
+
+// In this window, an arrow moves the aim about 30 units across or 18 up, from (0, -37.5).
+test "the keyboard alone can draw a rail and a ramp to it" {
+  set_time_limit(20m)
+  tab = open_barn()
+  tab.click("Rebuild")
+  tab.click("Bare barn")
+  tab.press_in("Rails", "enter")
+  tab.focus(css(canvas))
+  press_keys(tab, ["left", "space", "right", "space"])
+  wait(1s)
+  expect not tab.has_text(css(".figures"), "0 of 0") and figure(tab, "Perched") == 0
+
+  tab.press_in("Ramp", "enter")
+  tab.focus(css(canvas))
+  press_keys(tab, ["down", "down", "down", "space", "up", "up", "up", "left", "space"])
+  wait(20s)
+  expect figure(tab, "Perched") > 20
+}
+
 fn is_golden(color: TestColor) -> Bool { color.r > 200 and color.g > 170 and color.b < 135 }
 
 test "grain lies where it's scattered, until the hens have eaten it" {
