@@ -1,4 +1,5 @@
 import test_tabs { BrowserTab, TestColor, becomes_true, css, open_blank_tab, open_tab, wait }
+import ./page/tools { Tool }
 
 with test_tabs
 
@@ -165,22 +166,44 @@ fn press_keys(tab: BrowserTab, keys: [Str]) {
 }
 
 // In this window, an arrow moves the aim about 30 units across or 18 up, from (0, -37.5).
-test "the keyboard alone can draw a rail and a ramp to it" {
+test "the keyboard alone can work every tool" {
   set_time_limit(20m)
   tab = open_barn()
   tab.click("Rebuild")
   tab.click("Bare barn")
-  tab.press_in("Rails", "enter")
-  tab.focus(css(canvas))
-  press_keys(tab, ["left", "space", "right", "space"])
-  wait(1s)
-  expect not tab.has_text(css(".figures"), "0 of 0") and figure(tab, "Perched") == 0
-
-  tab.press_in("Ramp", "enter")
-  tab.focus(css(canvas))
-  press_keys(tab, ["down", "down", "down", "space", "up", "up", "up", "left", "space"])
-  wait(20s)
-  expect figure(tab, "Perched") > 20
+  wait(5s)
+  for tool in Tool.all {
+    tab.press_in(tool.title, "enter")
+    tab.focus(css(canvas))
+    match tool {
+      :look => {
+        press_keys(tab, ["down", "down", "down", "enter"])
+        expect tab.has_text(css(".hen"), "Scratching about on the floor")
+        tab.press_in("Stop watching", "enter")
+      }
+      :rails => {
+        press_keys(tab, ["left", "space", "right", "space"])
+        wait(1s)
+        expect not tab.has_text(css(".figures"), "0 of 0") and figure(tab, "Perched") == 0
+      }
+      :ramp => {
+        press_keys(tab, ["down", "down", "down", "space", "up", "up", "up", "left", "space"])
+        wait(20s)
+        expect figure(tab, "Perched") > 20
+      }
+      :saw => {
+        press_keys(tab, ["left", "enter", "space", "right", "space"])
+        wait(1s)
+        expect tab.has_text(css(".figures"), "0 of 0") and figure(tab, "On the floor") == 10_000
+      }
+      :grain => {
+        press_keys(tab, ["down", "down", "down", "shift+right", "shift+right", "enter"])
+        wait(1250ms)
+        draw_a_frame(tab)
+        expect List.filled_by(8, k => color_at(tab, F64(k) / 2.0 + 4.0, 17.0)).count(is_golden) >= 4
+      }
+    }
+  }
 }
 
 fn is_golden(color: TestColor) -> Bool { color.r > 200 and color.g > 170 and color.b < 135 }
