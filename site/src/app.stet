@@ -5,6 +5,7 @@ import extra/zoomable/buttons
 import widgets/toasts
 import ./life/tally { Tally }
 import ./page/card { Card }
+import ./page/keys
 import ./page/lens
 import ./page/pointer
 import ./page/toolbar { Toolbar }
@@ -28,7 +29,9 @@ view Page() {
       on.pointerleave={pointer.leave()}
       on.contextmenu.prevent={}
       on.wheel.prevent={viewing.follow(gestures.wheel(event, always_zooms: true))}
-      on.keydown={steer(event)}
+      on.keydown={keys.press(event)}
+      on.keyup={if event.key == "Tab" { keys.show_aim() }}
+      on.blur={keys.hide_aim()}
     ></canvas>
     <header>
       <h1>"Bedtime for Ten Thousand Hens"</h1>
@@ -48,11 +51,6 @@ view Page() {
     }
     <toasts.ToastList/>
   </main>
-}
-
-fn steer(event: KeyEvent) {
-  size = viewing.lens.window.to_f64()
-  if gestures.key(event, size.x, size.y) is some(motion) { viewing.follow(motion) }
 }
 
 view Figures(tally: Tally) {

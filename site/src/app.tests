@@ -198,7 +198,11 @@ test "the keyboard alone can work every tool" {
       }
       :grain => {
         press_keys(tab, ["down", "down", "down", "shift+right", "shift+right", "enter"])
-        wait(1250ms)
+        draw_a_frame(tab)
+        expect is_white(color_at(tab, 5.9, 15.0))  // The top of the aim's ring.
+
+        tab.press("escape")
+        wait(750ms)
         draw_a_frame(tab)
         expect List.filled_by(8, k => color_at(tab, F64(k) / 2.0 + 4.0, 17.0)).count(is_golden) >= 4
       }

@@ -3,6 +3,7 @@ import shading { Vec2, vec2 }
 import extra/gestures
 import ../life/dusk
 import ../paint/marks { Mark }
+import ./keys
 import ./sun
 import ./tools
 import ./viewing
@@ -19,6 +20,7 @@ fn pixel_of(event: PointerEvent) -> Vec2 { vec2(F32(event.x), F32(event.y)) }
 // A second finger or another button always moves the view, whichever tool is chosen.
 pub fn press(event: PointerEvent) {
   @pointers.press(event)
+  keys.hide_aim()
   viewing.hold_still()
   at = viewing.lens.point_under(pixel_of(event))
   @grip = if @pointers.count() > 1 or event.button != 0 {

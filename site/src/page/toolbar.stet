@@ -3,6 +3,7 @@ import icons { Icon }
 import widgets/menus
 import ../life/dusk
 import ../life/plans { Plan }
+import ./keys
 import ./sun
 import ./tools { Tool }
 import ./watching
@@ -10,6 +11,11 @@ import ./world
 
 pub view Toolbar() {
   <footer class="toolbar">
+    if keys.is_aiming {
+      <p class="hint">
+        "Arrows aim, in small steps with Shift. Enter taps, and Space begins and ends a drag."
+      </p>
+    }
     <p class="hint">{tools.chosen.hint}</p>
     <div class="bar">
       <div class="segmented" role="group" aria-label="Tools">

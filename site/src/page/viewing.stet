@@ -40,6 +40,11 @@ pub fn start_tracking(zoom: F32) { @movement = :tracking(zoom) }
 
 pub fn hold_still() { @movement = :still }
 
+pub fn look_at(point: Vec2) {
+  hold_still()
+  @lens.look_at(point)
+}
+
 // Zooming keeps up with a watched hen, but moving the view lets her go.
 pub fn follow(motion: gestures.Motion) {
   moved = vec2(F32(motion.dx), F32(motion.dy))

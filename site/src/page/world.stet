@@ -11,6 +11,7 @@ import ../life/plans { Plan }
 import ../life/ramp { Ramp }
 import ../life/tally { Tally }
 import ../paint/scene { Scene }
+import ./keys
 import ./pointer
 import ./sun
 import ./viewing
@@ -99,7 +100,7 @@ task play {
 fn draw(canvas: HTMLCanvasElement, scene: Scene, time: F32, seconds: F32) {
   size = vec2(F32(max(canvas.client_width, 1)), F32(max(canvas.client_height, 1)))
   viewing.advance(seconds, size, watching.position(time))
-  var marks = watching.threads(time)
+  var marks = watching.threads(time) + keys.preview()
   if pointer.preview() is some(preview) { marks.push(preview) }
 
   graphics.resize_to_display(canvas)
