@@ -125,7 +125,12 @@ pub fn Barn.position(self, spot: Spot) -> Vec2 {
   }
 }
 
-pub fn Barn.position_of(self, hen: HenId) -> Vec2 { @position(@flock.spot_of(hen)) }
+pub fn Barn.position_of(self, hen: HenId) -> Vec2 {
+  require hen < @hens.size
+  claim never panics
+
+  @position(@flock.spot_of(hen))
+}
 
 // Moves a hen if the spot is free, and returns whether it was.
 pub fn Barn.go(

@@ -27,6 +27,9 @@ pub data Fall { winner: HenId, loser: HenId, motion: Motion, plumage: Plumage, r
 // She challenges for the best perch nearby whose sitter she doesn't fear, and leaves her friends
 // alone. Returns false if there's none.
 pub fn pick_fight(edit barn: Barn, hen: HenId, around: Perch) -> Bool {
+  claim result or identical(barn.flock, old barn.flock)
+  claim flock.unseats_only_by_contest(old barn.flock, barn.flock, hen)
+
   open_to_her = comfort.noticed(edit barn, hen, around)
     .filter(perch => perch.sitter(barn) is some(rival) and is_fair_game(barn, hen, rival))
   wanted = open_to_her.max_by(perch => comfort_at(barn, hen, perch)) else return false

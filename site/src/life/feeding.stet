@@ -2,6 +2,7 @@
 // back up stronger, among strangers, and often meaning to fight.
 import math { tau }
 import shading { Vec2, direction, sqrt, vec2 }
+import ../rules/flock
 import ../rules/grain { Heap }
 import ../rules/spots { HenId, Spot }
 import ./barn { Barn, keeps_memories, tick_seconds }
@@ -67,6 +68,8 @@ fn free_spot_around(edit barn: Barn, center: Vec2) -> Spot? {
 // heap to go to.
 pub fn forage(edit barn: Barn, hen: HenId, column: Int, row: Int) -> Bool {
   proved require spots.is_floor(barn.flock.spot_of(hen))
+  claim result or identical(barn.flock, old barn.flock)
+  claim flock.unseats_only_by_contest(old barn.flock, barn.flock, hen)
 
   if barn.grain.heaps.is_empty() or not barn.is_hungry(hen) { return false }
   at = barn.hens[hen].motion.to

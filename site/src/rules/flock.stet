@@ -1,5 +1,5 @@
 // The roost and the hens' memories together. The rest of the program can read both, but the only
-// way that it can hold a contest, or have one hen turn another off the rails, is `challenge`.
+// way that it can hold a contest is `challenge`.
 import ./memory { Bond, Memories }
 import ./roost { Roost }
 import ./spots { HenId, Spot }
@@ -10,7 +10,8 @@ pub type Flock { pub readonly roost: Roost, pub readonly memories: Memories }
   claim every method { @size() == (old self).size() }
   claim every method except [challenge, befriend] { identical(@memories, old @memories) }
   claim every method except [build, dismantle] { @roost.is_built == old @roost.is_built }
-  // Only by a contest does a hen end up off the rails with another in her place.
+  // No other call leaves a hen off the rails with another in her place. Two moves could, so each
+  // hen's turn claims `unseats_only_by_contest`.
   claim every method except [challenge] {
     every hen, spot in old @roost.spot_of {
       if spots.is_perch(spot) and not spots.is_perch(@spot_of(hen)) { @hen_at(spot) is none }
@@ -42,6 +43,17 @@ pub spec fn remembers(memories: Memories, hen: HenId, other: HenId, bond: Bond) 
 pub spec fn either_remembers_a_contest(memories: Memories, hen: HenId, other: HenId) -> Bool {
   any bond in [Bond.beat, Bond.lost_to] {
     remembers(memories, hen, other, bond) or remembers(memories, other, hen, bond)
+  }
+}
+
+// What one hen's turn may cost the others. Any other hen who has lost her place on the rails knows
+// that this one beat her, and isn't one that this hen remembered losing to.
+pub spec fn unseats_only_by_contest(was: Flock, now: Flock, hen: HenId) -> Bool {
+  now.size() == was.size() and every other, spot in was.roost.spot_of {
+    if other != hen and spots.is_perch(spot) and not spots.is_perch(now.spot_of(other)) {
+      remembers(now.memories, other, hen, :lost_to)
+        and not remembers(was.memories, hen, other, :lost_to)
+    }
   }
 }
 
