@@ -67,6 +67,13 @@ pub spec fn keeps_memories(was: Barn, now: Barn) -> Bool {
   identical(now.flock.memories, was.flock.memories)
 }
 
+// Every hen has the same spot, memories, feathers and motion, and the light is the same.
+pub spec fn is_undisturbed(was: Barn, now: Barn) -> Bool {
+  identical(now.flock, was.flock)
+    and identical(now.hens, was.hens)
+    and identical(now.dusk, was.dusk)
+}
+
 // A barn with no rails or ramps, whose hens are scattered over the floor.
 pub fn Barn.new(seed: Int, hen_count: Int = spots.flock_size, dusk: F32 = 0) -> Barn {
   claim result.flock.size() == hen_count
@@ -168,6 +175,7 @@ pub fn Barn.challenge(
   is_stronger: Bool,
   landing: Spot,
 ) -> Outcome {
+  claim (result == :dares_not) == flock.remembers(old @flock.memories, hen, rival, :lost_to)
   claim if result != :dares_not {
     (result == :won)
       == (is_stronger and not flock.remembers(old @flock.memories, rival, hen, :beat))

@@ -1,6 +1,6 @@
 // One tick of the whole barn, in which each hen who isn't busy may do one thing.
 import ../rules/spots { HenId }
-import ./barn { Barn }
+import ./barn { Barn, is_undisturbed }
 import ./climbing
 import ./contests
 import ./dusk
@@ -22,8 +22,8 @@ pub fn tick(edit barn: Barn) {
 }
 
 pub fn run_slice(edit barn: Barn, slice: Slice) {
-  // Darkness fixes the tapestry: nobody moves, and nothing is learned or forgotten.
-  claim if old barn.dusk >= dusk.dark { identical(barn.flock, old barn.flock) }
+  // Darkness fixes the tapestry: nobody moves or changes, and nothing is learned or forgotten.
+  claim if old barn.dusk >= dusk.dark { is_undisturbed(old barn, barn) }
 
   if slice == 0 { begin_tick(edit barn) }
   if barn.dusk >= dusk.dark { return }

@@ -5,7 +5,7 @@ import shading { Vec2, direction, sqrt, vec2 }
 import ../rules/flock
 import ../rules/grain { Heap }
 import ../rules/spots { HenId, Spot }
-import ./barn { Barn, keeps_memories, tick_seconds }
+import ./barn { Barn, is_undisturbed, keeps_memories, tick_seconds }
 import ./dusk
 import ./layout
 import ./milling
@@ -26,7 +26,7 @@ pub fn fall_seconds(height: F32) -> F32 { sqrt(max(height, 0)) * 0.16 }
 // Returns false if there's too much grain on the floor already.
 pub fn scatter(edit barn: Barn, from: Vec2) -> Bool {
   claim keeps_memories(old barn, barn)
-  claim if old barn.dusk >= dusk.dark { identical(barn.flock, old barn.flock) }
+  claim if old barn.dusk >= dusk.dark { is_undisturbed(old barn, barn) }
 
   target =
     layout.floor_near(vec2(from.x, if from.y < 0 { layout.floor_depth * 0.65 } else { from.y }))
