@@ -65,3 +65,15 @@ test "a lost contest is counted, but not one that she then dares not try" {
   expect hold(edit barn, 0, 590) == :dares_not and barn.hens[0].motion.gait != :lunge
   expect barn.contests == 1
 }
+
+test "against a stranger who is three times as strong, a hen wins one fight in four" {
+  var barn = barn_at_bedtime(2000)
+  var wins = 0
+  for hen in 0..1000 {
+    barn.hens[hen].pluck = 0
+    barn.hens[hen + 1000].pluck = 1
+    if hold(edit barn, hen, hen + 1000) == :won { wins += 1 }
+  }
+
+  expect 200 < wins < 300
+}
