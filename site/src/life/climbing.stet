@@ -47,7 +47,7 @@ pub fn tick(edit barn: Barn, number: Int) {
 fn act(edit barn: Barn, hen: HenId, number: Int, step: Int, hens_ahead: Int) {
   proved require barn.has_ramp(number)
   claim if not (old barn).is_sleepy(hen) { spots.is_floor(barn.flock.spot_of(hen)) }
-  claim flock.unseats_only_by_contest(old barn.flock, barn.flock, hen)
+  claim flock.unseats_only_the_beaten(old barn.flock, barn.flock, hen)
 
   if not barn.is_sleepy(hen) { return fly_down(edit barn, hen) }
 
@@ -66,7 +66,7 @@ fn act(edit barn: Barn, hen: HenId, number: Int, step: Int, hens_ahead: Int) {
 
 fn follow_the_file(edit barn: Barn, hen: HenId, number: Int, step: Int, hens_ahead: Int) {
   proved require barn.has_ramp(number)
-  claim flock.unseats_only_by_contest(old barn.flock, barn.flock, hen)
+  claim flock.unseats_only_the_beaten(old barn.flock, barn.flock, hen)
 
   if barn.surveys[number].turnoff is some(turn) and (turn.step - step).abs() <= 2 {
     if board(edit barn, hen, turn.ramp) or step == turn.step { return }
@@ -90,7 +90,7 @@ fn follow_the_file(edit barn: Barn, hen: HenId, number: Int, step: Int, hens_ahe
 // She wants a perch here, even if it's someone's. If she has just lost a try for one, she goes
 // lower before she tries again.
 fn insist(edit barn: Barn, hen: HenId, number: Int, step: Int) {
-  claim flock.unseats_only_by_contest(old barn.flock, barn.flock, hen)
+  claim flock.unseats_only_the_beaten(old barn.flock, barn.flock, hen)
 
   around = Perch.near(barn.position_of(hen))
   if step_off(edit barn, hen, around, impatient_shuffle) { return }
@@ -128,7 +128,7 @@ pub fn fly_down(edit barn: Barn, hen: HenId) {
 // Returns false if she sees no room on the rails nearby.
 pub fn step_off(edit barn: Barn, hen: HenId, around: Perch, shuffle: Int) -> Bool {
   claim result or identical(barn.flock, old barn.flock)
-  claim flock.unseats_only_by_contest(old barn.flock, barn.flock, hen)
+  claim flock.unseats_only_the_beaten(old barn.flock, barn.flock, hen)
 
   opening = comfort.best_opening(edit barn, hen, around, shuffle) else return false
   opening.perch.squeeze_in(edit barn, hen, opening.gap)

@@ -28,7 +28,7 @@ pub data Fall { winner: HenId, loser: HenId, motion: Motion, plumage: Plumage, r
 // alone. Returns false if there's none.
 pub fn pick_fight(edit barn: Barn, hen: HenId, around: Perch) -> Bool {
   claim result or identical(barn.flock, old barn.flock)
-  claim flock.unseats_only_by_contest(old barn.flock, barn.flock, hen)
+  claim flock.unseats_only_the_beaten(old barn.flock, barn.flock, hen)
 
   open_to_her = comfort.noticed(edit barn, hen, around)
     .filter(perch => perch.sitter(barn) is some(rival) and is_fair_game(barn, hen, rival))

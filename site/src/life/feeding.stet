@@ -69,7 +69,7 @@ fn free_spot_around(edit barn: Barn, center: Vec2) -> Spot? {
 pub fn forage(edit barn: Barn, hen: HenId, column: Int, row: Int) -> Bool {
   proved require spots.is_floor(barn.flock.spot_of(hen))
   claim result or identical(barn.flock, old barn.flock)
-  claim flock.unseats_only_by_contest(old barn.flock, barn.flock, hen)
+  claim flock.unseats_only_the_beaten(old barn.flock, barn.flock, hen)
 
   if barn.grain.heaps.is_empty() or not barn.is_hungry(hen) { return false }
   at = barn.hens[hen].motion.to

@@ -27,7 +27,7 @@ const ambition_when_full = 0.02
 
 pub fn act(edit barn: Barn, hen: HenId, column: Int, row: Int) {
   proved require spots.is_floor(barn.flock.spot_of(hen))
-  claim flock.unseats_only_by_contest(old barn.flock, barn.flock, hen)
+  claim flock.unseats_only_the_beaten(old barn.flock, barn.flock, hen)
 
   // A ripple ends when it reaches the floor.
   if barn.hens[hen].mood is :displaced(_) { barn.hens[hen].mood = :calm }
@@ -86,7 +86,7 @@ fn effort_of(barn: Barn, hen: HenId, number: Int) -> F32? {
 // are close together, so a step crosses two.
 pub fn walk_toward(edit barn: Barn, hen: HenId, column: Int, row: Int, goal: Vec2) {
   proved require spots.is_floor(barn.flock.spot_of(hen))
-  claim flock.unseats_only_by_contest(old barn.flock, barn.flock, hen)
+  claim flock.unseats_only_the_beaten(old barn.flock, barn.flock, hen)
 
   (across, down) = (layout.column_at(goal) - column, layout.row_at(goal) - row)
   is_sideways = barn.rng.below(across.abs() + down.abs() + 1) < across.abs()
@@ -109,7 +109,7 @@ pub fn walk_toward(edit barn: Barn, hen: HenId, column: Int, row: Int, goal: Vec
 // Mostly she just stands there.
 fn potter(edit barn: Barn, hen: HenId, column: Int, row: Int) {
   proved require spots.is_floor(barn.flock.spot_of(hen))
-  claim flock.unseats_only_by_contest(old barn.flock, barn.flock, hen)
+  claim flock.unseats_only_the_beaten(old barn.flock, barn.flock, hen)
 
   match barn.rng.below(50) {
     0..=2 => peck(edit barn, hen)

@@ -20,7 +20,7 @@ const tiers_worth_climbing: F32 = 10
 pub fn act(edit barn: Barn, hen: HenId, perch: Perch) {
   proved require spots.is_perch(barn.flock.spot_of(hen))
   claim if not (old barn).is_sleepy(hen) { spots.is_floor(barn.flock.spot_of(hen)) }
-  claim flock.unseats_only_by_contest(old barn.flock, barn.flock, hen)
+  claim flock.unseats_only_the_beaten(old barn.flock, barn.flock, hen)
 
   if not barn.is_sleepy(hen) { return climbing.fly_down(edit barn, hen) }
   if barn.rng.chance(F64(dusk.drowsiness(barn.dusk))) { return }
