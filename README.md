@@ -10,15 +10,25 @@ whatever tapestry of speckled, copper and white feathers they've made.
     stet prove   # proves the rules
     stet test    # runs the tests, some of them in Chromium
 
+## Questions for the owner
+The spec is silent on these.
+- **Should what the viewer builds be kept?** A reload loses it, and Rebuild replaces it without
+  asking. It could be saved in the browser, and Rebuild could be undone.
+- **Should hens use a ramp that only passes near a rail?** They count the room on rails that it
+  touches. If it misses by two hens' widths or more, only the few who want a fight hop across.
+
 ## What you can do
 - **Look.** Drag, scroll or pinch to move about. Tap a hen to see her name, and threads to the hens
   that she remembers. **Follow a ripple** takes you from each falling hen to the next.
 - **Draw rails and ramps,** or **saw** them away. Hens can hop a few rails, but need a ramp to go
   farther. **Rebuild** has three ready-made roosts and a bare barn. None has quite enough perches.
+  A ramp has to be five hens long, and can't pass outside the walls.
 - **Scatter grain.** It tempts hens off the rails that it falls past. They go back up stronger, and
   often looking for a fight.
-- **Lower the sun,** by its slider or by dragging it, or hold it still. After dark, **Morning** brings
-  everyone down for another evening, with their memories intact.
+- **Lower the sun,** by its slider or by dragging it in the sky, or hold it still. After dark,
+  **Morning** brings everyone down for another evening, with their memories intact.
+- **Use the keyboard.** Tab to the barn. The arrows aim, in small steps with Shift, and + and - zoom.
+  Enter taps, Space begins and ends a drag, and Escape puts the aim away.
 
 ## The rules
 These are proved.
@@ -34,6 +44,11 @@ These are proved.
 - **A displaced hen always gets a place on a ramp or the floor.** There's always room. In a contest
   the winner has the perch, and nobody else moves. Taking away a perch or a ramp drops its hens to
   the floor, moves nobody else, and can't panic.
+- **A hen who flies down always lands on the floor.** If she's on a rail or a ramp and isn't sleepy,
+  that's how her turn ends. If the spot that a hen aims for on the floor is taken, she's given one in
+  the nearest column that has room.
+- **In her turn, a hen puts no other off the rails** unless that one then remembers losing to her,
+  and never one that she remembers losing to.
 - **Trading and shuffling cost nobody her perch.** Two hens who trade places are both perched, or
   both not. A shuffle moves each sitter by at most one perch along her rail, and can't panic.
 - **A hen remembers at most six others,** and one thing about each. A meeting puts that hen first,
@@ -41,24 +56,27 @@ These are proved.
 - **Only a meeting changes a memory,** and only those of the two who met. Building, sawing,
   rebuilding and scattering grain change none.
 - **No grain is lost.** Every kernel that's scattered is in a heap on the floor, or has been eaten.
-- **Once it's dark, neither the passing of time nor grain changes any hen's spot or memories.** The
-  saw still works.
+- **Once it's dark, neither the passing of time nor grain changes any hen's spot, memories or
+  feathers.** The saw and Rebuild still work.
 
 Where the proofs stop:
 - Spots, memories, ramps and grain can only be changed by site/src/rules and life/barn.stet, and
   package.stet says who may make fresh ones. But code that can edit a whole barn could put back an
   earlier copy, and page/world.stet could make a new one. Neither is done, and tests follow memories
-  through Rebuild and Morning, both in the barn and on the page.
-- Who is the stronger is a weighted toss of a coin. The weights are only tested.
+  through Rebuild and Morning, both in the barn and on the page. A copy that undid just one
+  contest, for both hens, would get past the claims and the hens' tests.
+- That every hen gets her turns, and that she aims for the floor below her, are only tested.
+- Who is the stronger is a weighted toss of a coin. The weights and the odds are only tested.
 - That the page tells the barn how dark it is, and draws the ramps that the barn has, is only tested.
 - A whole tick or stroke of a tool isn't proved free of panics. Some indexes and sums are checked as
-  it runs, and so is that a meeting is between two different hens. That hens begin on the floor, and
-  that a plan's ramps fit, are checked on every call and tried by the tests.
+  it runs, and so is that a meeting is between two different hens. That hens begin on the floor, that
+  a plan's ramps fit, and that every step of a ramp is indoors, are checked on every call and tried
+  by the tests.
 
 These are only tested:
 - What hens choose: to climb high, make friends and sit by them, shun bullies, follow their own
   kind, shuffle along, pass a displacement down, go to grain, and want a fight once they've fed.
-- That each tool puts up or takes down what's under it.
+- That each tool puts up or takes down what's under it, by pointer and by keyboard.
 - That a hen's body heads for the spot that the rules gave her, whatever the viewer does. She has the
   spot from the moment that she sets off, so bodies can overlap on the way.
 - The page. Tests read its figures and its card, and look in the picture for hens on the floor, the
@@ -80,4 +98,4 @@ It's all in site/src. Each folder uses only those above it.
 The page uses Stet's look, icons, menus, toasts, gestures and zoom buttons. It leaves out `Zoomable`
 itself, which enlarges markup, because the barn has to be drawn afresh at each zoom. It leaves out
 tooltips and shortcuts too: the line above the toolbar explains each tool, on a touch screen as well,
-and the tools all need a pointer.
+and the keys only steer an aim while the barn has the focus, so there are no commands to list.
