@@ -10,19 +10,20 @@ whatever tapestry of speckled, copper and white feathers they've made.
     stet prove   # proves the rules
     stet test    # runs the tests, some of them in Chromium
 
-## Questions for the owner
-The spec is silent on these.
-- **Should what the viewer builds be kept?** A reload loses it, and Rebuild replaces it without
-  asking. It could be saved in the browser, and Rebuild could be undone.
-- **Should hens use a ramp that only passes near a rail?** They count the room on rails that it
-  touches. If it misses by two hens' widths or more, only the few who want a fight hop across.
-
 ## What you can do
 - **Look.** Drag, scroll or pinch to move about. Tap a hen to see her name, and threads to the hens
   that she remembers. **Follow a ripple** takes you from each falling hen to the next.
 - **Draw rails and ramps,** or **saw** them away. Hens can hop a few rails, but need a ramp to go
   farther. **Rebuild** has three ready-made roosts and a bare barn. None has quite enough perches.
-  A ramp has to be five hens long, and can't pass outside the walls.
+  A ramp has to be five hens long, and can't pass outside the walls. Hens use a rail that comes
+  within three hens' widths of a ramp, on any side, as readily as one that it touches.
+- **Undo,** or Ctrl+Z or Cmd+Z, takes back the last change to the rails and ramps, up to 20 in a row,
+  even in the dark. One whole drag, tap or Rebuild is one change, unless it altered nothing. A hen on
+  timber that Undo takes away lands on the floor, and timber that it puts back is empty.
+- **Come back later.** The browser keeps the rails and ramps after every change, and the page opens
+  with exactly those. Hens, memories, grain, sun and Undo start afresh. A first visit opens with the
+  Great roost. So does one where what was kept can't be read or couldn't have been built, and the page
+  says so. With two tabs open, the last change is the one kept, and the other tab's barn stays as it is.
 - **Scatter grain.** It tempts hens off the rails that it falls past. They go back up stronger, and
   often looking for a fight.
 - **Lower the sun,** by its slider or by dragging it in the sky, or hold it still. After dark,
