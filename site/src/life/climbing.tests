@@ -1,5 +1,6 @@
-import shading { vec2 }
+import shading { Vec2, vec2 }
 import ./helpers { add_rail, add_ramp, barn_at_bedtime, run_for }
+import ./layout
 import ./tally { Tally }
 
 // Seven rails of 20 perches, which are drawn from x = -10 to 10, with an upright ramp at `x`.
@@ -19,4 +20,56 @@ test "a ramp that misses a patch of rails by two and a half widths fills it in a
 test "a ramp that misses it by eight widths seats nobody" {
   set_time_limit(5m)
   expect seated_in_patch(each(-18, 18)) == 0
+}
+
+const junction = vec2(0, -20)
+
+// From a line to the nearest point of a rail, which is drawn half a width past its end perches.
+fn gap_between(from: Vec2, to: Vec2, first: Perch, length: Int) -> F32 {
+  left = layout.perch_position(first.column, first.tier) - vec2(0.5, 0)
+  gaps = List.filled_by(1001, k => {
+    at = from.mix(to, F32(k) / 1000)
+    (at - vec2(at.x.clamp(left.x, left.x + F32(length)), left.y)).length()
+  })
+
+  gaps.min() else panic("the line has no points")
+}
+
+// One ramp leads from the floor to the junction, and another from there to `top`.
+fn seconds_to_fill(top: Vec2, first: Perch, length: Int) -> F32 {
+  var barn = barn_at_bedtime(600)
+  add_rail(edit barn, first.tier, first.column, length)
+  add_ramp(edit barn, vec2(0, 5), junction)
+  add_ramp(edit barn, junction, top)
+  while Tally.of(barn).perched < length and barn.time() < 60 { run_for(edit barn, 1) }
+  barn.time()
+}
+
+test "a rail within three widths of any ramp, on any side, fills as soon as one that it touches" {
+  set_time_limit(10m)
+  top = each(vec2(0, -60), vec2(30, -55), vec2(-45, -50), vec2(70, -28), vec2(-70, -20))
+  (across, up) = each((-1, 0), (1, 0), (0, 1), (-1, 1), (1, -1))
+  length = each(1, 4, 20)
+
+  // The rail begins across the ramp, and is slid away for as long as it's within three widths.
+  touching = Perch.near(junction.mix(top, 0.7)).offset(-length / 2)
+  var missed = touching
+  while gap_between(junction, top, missed.offset(across, up), length) <= 3 {
+    missed = missed.offset(across, up)
+  }
+
+  if_touching = seconds_to_fill(top, touching, length)
+  expect if_touching < 30 and seconds_to_fill(top, missed, length) <= if_touching + 6
+}
+
+test "a ramp that passes between two patches fills both alike" {
+  var barn = barn_at_bedtime(100)
+  for tier in 15..22 {
+    for first_column in [81, 107] { add_rail(edit barn, tier, first_column, 20) }
+  }
+
+  add_ramp(edit barn, vec2(0, 5), vec2(0, -38))
+  run_for(edit barn, 60)
+  columns = List.filled_by(100, hen => Perch.of(barn, hen)).filter_map(perch => perch?.column)
+  expect columns.count(column => column < 104) >= 40 and columns.count(column => column > 104) >= 40
 }
