@@ -73,9 +73,9 @@ fn follow_the_file(edit barn: Barn, hen: HenId, number: Int, step: Int, hens_ahe
   }
 
   is_high_enough = barn.surveys[number].room_from(step + 1 + barn.hens[hen].modesty) <= hens_ahead
-  if is_high_enough
-      and step_off(edit barn, hen, Perch.near(barn.position_of(hen)), longest_shuffle) {
-    return
+  if is_high_enough {
+    if step_off(edit barn, hen, Perch.near(barn.position_of(hen)), longest_shuffle) { return }
+    if hop_across(edit barn, hen, number, step) { return }
   }
 
   if barn.surveys[number].room_from(step + 1) > hens_ahead {
@@ -87,16 +87,36 @@ fn follow_the_file(edit barn: Barn, hen: HenId, number: Int, step: Int, hens_ahe
   }
 }
 
+// She makes straight for the rail that passes this step, and returns false if it has no room.
+fn hop_across(edit barn: Barn, hen: HenId, number: Int, step: Int) -> Bool {
+  claim result or identical(barn.flock, old barn.flock)
+  claim flock.unseats_only_the_beaten(old barn.flock, barn.flock, hen)
+
+  exit = barn.surveys[number].exits[step] else return false
+  gap = exit.nearest_gap(barn) else return false
+  exit.squeeze_in(edit barn, hen, gap)
+  true
+}
+
 // She wants a perch here, even if it's someone's. If she has just lost a try for one, she goes
 // lower before she tries again.
 fn insist(edit barn: Barn, hen: HenId, number: Int, step: Int) {
   claim flock.unseats_only_the_beaten(old barn.flock, barn.flock, hen)
 
-  around = Perch.near(barn.position_of(hen))
+  around = where_to_insist(barn, hen, number, step)
   if step_off(edit barn, hen, around, impatient_shuffle) { return }
   if barn.hens[hen].motion.gait != :lunge and contests.pick_fight(edit barn, hen, around) { return }
   barn.hens[hen].give_way()
   descend(edit barn, hen, number, step)
+}
+
+// If no rail touches her step, she looks across to one that passes by. She looks no higher for
+// that, or a ripple could run back up the roost.
+fn where_to_insist(barn: Barn, hen: HenId, number: Int, step: Int) -> Perch {
+  here = Perch.near(barn.position_of(hen))
+  if here.spot(barn) is not none { return here }
+  exit = barn.surveys[number].exits[step] else return here
+  Perch { column: exit.column, tier: min(exit.tier, here.tier) }
 }
 
 // She slips past a hen or two who have stopped.

@@ -1,5 +1,6 @@
+import random
 import shading { Vec2, vec2 }
-import ./helpers { add_rail, add_ramp, barn_at_bedtime, run_for }
+import ./helpers { add_rail, add_ramp, barn_at_bedtime, run_for, seat }
 import ./layout
 import ./tally { Tally }
 
@@ -38,6 +39,9 @@ fn gap_between(from: Vec2, to: Vec2, first: Perch, length: Int) -> F32 {
 // One ramp leads from the floor to the junction, and another from there to `top`.
 fn seconds_to_fill(top: Vec2, first: Perch, length: Int) -> F32 {
   var barn = barn_at_bedtime(600)
+
+  // Hens who only want a fight would crowd the ramps, and make the last perches look spoken for.
+  for edit hen in barn.hens { hen.pluck = 0 }
   add_rail(edit barn, first.tier, first.column, length)
   add_ramp(edit barn, vec2(0, 5), junction)
   add_ramp(edit barn, junction, top)
@@ -72,4 +76,27 @@ test "a ramp that passes between two patches fills both alike" {
   run_for(edit barn, 60)
   columns = List.filled_by(100, hen => Perch.of(barn, hen)).filter_map(perch => perch?.column)
   expect columns.count(column => column < 104) >= 40 and columns.count(column => column > 104) >= 40
+}
+
+// Of 400 tries by a cross hen on an upright ramp at `x`, at a full rail from x = -10 to 10.
+fn fights_picked(x: F32) -> Int {
+  var barn = barn_at_bedtime(21)
+  add_rail(edit barn, 20, 94, 20)
+  for hen in 1..=20 { seat(edit barn, hen, 93 + hen, 20) }
+  add_ramp(edit barn, vec2(x, 5), vec2(x, -40))
+  step = barn.ramp(0).step_near(barn.position_of(1))
+  expect barn.go(0, spots.on_ramp(0, step))
+  barn.ticks += 100
+  List.filled_by(400, seed => seed).sum(seed => {
+    var tried = copy barn
+    tried.rng = random.new(seed)
+    insist(edit tried, 0, 0, step)
+    tried.contests
+  })
+}
+
+test "a cross hen picks a fight across a near miss as readily as where the ramp meets the rail" {
+  side: F32 = each(-1, 1)
+  if_touching = fights_picked(side * 9.5)
+  expect if_touching > 150 and fights_picked(side * 13) == if_touching
 }

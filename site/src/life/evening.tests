@@ -1,7 +1,7 @@
 import shading { vec2 }
 import ./carpentry
 import ./helpers { add_rail, add_ramp, barn_at_bedtime, count_on_tier, run_for, seat }
-import ./plans
+import ./plans { Plan }
 import ./tally { Tally }
 
 test "hens file up a ramp, and fill the high rail before the low one" {
@@ -94,4 +94,18 @@ test "a whole evening seats nine hens in ten, mostly beside friends, and then ho
   at_dark = barn.flock
   run_for(edit barn, 5)
   expect barn.flock == at_dark and barn.falls.is_empty()
+}
+
+test "each ready-made roost is nearly full by dark, in an evening as long as the page's" {
+  set_time_limit(10m)
+  (plan, fewest) = each((Plan.great_roost, 9550), (Plan.diamonds, 7980), (Plan.rainbow, 9180))
+  var barn = Barn(11, dusk: 0.18)
+  plans.build(edit barn, plan)
+  run_for(edit barn, 20)
+  while barn.dusk < dusk.dark {
+    barn.dusk += 1 / dusk.evening_seconds
+    run_for(edit barn, 1)
+  }
+
+  expect Tally.of(barn).perched >= fewest
 }

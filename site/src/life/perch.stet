@@ -23,6 +23,8 @@ pub fn Perch.of(barn: Barn, hen: HenId) -> Perch? {
   Perch { column, tier }
 }
 
+pub fn Perch.position(self) -> Vec2 { layout.perch_position(@column, @tier) }
+
 pub fn Perch.offset(self, across: Int, up: Int = 0) -> Perch {
   Perch { column: @column + across, tier: @tier + up }
 }

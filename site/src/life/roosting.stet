@@ -68,7 +68,7 @@ fn move_to_gap(edit barn: Barn, hen: HenId, perch: Perch) -> Bool {
 
 // A hen gives up her perch for a passing ramp, if it leads to room that's a good way higher.
 fn take_ramp(edit barn: Barn, hen: HenId, perch: Perch) -> Bool {
-  at = layout.perch_position(perch.column, perch.tier)
+  at = perch.position()
   for number, slot in barn.ramps {
     ramp = slot else continue
     prospect = barn.surveys[number].prospect else continue

@@ -1,26 +1,32 @@
 // What the hens can tell about a ramp by looking up it.
-import shading { Vec2 }
+import shading { Vec2, vec2 }
 import ../rules/spots
 import ./barn { Barn }
 import ./hen { Plumage }
 import ./layout
-import ./perch { Perch }
+import ./perch { Perch, longest_shuffle }
 import ./ramp { Ramp }
 
 // How far a hen will hop to reach the foot of a ramp.
 pub const boarding_distance: F32 = 4
+
+// Hens use a rail that comes within three widths of a ramp. This is measured from a step to the
+// middle of a perch, so it allows for the half width of rail beyond, and the gaps between steps.
+const reach: F32 = 3.6
 
 // A few stray perches don't make a ramp look any better from the floor.
 const room_worth_noticing = 14
 
 const tail_length = 40
 
-// `room` has, for each step, the empty perches that can be reached from there or higher. `prospect`
-// is the y of the highest fair share of them, or none if the hens on the ramp will fill them all.
-// `turnoff` leads to better perches than the ramp's own. `crowd` counts the hens around its foot,
-// and `tail` counts each plumage among those who have just gone up.
+// `room` has, for each step, the empty perches that can be reached from there or higher, and
+// `exits` has the perch to hop to, if a rail passes by. `prospect` is the y of the highest fair
+// share of the room, or none if the hens on the ramp will fill it all. `turnoff` leads to better
+// perches than the ramp's own. `crowd` counts the hens around its foot, and `tail` counts each
+// plumage among those who have just gone up.
 pub data Survey {
   room: List<Int> = [],
+  exits: List<Perch?> = [],
   prospect: F32? = none,
   turnoff: Turnoff? = none,
   crowd: Int = 0,
@@ -33,7 +39,8 @@ pub fn Survey.room_from(self, step: Int) -> Int { @room.get(step) else 0 }
 
 pub fn Survey.of(barn: Barn, number: Int) -> Survey {
   ramp = barn.ramps[number] else return Survey {}
-  var room = room_beside(barn, ramp)
+  exits = exits_from(barn, ramp)
+  var room = room_beside(ramp, exits)
   var prospect = prospect_of(ramp, room)
   turnoff = better_turnoff(barn, ramp, prospect else 0)
   if turnoff is some(turn) {
@@ -52,6 +59,7 @@ pub fn Survey.of(barn: Barn, number: Int) -> Survey {
   Survey {
     prospect: if room[0] > climbers.size { prospect } else { none },
     room,
+    exits: roomiest_at_each_step(ramp, exits),
     turnoff,
     crowd: crowd_at(barn, ramp.foot),
     tail,
@@ -73,22 +81,54 @@ fn crowd_at(barn: Barn, foot: Vec2) -> Int {
   crowd
 }
 
-fn room_beside(barn: Barn, ramp: Ramp) -> List<Int> {
-  // From the very top, a hen can still hop up to a rail that the ramp doesn't quite reach.
-  var counted = Perch.near(ramp.top)
-  var total = counted.room(barn) + counted.offset(0, 1).room(barn) + counted.offset(0, 2).room(barn)
-  var room = List.filled(ramp.steps, 0)
-  for step in reverse 0..ramp.steps {
-    perch = Perch.near(ramp.position(step))
-    if perch.tier != counted.tier or (perch.column - counted.column).abs() > 5 {
-      total += perch.room(barn)
-      counted = perch
-    }
+// Where a rail comes nearest to a ramp, and how many empty perches can be reached from there.
+data Exit { step: Int, perch: Perch, room: Int }
 
-    room[step] = total
+fn exits_from(barn: Barn, ramp: Ramp) -> List<Exit> {
+  var exits = List<Exit>()
+  for tier in layout.tier_at(ramp.foot + reach)..=layout.tier_at(ramp.top - reach) {
+    y = layout.perch_position(0, tier).y
+    (low_x, high_x) = (ramp.x_at(y + reach), ramp.x_at(y - reach))
+    var next = Perch.near(vec2(min(low_x, high_x) - reach, y))
+    while next.position().x <= max(low_x, high_x) + reach {
+      perch = nearest_in_stretch(barn, ramp, edit next) else continue
+      exits.push(Exit { step: ramp.step_near(perch.position()), perch, room: perch.room(barn) })
+    }
   }
 
+  exits
+}
+
+// Moves `next` past a stretch of rail that's within reach of a ramp, and returns its nearest perch.
+// A rail that runs alongside the ramp has several stretches, since a shuffle only goes so far.
+fn nearest_in_stretch(barn: Barn, ramp: Ramp, edit next: Perch) -> Perch? {
+  var nearest: Perch? = none, least_distance = reach
+  for _ in 0..longest_shuffle {
+    perch = replace(edit next, next.offset(1))
+    if perch.spot(barn) is none { break }
+    distance = ramp.distance_to(perch.position())
+    if distance >= reach { break }
+    if distance < least_distance { (nearest, least_distance) = (perch, distance) }
+  }
+
+  nearest
+}
+
+fn room_beside(ramp: Ramp, exits: [Exit]) -> List<Int> {
+  var room = List.filled(ramp.steps, 0)
+  for exit in exits { room[exit.step] += exit.room }
+  for step in reverse 1..ramp.steps { room[step - 1] += room[step] }
   room
+}
+
+// A climbing hen may skip two steps, so an exit also serves the step on each side of its own.
+fn roomiest_at_each_step(ramp: Ramp, exits: [Exit]) -> List<Perch?> {
+  var perches: List<Perch?> = List.filled(ramp.steps, none)
+  for exit in exits.sorted_by(it => it.room) {
+    for step in max(exit.step - 1, 0)..min(exit.step + 2, ramp.steps) { perches[step] = exit.perch }
+  }
+
+  perches
 }
 
 fn prospect_of(ramp: Ramp, room: [Int]) -> F32? {
