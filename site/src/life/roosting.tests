@@ -1,5 +1,7 @@
 import shading { vec2 }
+import ./evening
 import ./helpers { add_rail, add_ramp, barn_at_bedtime, count_on_tier, pack_floor, run_for, seat }
+import ./hen { Plumage }
 
 fn column_of(barn: Barn, hen: HenId) -> Int {
   Perch.of(barn, hen)?.column else panic("she isn't perched")
@@ -82,4 +84,41 @@ test "a friend on the next perch is kept fresh in mind" {
   barn.befriend(0, 2)
   run_for(edit barn, 30)
   expect barn.flock.memories.of[0].map(known => known.hen) == [1, 2]
+}
+
+// Hens 2k and 2k + 1 have unlike feathers, and share a rail of two perches that's far from any
+// other.
+fn unlike_pairs(pairs: Int) -> Barn {
+  var barn = barn_at_bedtime(pairs * 2)
+  for pair in 0..pairs {
+    (column, tier) = (10 + pair % 15 * 13, 8 + pair / 15 * 4)
+    add_rail(edit barn, tier, column, 2)
+    for side, plumage in [Plumage.white, Plumage.copper] {
+      barn.hens[pair * 2 + side].plumage = plumage
+      seat(edit barn, pair * 2 + side, column + side, tier)
+    }
+  }
+
+  barn
+}
+
+test "both neighbors record each quarrel, whether the challenger wins or loses" {
+  var barn = unlike_pairs(150)
+  var has_fought = List.filled(150, false), challengers_beaten = 0
+  while barn.contests < 50 and barn.time() < 600 {
+    evening.tick(edit barn)
+    for loser in 0..300 {
+      (pair, winner) = (loser / 2, loser ^ 1)
+      if has_fought[pair] or not barn.flock.fears(loser, winner) { continue }
+      has_fought[pair] = true
+      expect barn.flock.memories.recalls(winner, loser, :beat)
+      expect Perch.of(barn, winner) is not none
+      if Perch.of(barn, loser) is not none { challengers_beaten += 1 }
+    }
+
+    expect has_fought.count(it => it) == barn.contests
+  }
+
+  // Either hen is as likely to be the stronger.
+  expect barn.contests >= 50 and 15 <= challengers_beaten <= 35
 }
