@@ -122,3 +122,12 @@ test "both neighbors record each quarrel, whether the challenger wins or loses" 
   // Either hen is as likely to be the stronger.
   expect barn.contests >= 50 and 15 <= challengers_beaten <= 35
 }
+
+test "an old defeat costs a hen no perch, without a new contest" {
+  loser = each(0, 1)
+  var barn = unlike_pairs(1)
+  expect barn.challenge(loser, 1 - loser, false, 0) == :lost
+  expect barn.is_sleepy(0) and barn.is_sleepy(1)
+  run_for(edit barn, 60)
+  expect barn.flock.roost.spot_of.all(spots.is_perch) and barn.contests == 0
+}
