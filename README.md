@@ -48,8 +48,9 @@ These are proved.
 - **A hen who flies down always lands on the floor.** If she's on a rail or a ramp and isn't sleepy,
   that's how her turn ends. If the spot that a hen aims for on the floor is taken, she's given one in
   the nearest column that has room.
-- **In her turn, a hen puts no other off the rails** unless that one then remembers losing to her,
-  and never one that she remembers losing to.
+- **In her turn, a hen puts another off the rails only by winning a contest, then and there.** She
+  then has that very perch, the contest has been counted, and both have just recorded it. It's never
+  a hen that she remembers losing to.
 - **Trading and shuffling cost nobody her perch.** Two hens who trade places are both perched, or
   both not. A shuffle moves each sitter by at most one perch along her rail, and can't panic.
 - **A hen remembers at most six others,** and one thing about each. A meeting puts that hen first,
@@ -64,8 +65,8 @@ Where the proofs stop:
 - Spots, memories, ramps and grain can only be changed by site/src/rules and life/barn.stet, and
   package.stet says who may make fresh ones. But code that can edit a whole barn could put back an
   earlier copy, and page/world.stet could make a new one. Neither is done, and tests follow memories
-  through Rebuild and Morning, both in the barn and on the page. A copy that undid just one
-  contest, for both hens, would get past the claims and the hens' tests.
+  through Rebuild and Morning, both in the barn and on the page. Another follows 50 quarrels between
+  neighbors, and would notice a copy that undid those that the challenger lost.
 - That every hen gets her turns, and that she aims for the floor below her, are only tested.
 - Who is the stronger is a weighted toss of a coin. The weights and the odds are only tested.
 - That the page tells the barn how dark it is, and draws the ramps that the barn has, is only tested.

@@ -63,6 +63,23 @@ pub spec fn only_takes_down(was: Flock, now: Flock) -> Bool {
     }
 }
 
+// What one hen's turn may cost the others. If another hen has lost her place on the rails, then
+// this one has that very perch, a contest has been counted, and both have just recorded it. Nor is
+// the loser one that this hen remembered losing to.
+pub spec fn unseats_only_by_contest(was: Barn, now: Barn, hen: HenId) -> Bool {
+  now.flock.size() == was.flock.size() and every other, spot in was.flock.roost.spot_of {
+    if other != hen and spots.is_perch(spot) and not spots.is_perch(now.flock.spot_of(other)) {
+      now.flock.hen_at(spot) == hen
+        and now.contests == was.contests + 1
+        and flock.is_one_meeting(
+          was.flock.memories, now.flock.memories, hen, :beat, other, :lost_to,
+        )
+        and flock.remembers(now.flock.memories, other, hen, :lost_to)
+        and not flock.remembers(was.flock.memories, hen, other, :lost_to)
+    }
+  }
+}
+
 pub spec fn keeps_memories(was: Barn, now: Barn) -> Bool {
   identical(now.flock.memories, was.flock.memories)
 }

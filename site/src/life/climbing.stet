@@ -1,7 +1,6 @@
 // Hens on the ramps, who file up until the rails above are full, and then look for a perch.
-import ../rules/flock
 import ../rules/spots { HenId }
-import ./barn { Barn }
+import ./barn { Barn, unseats_only_by_contest }
 import ./comfort
 import ./contests
 import ./dusk
@@ -47,7 +46,7 @@ pub fn tick(edit barn: Barn, number: Int) {
 fn act(edit barn: Barn, hen: HenId, number: Int, step: Int, hens_ahead: Int) {
   proved require barn.has_ramp(number)
   claim if not (old barn).is_sleepy(hen) { spots.is_floor(barn.flock.spot_of(hen)) }
-  claim flock.unseats_only_the_beaten(old barn.flock, barn.flock, hen)
+  claim unseats_only_by_contest(old barn, barn, hen)
 
   if not barn.is_sleepy(hen) { return fly_down(edit barn, hen) }
 
@@ -66,7 +65,7 @@ fn act(edit barn: Barn, hen: HenId, number: Int, step: Int, hens_ahead: Int) {
 
 fn follow_the_file(edit barn: Barn, hen: HenId, number: Int, step: Int, hens_ahead: Int) {
   proved require barn.has_ramp(number)
-  claim flock.unseats_only_the_beaten(old barn.flock, barn.flock, hen)
+  claim unseats_only_by_contest(old barn, barn, hen)
 
   if barn.surveys[number].turnoff is some(turn) and (turn.step - step).abs() <= 2 {
     if board(edit barn, hen, turn.ramp) or step == turn.step { return }
@@ -90,7 +89,7 @@ fn follow_the_file(edit barn: Barn, hen: HenId, number: Int, step: Int, hens_ahe
 // She makes straight for the rail that passes this step, and returns false if it has no room.
 fn hop_across(edit barn: Barn, hen: HenId, number: Int, step: Int) -> Bool {
   claim result or identical(barn.flock, old barn.flock)
-  claim flock.unseats_only_the_beaten(old barn.flock, barn.flock, hen)
+  claim unseats_only_by_contest(old barn, barn, hen)
 
   exit = barn.surveys[number].exits[step] else return false
   gap = exit.nearest_gap(barn) else return false
@@ -101,7 +100,7 @@ fn hop_across(edit barn: Barn, hen: HenId, number: Int, step: Int) -> Bool {
 // She wants a perch here, even if it's someone's. If she has just lost a try for one, she goes
 // lower before she tries again.
 fn insist(edit barn: Barn, hen: HenId, number: Int, step: Int) {
-  claim flock.unseats_only_the_beaten(old barn.flock, barn.flock, hen)
+  claim unseats_only_by_contest(old barn, barn, hen)
 
   around = where_to_insist(barn, hen, number, step)
   if step_off(edit barn, hen, around, impatient_shuffle) { return }
@@ -148,7 +147,7 @@ pub fn fly_down(edit barn: Barn, hen: HenId) {
 // Returns false if she sees no room on the rails nearby.
 pub fn step_off(edit barn: Barn, hen: HenId, around: Perch, shuffle: Int) -> Bool {
   claim result or identical(barn.flock, old barn.flock)
-  claim flock.unseats_only_the_beaten(old barn.flock, barn.flock, hen)
+  claim unseats_only_by_contest(old barn, barn, hen)
 
   opening = comfort.best_opening(edit barn, hen, around, shuffle) else return false
   opening.perch.squeeze_in(edit barn, hen, opening.gap)

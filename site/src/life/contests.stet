@@ -4,7 +4,7 @@ import shading { Vec2, vec2 }
 import ../rules/flock { Outcome }
 import ../rules/roost
 import ../rules/spots { HenId, Spot }
-import ./barn { Barn }
+import ./barn { Barn, unseats_only_by_contest }
 import ./comfort { comfort_at }
 import ./hen { Plumage }
 import ./layout
@@ -28,7 +28,7 @@ pub data Fall { winner: HenId, loser: HenId, motion: Motion, plumage: Plumage, r
 // alone. Returns false if there's none.
 pub fn pick_fight(edit barn: Barn, hen: HenId, around: Perch) -> Bool {
   claim result or identical(barn.flock, old barn.flock)
-  claim flock.unseats_only_the_beaten(old barn.flock, barn.flock, hen)
+  claim unseats_only_by_contest(old barn, barn, hen)
 
   open_to_her = comfort.noticed(edit barn, hen, around)
     .filter(perch => perch.sitter(barn) is some(rival) and is_fair_game(barn, hen, rival))
@@ -53,6 +53,7 @@ pub fn hold(edit barn: Barn, hen: HenId, rival: HenId) -> ignorable Outcome {
     :lost => flock.is_one_meeting(was.memories, barn.flock.memories, hen, :lost_to, rival, :beat)
   }
 
+  claim barn.contests == old barn.contests + (if result == :dares_not { 0 } else { 1 })
   claim if result == :won {
     barn.flock.spot_of(hen) == was.spot_of(rival)
       and not spots.is_perch(barn.flock.spot_of(rival))

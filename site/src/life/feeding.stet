@@ -2,10 +2,9 @@
 // back up stronger, among strangers, and often meaning to fight.
 import math { tau }
 import shading { Vec2, direction, sqrt, vec2 }
-import ../rules/flock
 import ../rules/grain { Heap }
 import ../rules/spots { HenId, Spot }
-import ./barn { Barn, is_undisturbed, keeps_memories, tick_seconds }
+import ./barn { Barn, is_undisturbed, keeps_memories, tick_seconds, unseats_only_by_contest }
 import ./dusk
 import ./layout
 import ./milling
@@ -69,7 +68,7 @@ fn free_spot_around(edit barn: Barn, center: Vec2) -> Spot? {
 pub fn forage(edit barn: Barn, hen: HenId, column: Int, row: Int) -> Bool {
   proved require spots.is_floor(barn.flock.spot_of(hen))
   claim result or identical(barn.flock, old barn.flock)
-  claim flock.unseats_only_the_beaten(old barn.flock, barn.flock, hen)
+  claim unseats_only_by_contest(old barn, barn, hen)
 
   if barn.grain.heaps.is_empty() or not barn.is_hungry(hen) { return false }
   at = barn.hens[hen].motion.to

@@ -1,9 +1,8 @@
 // Hens on the floor, who scratch about with their friends until they're sleepy, and then queue for
 // a ramp.
 import shading { Vec2, random }
-import ../rules/flock
 import ../rules/spots { HenId, Spot }
-import ./barn { Barn, tick_seconds }
+import ./barn { Barn, tick_seconds, unseats_only_by_contest }
 import ./climbing
 import ./dusk
 import ./feeding
@@ -27,7 +26,7 @@ const ambition_when_full = 0.02
 
 pub fn act(edit barn: Barn, hen: HenId, column: Int, row: Int) {
   proved require spots.is_floor(barn.flock.spot_of(hen))
-  claim flock.unseats_only_the_beaten(old barn.flock, barn.flock, hen)
+  claim unseats_only_by_contest(old barn, barn, hen)
 
   // A ripple ends when it reaches the floor.
   if barn.hens[hen].mood is :displaced(_) { barn.hens[hen].mood = :calm }
@@ -86,7 +85,7 @@ fn effort_of(barn: Barn, hen: HenId, number: Int) -> F32? {
 // are close together, so a step crosses two.
 pub fn walk_toward(edit barn: Barn, hen: HenId, column: Int, row: Int, goal: Vec2) {
   proved require spots.is_floor(barn.flock.spot_of(hen))
-  claim flock.unseats_only_the_beaten(old barn.flock, barn.flock, hen)
+  claim unseats_only_by_contest(old barn, barn, hen)
 
   (across, down) = (layout.column_at(goal) - column, layout.row_at(goal) - row)
   is_sideways = barn.rng.below(across.abs() + down.abs() + 1) < across.abs()
@@ -109,7 +108,7 @@ pub fn walk_toward(edit barn: Barn, hen: HenId, column: Int, row: Int, goal: Vec
 // Mostly she just stands there.
 fn potter(edit barn: Barn, hen: HenId, column: Int, row: Int) {
   proved require spots.is_floor(barn.flock.spot_of(hen))
-  claim flock.unseats_only_the_beaten(old barn.flock, barn.flock, hen)
+  claim unseats_only_by_contest(old barn, barn, hen)
 
   match barn.rng.below(50) {
     0..=2 => peck(edit barn, hen)

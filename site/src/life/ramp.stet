@@ -31,7 +31,8 @@ pub fn Ramp.between(one: Vec2, other: Vec2) -> Ramp? {
 
 pub fn Ramp.position(self, step: Int) -> Vec2 { @foot.mix(@top, F32(step) / F32(@steps - 1)) }
 
-// Where it passes a height, or the end that's nearer to that. A level ramp has no rise to divide by.
+// Where it passes a height, or the end that's nearer to that. A level ramp has no rise to divide
+// by.
 pub fn Ramp.x_at(self, y: F32) -> F32 {
   @foot.mix(@top, saturate((@foot.y - y) / max(@foot.y - @top.y, 0.0001))).x
 }

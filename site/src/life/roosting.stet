@@ -1,7 +1,6 @@
 // Hens on the rails, who get to know their neighbors and keep an eye out for somewhere better.
-import ../rules/flock
 import ../rules/spots { HenId }
-import ./barn { Barn }
+import ./barn { Barn, unseats_only_by_contest }
 import ./climbing
 import ./comfort { comfort_at }
 import ./contests
@@ -20,7 +19,7 @@ const tiers_worth_climbing: F32 = 10
 pub fn act(edit barn: Barn, hen: HenId, perch: Perch) {
   proved require spots.is_perch(barn.flock.spot_of(hen))
   claim if not (old barn).is_sleepy(hen) { spots.is_floor(barn.flock.spot_of(hen)) }
-  claim flock.unseats_only_the_beaten(old barn.flock, barn.flock, hen)
+  claim unseats_only_by_contest(old barn, barn, hen)
 
   if not barn.is_sleepy(hen) { return climbing.fly_down(edit barn, hen) }
   if barn.rng.chance(F64(dusk.drowsiness(barn.dusk))) { return }

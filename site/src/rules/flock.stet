@@ -11,7 +11,7 @@ pub type Flock { pub readonly roost: Roost, pub readonly memories: Memories }
   claim every method except [challenge, befriend] { identical(@memories, old @memories) }
   claim every method except [build, dismantle] { @roost.is_built == old @roost.is_built }
   // No other call leaves a hen off the rails with another in her place. Two moves could, so each
-  // hen's turn claims `unseats_only_the_beaten`.
+  // hen's turn claims `unseats_only_by_contest`.
   claim every method except [challenge] {
     every hen, spot in old @roost.spot_of {
       if spots.is_perch(spot) and not spots.is_perch(@spot_of(hen)) { @hen_at(spot) is none }
@@ -43,17 +43,6 @@ pub spec fn remembers(memories: Memories, hen: HenId, other: HenId, bond: Bond) 
 pub spec fn either_remembers_a_contest(memories: Memories, hen: HenId, other: HenId) -> Bool {
   any bond in [Bond.beat, Bond.lost_to] {
     remembers(memories, hen, other, bond) or remembers(memories, other, hen, bond)
-  }
-}
-
-// What one hen's turn may cost the others. Any other hen who has lost her place on the rails knows
-// that this one beat her, and isn't one that this hen remembered losing to.
-pub spec fn unseats_only_the_beaten(was: Flock, now: Flock, hen: HenId) -> Bool {
-  now.size() == was.size() and every other, spot in was.roost.spot_of {
-    if other != hen and spots.is_perch(spot) and not spots.is_perch(now.spot_of(other)) {
-      remembers(now.memories, other, hen, :lost_to)
-        and not remembers(was.memories, hen, other, :lost_to)
-    }
   }
 }
 
