@@ -229,20 +229,15 @@ pub fn Barn.remove_perch(edit self, spot: Spot) {
   if take_down(edit @flock, edit @rng, spot, at) is some(hen) { @catch_up(hen) }
 }
 
-// Returns its number, or none if the barn already has all the ramps that it can hold.
-pub fn Barn.add_ramp(edit self, ramp: Ramp) -> Size? {
-  claim (result is none) == (old @ramps).all(slot => slot is not none)
-  claim if result is some(number) {
-    (old @ramps)[number] is none and identical(@ramps[number], some(ramp))
-  }
-
+pub fn Barn.add_ramp(edit self, number: Int, ramp: Ramp) {
+  proved require 0 <= number < spots.most_ramps and @ramps[number] is none
+  claim identical(@ramps[number], some(ramp))
   claim every other in 0..spots.most_ramps {
-    other == result or identical(@ramps[other], (old @ramps)[other])
+    other == number or identical(@ramps[other], (old @ramps)[other])
   }
 
   claim @flock.roost.spot_of == old @flock.roost.spot_of
 
-  number = try @ramps.find_where(slot => slot is none)
   spec first = spots.on_ramp(number, 0)
   for step in 0..ramp.steps {
     invariant every spot in 0..spots.count {
@@ -254,7 +249,6 @@ pub fn Barn.add_ramp(edit self, ramp: Ramp) -> Size? {
   }
 
   @ramps[number] = ramp
-  number
 }
 
 pub fn Barn.remove_ramp(edit self, number: Int) {

@@ -1,4 +1,5 @@
 import shading { vec2 }
+import ./blueprint { Blueprint }
 import ./carpentry { Stroke }
 import ./evening
 import ./feeding
@@ -19,10 +20,11 @@ type Act =
   | scatter(Point)
   | move_sun(u8)
   | rebuild(Plan)
+  | restore
   | run_slice(evening.Slice)
   | wait
 
-fn perform(edit barn: Barn, act: Act) {
+fn perform(edit barn: Barn, act: Act, at_first: Blueprint) {
   match act {
     :lay_rails(from, to) =>
       carpentry.lay_rails(edit barn, Stroke { from: from.at(), to: to.at(), radius: 6 })
@@ -35,6 +37,7 @@ fn perform(edit barn: Barn, act: Act) {
     :scatter(point) => _ = feeding.scatter(edit barn, point.at())
     :move_sun(height) => barn.dusk = 1 - F32(height) / 255
     :rebuild(plan) => plans.build(edit barn, plan)
+    :restore => at_first.restore(edit barn)
     :run_slice(slice) => evening.run_slice(edit barn, slice)
     :wait => run_for(edit barn, 2)
   }
@@ -56,8 +59,9 @@ test "whatever the viewer does, each hen's body is bound for the spot that the r
   set_time_limit(10m)
   var barn = squabbling_barn()
   expect barn.contests > 0
+  at_first = Blueprint.of(barn)
   for act in acts {
-    perform(edit barn, act)
+    perform(edit barn, act, at_first)
     run_for(edit barn, 1)
     expect every hen in 0..barn.hens.size { barn.hens[hen].motion.to == barn.position_of(hen) }
   }

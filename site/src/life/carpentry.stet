@@ -55,8 +55,17 @@ fn grounded(end: Vec2) -> Vec2 {
 // Returns false if the barn already has all the ramps that it can hold.
 pub fn add_ramp(edit barn: Barn, ramp: Ramp) -> ignorable Bool {
   claim keeps_memories(old barn, barn) and barn.flock.roost.spot_of == old barn.flock.roost.spot_of
+  claim result == (old barn.ramps).any(slot => slot is none)
+  spec free = (old barn.ramps).find_where(slot => slot is none)
+  claim every number in 0..spots.most_ramps {
+    identical(
+      barn.ramps[number],
+      if number == free { some(ramp) } else { (old barn.ramps)[number] },
+    )
+  }
 
-  number = barn.add_ramp(ramp) else return false
+  number = barn.ramps.find_where(slot => slot is none) else return false
+  barn.add_ramp(number, ramp)
   barn.surveys[number] = Survey.of(barn, number)
   true
 }
