@@ -61,23 +61,26 @@ h1 { font-style: italic; }
 .bond-lost_to { color: #ff7c88; }
 
 /* A narrower window has no room for the zoom buttons beside the toolbar, or for every word in it. */
-@media (max-width: 1270px) {
+@media (max-width: 1360px) {
   .zoom { bottom: 78px; }
 }
 
-@media (max-width: 1040px) {
+@media (max-width: 1130px) {
   .optional { display: none; }
+  .bar { gap: 6px; }
 }
 
-@media (max-width: 860px) {
+@media (max-width: 880px) {
   .zoom { bottom: 140px; }
-  .bar { margin: 0 6px; gap: 6px; }
+  .bar { margin: 0 6px; }
 }
 
 @media (max-width: 520px) {
   main:has(.hen) > header { display: none; }
   .segmented button { padding-inline: 8px; }
+  .bar, .sun, .sun label { column-gap: 4px; }
   .sun input { width: 72px; }
   .sun button { width: auto; }
+  .sun button svg { display: none; }
   .hour { width: auto; font-size: 12px; }
 }

@@ -2,6 +2,7 @@
 import browser
 import extra/gestures
 import extra/zoomable/buttons
+import widgets/shortcuts
 import widgets/toasts
 import ./life/tally { Tally }
 import ./page/card { Card }
@@ -14,8 +15,17 @@ import ./page/viewing
 import ./page/watching
 import ./page/world
 
+type Shortcut = undo
+
+const commands = [shortcuts.Command { id: Shortcut.undo, label: "Undo", keys: "mod+z" }]
+
 view Page() {
-  <main class="dark">
+  var listener = shortcuts.Listener()
+
+  <main
+    class="dark"
+    on.keydown={if @listener.press(event, commands) is some(:undo) { world.undo() }}
+  >
     <canvas
       role="img"
       aria-label="An enormous barn at dusk, where ten thousand hens climb ramps to their perches"

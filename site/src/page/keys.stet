@@ -4,6 +4,7 @@ import extra/gestures
 import ../paint/marks { Mark }
 import ./tools
 import ./viewing
+import ./world
 
 const ring_pixels: F32 = 9
 const small_steps_in_one: F32 = 10
@@ -30,7 +31,7 @@ fn aimed_point() -> Vec2 { viewing.lens.point_under(aimed_pixel()) }
 // No tool is used at an aim that the viewer hasn't seen yet.
 pub fn press(event: KeyEvent) {
   match event.key {
-    "Enter" => if @is_aiming and not event.repeat { tools.tap(aimed_point()) }
+    "Enter" => if @is_aiming and not event.repeat { tap() }
     " " => if @is_aiming and not event.repeat { begin_or_finish_drag() }
     "Escape" => return hide_aim()
     else => {
@@ -42,9 +43,16 @@ pub fn press(event: KeyEvent) {
   show_aim()
 }
 
+// A tap in the middle of a drag is part of that drag's change.
+fn tap() {
+  if @drag_start is none { world.begin_change() }
+  tools.tap(aimed_point())
+}
+
 fn begin_or_finish_drag() {
   if @drag_start.take() is some(start) { return tools.finish_drag(start, aimed_point()) }
   viewing.hold_still()
+  world.begin_change()
   @drag_start = aimed_point()
 }
 

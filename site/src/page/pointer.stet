@@ -7,6 +7,7 @@ import ./keys
 import ./sun
 import ./tools
 import ./viewing
+import ./world
 
 // What a press has taken hold of. A tool's points are in the barn's units.
 type Grip = nothing | the_view | the_sun | tool(start: Vec2, latest: Vec2)
@@ -22,6 +23,7 @@ pub fn press(event: PointerEvent) {
   @pointers.press(event)
   keys.hide_aim()
   viewing.hold_still()
+  world.begin_change()
   at = viewing.lens.point_under(pixel_of(event))
   @grip = if @pointers.count() > 1 or event.button != 0 {
     :the_view

@@ -26,6 +26,14 @@ pub view Toolbar() {
         }
       </div>
       <PlanMenu/>
+      <button
+        aria-label="Undo"
+        aria-keyshortcuts="Control+Z Meta+Z"
+        disabled={not world.can_undo}
+        on.click={world.undo()}
+      >
+        <Icon name={icons.undo_2}/><span class="optional">"Undo"</span>
+      </button>
       <button aria-label="Follow a ripple" on.click={watching.follow_ripple()}>
         <Icon name={icons.zap}/><span class="optional">"Follow a ripple"</span>
       </button>

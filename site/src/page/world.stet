@@ -4,9 +4,11 @@ import gpu
 import graphics
 import shading { Vec2, vec2 }
 import ../life/barn { Barn, tick_seconds, ticks_a_second }
+import ../life/blueprint { Blueprint }
 import ../life/carpentry { Stroke }
 import ../life/evening
 import ../life/feeding
+import ../life/history { History }
 import ../life/plans { Plan }
 import ../life/ramp { Ramp }
 import ../life/tally { Tally }
@@ -30,6 +32,8 @@ pub var tally = Tally {}
 var screen: HTMLCanvasElement? = none
 pub var barn = opening_barn(Random.below(1_000_000))
 var slices_done = 0
+var history = History(Blueprint.of(@barn))
+pub live can_undo = @history.can_undo()
 
 fn opening_barn(seed: Int) -> Barn {
   var opening = Barn(seed, dusk: sun.opening_dusk)
@@ -43,19 +47,47 @@ pub fn show_on(canvas: HTMLCanvasElement) {
   if window.match_media("(prefers-reduced-motion: reduce)").matches { viewing.zoom_by(0.0) }
 }
 
-pub fn lay_rails(stroke: Stroke) { carpentry.lay_rails(edit @barn, stroke) }
+// Call this as a drag or a tap begins. All that's built or sawn until the next is undone together.
+pub fn begin_change() { @history.begin_change() }
 
-pub fn saw_rails(stroke: Stroke) { carpentry.saw_rails(edit @barn, stroke) }
+pub fn lay_rails(stroke: Stroke) {
+  carpentry.lay_rails(edit @barn, stroke)
+  record_timber()
+}
 
-pub fn add_ramp(ramp: Ramp) -> Bool { carpentry.add_ramp(edit @barn, ramp) }
+pub fn saw_rails(stroke: Stroke) {
+  carpentry.saw_rails(edit @barn, stroke)
+  record_timber()
+}
+
+pub fn add_ramp(ramp: Ramp) -> Bool {
+  is_added = carpentry.add_ramp(edit @barn, ramp)
+  record_timber()
+  is_added
+}
 
 pub fn remove_ramp(at: Vec2, reach: F32) -> Bool {
-  carpentry.remove_ramp_near(edit @barn, at, reach)
+  is_removed = carpentry.remove_ramp_near(edit @barn, at, reach)
+  record_timber()
+  is_removed
 }
 
 pub fn scatter_grain(from: Vec2) -> Bool { feeding.scatter(edit @barn, from) }
 
-pub fn rebuild(plan: Plan) { plans.build(edit @barn, plan) }
+// This is a change of its own, even if another finger is in the middle of a drag.
+pub fn rebuild(plan: Plan) {
+  begin_change()
+  plans.build(edit @barn, plan)
+  record_timber()
+  begin_change()
+}
+
+fn record_timber() { @history.record(Blueprint.of(@barn)) }
+
+pub fn undo() {
+  timber = @history.undo() else return
+  timber.restore(edit @barn)
+}
 
 // A browser may take its GPU away, as after a long sleep, and then have none for a while.
 task find_gpu {
