@@ -1,6 +1,8 @@
 // A record of a barn's rails and ramps, from which they can be put back exactly.
+import json { Json }
 import ../rules/spots { Spot }
 import ./barn { Barn, keeps_memories }
+import ./carpentry
 import ./ramp { Ramp }
 import ./survey { Survey }
 
@@ -8,10 +10,26 @@ import ./survey { Survey }
 pub data Blueprint { has_perch: List<Bool>, ramps: List<Ramp?> }
   where has_perch.size == spots.first_step and ramps.size == spots.most_ramps
 
+Blueprint is Json { is_saved = true }
+
 pub fn Blueprint.of(barn: Barn) -> Blueprint {
   claim result.describes(barn)
 
   Blueprint { has_perch: barn.flock.roost.is_built[..spots.first_step], ramps: barn.ramps }
+}
+
+pub fn Blueprint.to_text(self) -> Text { json.encode(self) }
+
+// It's none unless the text is of a roost that the viewer could have built.
+pub fn Blueprint.read(text: Str) -> Blueprint? {
+  found = try json.try_decode<Blueprint>(text)
+  if found.could_be_built() { found } else { none }
+}
+
+fn Blueprint.could_be_built(self) -> Bool {
+  under_the_roof = carpentry.possible_perches().count(spot => @has_perch[spot])
+  under_the_roof == @has_perch.count(it => it)
+    and @ramps.filter_map(slot => slot).all(carpentry.could_be_fitted)
 }
 
 pub spec fn Blueprint.describes(self, barn: Barn) -> Bool {

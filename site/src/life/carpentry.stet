@@ -31,6 +31,8 @@ fn perches_where(is_wanted: fn(Vec2) -> Bool) -> List<Spot> {
   found
 }
 
+pub fn possible_perches() -> List<Spot> { perches_where(_ => true) }
+
 pub fn fill_with_rails(edit barn: Barn, is_wanted: fn(Vec2) -> Bool) {
   for spot in perches_where(is_wanted) { barn.add_perch(spot) }
 }
@@ -45,6 +47,12 @@ pub fn lay_rails(edit barn: Barn, stroke: Stroke) {
 pub fn fitted_ramp(from: Vec2, to: Vec2) -> Ramp? {
   inside = List.filled_by(401, k => from.mix(to, F32(k) / 400)).filter(at => layout.is_indoors(at))
   Ramp.between(grounded(try inside.first()), grounded(try inside.last()))
+}
+
+// Whether some drag makes this very ramp.
+pub fn could_be_fitted(ramp: Ramp) -> Bool {
+  [ramp.foot, ramp.top].all(end => layout.is_indoors(end) and grounded(end) == end)
+    and Ramp.between(ramp.foot, ramp.top) == ramp
 }
 
 // An end that's nearly on the floor was surely meant to be.
@@ -90,6 +98,6 @@ pub fn remove_ramp_near(edit barn: Barn, at: Vec2, reach: F32) -> Bool {
 pub fn clear(edit barn: Barn) {
   claim only_takes_down(old barn.flock, barn.flock)
 
-  for spot in perches_where(_ => true) { barn.remove_perch(spot) }
+  for spot in possible_perches() { barn.remove_perch(spot) }
   for number in 0..spots.most_ramps { barn.remove_ramp(number) }
 }

@@ -1,4 +1,5 @@
 // A straight plank with evenly spaced steps, each of which holds one hen.
+import json { Json }
 import shading { Vec2, saturate }
 import ../rules/spots
 import ./layout
@@ -10,6 +11,8 @@ pub type StepCount = Int where 2 <= it <= spots.most_steps
 
 // Step 0 is at the foot.
 pub data Ramp { foot: Vec2, top: Vec2, steps: StepCount } where stays_indoors(foot, top, steps)
+
+Ramp is Json
 
 // The floor widens toward the viewer, so a line can leave the barn between two points inside it.
 // A step may come as near to the wall as a hen's width.
