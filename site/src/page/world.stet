@@ -13,6 +13,7 @@ import ../life/plans { Plan }
 import ../life/ramp { Ramp }
 import ../life/tally { Tally }
 import ../paint/scene { Scene }
+import ./keeping
 import ./keys
 import ./pointer
 import ./sun
@@ -37,7 +38,11 @@ pub live can_undo = @history.can_undo()
 
 fn opening_barn(seed: Int) -> Barn {
   var opening = Barn(seed, dusk: sun.opening_dusk)
-  plans.build(edit opening, :great_roost)
+  match keeping.at_opening {
+    :roost(timber) => timber.restore(edit opening)
+    :nothing | :unreadable => plans.build(edit opening, :great_roost)
+  }
+
   for _ in 0..head_start_seconds * ticks_a_second { evening.tick(edit opening) }
   opening
 }
@@ -82,11 +87,15 @@ pub fn rebuild(plan: Plan) {
   begin_change()
 }
 
-fn record_timber() { @history.record(Blueprint.of(@barn)) }
+fn record_timber() {
+  timber = Blueprint.of(@barn)
+  if @history.record(timber) { keeping.keep(timber) }
+}
 
 pub fn undo() {
   timber = @history.undo() else return
   timber.restore(edit @barn)
+  keeping.keep(timber)
 }
 
 // A browser may take its GPU away, as after a long sleep, and then have none for a while.
