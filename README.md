@@ -19,11 +19,13 @@ whatever tapestry of speckled, copper and white feathers they've made.
   within three hens' widths of a ramp, on any side, as readily as one that it touches.
 - **Undo,** or Ctrl+Z or Cmd+Z, takes back the last change to the rails and ramps, up to 20 in a row,
   even in the dark. One whole drag, tap or Rebuild is one change, unless it altered nothing. A hen on
-  timber that Undo takes away lands on the floor, and timber that it puts back is empty.
+  timber that Undo takes away lands on the floor, and timber that it puts back is empty. In the
+  middle of a drag, it takes back the drag so far, and the rest is a new change.
 - **Come back later.** The browser keeps the rails and ramps after every change, and the page opens
   with exactly those. Hens, memories, grain, sun and Undo start afresh. A first visit opens with the
   Great roost. So does one where what was kept can't be read or couldn't have been built, and the page
   says so. With two tabs open, the last change is the one kept, and the other tab's barn stays as it is.
+  If the browser won't keep a change, the page says so once, and everything else works.
 - **Scatter grain.** It tempts hens off the rails that it falls past. They go back up stronger, and
   often looking for a fight.
 - **Lower the sun,** by its slider or by dragging it in the sky, or hold it still. After dark,
@@ -59,14 +61,18 @@ These are proved.
   rebuilding and scattering grain change none.
 - **No grain is lost.** Every kernel that's scattered is in a heap on the floor, or has been eaten.
 - **Once it's dark, neither the passing of time nor grain changes any hen's spot, memories or
-  feathers.** The saw and Rebuild still work.
+  feathers.** The saw, Rebuild and Undo still work.
+- **Putting back a record of the timber, for Undo or after a reload, gives exactly its rails and
+  ramps.** A hen whose timber goes is on the floor, and no other hen changes her spot. No memory
+  changes, nor the grain, the barn's light or the count of contests. Which record is put back is only
+  tested.
 
 Where the proofs stop:
 - Spots, memories, ramps and grain can only be changed by site/src/rules and life/barn.stet, and
   package.stet says who may make fresh ones. But code that can edit a whole barn could put back an
   earlier copy, and page/world.stet could make a new one. Neither is done, and tests follow memories
   through Rebuild and Morning, both in the barn and on the page. Another follows 50 quarrels between
-  neighbors, and would notice a copy that undid those that the challenger lost.
+  neighbors, and fails if the ones that the challenger lost are undone.
 - That every hen gets her turns, and that she aims for the floor below her, are only tested.
 - Who is the stronger is a weighted toss of a coin. The weights and the odds are only tested.
 - That the page tells the barn how dark it is, and draws the ramps that the barn has, is only tested.
@@ -78,6 +84,9 @@ Where the proofs stop:
 These are only tested:
 - What hens choose: to climb high, make friends and sit by them, shun bullies, follow their own
   kind, shuffle along, pass a displacement down, go to grain, and want a fight once they've fed.
+- That a ramp serves the rails within three widths of it, and how full the ready-made roosts get.
+- What counts as one change, and that Undo takes back the last 20 in order.
+- That every change is saved and reads back the same, and that a spoiled roost is refused.
 - That each tool puts up or takes down what's under it, by pointer and by keyboard.
 - That a hen's body heads for the spot that the rules gave her, whatever the viewer does. She has the
   spot from the moment that she sets off, so bodies can overlap on the way.
@@ -97,7 +106,8 @@ It's all in site/src. Each folder uses only those above it.
 | paint | The shaders. There are no images, since every shape is cut from a quad. Start at scene.stet |
 | page | The controls, the view, and the loop in world.stet |
 
-The page uses Stet's look, icons, menus, toasts, gestures and zoom buttons. It leaves out `Zoomable`
-itself, which enlarges markup, because the barn has to be drawn afresh at each zoom. It leaves out
-tooltips and shortcuts too: the line above the toolbar explains each tool, on a touch screen as well,
-and the keys only steer an aim while the barn has the focus, so there are no commands to list.
+The page uses Stet's look, icons, menus, toasts, shortcuts, gestures and zoom buttons. It leaves out
+`Zoomable` itself, which enlarges markup, because the barn has to be drawn afresh at each zoom. It
+leaves out tooltips too, since the line above the toolbar explains each tool, on a touch screen as
+well. It saves through `Storage`, because a `storage.slot` follows the other tabs, and the barn
+mustn't. What's saved is a `Blueprint`, whose layout `stet accept` records in saved/.
