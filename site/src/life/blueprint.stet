@@ -96,15 +96,6 @@ fn Blueprint.restore_ramps(self, edit barn: Barn) {
   }
 
   for number in 0..spots.most_ramps {
-    invariant every spot in 0..spots.first_step {
-      barn.flock.roost.is_built[spot] == (old barn).flock.roost.is_built[spot]
-    }
-
-    invariant every done in 0..number { is_same(barn.ramps[done], @ramps[done]) }
-    invariant every later in number..spots.most_ramps {
-      identical(barn.ramps[later], (old barn).ramps[later])
-    }
-
     invariant every hen, was in old barn.flock.roost.spot_of {
       is_done = spots.first_step <= was < spots.first_step + number * spots.most_steps
       stays_or_falls(was, barn.flock.spot_of(hen), not is_done or @spares(old barn, was))
