@@ -13,10 +13,11 @@ whatever tapestry of speckled, copper and white feathers they've made.
 ## What you can do
 - **Look.** Drag, scroll or pinch to move about. Tap a hen to see her name, and threads to the hens
   that she remembers. **Follow a ripple** takes you from each falling hen to the next.
-- **Draw rails and ramps,** or **saw** them away. Hens can hop a few rails, but need a ramp to go
-  farther. **Rebuild** has three ready-made roosts and a bare barn. None has quite enough perches.
-  A ramp has to be five hens long, and can't pass outside the walls. Hens use a rail that comes
-  within three hens' widths of a ramp, on any side, as readily as one that it touches.
+- **Draw rails and ramps,** or **saw** them away. Hens fill any shape that's within reach, as
+  below. **Rebuild** has three ready-made roosts and a bare barn. None has quite enough perches, or
+  any that's out of reach. A ramp has to be five hens long, and can't pass outside the walls. Hens
+  use a rail that comes within three hens' widths of a ramp, on any side, as readily as one that it
+  touches.
 - **Undo,** or Ctrl+Z or Cmd+Z, takes back the last change to the rails and ramps, up to 20 in a row,
   even in the dark. One whole drag, tap or Rebuild is one change, unless it altered nothing. A hen on
   timber that Undo takes away lands on the floor, and timber that it puts back is empty. In the
@@ -32,6 +33,29 @@ whatever tapestry of speckled, copper and white feathers they've made.
   **Morning** brings everyone down for another evening, with their memories intact.
 - **Use the keyboard.** Tab to the barn. The arrows aim, in small steps with Shift, and + and - zoom.
   Enter taps, Space begins and ends a drag, and Escape puts the aim away.
+
+## Within reach
+Timber means rails and ramps. It's within reach if a hen could get to it from the floor by these
+moves, in any number. Where hens sit makes no difference.
+- From the floor onto a ramp that stands on it, or onto a rail at one of the three lowest heights.
+- Along a rail or a ramp, either way.
+- A hop, in any direction, between two pieces of timber that come within three widths of each other.
+
+**A hop is measured** in a straight line, between the nearest points of the two lines that hens stand
+on. A ramp's line runs from its foot to its top. A rail's runs half a width past the middle of each
+end perch, as it's drawn. Exactly three widths counts, and a thousandth more is allowed for rounding.
+Rails are 1.4 widths apart in height. So a hen hops a gap of three missing perches in one rail, of
+two to the next height up or down, and of one to the height after that.
+
+- **Hens use all of it.** While sleepy hens wait, they make for the empty perches, however far, along
+  rails, from rail to rail and from ramp to ramp. They go by a ramp where there is one, and to the
+  highest perches first. Sitters move along to make way. If a route is cut, they choose again.
+- **All other timber is out of reach,** and is drawn broken into bright dashes. **Out of reach** counts
+  its perches, taken or empty, and a line says how to mend it.
+- **A hen on it is cut off,** as her card says. She keeps her place, on a ramp too, and may move,
+  make friends and fight on the timber that's still joined to hers. She flies down for grain and at
+  Morning. Nobody joins her, even from other timber that's cut off. A displaced hen lands on a ramp
+  within reach, or on the floor.
 
 ## The rules
 These are proved.
