@@ -368,7 +368,7 @@ test "Undo takes back one whole drag or Rebuild at a time, and skips what altere
   tap(tab, 100.0, -120.0)
   tab.click("Ramp")
   drag(tab, (-40.0, -20.0), (-37.0, -23.0))
-  expect drawn > 500 and perches(tab) == 9762
+  expect drawn > 500 and perches(tab) == 9760
 
   tab.click("Undo")
   wait(5s)
@@ -505,9 +505,9 @@ test "building and Undo work in a browser that keeps nothing" {
   tab.set_storage_full(true)
   rebuild(tab, "Diamonds")
   rebuild(tab, "Rainbow")
-  expect perches(tab) == 9762 and tab.is_visible("This browser won't keep what you build.")
+  expect perches(tab) == 9760 and tab.is_visible("This browser won't keep what you build.")
   tab.click("Undo")
-  expect perches(tab) == 8432 and tab.stored(:local, "roost") is none
+  expect perches(tab) == 8406 and tab.stored(:local, "roost") is none
 }
 
 test "with two tabs open, the last change is kept, and neither barn follows the other" {
@@ -517,10 +517,10 @@ test "with two tabs open, the last change is kept, and neither barn follows the 
   rebuild(first, "Diamonds")
   expect perches(second) == 9866 and second.is_disabled("Undo")
   rebuild(second, "Rainbow")
-  expect perches(first) == 8432
+  expect perches(first) == 8406
 
   // This alters nothing, so it isn't the last change.
   rebuild(first, "Diamonds")
   reload(first)
-  expect perches(first) == 9762
+  expect perches(first) == 9760
 }

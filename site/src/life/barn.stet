@@ -8,9 +8,11 @@ import ../rules/roost
 import ../rules/spots { HenId, Spot }
 import ./contests { Fall }
 import ./hen { Hen }
+import ./hops { Timber }
 import ./layout
 import ./motion { Motion }
 import ./ramp { Ramp }
+import ./reach { Reach }
 import ./survey { Survey }
 
 pub const ticks_a_second = 8
@@ -20,7 +22,8 @@ pub const tick_seconds: F32 = 1 / F32(ticks_a_second)
 pub type Barn {
   pub readonly flock: Flock,
   pub hens: List<Hen>,
-  pub readonly ramps: List<Ramp?> = List.filled(spots.most_ramps, none),
+  pub readonly ramps: List<Ramp?>,
+  pub readonly reach: Reach,
   pub surveys: List<Survey> = List.filled(spots.most_ramps, Survey {}),
   pub readonly grain: Grain = Grain(),
   pub rng: Rng,
@@ -34,13 +37,15 @@ pub type Barn {
   claim every spot in spots.first_step..spots.first_on_floor {
     @flock.roost.is_built[spot] == is_on_a_ramp(@ramps, spot)
   }
+  // What's within reach is always worked out from the timber as it is now.
+  claim @reach.timber.is_built == @flock.roost.is_built and identical(@reach.timber.ramps, @ramps)
   // These keep any method here from swapping in another flock, or other grain.
   claim every method { @flock.size() == (old @flock).size() }
   claim every method except [challenge, befriend] {
     identical(@flock.memories, old @flock.memories)
   }
-  claim every method except [add_perch, remove_perch, add_ramp, remove_ramp] {
-    @flock.roost.is_built == old @flock.roost.is_built
+  claim every method except [add_perches, remove_perches, add_ramp, remove_ramp] {
+    @flock.roost.is_built == old @flock.roost.is_built and identical(@reach, old @reach)
   }
   claim every method except [add_ramp, remove_ramp] { identical(@ramps, old @ramps) }
   claim every method except [scatter_grain, eat_kernel] { identical(@grain, old @grain) }
@@ -108,7 +113,13 @@ pub fn Barn.new(seed: Int, hen_count: Int = spots.flock_size, dusk: F32 = 0) -> 
 
   plumages = hen.plumages(positions, seed)
   hens = List.filled_by(hen_count, id => Hen(id, positions[id], plumages[id]))
-  Barn { flock: Flock(places), hens, rng, dusk }
+  flock = Flock(places)
+  ramps: List<Ramp?> = List.filled(spots.most_ramps, none)
+  Barn { reach: reach_of(flock, ramps), flock, hens, ramps, rng, dusk }
+}
+
+fn reach_of(flock: Flock, ramps: [Ramp?]) -> Reach {
+  Reach.of(Timber { is_built: flock.roost.is_built, ramps })
 }
 
 // In seconds.
@@ -211,22 +222,33 @@ pub fn Barn.befriend(edit self, hen: HenId, other: HenId) {
   @flock.befriend(hen, other)
 }
 
-pub fn Barn.add_perch(edit self, spot: Spot) {
-  proved require spots.is_perch(spot)
-  claim @flock.roost.is_built[spot] and @flock.roost.spot_of == old @flock.roost.spot_of
+pub fn Barn.add_perches(edit self, perches: [Spot]) {
+  proved require perches.all(spots.is_perch)
+  claim @flock.roost.spot_of == old @flock.roost.spot_of
+  claim every spot in 0..spots.count {
+    @flock.roost.is_built[spot] == ((old @flock).roost.is_built[spot] or perches.has(spot))
+  }
 
-  @flock.build(spot)
+  for spot in perches { @flock.build(spot) }
+  @reach = reach_of(@flock, @ramps)
 }
 
-pub fn Barn.remove_perch(edit self, spot: Spot) {
-  proved require spots.is_perch(spot)
+pub fn Barn.remove_perches(edit self, perches: [Spot]) {
+  proved require perches.all(spots.is_perch)
   claim never panics
-  claim not @flock.roost.is_built[spot] and roost.alters_only(old @flock.roost, @flock.roost, spot)
   claim only_takes_down(old @flock, @flock)
+  claim every spot in 0..spots.count {
+    @flock.roost.is_built[spot] == ((old @flock).roost.is_built[spot] and not perches.has(spot))
+  }
 
-  if not @flock.roost.is_built[spot] { return }
-  at = @position(spot)
-  if take_down(edit @flock, edit @rng, spot, at) is some(hen) { @catch_up(hen) }
+  var evicted = List<HenId>()
+  for spot in perches {
+    at = layout.perch_position(spot % spots.columns, spot / spots.columns)
+    if take_down(edit @flock, edit @rng, spot, at) is some(hen) { evicted.push(hen) }
+  }
+
+  @reach = reach_of(@flock, @ramps)
+  for hen in evicted { @catch_up(hen) }
 }
 
 pub fn Barn.add_ramp(edit self, number: Int, ramp: Ramp) {
@@ -249,6 +271,7 @@ pub fn Barn.add_ramp(edit self, number: Int, ramp: Ramp) {
   }
 
   @ramps[number] = ramp
+  @reach = reach_of(@flock, @ramps)
 }
 
 pub fn Barn.remove_ramp(edit self, number: Int) {
@@ -280,6 +303,7 @@ pub fn Barn.remove_ramp(edit self, number: Int) {
   }
 
   @ramps[number] = none
+  @reach = reach_of(@flock, @ramps)
   for hen in evicted { @catch_up(hen) }
 }
 

@@ -75,14 +75,13 @@ fn Blueprint.restore_rails(self, edit barn: Barn) {
     stays_or_falls(was, barn.flock.spot_of(hen), not spots.is_perch(was) or @has_perch[was])
   }
 
+  var wanted = List<Spot>(), unwanted = List<Spot>()
   for spot in 0..spots.first_step {
-    invariant every done in 0..spot { barn.flock.roost.is_built[done] == @has_perch[done] }
-    invariant every hen, was in old barn.flock.roost.spot_of {
-      stays_or_falls(was, barn.flock.spot_of(hen), was >= spot or @has_perch[was])
-    }
-
-    if @has_perch[spot] { barn.add_perch(spot) } else { barn.remove_perch(spot) }
+    if @has_perch[spot] { wanted.push(spot) } else { unwanted.push(spot) }
   }
+
+  barn.remove_perches(unwanted)
+  barn.add_perches(wanted)
 }
 
 fn Blueprint.restore_ramps(self, edit barn: Barn) {

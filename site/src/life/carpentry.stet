@@ -34,7 +34,7 @@ fn perches_where(is_wanted: fn(Vec2) -> Bool) -> List<Spot> {
 pub fn possible_perches() -> List<Spot> { perches_where(_ => true) }
 
 pub fn fill_with_rails(edit barn: Barn, is_wanted: fn(Vec2) -> Bool) {
-  for spot in perches_where(is_wanted) { barn.add_perch(spot) }
+  barn.add_perches(perches_where(is_wanted))
 }
 
 pub fn lay_rails(edit barn: Barn, stroke: Stroke) {
@@ -81,7 +81,7 @@ pub fn add_ramp(edit barn: Barn, ramp: Ramp) -> ignorable Bool {
 pub fn saw_rails(edit barn: Barn, stroke: Stroke) {
   claim keeps_memories(old barn, barn) and only_takes_down(old barn.flock, barn.flock)
 
-  for spot in perches_where(at => stroke.covers(at)) { barn.remove_perch(spot) }
+  barn.remove_perches(perches_where(at => stroke.covers(at)))
 }
 
 // Takes down the nearest ramp, and returns false if there's none within reach.
@@ -98,6 +98,6 @@ pub fn remove_ramp_near(edit barn: Barn, at: Vec2, reach: F32) -> Bool {
 pub fn clear(edit barn: Barn) {
   claim only_takes_down(old barn.flock, barn.flock)
 
-  for spot in possible_perches() { barn.remove_perch(spot) }
+  barn.remove_perches(possible_perches())
   for number in 0..spots.most_ramps { barn.remove_ramp(number) }
 }

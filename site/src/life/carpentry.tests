@@ -99,3 +99,22 @@ test "every plan but the bare one has perches for most of the flock, and not for
   plans.build(edit barn, :bare)
   expect perch_count(barn) == 0 and barn.ramps.all(slot => slot is none)
 }
+
+test "no ready-made roost has any timber out of reach" {
+  (plan, perches) = each((Plan.great_roost, 9866), (Plan.diamonds, 8406), (Plan.rainbow, 9760))
+  var barn = Barn(1, hen_count: 0)
+  plans.build(edit barn, plan)
+  expect perch_count(barn) == perches
+    and not any spot in 0..spots.count { barn.reach.is_cut_off(spot) }
+}
+
+test "the Great roost is out of reach once the last of its ramps is down" {
+  var barn = Barn(1, hen_count: 0)
+  plans.build(edit barn, :great_roost)
+  for number in 0..14 {
+    expect barn.reach.cut_off_perches().size < 9866
+    barn.remove_ramp(number)
+  }
+
+  expect barn.reach.cut_off_perches().size == 9866
+}

@@ -1,5 +1,5 @@
 import shading { Vec2 }
-import ../rules/spots { HenId }
+import ../rules/spots { HenId, Spot }
 import ./barn { Barn, ticks_a_second }
 import ./carpentry
 import ./evening
@@ -12,10 +12,12 @@ pub fn run_for(edit barn: Barn, seconds: Int) {
   for _ in 0..seconds * ticks_a_second { evening.tick(edit barn) }
 }
 
+pub fn perch_at(column: Int, tier: Int) -> Spot {
+  spots.perch(column, tier) else panic("that's outside the barn")
+}
+
 pub fn add_rail(edit barn: Barn, tier: Int, first_column: Int, length: Int) {
-  for column in first_column..first_column + length {
-    barn.add_perch(spots.perch(column, tier) else panic("that's outside the barn"))
-  }
+  barn.add_perches(List.filled_by(length, k => perch_at(first_column + k, tier)))
 }
 
 pub fn add_ramp(edit barn: Barn, from: Vec2, to: Vec2) {

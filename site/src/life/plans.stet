@@ -24,6 +24,9 @@ pub fn build(edit barn: Barn, plan: Plan) {
       carpentry.add_ramp(edit barn, ramp)
     }
   }
+
+  // A pattern can leave a few strays under the roof.
+  barn.remove_perches(barn.reach.cut_off_perches())
 }
 
 fn has_rail(plan: Plan, at: Vec2) -> Bool {

@@ -57,6 +57,19 @@ pub fn Reach.island_at(self, spot: Spot) -> Int {
 
 pub fn Reach.is_cut_off(self, spot: Spot) -> Bool { @island_at(spot) != mainland }
 
+pub fn Reach.cut_off_perches(self) -> List<Spot> {
+  claim every spot in 0..spots.count {
+    result.has(spot) == (spots.is_perch(spot) and @timber.is_built[spot] and @is_cut_off(spot))
+  }
+
+  var perches = List<Spot>()
+  for spot in 0..spots.first_step {
+    if @is_cut_off(spot) { perches.push(spot) }
+  }
+
+  perches
+}
+
 pub fn Reach.of(take timber: Timber) -> Reach {
   claim identical(result.timber, timber)
   claim never panics

@@ -1,7 +1,6 @@
 import random { Rng }
 import shading { Vec2, vec2 }
 import ./carpentry
-import ./ramp { Ramp }
 
 // Each rail is its tier, its first column and its length.
 fn timber_of(rails: [(Int, Int, Int)], ramps: [(Vec2, Vec2)] = []) -> Timber {

@@ -5,6 +5,7 @@ import ./comfort
 
 pub data Tally {
   perches: Int = 0,
+  out_of_reach: Int = 0,
   perched: Int = 0,
   beside_friend: Int = 0,
   climbing: Int = 0,
@@ -16,6 +17,7 @@ pub data Tally {
 pub fn Tally.of(barn: Barn) -> Tally {
   var tally = Tally {
     perches: barn.flock.roost.is_built[..spots.first_step].count(is_built => is_built),
+    out_of_reach: barn.reach.cut_off_perches().size,
     contests: barn.contests,
     longest_ripple: barn.longest_ripple,
   }
