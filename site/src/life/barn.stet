@@ -39,6 +39,13 @@ pub type Barn {
   }
   // What's within reach is always worked out from the timber as it is now.
   claim @reach.timber.is_built == @flock.roost.is_built and identical(@reach.timber.ramps, @ramps)
+  // No hen gets onto timber that's out of reach, except from timber that's joined to it.
+  claim every method {
+    every hen, was in old @flock.roost.spot_of {
+      now = @flock.spot_of(hen)
+      not @reach.is_cut_off(now) or @reach.island_at(now) == @reach.island_at(was)
+    }
+  }
   // These keep any method here from swapping in another flock, or other grain.
   claim every method { @flock.size() == (old @flock).size() }
   claim every method except [challenge, befriend] {
@@ -145,6 +152,17 @@ pub fn Barn.is_sleepy(self, hen: HenId) -> Bool { @dusk >= @hens[hen].bedtime }
 
 pub fn Barn.is_hungry(self, hen: HenId) -> Bool { @time() >= @hens[hen].full_until }
 
+pub fn Barn.is_cut_off(self, hen: HenId) -> Bool { @reach.is_cut_off(@flock.spot_of(hen)) }
+
+pub fn Barn.can_get_to(self, hen: HenId, spot: Spot) -> Bool {
+  @reach.leads(@flock.spot_of(hen), spot)
+}
+
+// Neither is cut off from the other.
+pub spec fn Barn.are_together(self, hen: HenId, other: HenId) -> Bool {
+  @reach.island_at(@flock.spot_of(hen)) == @reach.island_at(@flock.spot_of(other))
+}
+
 pub fn Barn.are_alike(self, hen: HenId, other: HenId) -> Bool {
   @hens[hen].plumage == @hens[other].plumage
 }
@@ -167,7 +185,7 @@ pub fn Barn.position_of(self, hen: HenId) -> Vec2 {
   @position(@flock.spot_of(hen))
 }
 
-// Moves a hen if the spot is free, and returns whether it was.
+// Moves a hen if the spot is free and she can get to it, and returns whether she went.
 pub fn Barn.go(
   edit self,
   hen: HenId,
@@ -175,20 +193,21 @@ pub fn Barn.go(
   walk_seconds: F32 = tick_seconds,
   delay: F32 = 0,
 ) -> ignorable Bool {
-  claim result == (old @flock).is_free(to)
+  claim result == ((old @flock).is_free(to) and (old self).can_get_to(hen, to))
   claim if result { @flock.spot_of(hen) == to } else { identical(self, old self) }
   claim roost.moves_only(old @flock.roost, @flock.roost, hen, hen)
 
   // Nobody is made to wait in the air.
   claim if (old @hens)[hen].motion.is_in_the_air(@time()) { @hens[hen].motion.start <= @time() }
 
-  if not @flock.move(hen, to) { return false }
+  if not (@flock.is_free(to) and @can_get_to(hen, to) and @flock.move(hen, to)) { return false }
   @catch_up(hen, delay, walk_seconds)
   true
 }
 
 pub fn Barn.trade(edit self, one: HenId, other: HenId, walk_seconds: F32) {
   proved require spots.is_perch(@flock.spot_of(one)) == spots.is_perch(@flock.spot_of(other))
+  proved require @are_together(one, other)
 
   @flock.trade(one, other)
   @catch_up(one, walk_seconds: walk_seconds)
@@ -203,6 +222,7 @@ pub fn Barn.challenge(
   is_stronger: Bool,
   landing: Spot,
 ) -> Outcome {
+  proved require if is_stronger { @are_together(hen, rival) and not @reach.is_cut_off(landing) }
   claim (result == :dares_not) == flock.remembers(old @flock.memories, hen, rival, :lost_to)
   claim if result != :dares_not {
     (result == :won)

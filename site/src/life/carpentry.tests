@@ -74,7 +74,7 @@ test "the saw cuts only the rails under it, and drops their hens to the floor" {
   var barn = Barn(1, hen_count: 2)
   (from, to) = (layout.perch_position(20, 5), layout.perch_position(29, 5))
   lay_rails(edit barn, Stroke { from, to, radius: 0.7 })
-  expect barn.go(0, 5 * spots.columns + 20) and barn.go(1, 5 * spots.columns + 29)
+  for hen, column in [20, 29] { seat(edit barn, hen, column, 5) }
 
   saw_rails(edit barn, Stroke { from, to: from, radius: 2.5 })
   expect perch_count(barn) == 7

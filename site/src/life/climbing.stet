@@ -82,7 +82,7 @@ fn follow_the_file(edit barn: Barn, hen: HenId, number: Int, step: Int, hens_ahe
   } else if barn.surveys[number].room_from(0) > barn.surveys[number].room_from(step) {
     descend(edit barn, hen, number, step)
   } else {
-    fly_down(edit barn, hen)
+    give_up(edit barn, hen)
   }
 }
 
@@ -92,6 +92,7 @@ fn hop_across(edit barn: Barn, hen: HenId, number: Int, step: Int) -> Bool {
   claim unseats_only_by_contest(old barn, barn, hen)
 
   exit = barn.surveys[number].exits[step] else return false
+  if not exit.is_open_to(barn, hen) { return false }
   gap = exit.nearest_gap(barn) else return false
   exit.squeeze_in(edit barn, hen, gap)
   true
@@ -134,7 +135,12 @@ fn descend(edit barn: Barn, hen: HenId, number: Int, step: Int) {
     if barn.go(hen, spots.on_ramp(number, lower)) { return }
   }
 
-  fly_down(edit barn, hen)
+  give_up(edit barn, hen)
+}
+
+// There's no perch for her from this ramp. If she's cut off, she keeps her place on it.
+fn give_up(edit barn: Barn, hen: HenId) {
+  if barn.is_cut_off(hen) { barn.hens[hen].mood = :calm } else { fly_down(edit barn, hen) }
 }
 
 pub fn fly_down(edit barn: Barn, hen: HenId) {

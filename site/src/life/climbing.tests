@@ -1,5 +1,6 @@
 import random
 import shading { Vec2, vec2 }
+import ./feeding
 import ./helpers { add_rail, add_ramp, barn_at_bedtime, run_for, seat }
 import ./layout
 import ./tally { Tally }
@@ -99,4 +100,30 @@ test "a cross hen picks a fight across a near miss as readily as where the ramp 
   side: F32 = each(-1, 1)
   if_touching = fights_picked(side * 9.5)
   expect if_touching > 150 and fights_picked(side * 13) == if_touching
+}
+
+// Twenty hens are on a ramp that has just been cut off, with a rail of five perches beside it.
+fn stranded_hens() -> Barn {
+  var barn = barn_at_bedtime(20)
+  add_ramp(edit barn, vec2(-10, 5), junction)
+  add_ramp(edit barn, junction, vec2(0, -60))
+  add_rail(edit barn, 30, 105, 5)
+  for hen in 0..20 { expect barn.go(hen, spots.on_ramp(1, hen * 2)) }
+  barn.remove_ramp(0)
+  run_for(edit barn, 20)
+  barn
+}
+
+test "hens who are cut off on a ramp take what perches it has, and the rest stay until morning" {
+  var barn = stranded_hens()
+  expect Tally.of(barn).perched == 5 and Tally.of(barn).climbing == 15
+  barn.dusk = 0
+  run_for(edit barn, 5)
+  expect Tally.of(barn).on_floor == 20
+}
+
+test "hens who are cut off on a ramp fly down for grain" {
+  var barn = stranded_hens()
+  expect feeding.scatter(edit barn, vec2(0, -70))
+  expect Tally.of(barn).climbing < 12
 }

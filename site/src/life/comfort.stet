@@ -52,7 +52,7 @@ pub data Opening { perch: Perch, gap: Int, comfort: Int }
 // perches at random, and those beside any friend who is within calling distance.
 pub fn best_opening(edit barn: Barn, hen: HenId, around: Perch, shuffle: Int) -> Opening? {
   claim identical(barn.flock, old barn.flock)
-  claim if result is some(found) { found.perch.has_gap_at(barn.flock, found.gap) }
+  claim if result is some(found) { found.perch.has_gap_at(barn.flock, found.gap) and found.perch.is_open_to(barn, hen) }
 
   var best: Opening? = none
   for perch in noticed(edit barn, hen, around) {
@@ -66,6 +66,8 @@ pub fn best_opening(edit barn: Barn, hen: HenId, around: Perch, shuffle: Int) ->
 }
 
 pub fn noticed(edit barn: Barn, hen: HenId, around: Perch) -> List<Perch> {
+  claim every perch in result { perch.is_open_to(barn, hen) }
+
   var perches = List<Perch>()
   for up in -1..=2 { perches.push(around.offset(barn.rng.between(-5, 5), up)) }
   for known in barn.flock.memories.of[hen] {
@@ -76,5 +78,6 @@ pub fn noticed(edit barn: Barn, hen: HenId, around: Perch) -> List<Perch> {
     }
   }
 
+  perches.retain(perch => perch.is_open_to(barn, hen))
   perches
 }

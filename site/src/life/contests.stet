@@ -44,6 +44,8 @@ fn is_fair_game(barn: Barn, hen: HenId, rival: HenId) -> Bool {
 }
 
 pub fn hold(edit barn: Barn, hen: HenId, rival: HenId) -> ignorable Outcome {
+  proved require barn.are_together(hen, rival)
+
   // The flock's rules, of the one function that the hens fight through.
   spec was = old barn.flock
   claim (result == :dares_not) == flock.remembers(was.memories, hen, rival, :lost_to)
@@ -57,6 +59,7 @@ pub fn hold(edit barn: Barn, hen: HenId, rival: HenId) -> ignorable Outcome {
   claim if result == :won {
     barn.flock.spot_of(hen) == was.spot_of(rival)
       and not spots.is_perch(barn.flock.spot_of(rival))
+      and not barn.is_cut_off(rival)
       and roost.moves_only(was.roost, barn.flock.roost, hen, rival)
   } else {
     barn.flock.roost == was.roost
@@ -101,12 +104,15 @@ fn unseat(edit barn: Barn, winner: HenId, loser: HenId) {
   }
 }
 
-// The nearest free step that's a few rails below a perch.
+// The nearest free step within reach that's a few rails below a perch.
 fn ramp_below(barn: Barn, from: Vec2) -> Spot? {
+  claim if result is some(spot) { not barn.reach.is_cut_off(spot) }
+
   aim = from + vec2(0, tiers_fallen * layout.tier_height)
   var best: Spot? = none, least_distance = farthest_glide
   for number, slot in barn.ramps {
     ramp = slot else continue
+    if barn.reach.is_cut_off(spots.on_ramp(number, 0)) { continue }
     nearest = ramp.step_near(aim)
     for step in reverse max(nearest - 20, 0)..=nearest {
       (at, spot) = (ramp.position(step), spots.on_ramp(number, step))

@@ -1,4 +1,5 @@
 import ./climbing
+import ./evening
 import ./helpers { add_rail, add_ramp, barn_at_bedtime, seat }
 
 // Hens 1 to 600 fill thirty rails beside a steep ramp, and hen 0 is at the top of it.
@@ -47,6 +48,7 @@ test "a hen picks no fight with a friend, or with one who has beaten her" {
   is_friend = each(true, false)
   var barn = barn_at_bedtime(2)
   add_rail(edit barn, 10, 100, 1)
+  add_ramp(edit barn, vec2(-3, 5), vec2(-3, -20))
   seat(edit barn, 1, 100, 10)
   barn.ticks += 100
   if is_friend { barn.befriend(0, 1) } else { _ = barn.challenge(0, 1, false, 0) }
@@ -76,4 +78,32 @@ test "against a stranger who is three times as strong, a hen wins one fight in f
   }
 
   expect 200 < wins < 300
+}
+
+test "no displaced hen lands on a stray ramp, and nobody else gets onto it" {
+  set_time_limit(10m)
+  var barn = barn_at_bedtime(spots.flock_size)
+  for tier in 22..29 { add_rail(edit barn, tier, 94, 20) }
+  add_ramp(edit barn, vec2(0, 5), vec2(0, -45))
+  add_ramp(edit barn, vec2(16, -20), vec2(16, -40))
+  expect barn.reach.is_cut_off(spots.on_ramp(1, 0)) and barn.reach.cut_off_perches().is_empty()
+  while barn.contests < 100 and barn.time() < 300 {
+    evening.tick(edit barn)
+    expect barn.flock.roost.spot_of.all(spot => spots.place_of(spot) is not :ramp(1, _))
+  }
+
+  expect barn.contests >= 100
+}
+
+test "a hen who loses a cut-off perch lands on a ramp within reach, or else on the floor" {
+  has_near_ramp = each(true, false)
+  var barn = barn_at_bedtime(2)
+  add_rail(edit barn, 20, 103, 2)
+  add_ramp(edit barn, vec2(0, -15), vec2(0, -33))
+  if has_near_ramp { add_ramp(edit barn, vec2(8, 5), vec2(8, -33)) }
+  for hen in 0..2 { seat(edit barn, hen, 103 + hen, 20) }
+  barn.hens[0].pluck = 1_000_000
+  expect hold(edit barn, 0, 1) == :won and barn.is_cut_off(0)
+  landed = barn.flock.spot_of(1)
+  expect if has_near_ramp { spots.place_of(landed) is :ramp(1, _) } else { spots.is_floor(landed) }
 }

@@ -36,13 +36,14 @@ pub fn scatter(edit barn: Barn, from: Vec2) -> Bool {
   true
 }
 
-// Hens under the grain flap out of its way, and perched hens dive after it.
+// Hens under the grain flap out of its way, and perched hens dive after it. So do those who are
+// stranded on a ramp.
 fn cause_a_stir(edit barn: Barn, heap_at: Vec2, top_y: F32) {
   for hen in 0..barn.hens.size {
     (at, spot) = (barn.position_of(hen), barn.flock.spot_of(hen))
     is_underneath = spots.is_floor(spot) and (at - heap_at).length() < heap_radius
     nearness = 1 - (at.x - heap_at.x).abs() / tempting_distance
-    is_tempted = spots.is_perch(spot)
+    is_tempted = (spots.is_perch(spot) or barn.is_cut_off(hen))
       and at.y > top_y
       and nearness > 0
       and barn.is_hungry(hen)

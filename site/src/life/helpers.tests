@@ -24,8 +24,15 @@ pub fn add_ramp(edit barn: Barn, from: Vec2, to: Vec2) {
   expect carpentry.add_ramp(edit barn, carpentry.fitted_ramp(from, to) else panic("it won't fit"))
 }
 
+// If the perch is out of reach, she gets there by a ladder, which is then taken away.
 pub fn seat(edit barn: Barn, hen: HenId, column: Int, tier: Int) {
-  expect barn.go(hen, spots.perch(column, tier) else panic("that's outside the barn"))
+  if barn.go(hen, perch_at(column, tier)) { return }
+  ladder = List
+    .filled_by(tier, rung => perch_at(column, rung))
+    .filter(spot => not barn.flock.roost.is_built[spot])
+  barn.add_perches(ladder)
+  expect barn.go(hen, perch_at(column, tier))
+  barn.remove_perches(ladder)
 }
 
 pub fn count_on_tier(barn: Barn, tier: Int) -> Int {

@@ -35,6 +35,11 @@ pub fn Perch.spot(self, barn: Barn) -> Spot? {
   if barn.flock.roost.is_built[spot] { spot } else { none }
 }
 
+// Whether there's a rail here that she could get to.
+pub fn Perch.is_open_to(self, barn: Barn, hen: HenId) -> Bool {
+  @spot(barn) is some(spot) and barn.can_get_to(hen, spot)
+}
+
 pub fn Perch.sitter(self, barn: Barn) -> HenId? { barn.flock.hen_at(spots.perch(@column, @tier)) }
 
 // There's an empty perch this far along the rail, and a hen on every perch before it.
@@ -91,7 +96,7 @@ spec fn is_nudge(from: Spot, to: Spot) -> Bool {
 
 // A hen takes this perch, and everyone between it and the gap shuffles along by one.
 pub fn Perch.squeeze_in(self, edit barn: Barn, hen: HenId, gap: Int) {
-  proved require @has_gap_at(barn.flock, gap)
+  proved require @has_gap_at(barn.flock, gap) and @is_open_to(barn, hen)
   require hen < barn.hens.size
   claim never panics
   claim barn.flock.spot_of(hen) == spots.perch(@column, @tier)

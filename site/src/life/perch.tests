@@ -9,6 +9,7 @@ fn sitters(barn: Barn) -> List<HenId?> {
 test "a newcomer sends a shuffle along the rail, toward the nearer gap" {
   var barn = barn_at_bedtime(5)
   add_rail(edit barn, 5, 10, 6)
+  for rung in [1, 3] { add_rail(edit barn, rung, 12, 1) }
   for hen in 0..4 { seat(edit barn, hen, 11 + hen, 5) }
   barn.ticks += 100
 

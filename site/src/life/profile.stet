@@ -31,7 +31,13 @@ pub fn name_of(hen: HenId) -> Text {
 
 pub data Memory { key hen: HenId, bond: Bond, plumage: Plumage }
 
-pub data Profile { hen: HenId, plumage: Plumage, doing: Text, memories: List<Memory> }
+pub data Profile {
+  hen: HenId,
+  plumage: Plumage,
+  doing: Text,
+  is_cut_off: Bool,
+  memories: List<Memory>,
+}
 
 pub fn Profile.of(barn: Barn, hen: HenId) -> Profile {
   memories = barn.flock.memories.of[hen].map(known => Memory {
@@ -40,7 +46,13 @@ pub fn Profile.of(barn: Barn, hen: HenId) -> Profile {
     plumage: barn.hens[known.hen].plumage,
   })
 
-  Profile { hen, plumage: barn.hens[hen].plumage, doing: doing(barn, hen), memories }
+  Profile {
+    hen,
+    plumage: barn.hens[hen].plumage,
+    doing: doing(barn, hen),
+    is_cut_off: barn.is_cut_off(hen),
+    memories,
+  }
 }
 
 fn doing(barn: Barn, hen: HenId) -> Text {
@@ -59,6 +71,7 @@ fn doing(barn: Barn, hen: HenId) -> Text {
     :floor(_, _) if is_dark => "Asleep on the floor"
     _ if mood is :displaced(ripple) and ripple > 0 =>
       "Knocked off her perch, as hen {ripple} of a ripple"
+    :ramp(_, _) if barn.is_cut_off(hen) => "Waiting on a ramp"
     :ramp(_, _) if mood == :calm => "Filing up a ramp"
     :ramp(_, _) => "On a ramp, and spoiling for a fight"
     :floor(_, _) if barn.hens[hen].queue is not none and barn.is_sleepy(hen) => "Queuing for a ramp"

@@ -1,4 +1,5 @@
-import ./helpers { add_rail, barn_at_bedtime, seat }
+import shading { vec2 }
+import ./helpers { add_rail, add_ramp, barn_at_bedtime, seat }
 
 test "no two hens have the same name" {
   expect Set.of(List.filled_by(spots.flock_size, hen => name_of(hen))).size == spots.flock_size
@@ -20,4 +21,20 @@ test "a profile says where she is, and whom she remembers, latest first" {
   expect profile.memories.map(known => (known.hen, known.bond))
     == [(3, Bond.lost_to), (2, Bond.beat), (1, Bond.friend)]
   expect Profile.of(barn, 2).doing == "Asleep on the floor"
+}
+
+test "a profile says that she's cut off, on a rail or a ramp, until the route is mended" {
+  var barn = barn_at_bedtime(3)
+  add_rail(edit barn, 20, 100, 8)
+  add_ramp(edit barn, vec2(0, 5), vec2(0, -33))
+  add_ramp(edit barn, vec2(3, -33), vec2(30, -50))
+  seat(edit barn, 0, 100, 20)
+  expect barn.go(1, spots.on_ramp(1, 9))
+
+  barn.remove_ramp(0)
+  expect [0, 1, 2].map(hen => Profile.of(barn, hen).is_cut_off) == [true, true, false]
+  expect Profile.of(barn, 1).doing == "Waiting on a ramp"
+
+  add_ramp(edit barn, vec2(0, 5), vec2(0, -33))
+  expect [0, 1, 2].all(hen => not Profile.of(barn, hen).is_cut_off)
 }

@@ -57,6 +57,11 @@ pub fn Reach.island_at(self, spot: Spot) -> Int {
 
 pub fn Reach.is_cut_off(self, spot: Spot) -> Bool { @island_at(spot) != mainland }
 
+// Whether a hen at one spot could get to the other. She can always fly down to the floor.
+pub fn Reach.leads(self, from: Spot, to: Spot) -> Bool {
+  spots.is_floor(to) or @island_at(from) == @island_at(to)
+}
+
 pub fn Reach.cut_off_perches(self) -> List<Spot> {
   claim every spot in 0..spots.count {
     result.has(spot) == (spots.is_perch(spot) and @timber.is_built[spot] and @is_cut_off(spot))

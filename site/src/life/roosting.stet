@@ -17,7 +17,7 @@ const inertia = 1
 const tiers_worth_climbing: F32 = 10
 
 pub fn act(edit barn: Barn, hen: HenId, perch: Perch) {
-  proved require spots.is_perch(barn.flock.spot_of(hen))
+  proved require spots.place_of(barn.flock.spot_of(hen)) == :perch(perch.column, perch.tier)
   claim if not (old barn).is_sleepy(hen) { spots.is_floor(barn.flock.spot_of(hen)) }
   claim unseats_only_by_contest(old barn, barn, hen)
 
@@ -33,6 +33,8 @@ pub fn act(edit barn: Barn, hen: HenId, perch: Perch) {
 // Friends keep each other in mind, and strangers may take to each other or come to blows. Returns
 // whether they fought.
 fn greet(edit barn: Barn, hen: HenId, neighbor: HenId) -> Bool {
+  proved require barn.are_together(hen, neighbor)
+
   if barn.flock.memories.knows(hen, neighbor) {
     barn.befriend(hen, neighbor)
     return false
@@ -73,7 +75,8 @@ fn take_ramp(edit barn: Barn, hen: HenId, perch: Perch) -> Bool {
     prospect = barn.surveys[number].prospect else continue
     is_worth_it = prospect < at.y - tiers_worth_climbing * layout.tier_height
     if is_worth_it and ramp.distance_to(at) < survey.boarding_distance {
-      return barn.go(hen, spots.on_ramp(number, ramp.step_near(at)))
+      step = spots.on_ramp(number, ramp.step_near(at))
+      if barn.can_get_to(hen, step) { return barn.go(hen, step) }
     }
   }
 

@@ -131,3 +131,16 @@ test "an old defeat costs a hen no perch, without a new contest" {
   run_for(edit barn, 60)
   expect barn.flock.roost.spot_of.all(spots.is_perch) and barn.contests == 0
 }
+
+test "a friend across a gap is joined only if it's a hop, whichever of the two is cut off" {
+  (missing, has_ramp) = (each(3, 4), each(true, false))
+  var barn = barn_at_bedtime(2)
+  add_rail(edit barn, 20, 94, 3)
+  add_rail(edit barn, 20, 97 + missing, 3)
+  if has_ramp { add_ramp(edit barn, vec2(-10, 5), vec2(-10, -33)) }
+  seat(edit barn, 0, 95, 20)
+  seat(edit barn, 1, 98 + missing, 20)
+  barn.befriend(0, 1)
+  run_for(edit barn, 30)
+  expect comfort.is_beside_friend(barn, 0) == (missing == 3)
+}

@@ -1,6 +1,6 @@
 // What the hens can tell about a ramp by looking up it.
 import shading { Vec2, vec2 }
-import ../rules/spots
+import ../rules/spots { Spot }
 import ./barn { Barn }
 import ./hen { Plumage }
 import ./layout
@@ -39,7 +39,7 @@ pub fn Survey.room_from(self, step: Int) -> Int { @room.get(step) else 0 }
 
 pub fn Survey.of(barn: Barn, number: Int) -> Survey {
   ramp = barn.ramps[number] else return Survey {}
-  exits = exits_from(barn, ramp)
+  exits = exits_from(barn, ramp, spots.on_ramp(number, 0))
   var room = room_beside(ramp, exits)
   var prospect = prospect_of(ramp, room)
   turnoff = better_turnoff(barn, ramp, prospect else 0)
@@ -84,7 +84,7 @@ fn crowd_at(barn: Barn, foot: Vec2) -> Int {
 // Where a rail comes nearest to a ramp, and how many empty perches can be reached from there.
 data Exit { step: Int, perch: Perch, room: Int }
 
-fn exits_from(barn: Barn, ramp: Ramp) -> List<Exit> {
+fn exits_from(barn: Barn, ramp: Ramp, foot: Spot) -> List<Exit> {
   var exits = List<Exit>()
   for tier in layout.tier_at(ramp.foot + reach)..=layout.tier_at(ramp.top - reach) {
     y = layout.perch_position(0, tier).y
@@ -92,6 +92,7 @@ fn exits_from(barn: Barn, ramp: Ramp) -> List<Exit> {
     var next = Perch.near(vec2(min(low_x, high_x) - reach, y))
     while next.position().x <= max(low_x, high_x) + reach {
       perch = nearest_in_stretch(barn, ramp, edit next) else continue
+      if perch.spot(barn) is some(spot) and not barn.reach.leads(foot, spot) { continue }
       exits.push(Exit { step: ramp.step_near(perch.position()), perch, room: perch.room(barn) })
     }
   }

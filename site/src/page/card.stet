@@ -19,6 +19,7 @@ pub view Card(profile: Profile) {
       </button>
     </header>
     <p>{profile.doing}</p>
+    if profile.is_cut_off { <p class="out-of-reach">"She's cut off from the floor."</p> }
     if profile.memories.is_empty() { <p class="muted">"Every hen is a stranger to her."</p> }
     <ul>
       for known in profile.memories {

@@ -132,6 +132,10 @@ pub fn Flock.challenge(
     @spot_of(defender) == landing
   }
 
+  claim if result == :won {
+    @spot_of(defender) == landing or spots.is_floor(@spot_of(defender))
+  }
+
   if @fears(challenger, defender) { return :dares_not }
   if not is_stronger or @memories.recalls(defender, challenger, :beat) {
     @memories.record(challenger, defender, :lost_to)

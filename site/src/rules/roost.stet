@@ -147,6 +147,7 @@ pub fn Roost.displace(edit self, winner: HenId, loser: HenId, wish: Spot) {
   claim moves_only(old self, self, winner, loser) and @is_built == old @is_built
   claim @spot_of[winner] == old @spot_of[loser]
   claim not spots.is_perch(@spot_of[loser])
+  claim @spot_of[loser] == wish or spots.is_floor(@spot_of[loser])
   claim if (old self).is_free(wish) and not spots.is_perch(wish) { @spot_of[loser] == wish }
 
   prize = @spot_of[loser]
