@@ -1,7 +1,8 @@
-import shading { Vec2 }
+import random { Rng }
+import shading { Vec2, vec2 }
 import ../rules/spots { HenId, Spot }
 import ./barn { Barn, ticks_a_second }
-import ./carpentry
+import ./carpentry { Stroke }
 import ./evening
 import ./perch { Perch }
 
@@ -52,5 +53,22 @@ pub fn pack_floor(edit barn: Barn, first_column: Int, width: Int) {
       spot = spots.on_floor(column, row) else panic("that's outside the barn")
       if barn.flock.is_free(spot) { barn.go(spare.pop() else panic("too few hens"), spot) }
     }
+  }
+}
+
+// Strokes and ramps every which way. Each begins near where an earlier one ended, or just misses it.
+pub fn scribble(edit barn: Barn, edit rng: Rng) {
+  var ends: List<Vec2> = [vec2(F32(rng.between(-60, 60)), -3)]
+  for _ in 0..10 {
+    miss = vec2(F32(rng.float()), F32(rng.float())) * 7 - 3.5
+    from = ends[ends.size - 1 - rng.below(min(ends.size, 2))] + miss
+    to = vec2(from.x * 0.8 + F32(rng.between(-30, 30)), min(from.y + F32(rng.between(-24, 14)), -10))
+    if rng.chance(0.5) {
+      carpentry.lay_rails(edit barn, Stroke { from, to, radius: 0.72 + F32(rng.float()) })
+    } else if carpentry.fitted_ramp(from, to) is some(ramp) {
+      carpentry.add_ramp(edit barn, ramp)
+    }
+
+    ends.push(to)
   }
 }

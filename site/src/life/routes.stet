@@ -1,0 +1,117 @@
+// The easiest route from the floor to every perch and step that's within reach.
+import shading { Vec2 }
+import ../rules/spots { Spot }
+import ./barn { Barn }
+import ./hops
+import ./layout
+import ./perch { Perch }
+import ./ramp { Ramp }
+
+// Effort is in widths walked along a rail. A hop takes the square of its length, so a hen makes
+// short ones where she can. Ramps are far the easiest, and a hen only leaves the rails for one
+// where there's no other way.
+const step_effort: F32 = 0.2
+const low_rail_effort: F32 = 15
+const leaving_rails_effort: F32 = 5000
+
+// Timber that's a hop apart has a perch or a step this near to one of the other's steps.
+const longest_stride: F32 = 3.6
+
+data Offset { across: Int, up: Int, effort: F32 }
+
+const offsets = List
+  .filled_by(2 * hops.most_tiers + 1, k => k - hops.most_tiers)
+  .flat_map(up => List.filled_by(2 * hops.most_columns + 1, k => {
+    across = k - hops.most_columns
+    Offset { across, up, effort: F32(across * across) + (F32(up) * layout.tier_height).powi(2) }
+  }))
+  .filter(offset => hops.are_perches_near(offset.across, offset.up))
+
+// The last move of a route. `from` is none for the floor.
+pub data Leg { from: Spot?, to: Spot, effort: F32 }
+
+data Search { least_effort: List<F32>, legs: Heap<Leg> = Heap() }
+
+fn is_easier(one: Leg, other: Leg) -> Bool { one.effort < other.effort }
+
+fn Search.offer(edit self, from: Spot?, to: Spot, effort: F32) {
+  if effort >= @least_effort[to] { return }
+  @least_effort[to] = effort
+  @legs.push(Leg { from, to, effort }, is_easier)
+}
+
+// A leg for each spot, which comes after the leg that leads to its start.
+pub fn all(barn: Barn) -> List<Leg> {
+  var search = Search { least_effort: List.filled(spots.first_on_floor, F32.max_value()) }
+  var raised = List<(Int, Ramp)>()
+  for number, slot in barn.ramps {
+    ramp = slot else continue
+    if ramp.is_grounded() {
+      search.offer(none, spots.on_ramp(number, 0), 0)
+    } else if not barn.reach.is_cut_off(spots.on_ramp(number, 0)) {
+      raised.push((number, ramp))
+    }
+  }
+
+  for spot in 0..hops.low_tiers * spots.columns {
+    if barn.flock.roost.is_built[spot] {
+      search.offer(none, spot, low_rail_effort + F32(spot / spots.columns) * 3)
+    }
+  }
+
+  var legs = List<Leg>()
+  while search.legs.pop(is_easier) is some(leg) {
+    if leg.effort > search.least_effort[leg.to] { continue }
+    legs.push(leg)
+    match spots.place_of(leg.to) {
+      :perch(column, tier) => search.leave_perch(barn, leg, Perch { column, tier })
+      :ramp(number, step) => search.leave_step(barn, leg, number, step)
+      :floor(_, _) => panic("a route led to the floor")
+    }
+
+    search.hop_to_ramps(barn, leg, raised)
+  }
+
+  legs
+}
+
+fn Search.leave_perch(edit self, barn: Barn, leg: Leg, perch: Perch) {
+  for offset in offsets {
+    to = perch.offset(offset.across, offset.up).spot(barn) else continue
+    @offer(leg.to, to, leg.effort + offset.effort)
+  }
+}
+
+fn Search.leave_step(edit self, barn: Barn, leg: Leg, number: Int, step: Int) {
+  ramp = barn.ramps[number] else panic("a route led to a ramp that isn't there")
+  for next in max(step - 1, 0)..min(step + 2, ramp.steps) {
+    @offer(leg.to, spots.on_ramp(number, next), leg.effort + step_effort)
+  }
+
+  at = ramp.position(step)
+  nearest = Perch.near(at)
+  for up in -3..=3 {
+    for across in -4..=4 {
+      perch = nearest.offset(across, up)
+      @hop(barn, leg, perch.spot(barn) else continue, perch.position() - at, 0)
+    }
+  }
+}
+
+// A ramp that stands on the floor is always taken from there, so these are the others.
+fn Search.hop_to_ramps(edit self, barn: Barn, leg: Leg, raised: [(Int, Ramp)]) {
+  if raised.is_empty() { return }
+  at = barn.position(leg.to)
+  reluctance: F32 = if spots.is_perch(leg.to) { leaving_rails_effort } else { 0 }
+  for (number, ramp) in raised {
+    step = ramp.step_near(at)
+    @hop(barn, leg, spots.on_ramp(number, step), ramp.position(step) - at, reluctance)
+  }
+}
+
+fn Search.hop(edit self, barn: Barn, leg: Leg, to: Spot, stride: Vec2, reluctance: F32) {
+  effort = leg.effort + stride.length_squared() + reluctance + step_effort
+  if effort >= @least_effort[to] or stride.length() > longest_stride { return }
+  (one, other) = (hops.piece_at(leg.to) else return, hops.piece_at(to) else return)
+  if barn.reach.timber.is_hop(one, other) { @offer(leg.to, to, effort) }
+}
