@@ -14,6 +14,7 @@ import ./motion { Motion }
 import ./ramp { Ramp }
 import ./reach { Reach }
 import ./survey { Survey }
+import ./ways { Ways }
 
 pub const ticks_a_second = 8
 pub const tick_seconds: F32 = 1 / F32(ticks_a_second)
@@ -25,6 +26,7 @@ pub type Barn {
   pub readonly ramps: List<Ramp?>,
   pub readonly reach: Reach,
   pub surveys: List<Survey> = List.filled(spots.most_ramps, Survey {}),
+  pub ways: Ways = Ways {},
   pub readonly grain: Grain = Grain(),
   pub rng: Rng,
   pub ticks: Int = 0,
@@ -141,6 +143,13 @@ pub fn Barn.ramp(self, number: Int) -> Ramp {
   claim never panics
 
   @ramps[number] else panic("there's no such ramp")
+}
+
+// The y of the highest room, near or far, that a step of a ramp leads to.
+pub fn Barn.prospect_from(self, number: Int, step: Int) -> F32? {
+  near = @surveys[number].prospect
+  far = @ways.prospect_from(spots.on_ramp(number, step)) else return near
+  min(near else far, far)
 }
 
 // Whether she'll still be in the middle of something well into this tick.

@@ -4,13 +4,14 @@ import ./barn { Barn, unseats_only_by_contest }
 import ./comfort
 import ./contests
 import ./dusk
+import ./passing
 import ./perch { Perch, longest_shuffle }
 import ./survey
 
 // A hen who is cross would sooner fight than wait for more than this many to shuffle along.
 const impatient_shuffle = 3
 
-// A hen may be two steps short of a turnoff, or past it, when she hops across.
+// A hen's body may be a stride or two behind her spot when she hops on.
 const longest_hop = survey.boarding_distance + 2
 
 // Returns false if the first steps are all taken, or are out of reach. They can be, since a sawn
@@ -26,7 +27,17 @@ pub fn board(edit barn: Barn, hen: HenId, number: Int) -> ignorable Bool {
   is_in_reach = (ramp.foot - barn.position_of(hen)).length() < longest_hop
   if not is_in_reach { return false }
   for step in 0..min(3, ramp.steps) {
-    if barn.go(hen, spots.on_ramp(number, step)) { return true }
+    if not barn.go(hen, spots.on_ramp(number, step)) { continue }
+
+    // Or a long queue of hens who only want a fight would keep everyone from the last perches.
+    if barn.surveys[number].is_neglected { barn.hens[hen].mood = :calm }
+
+    // One ramp may have to fill a whole roost.
+    if barn.ways.prospect_from(spots.on_ramp(number, 0)) is not none {
+      passing.hurry(edit barn, hen)
+    }
+
+    return true
   }
 
   false
@@ -38,8 +49,9 @@ pub fn tick(edit barn: Barn, number: Int) {
   var hens_ahead = 0
   for step in reverse 0..ramp.steps {
     hen = barn.flock.hen_at(spots.on_ramp(number, step)) else continue
+    wants_empty_perch = barn.hens[hen].mood == :calm
     if not barn.is_busy(hen) { act(edit barn, hen, number, step, hens_ahead) }
-    hens_ahead += 1
+    if wants_empty_perch { hens_ahead += 1 }
   }
 }
 
@@ -49,6 +61,7 @@ fn act(edit barn: Barn, hen: HenId, number: Int, step: Int, hens_ahead: Int) {
   claim unseats_only_by_contest(old barn, barn, hen)
 
   if not barn.is_sleepy(hen) { return fly_down(edit barn, hen) }
+  if passing.go_on(edit barn, hen) { return }
 
   // Tempers cool as the light goes, so the last ripples die away before dark.
   if barn.rng.chance(F64(dusk.drowsiness(barn.dusk).powi(3)) * 0.1) { barn.hens[hen].mood = :calm }
@@ -66,10 +79,6 @@ fn act(edit barn: Barn, hen: HenId, number: Int, step: Int, hens_ahead: Int) {
 fn follow_the_file(edit barn: Barn, hen: HenId, number: Int, step: Int, hens_ahead: Int) {
   proved require barn.has_ramp(number)
   claim unseats_only_by_contest(old barn, barn, hen)
-
-  if barn.surveys[number].turnoff is some(turn) and (turn.step - step).abs() <= 2 {
-    if board(edit barn, hen, turn.ramp) or step == turn.step { return }
-  }
 
   is_high_enough = barn.surveys[number].room_from(step + 1 + barn.hens[hen].modesty) <= hens_ahead
   if is_high_enough {

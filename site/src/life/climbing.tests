@@ -127,3 +127,15 @@ test "hens who are cut off on a ramp fly down for grain" {
   expect feeding.scatter(edit barn, vec2(0, -70))
   expect Tally.of(barn).climbing < 12
 }
+
+test "a new rail fills to its ends, though every hen on the floor only wants a fight" {
+  set_time_limit(5m)
+  var barn = barn_at_bedtime(3000)
+  add_rail(edit barn, 32, 80, 48)
+  add_ramp(edit barn, vec2(0, 5), vec2(0, -50))
+  run_for(edit barn, 30)
+  for edit hen in barn.hens { hen.mood = :ambitious }
+  add_rail(edit barn, 12, 80, 48)
+  run_for(edit barn, 60)
+  expect Tally.of(barn).perched >= 94
+}

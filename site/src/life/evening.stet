@@ -5,9 +5,11 @@ import ./climbing
 import ./contests
 import ./dusk
 import ./milling
+import ./passing
 import ./perch { Perch }
 import ./roosting
 import ./survey { Survey }
+import ./ways
 
 const ticks_between_surveys = 4
 const ticks_between_fidgets = 24
@@ -27,6 +29,13 @@ pub fn run_slice(edit barn: Barn, slice: Slice) {
 
   if slice == 0 { begin_tick(edit barn) }
   if barn.dusk >= dusk.dark { return }
+  if slice == 0 and barn.ticks % ticks_between_surveys == 1 { ways.refresh(edit barn) }
+  points = barn.ways.points.size
+  passing.tick(
+    edit barn,
+    points * (slices - slice - 1) / slices,
+    points * (slices - slice) / slices,
+  )
   for number in slice..spots.most_ramps by slices { stir_ramp(edit barn, number) }
   for hen in barn.hens.size * slice / slices..barn.hens.size * (slice + 1) / slices {
     stir_hen(edit barn, hen)

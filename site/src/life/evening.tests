@@ -1,6 +1,6 @@
 import shading { vec2 }
 import ./carpentry
-import ./helpers { add_rail, add_ramp, barn_at_bedtime, count_on_tier, run_for, seat }
+import ./helpers { add_rail, add_ramp, barn_at_bedtime, count_on_tier, run_evening, run_for, seat }
 import ./plans { Plan }
 import ./tally { Tally }
 
@@ -99,13 +99,10 @@ test "a whole evening seats nine hens in ten, mostly beside friends, and then ho
 test "each ready-made roost is nearly full by dark, in an evening as long as the page's" {
   set_time_limit(10m)
   (plan, fewest) = each((Plan.great_roost, 9550), (Plan.diamonds, 7980), (Plan.rainbow, 9180))
-  var barn = Barn(11, dusk: 0.18)
+  var barn = Barn(11)
   plans.build(edit barn, plan)
-  run_for(edit barn, 20)
-  while barn.dusk < dusk.dark {
-    barn.dusk += 1 / dusk.evening_seconds
-    run_for(edit barn, 1)
-  }
-
-  expect Tally.of(barn).perched >= fewest
+  run_evening(edit barn, _ => {})
+  tally = Tally.of(barn)
+  expect tally.perched >= fewest and tally.beside_friend * 3 >= tally.perched * 2
+  expect tally.longest_ripple >= 8
 }

@@ -3,6 +3,7 @@ import shading { Vec2, vec2 }
 import ../rules/spots { HenId, Spot }
 import ./barn { Barn, ticks_a_second }
 import ./carpentry { Stroke }
+import ./dusk
 import ./evening
 import ./perch { Perch }
 
@@ -56,13 +57,17 @@ pub fn pack_floor(edit barn: Barn, first_column: Int, width: Int) {
   }
 }
 
-// Strokes and ramps every which way. Each begins near where an earlier one ended, or just misses it.
+// Strokes and ramps every which way. Each begins near where an earlier one ended, or just misses
+// it.
 pub fn scribble(edit barn: Barn, edit rng: Rng) {
   var ends: List<Vec2> = [vec2(F32(rng.between(-60, 60)), -3)]
   for _ in 0..10 {
     miss = vec2(F32(rng.float()), F32(rng.float())) * 7 - 3.5
     from = ends[ends.size - 1 - rng.below(min(ends.size, 2))] + miss
-    to = vec2(from.x * 0.8 + F32(rng.between(-30, 30)), min(from.y + F32(rng.between(-24, 14)), -10))
+    to = vec2(
+      from.x * 0.8 + F32(rng.between(-30, 30)),
+      min(from.y + F32(rng.between(-24, 14)), -10),
+    )
     if rng.chance(0.5) {
       carpentry.lay_rails(edit barn, Stroke { from, to, radius: 0.72 + F32(rng.float()) })
     } else if carpentry.fitted_ramp(from, to) is some(ramp) {
@@ -70,5 +75,16 @@ pub fn scribble(edit barn: Barn, edit rng: Rng) {
     }
 
     ends.push(to)
+  }
+}
+
+// As the page opens with a roost that it has kept, and is left alone. `look` is called each second.
+pub fn run_evening(edit barn: Barn, look: fn(Barn)) {
+  barn.dusk = 0.18
+  run_for(edit barn, 20)
+  while barn.dusk < dusk.dark {
+    barn.dusk += 1 / dusk.evening_seconds
+    run_for(edit barn, 1)
+    look(barn)
   }
 }

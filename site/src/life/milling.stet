@@ -73,7 +73,12 @@ fn effort_of(barn: Barn, hen: HenId, number: Int) -> F32? {
   ramp = try barn.ramps[number]
   if not ramp.is_grounded() { return none }
   seen = barn.surveys[number]
-  prospect = if barn.hens[hen].mood == :ambitious { ramp.top.y } else { try seen.prospect }
+  prospect = if barn.hens[hen].mood == :ambitious {
+    ramp.top.y
+  } else {
+    try barn.prospect_from(number, 0)
+  }
+
   (ramp.foot - barn.hens[hen].motion.to).length()
     + prospect * 0.25
     + F32(seen.crowd) * (0.05 + barn.dusk * barn.dusk * 0.2)

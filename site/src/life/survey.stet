@@ -21,33 +21,24 @@ const tail_length = 40
 
 // `room` has, for each step, the empty perches that can be reached from there or higher, and
 // `exits` has the perch to hop to, if a rail passes by. `prospect` is the y of the highest fair
-// share of the room, or none if the hens on the ramp will fill it all. `turnoff` leads to better
-// perches than the ramp's own. `crowd` counts the hens around its foot, and `tail` counts each
-// plumage among those who have just gone up.
+// share of the room, or none if the calm hens on the ramp will fill it all, and `is_neglected`
+// says that there's room and no such hen. `crowd` counts the hens around its foot, and `tail` counts
+// each plumage among those who have just gone up.
 pub data Survey {
   room: List<Int> = [],
   exits: List<Perch?> = [],
   prospect: F32? = none,
-  turnoff: Turnoff? = none,
+  is_neglected: Bool = false,
   crowd: Int = 0,
   tail: List<Int> = [0, 0, 0],
 }
-
-pub data Turnoff { step: Int, ramp: Int }
 
 pub fn Survey.room_from(self, step: Int) -> Int { @room.get(step) else 0 }
 
 pub fn Survey.of(barn: Barn, number: Int) -> Survey {
   ramp = barn.ramps[number] else return Survey {}
   exits = exits_from(barn, ramp, spots.on_ramp(number, 0))
-  var room = room_beside(ramp, exits)
-  var prospect = prospect_of(ramp, room)
-  turnoff = better_turnoff(barn, ramp, prospect else 0)
-  if turnoff is some(turn) {
-    for step in 0..=turn.step { room[step] += barn.surveys[turn.ramp].room_from(0) }
-    prospect = barn.surveys[turn.ramp].prospect
-  }
-
+  room = room_beside(ramp, exits)
   climbers = List
     .filled_by(ramp.steps, step => barn.flock.hen_at(spots.on_ramp(number, step)))
     .filter_map(hen => hen)
@@ -56,14 +47,33 @@ pub fn Survey.of(barn: Barn, number: Int) -> Survey {
       hen => barn.hens[hen].plumage == plumage
     )
   )
+  calm_climbers = climbers.count(hen => barn.hens[hen].mood == :calm)
   Survey {
-    prospect: if room[0] > climbers.size { prospect } else { none },
+    is_neglected: room[0] > 0 and calm_climbers == 0,
+    prospect: if room[0] > calm_climbers { prospect_of(ramp, room) } else { none },
     room,
     exits: roomiest_at_each_step(ramp, exits),
-    turnoff,
     crowd: crowd_at(barn, ramp.foot),
     tail,
   }
+}
+
+// Whether a shuffle reaches each perch from some ramp that stands on the floor.
+pub fn near_perches(barn: Barn) -> List<Bool> {
+  var is_near = List.filled(spots.first_step, false)
+  for number, slot in barn.ramps {
+    ramp = slot else continue
+    if not ramp.is_grounded() { continue }
+    for exit in exits_from(barn, ramp, spots.on_ramp(number, 0)) {
+      for side in [-1, 1] {
+        for distance in 0..=longest_shuffle {
+          is_near[exit.perch.offset(side * distance).spot(barn) else break] = true
+        }
+      }
+    }
+  }
+
+  is_near
 }
 
 // From 0 to 1.
@@ -135,18 +145,4 @@ fn roomiest_at_each_step(ramp: Ramp, exits: [Exit]) -> List<Perch?> {
 fn prospect_of(ramp: Ramp, room: [Int]) -> F32? {
   if room[0] == 0 { return none }
   ramp.position(try room.find_last_where(above => above >= min(room[0], room_worth_noticing))).y
-}
-
-// The other ramp has to begin higher than this one, so that hens are never sent round in a circle.
-fn better_turnoff(barn: Barn, ramp: Ramp, own_prospect: F32) -> Turnoff? {
-  for number, slot in barn.ramps {
-    other = slot else continue
-    prospect = barn.surveys[number].prospect else continue
-    is_higher = prospect < own_prospect and other.foot.y < min(ramp.foot.y - 1, 0)
-    if is_higher and ramp.distance_to(other.foot) < boarding_distance {
-      return Turnoff { step: ramp.step_near(other.foot), ramp: number }
-    }
-  }
-
-  none
 }

@@ -1,0 +1,137 @@
+// Hens on their way to the far perches. Each holds one real perch or step at a time, so on a full
+// rail the sitters move along, and the gap comes back to where the next hen gets on.
+import ../rules/spots { HenId, Spot }
+import ./barn { Barn, keeps_memories, tick_seconds, unseats_only_by_contest }
+import ./dusk
+import ./ways { Waypoint }
+
+// A hop is quick, or it would hold up the whole file.
+const hop_seconds = 2 * tick_seconds
+
+// This allows for the longest hop, and for slipping past a hen who has just made it.
+const longest_move: F32 = 5.1
+
+// A hen keeps to her ramp if it has room this much higher than a turning leads to.
+const height_worth_climbing: F32 = 3
+
+// The farthest hen goes first, so that a whole file can move together.
+pub fn tick(edit barn: Barn, first: Size, end: Size) {
+  if first == end { return }
+  is_anyone_waiting = any hen in 0..barn.hens.size { is_waiting(barn, hen) }
+  for number in reverse first..end {
+    spot = barn.ways.points[number].spot
+    if barn.flock.hen_at(spot) is some(hen) and not barn.is_busy(hen) and barn.is_sleepy(hen) {
+      if not spots.is_perch(spot) {
+        _ = go_on(edit barn, hen)
+      } else if is_anyone_waiting {
+        _ = move_along(edit barn, hen, number) or set_out(edit barn, hen, number)
+      }
+    }
+
+    ways.count_room(edit barn, number)
+  }
+}
+
+fn is_waiting(barn: Barn, hen: HenId) -> Bool {
+  not spots.is_perch(barn.flock.spot_of(hen)) and barn.is_sleepy(hen) and not barn.is_cut_off(hen)
+}
+
+// A hen on a ramp follows the way to any far room, even if she was looking for a fight. Returns
+// false if there's none for her.
+pub fn go_on(edit barn: Barn, hen: HenId) -> Bool {
+  claim result or identical(barn.flock, old barn.flock)
+  claim unseats_only_by_contest(old barn, barn, hen)
+
+  if barn.hens[hen].mood is :displaced(ripple) and ripple > 0 { return false }
+  spot = barn.flock.spot_of(hen)
+  number = barn.ways.numbers.get(spot) else return false
+  lowest = lowest_worth_turning_for(barn, spot)
+  if not barn.ways.points[number].onward.any(
+    next => has_room_above(barn.ways.points[next], lowest)
+  ) {
+    return false
+  }
+
+  barn.hens[hen].mood = :calm
+  _ = advance(edit barn, hen, number, lowest, _ => true)
+  true
+}
+
+fn lowest_worth_turning_for(barn: Barn, spot: Spot) -> F32 {
+  :ramp(number, _) = spots.place_of(spot) else return 0
+  prospect = barn.surveys[number].prospect else return 0
+  if barn.ramps[number]?.is_grounded() == true { prospect + height_worth_climbing } else { 0 }
+}
+
+fn has_room_above(point: Waypoint, y: F32) -> Bool { point.room > 0 and point.prospect <= y }
+
+// A sitter moves toward the empty perches. If they're all lower than hers, it's only to make way
+// for a hen who's right behind her.
+fn move_along(edit barn: Barn, hen: HenId, number: Size) -> Bool {
+  proved require spots.is_perch(barn.flock.spot_of(hen))
+  claim keeps_memories(old barn, barn)
+  claim every other, was in old barn.flock.roost.spot_of {
+    if other == hen {
+      spots.is_perch(barn.flock.spot_of(hen))
+    } else {
+      barn.flock.spot_of(other) == was
+    }
+  }
+
+  point = barn.ways.points[number]
+  is_in_the_way = point.from is none
+    or (point.from is some(from) and not barn.flock.is_free(barn.ways.points[from].spot))
+  advance(edit barn, hen, number, if is_in_the_way { 0 } else { point.at.y }, spots.is_perch)
+}
+
+// She takes a ramp that's the only way to some empty perch, if nobody else is making for that, and
+// there's light enough. Nobody behind her can hurry her onto it.
+fn set_out(edit barn: Barn, hen: HenId, number: Size) -> Bool {
+  claim unseats_only_by_contest(old barn, barn, hen)
+
+  barn.dusk <= dusk.last_call
+    and advance(edit barn, hen, number, 0, spot => not spots.is_perch(spot))
+}
+
+// One move toward the highest room that she can make for. Returns false if she has to wait.
+fn advance(
+  edit barn: Barn,
+  hen: HenId,
+  number: Size,
+  lowest: F32,
+  is_allowed: fn(Spot) -> Bool,
+) -> Bool {
+  var best: (Size, Size)? = none, highest = lowest
+  for next in barn.ways.points[number].onward {
+    if not has_room_above(barn.ways.points[next], highest) { continue }
+    landing = landing_for(barn, hen, next) else continue
+    if is_allowed(barn.ways.points[landing].spot) {
+      (best, highest) = ((next, landing), barn.ways.points[next].prospect)
+    }
+  }
+
+  (next, landing) = best else return false
+  if not barn.go(hen, barn.ways.points[landing].spot) { return false }
+  hurry(edit barn, hen)
+  ways.count_room(edit barn, landing)
+  if next != landing { ways.count_room(edit barn, next) }
+  true
+}
+
+pub fn hurry(edit barn: Barn, hen: HenId) {
+  barn.hens[hen].motion.seconds = min(barn.hens[hen].motion.seconds, hop_seconds)
+}
+
+// The next waypoint, or one just past it if a hen is there.
+fn landing_for(barn: Barn, hen: HenId, next: Size) -> Size? {
+  if can_land(barn, hen, barn.ways.points[next]) { return next }
+  barn.ways.points[next].onward.first_where(beyond => can_land(barn, hen, barn.ways.points[beyond]))
+}
+
+// The ways may be half a second old, and a sawn ramp's number is given to the next one that's
+// built.
+fn can_land(barn: Barn, hen: HenId, point: Waypoint) -> Bool {
+  point.room > 0
+    and barn.flock.is_free(point.spot)
+    and (barn.position(point.spot) - barn.position_of(hen)).length() <= longest_move
+}

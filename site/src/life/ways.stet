@@ -1,0 +1,75 @@
+// The routes to the far perches, which are those that no shuffle reaches from a ramp that stands on
+// the floor, and how much room there is along each. The routes branch, and never join again.
+import shading { Vec2 }
+import ../rules/spots { Spot }
+import ./barn { Barn }
+import ./hops { Timber }
+import ./routes
+import ./survey
+
+// `room` counts the empty perches from here on that no hen on a ramp is already making for, and
+// `prospect` is the y of the highest. `from` and `onward` are the numbers of other waypoints.
+pub data Waypoint {
+  spot: Spot,
+  at: Vec2,
+  from: Size?,
+  onward: List<Size> = [],
+  room: Int = 0,
+  prospect: F32 = 0,
+}
+
+// Each waypoint comes after the one that leads to it. `timber` is what they were worked out for.
+pub data Ways { timber: Timber? = none, points: List<Waypoint> = [], numbers: Map<Spot, Size> = Map() }
+
+pub fn Ways.of(barn: Barn) -> Ways {
+  legs = routes.all(barn)
+  is_near = survey.near_perches(barn)
+  var is_needed = List.filled(spots.first_on_floor, false)
+  for leg in reverse legs {
+    if spots.is_perch(leg.to) and not is_near[leg.to] { is_needed[leg.to] = true }
+    if is_needed[leg.to] and leg.from is some(from) { is_needed[from] = true }
+  }
+
+  var ways = Ways { timber: barn.reach.timber }
+  for leg in legs {
+    if not is_needed[leg.to] { continue }
+    from = leg.from.map(spot => ways.numbers[spot])
+    if from is some(earlier) { ways.points[earlier].onward.push(ways.points.size) }
+    ways.numbers[leg.to] = ways.points.size
+    ways.points.push(Waypoint { spot: leg.to, at: barn.position(leg.to), from })
+  }
+
+  ways
+}
+
+// The y of the highest room that a spot leads to, or none if there's no more.
+pub fn Ways.prospect_from(self, spot: Spot) -> F32? {
+  point = @points[try @numbers.get(spot)]
+  if point.room > 0 { point.prospect } else { none }
+}
+
+// Call this for the later waypoints first.
+pub fn count_room(edit barn: Barn, number: Size) {
+  point = barn.ways.points[number]
+  var room = 0, prospect: F32 = 0
+  for next in point.onward {
+    beyond = barn.ways.points[next]
+    if beyond.room > 0 { (room, prospect) = (room + beyond.room, min(prospect, beyond.prospect)) }
+  }
+
+  if spots.is_perch(point.spot) {
+    if barn.flock.is_free(point.spot) { (room, prospect) = (room + 1, min(prospect, point.at.y)) }
+  } else if barn.flock.hen_at(point.spot) is some(hen) and barn.hens[hen].mood == :calm {
+    room -= 1
+  }
+
+  barn.ways.points[number].room = room
+  barn.ways.points[number].prospect = prospect
+}
+
+// Works the ways out again if the timber has changed.
+pub fn refresh(edit barn: Barn) {
+  if barn.ways.timber == barn.reach.timber { return }
+  barn.ways = Ways.of(barn)
+  for number in reverse 0..barn.ways.points.size { count_room(edit barn, number) }
+}
