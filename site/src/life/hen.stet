@@ -9,6 +9,9 @@ pub type Plumage = speckled | copper | white
 // hen has just lost hers, as the latest of so many in a ripple.
 pub type Mood = calm | ambitious | displaced(ripple: Int)
 
+// The way up that a hen on the floor is making for.
+pub type Queue = ramp(number: Int) | low_rail(column: Int)
+
 pub data Hen {
   plumage: Plumage,
   pluck: F32,    // From 0 to 1.
@@ -19,7 +22,7 @@ pub data Hen {
   facing: F32,            // 1 is to the right, and -1 to the left.
   ruffled_at: F32 = -10,  // When she was last jostled.
   full_until: F32 = 0,    // When she'll next want grain.
-  queue: Int? = none,     // The ramp that she's making for.
+  queue: Queue? = none,
 }
 
 pub fn Hen.new(id: HenId, at: Vec2, plumage: Plumage) -> Hen {

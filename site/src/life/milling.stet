@@ -1,13 +1,15 @@
 // Hens on the floor, who scratch about with their friends until they're sleepy, and then queue for
-// a ramp.
-import shading { Vec2, random }
+// a ramp or a low rail.
+import shading { Vec2, random, vec2 }
 import ../rules/spots { HenId, Spot }
 import ./barn { Barn, tick_seconds, unseats_only_by_contest }
 import ./climbing
 import ./dusk
 import ./feeding
+import ./hen { Queue }
 import ./layout
 import ./motion { Motion }
+import ./passing
 import ./perch { Perch }
 import ./survey
 
@@ -18,6 +20,12 @@ const ticks_between_choices = 16
 
 // From this near the back wall, she can hop straight up to the lowest rails.
 const hopping_rows = 10
+
+// Those who queue for a low rail come right up to the wall, where the hop is shortest.
+const wall_rows = 4
+
+// She'd sooner file up a ramp, so a low rail seems this much farther than it is.
+const low_rail_effort: F32 = 30
 
 // Each time that she thinks, a plucky hen may resolve to fight for a high perch. That's likelier
 // when there's no other way to get one.
@@ -39,12 +47,22 @@ pub fn act(edit barn: Barn, hen: HenId, column: Int, row: Int) {
     }
   }
 
-  number = barn.hens[hen].queue else return potter(edit barn, hen, column, row)
-  ramp = barn.ramps[number] else return
-  is_near = (ramp.foot - barn.hens[hen].motion.to).length() < survey.boarding_distance
-  if is_near and climbing.board(edit barn, hen, number) { return }
-  walk_toward(edit barn, hen, column, row, ramp.foot)
+  match barn.hens[hen].queue {
+    none => potter(edit barn, hen, column, row)
+    some(:ramp(number)) => {
+      ramp = barn.ramps[number] else return
+      is_near = (ramp.foot - barn.hens[hen].motion.to).length() < survey.boarding_distance
+      if is_near and climbing.board(edit barn, hen, number) { return }
+      walk_toward(edit barn, hen, column, row, ramp.foot)
+    }
+    some(:low_rail(goal)) => {
+      if row < wall_rows and passing.hop_up(edit barn, hen, column) { return }
+      walk_toward(edit barn, hen, column, row, below_rail(goal))
+    }
+  }
 }
+
+fn below_rail(column: Int) -> Vec2 { vec2(layout.perch_position(column, 0).x, 1) }
 
 fn think(edit barn: Barn, hen: HenId) {
   if barn.dusk > dusk.last_call {
@@ -52,16 +70,24 @@ fn think(edit barn: Barn, hen: HenId) {
     return
   }
 
-  barn.hens[hen].queue = chosen_ramp(barn, hen)
+  barn.hens[hen].queue = chosen_queue(barn, hen)
   odds = if barn.hens[hen].queue is none { ambition_when_full } else { ambition }
   if barn.rng.chance(odds * F64(barn.hens[hen].pluck)) { barn.hens[hen].mood = :ambitious }
 }
 
-fn chosen_ramp(barn: Barn, hen: HenId) -> Int? {
-  var chosen: Int? = none, least_effort: F32 = 10_000
+fn chosen_queue(barn: Barn, hen: HenId) -> Queue? {
+  var chosen: Queue? = none, least_effort: F32 = 10_000
+  at = barn.hens[hen].motion.to
+  low_perch = barn.ways.low_rails[layout.column_at(at).clamp(0, spots.columns - 1)]
+  if low_perch is some(spot) and barn.ways.prospect_from(spot) is some(prospect) {
+    chosen = :low_rail(spot % spots.columns)
+    least_effort =
+      (below_rail(spot % spots.columns) - at).length() + prospect * 0.25 + low_rail_effort
+  }
+
   for number in 0..spots.most_ramps {
     effort = effort_of(barn, hen, number) else continue
-    if effort < least_effort { (chosen, least_effort) = (number, effort) }
+    if effort < least_effort { (chosen, least_effort) = (Queue.ramp(number), effort) }
   }
 
   chosen

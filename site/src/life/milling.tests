@@ -14,14 +14,14 @@ test "a hen takes the ramp that her own kind are on" {
   number = each(0, 1)
   var barn = between_two_ramps()
   barn.surveys[number].tail[Int(barn.hens[0].plumage)] = 20
-  expect chosen_ramp(barn, 0) == number
+  expect chosen_queue(barn, 0) == Queue.ramp(number)
 }
 
 test "a hen avoids a long queue" {
   number = each(0, 1)
   var barn = between_two_ramps()
   barn.surveys[number].crowd = 200
-  expect chosen_ramp(barn, 0) == 1 - number
+  expect chosen_queue(barn, 0) == Queue.ramp(1 - number)
 }
 
 test "when every perch is taken, hens on the floor go up to fight for one" {

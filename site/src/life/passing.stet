@@ -3,10 +3,12 @@
 import ../rules/spots { HenId, Spot }
 import ./barn { Barn, keeps_memories, tick_seconds, unseats_only_by_contest }
 import ./dusk
+import ./hops
 import ./ways { Waypoint }
 
 // A hop is quick, or it would hold up the whole file.
-const hop_seconds = 2 * tick_seconds
+const hop_widths_a_second: F32 = 18
+const shortest_hop_seconds = 2 * tick_seconds
 
 // This allows for the longest hop, and for slipping past a hen who has just made it.
 const longest_move: F32 = 5.1
@@ -24,7 +26,9 @@ pub fn tick(edit barn: Barn, first: Size, end: Size) {
       if not spots.is_perch(spot) {
         _ = go_on(edit barn, hen)
       } else if is_anyone_waiting {
-        _ = move_along(edit barn, hen, number) or set_out(edit barn, hen, number)
+        _ = move_along(edit barn, hen, number)
+          or set_out(edit barn, hen, number)
+          or step_up(edit barn, hen, number)
       }
     }
 
@@ -34,6 +38,26 @@ pub fn tick(edit barn: Barn, first: Size, end: Size) {
 
 fn is_waiting(barn: Barn, hen: HenId) -> Bool {
   not spots.is_perch(barn.flock.spot_of(hen)) and barn.is_sleepy(hen) and not barn.is_cut_off(hen)
+}
+
+// A hen by the wall hops up to a low perch that leads to room. Returns false if none is free.
+pub fn hop_up(edit barn: Barn, hen: HenId, column: Int) -> Bool {
+  claim result or identical(barn.flock, old barn.flock)
+  claim unseats_only_by_contest(old barn, barn, hen)
+
+  for across in [0, -1, 1, -2, 2, -3, 3] {
+    for tier in 0..hops.low_tiers {
+      spot = spots.perch(column + across, tier) else continue
+      if not barn.flock.is_free(spot) or barn.ways.prospect_from(spot) is none { continue }
+      if not barn.go(hen, spot) { continue }
+      barn.hens[hen].mood = :calm
+      hurry(edit barn, hen)
+      ways.count_room(edit barn, barn.ways.numbers[spot])
+      return true
+    }
+  }
+
+  false
 }
 
 // A hen on a ramp follows the way to any far room, even if she was looking for a fight. Returns
@@ -93,6 +117,16 @@ fn set_out(edit barn: Barn, hen: HenId, number: Size) -> Bool {
     and advance(edit barn, hen, number, 0, spot => not spots.is_perch(spot))
 }
 
+// With nowhere else to go, she takes an empty perch just above her, so a quick way helps a slow
+// one.
+fn step_up(edit barn: Barn, hen: HenId, number: Size) -> Bool {
+  above = barn.ways.points[number].spot + spots.columns
+  above < spots.first_step
+    and barn.flock.is_free(above)
+    and barn.ways.points[number].room <= 0
+    and barn.go(hen, above)
+}
+
 // One move toward the highest room that she can make for. Returns false if she has to wait.
 fn advance(
   edit barn: Barn,
@@ -119,7 +153,9 @@ fn advance(
 }
 
 pub fn hurry(edit barn: Barn, hen: HenId) {
-  barn.hens[hen].motion.seconds = min(barn.hens[hen].motion.seconds, hop_seconds)
+  edit motion = barn.hens[hen].motion
+  hop_seconds = max((motion.to - motion.from).length() / hop_widths_a_second, shortest_hop_seconds)
+  motion.seconds = min(motion.seconds, hop_seconds)
 }
 
 // The next waypoint, or one just past it if a hen is there.

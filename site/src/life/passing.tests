@@ -1,3 +1,4 @@
+import random
 import shading { vec2 }
 import ./blueprint { Blueprint }
 import ./carpentry { Stroke }
@@ -193,4 +194,47 @@ test "hens whose route is cut on the way choose another" {
   barn.remove_ramp(2)
   run_for(edit barn, 60)
   expect Tally.of(barn).perched >= 178
+}
+
+fn upright_stroke() -> Barn {
+  var barn = Barn(5)
+  carpentry.lay_rails(edit barn, Stroke { from: vec2(0, -5), to: vec2(0, -60), radius: 3.5 })
+  barn
+}
+
+test "an evening fills an upright stroke of rails that has no ramp" {
+  set_time_limit(10m)
+  var barn = upright_stroke()
+  expect_an_evening_to_fill(edit barn)
+}
+
+test "nobody perches on it once its five lowest heights are sawn away" {
+  set_time_limit(10m)
+  var sawn = upright_stroke(), barn = Barn(6)
+  sawn.remove_perches(List.filled_by(5 * spots.columns, spot => Spot(spot)))
+  Blueprint.of(sawn).restore(edit barn)
+  expect Tally.of(barn).out_of_reach == Tally.of(barn).perches > 250
+  run_evening(edit barn, now => expect Tally.of(now).perched == 0)
+}
+
+test "hens take both ways up, to a wall of rails that has one ramp" {
+  set_time_limit(10m)
+  var barn = Barn(7)
+  carpentry.fill_with_rails(edit barn, _ => true)
+  add_ramp(edit barn, vec2(-60, 1), vec2(0, -100))
+  run_evening(edit barn, now => expect now.dusk > 0.7 or Tally.of(now).climbing > 50)
+  expect Tally.of(barn).perched > 9000
+}
+
+test "whatever is scribbled, hens fill what's within reach and keep off the rest" (seed: u16) {
+  set_time_limit(20m)
+  var barn = barn_at_bedtime(1500), rng = random.new(seed)
+  helpers.scribble(edit barn, edit rng)
+  within_reach = Tally.of(barn).perches - Tally.of(barn).out_of_reach
+  while Tally.of(barn).perched < within_reach and barn.time() < 300 {
+    run_for(edit barn, 1)
+    expect not barn.flock.roost.spot_of.any(spot => barn.reach.is_cut_off(spot))
+  }
+
+  expect Tally.of(barn).perched == within_reach
 }

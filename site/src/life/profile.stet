@@ -74,7 +74,12 @@ fn doing(barn: Barn, hen: HenId) -> Text {
     :ramp(_, _) if barn.is_cut_off(hen) => "Waiting on a ramp"
     :ramp(_, _) if mood == :calm => "Filing up a ramp"
     :ramp(_, _) => "On a ramp, and spoiling for a fight"
-    :floor(_, _) if barn.hens[hen].queue is not none and barn.is_sleepy(hen) => "Queuing for a ramp"
+    :floor(_, _) if barn.hens[hen].queue is some(queue) and barn.is_sleepy(hen) => if queue
+        is :ramp(_) {
+      "Queuing for a ramp"
+    } else {
+      "Making for a low rail"
+    }
     :floor(_, _) => "Scratching about on the floor"
   }
 }

@@ -19,7 +19,8 @@ pub data Waypoint {
 }
 
 // Each waypoint comes after the one that leads to it. `timber` is what they were worked out for.
-pub data Ways { timber: Timber? = none, points: List<Waypoint> = [], numbers: Map<Spot, Size> = Map() }
+// `low_rails` has, for each column of the floor, the nearest low perch that leads to room.
+pub data Ways { timber: Timber? = none, points: List<Waypoint> = [], numbers: Map<Spot, Size> = Map(), low_rails: List<Spot?> = List.filled(spots.columns, none) }
 
 pub fn Ways.of(barn: Barn) -> Ways {
   legs = routes.all(barn)
@@ -67,9 +68,13 @@ pub fn count_room(edit barn: Barn, number: Size) {
   barn.ways.points[number].prospect = prospect
 }
 
-// Works the ways out again if the timber has changed.
+// Works the ways out again if the timber has changed, and looks over the low rails.
 pub fn refresh(edit barn: Barn) {
-  if barn.ways.timber == barn.reach.timber { return }
-  barn.ways = Ways.of(barn)
-  for number in reverse 0..barn.ways.points.size { count_room(edit barn, number) }
+  if barn.ways.timber != barn.reach.timber {
+    barn.ways = Ways.of(barn)
+    for number in reverse 0..barn.ways.points.size { count_room(edit barn, number) }
+  }
+
+  open = List.filled_by(hops.low_tiers * spots.columns, spot => Spot(spot)).filter(spot => barn.ways.prospect_from(spot) is not none)
+  barn.ways.low_rails = List.filled_by(spots.columns, column => open.min_by(spot => (spot % spots.columns - column).abs()))
 }
