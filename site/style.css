@@ -28,6 +28,8 @@ h1 { font-style: italic; }
 /* The controls. */
 .toolbar { position: fixed; inset: auto 0 10px; display: grid; justify-items: center; gap: 4px; pointer-events: none; }
 .hint { margin: 0 8px; padding: 2px 10px; font-size: 12px; text-align: center; }
+.out-of-reach { color: #a0f3ff; }
+.dashes { display: inline-block; width: 22px; margin-right: 6px; border-top: 3px dashed; vertical-align: middle; }
 .bar {
   display: flex;
   flex-wrap: wrap;
@@ -72,6 +74,7 @@ h1 { font-style: italic; }
 
 @media (max-width: 880px) {
   .zoom { bottom: 140px; }
+  main:has(.dashes) .zoom { bottom: 182px; }
   .bar { margin: 0 6px; }
 }
 

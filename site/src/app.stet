@@ -68,6 +68,7 @@ view Figures(tally: Tally) {
     <div>
       <dt>"Perched"</dt><dd>"{tally.perched.with_commas()} of {tally.perches.with_commas()}"</dd>
     </div>
+    <div><dt>"Out of reach"</dt><dd>{tally.out_of_reach.with_commas()}</dd></div>
     <div><dt>"Beside a friend"</dt><dd>{tally.beside_friend.with_commas()}</dd></div>
     <div><dt>"On ramps"</dt><dd>{tally.climbing.with_commas()}</dd></div>
     <div><dt>"On the floor"</dt><dd>{tally.on_floor.with_commas()}</dd></div>

@@ -52,7 +52,9 @@ pub data Opening { perch: Perch, gap: Int, comfort: Int }
 // perches at random, and those beside any friend who is within calling distance.
 pub fn best_opening(edit barn: Barn, hen: HenId, around: Perch, shuffle: Int) -> Opening? {
   claim identical(barn.flock, old barn.flock)
-  claim if result is some(found) { found.perch.has_gap_at(barn.flock, found.gap) and found.perch.is_open_to(barn, hen) }
+  claim if result is some(found) {
+    found.perch.has_gap_at(barn.flock, found.gap) and found.perch.is_open_to(barn, hen)
+  }
 
   var best: Opening? = none
   for perch in noticed(edit barn, hen, around) {

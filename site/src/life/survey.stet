@@ -22,8 +22,8 @@ const tail_length = 40
 // `room` has, for each step, the empty perches that can be reached from there or higher, and
 // `exits` has the perch to hop to, if a rail passes by. `prospect` is the y of the highest fair
 // share of the room, or none if the calm hens on the ramp will fill it all, and `is_neglected`
-// says that there's room and no such hen. `crowd` counts the hens around its foot, and `tail` counts
-// each plumage among those who have just gone up.
+// says that there's room and no such hen. `crowd` counts the hens around its foot, and `tail`
+// counts each plumage among those who have just gone up.
 pub data Survey {
   room: List<Int> = [],
   exits: List<Perch?> = [],

@@ -6,6 +6,7 @@ import ./comfort
 pub data Tally {
   perches: Int = 0,
   out_of_reach: Int = 0,
+  ramps_out_of_reach: Int = 0,
   perched: Int = 0,
   beside_friend: Int = 0,
   climbing: Int = 0,
@@ -20,6 +21,10 @@ pub fn Tally.of(barn: Barn) -> Tally {
     out_of_reach: barn.reach.cut_off_perches().size,
     contests: barn.contests,
     longest_ripple: barn.longest_ripple,
+  }
+
+  for number in 0..spots.most_ramps {
+    if barn.reach.is_cut_off(spots.on_ramp(number, 0)) { tally.ramps_out_of_reach += 1 }
   }
 
   for hen, spot in barn.flock.roost.spot_of {

@@ -20,7 +20,12 @@ pub data Waypoint {
 
 // Each waypoint comes after the one that leads to it. `timber` is what they were worked out for.
 // `low_rails` has, for each column of the floor, the nearest low perch that leads to room.
-pub data Ways { timber: Timber? = none, points: List<Waypoint> = [], numbers: Map<Spot, Size> = Map(), low_rails: List<Spot?> = List.filled(spots.columns, none) }
+pub data Ways {
+  timber: Timber? = none,
+  points: List<Waypoint> = [],
+  numbers: Map<Spot, Size> = Map(),
+  low_rails: List<Spot?> = List.filled(spots.columns, none),
+}
 
 pub fn Ways.of(barn: Barn) -> Ways {
   legs = routes.all(barn)
@@ -55,7 +60,9 @@ pub fn count_room(edit barn: Barn, number: Size) {
   var room = 0, prospect: F32 = 0
   for next in point.onward {
     beyond = barn.ways.points[next]
-    if beyond.room > 0 { (room, prospect) = (room + beyond.room, min(prospect, beyond.prospect)) }
+    if beyond.room > 0 {
+      (room, prospect) = (room + beyond.room, min(prospect, beyond.prospect))
+    }
   }
 
   if spots.is_perch(point.spot) {
@@ -75,6 +82,11 @@ pub fn refresh(edit barn: Barn) {
     for number in reverse 0..barn.ways.points.size { count_room(edit barn, number) }
   }
 
-  open = List.filled_by(hops.low_tiers * spots.columns, spot => Spot(spot)).filter(spot => barn.ways.prospect_from(spot) is not none)
-  barn.ways.low_rails = List.filled_by(spots.columns, column => open.min_by(spot => (spot % spots.columns - column).abs()))
+  open = List
+    .filled_by(hops.low_tiers * spots.columns, spot => Spot(spot))
+    .filter(spot => barn.ways.prospect_from(spot) is not none)
+  barn.ways.low_rails = List.filled_by(
+    spots.columns,
+    column => open.min_by(spot => (spot % spots.columns - column).abs()),
+  )
 }

@@ -19,6 +19,7 @@ pub type Scene {
   rails: gpu.Buffer<Beam>,
   sitting: gpu.Buffer<Figure>,
   ramps: gpu.Buffer<Beam>,
+  out_of_reach: gpu.Buffer<Beam>,
   streaks: gpu.Buffer<Streak>,
   moving: gpu.Buffer<Figure>,
   feathers: gpu.Buffer<Feather>,
@@ -27,11 +28,13 @@ pub type Scene {
 
 pub fn Scene.of(barn: Barn) -> Scene {
   (sitting, moving) = birds.figures(barn)
+  (rails, ramps) = (timber.rails(barn), timber.ramps(barn))
   Scene {
     time: barn.time(),
-    rails: gpu.Buffer.of(timber.rails(barn)),
+    rails: gpu.Buffer.of(rails),
     sitting: gpu.Buffer.of(sitting),
-    ramps: gpu.Buffer.of(timber.ramps(barn)),
+    ramps: gpu.Buffer.of(ramps),
+    out_of_reach: gpu.Buffer.of((rails + ramps).filter(beam => beam.is_cut_off)),
     streaks: gpu.Buffer.of(barn.falls.flat_map(falls.streaks)),
     moving: gpu.Buffer.of(moving),
     feathers: gpu.Buffer.of(barn.falls.flat_map(falls.shed)),
@@ -57,6 +60,7 @@ pub fn Scene.draw(
     draw_beams(edit pass, @ramps, light)
     for pile in @piles { draw_pile(edit pass, pile, light) }
     draw_hens(edit pass, @moving, light)
+    draw_markings(edit pass, @out_of_reach, light)
     @draw_falls(edit pass, light)
     draw_air(edit pass, light)
     draw_marks(edit pass, marks, light)
@@ -69,6 +73,16 @@ fn draw_beams(edit pass: RenderPass, beams: gpu.Buffer<Beam>, light: Light) {
     :alpha,
     beam => beam.quad(light),
     (pixel, beam) => beam.color_at(pixel.position_2d(), light),
+  )
+}
+
+// These go over the hens, who would hide them on a full rail.
+fn draw_markings(edit pass: RenderPass, beams: gpu.Buffer<Beam>, light: Light) {
+  pass.draw_quads(
+    beams,
+    :alpha,
+    beam => beam.quad(light),
+    (pixel, beam) => beam.marking_at(pixel.position_2d(), light),
   )
 }
 
