@@ -258,6 +258,7 @@ pub fn Barn.add_perches(edit self, perches: [Spot]) {
     @flock.roost.is_built[spot] == ((old @flock).roost.is_built[spot] or perches.has(spot))
   }
 
+  if perches.all(spot => @flock.roost.is_built[spot]) { return }
   for spot in perches { @flock.build(spot) }
   @reach = reach_of(@flock, @ramps)
 }
@@ -270,6 +271,7 @@ pub fn Barn.remove_perches(edit self, perches: [Spot]) {
     @flock.roost.is_built[spot] == ((old @flock).roost.is_built[spot] and not perches.has(spot))
   }
 
+  if not perches.any(spot => @flock.roost.is_built[spot]) { return }
   var evicted = List<HenId>()
   for spot in perches {
     at = layout.perch_position(spot % spots.columns, spot / spots.columns)

@@ -87,12 +87,21 @@ fn line_of(ramps: [Ramp?], piece: Piece) -> Line {
 
 // Two lines that don't cross are nearest at an end of one of them.
 fn are_lines_near(ramps: [Ramp?], first: Piece, last: Piece) -> Bool {
+  if first < spots.first_step and ramps[last - spots.first_step] is some(ramp) and is_far_aside(ramp, first) { return false }
   (one, other) = (line_of(ramps, first), line_of(ramps, last))
   other.is_near(one.from)
     or other.is_near(one.to)
     or one.is_near(other.from)
     or one.is_near(other.to)
     or (other.parts(one) and one.parts(other))
+}
+
+// A quick way to rule out most perches.
+fn is_far_aside(ramp: Ramp, perch: Piece) -> Bool {
+  at = layout.perch_position(perch % spots.columns, perch / spots.columns)
+  (run, rise) = (ramp.top.x - ramp.foot.x, ramp.top.y - ramp.foot.y)
+  aside = (at.x - ramp.foot.x) * rise - (at.y - ramp.foot.y) * run
+  aside * aside > (longest + 1) * (longest + 1) * (run * run + rise * rise)
 }
 
 fn Line.is_near(self, at: Vec2) -> Bool {

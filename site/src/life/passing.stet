@@ -164,7 +164,7 @@ fn landing_for(barn: Barn, hen: HenId, next: Size) -> Size? {
   barn.ways.points[next].onward.first_where(beyond => can_land(barn, hen, barn.ways.points[beyond]))
 }
 
-// The ways may be half a second old, and a sawn ramp's number is given to the next one that's
+// The ways may be stale, and a sawn ramp's number is given to the next one that's
 // built.
 fn can_land(barn: Barn, hen: HenId, point: Waypoint) -> Bool {
   point.room > 0

@@ -141,7 +141,7 @@ test "sitters make way by a perch at a time, and stay on the rails with their me
   var barn = long_rail(41)
   for hen in 0..40 { seat(edit barn, hen, 20 + hen, long_tier) }
   barn.befriend(5, 6)
-  ways.refresh(edit barn)
+  barn.ways = ways.Ways.of(barn)
   barn.ticks += 100
   memories = barn.flock.memories
   tick(edit barn, 0, barn.ways.points.size)
@@ -155,7 +155,7 @@ test "sitters make way by a perch at a time, and stay on the rails with their me
 test "sitters stay put once nobody is waiting" {
   var barn = long_rail(40)
   for hen in 0..40 { seat(edit barn, hen, 20 + hen, long_tier) }
-  ways.refresh(edit barn)
+  barn.ways = ways.Ways.of(barn)
   barn.ticks += 100
   before = barn.flock
   tick(edit barn, 0, barn.ways.points.size)
@@ -237,4 +237,20 @@ test "whatever is scribbled, hens fill what's within reach and keep off the rest
   }
 
   expect Tally.of(barn).perched == within_reach
+}
+
+test "nobody is carried to a far ramp that takes the number of one on her way" {
+  var barn = barn_at_bedtime(600)
+  add_rail(edit barn, 40, 80, 90)
+  add_ramp(edit barn, vec2(0, 5), vec2(30, -30))
+  add_ramp(edit barn, vec2(31, -29), vec2(0, -61))
+  run_for(edit barn, 20)
+  expect Tally.of(barn).perched > 0
+
+  // The new ramp is within reach, but too far from the floor to walk to in a second.
+  barn.remove_ramp(1)
+  add_ramp(edit barn, vec2(-80, -40), vec2(-60, -70))
+  add_ramp(edit barn, vec2(-80, 5), vec2(-80, -40))
+  run_for(edit barn, 1)
+  expect barn.flock.roost.spot_of.all(spot => spots.place_of(spot) is not :ramp(1, _))
 }

@@ -133,25 +133,30 @@ fn flood(timber: Timber, edit found: List<Finding?>, start: Piece, island: Int) 
       or ((old found)[piece] is none and found[piece]?.island == island)
   }
 
-  var queue: List<Piece> = [start], turn = 0
+  var queue: List<Piece> = [start], turn = 0, ramps = ramps_to_find(timber, found)
   found[start] = Finding { island, turn, from: none }
   while turn < queue.size {
     invariant 0 <= turn <= queue.size and found[start] is not none
     invariant is_queued(old found, found, queue, island) and is_traced(timber, found)
     invariant every done in 0..turn {
       every other in 0..piece_count {
-        if timber.is_hop(queue[done], other) { found[other] is not none }
+        if is_direct_hop(timber, queue[done], other) { found[other] is not none }
       }
     }
 
+    invariant has_ramps_to_find(ramps, timber, found)
+
     from = queue[turn]
+    if from >= spots.first_step { ramps = ramps_to_find(timber, found) }
     spec (before, queued) = (found, queue)
-    for k, piece in new_hops(timber, found, from) {
+    for k, piece in new_hops(timber, found, ramps, from) {
       invariant is_queued(old found, found, queue, island) and is_traced(timber, found)
       invariant queue.size >= queued.size
         and every done in 0..queued.size { queue[done] == queued[done] }
       invariant every other in 0..piece_count { before[other] is none or found[other] is not none }
-      invariant every other in new_hops(timber, before, from)[..k] { found[other] is not none }
+      invariant every other in new_hops(timber, before, ramps, from)[..k] {
+        found[other] is not none
+      }
 
       if found[piece] is not none { continue }
       found[piece] = Finding { island, turn: queue.size, from }
@@ -160,15 +165,70 @@ fn flood(timber: Timber, edit found: List<Finding?>, start: Piece, island: Int) 
 
     turn += 1
   }
+
+  prove every one in 0..piece_count {
+    every other in 0..piece_count {
+      if found[one] is not none and timber.is_hop(one, other) { found[other] is not none }
+    }
+  } by {
+    direct_hops_suffice(timber, found, one, other)
+  }
 }
 
-// The pieces that are a hop away, and haven't been found yet.
-fn new_hops(timber: Timber, found: [Finding?], from: Piece) -> List<Piece> {
+// A hop that she couldn't have made shorter by first stepping along her rail.
+spec fn is_direct_hop(timber: Timber, from: Piece, to: Piece) -> Bool {
+  across = to % spots.columns - from % spots.columns
+  timber.is_hop(from, to)
+    and not (from < spots.first_step
+      and to < spots.first_step
+      and ((across > 1 and timber.is_built[from + 1])
+        or (across < -1 and timber.is_built[from - 1])))
+}
+
+proof fn direct_hops_suffice(timber: Timber, found: [Finding?], from: Piece, to: Piece) {
+  require found.size == piece_count
+  require every one in 0..piece_count {
+    every other in 0..piece_count {
+      if found[one] is not none and is_direct_hop(timber, one, other) { found[other] is not none }
+    }
+  }
+
+  decreases (to % spots.columns - from % spots.columns).abs()
+  claim if found[from] is not none and timber.is_hop(from, to) { found[to] is not none }
+
+  if timber.is_hop(from, to) and not is_direct_hop(timber, from, to) {
+    nearer = if to % spots.columns > from % spots.columns { from + 1 } else { from - 1 }
+    prove is_direct_hop(timber, from, nearer) and timber.is_hop(nearer, to)
+    direct_hops_suffice(timber, found, nearer, to)
+  }
+}
+
+spec fn has_ramps_to_find(ramps: [Piece], timber: Timber, found: [Finding?]) -> Bool {
+  every piece in spots.first_step..piece_count {
+    if timber.has(piece) and found[piece] is none { ramps.has(piece) }
+  }
+}
+
+fn ramps_to_find(timber: Timber, found: [Finding?]) -> List<Piece> {
   proved require found.size == piece_count
+  claim has_ramps_to_find(result, timber, found)
+
+  var ramps = List<Piece>()
+  for piece in spots.first_step..piece_count {
+    if timber.has(piece) and found[piece] is none { ramps.push(piece) }
+  }
+
+  ramps
+}
+
+// The pieces that are a hop away, and haven't been found yet. This runs for every perch at each
+// stroke of a drag, so it leaves the longer hops to the perches beside this one.
+fn new_hops(timber: Timber, found: [Finding?], ramps: [Piece], from: Piece) -> List<Piece> {
+  proved require found.size == piece_count and has_ramps_to_find(ramps, timber, found)
   claim never panics
   claim every piece in result { timber.is_hop(from, piece) }
   claim every piece in 0..piece_count {
-    if found[piece] is none and timber.is_hop(from, piece) { result.has(piece) }
+    if found[piece] is none and is_direct_hop(timber, from, piece) { result.has(piece) }
   }
 
   var pieces = List<Piece>()
@@ -176,12 +236,20 @@ fn new_hops(timber: Timber, found: [Finding?], from: Piece) -> List<Piece> {
     add_hops(timber, found, from, 0, spots.first_step, edit pieces)
   } else {
     (column, tier) = (from % spots.columns, from / spots.columns)
-    (left, right) =
-      (max(column - hops.most_columns, 0), min(column + hops.most_columns + 1, spots.columns))
+    left = if column > 0 and timber.is_built[from - 1] {
+      column - 1
+    } else {
+      max(column - hops.most_columns, 0)
+    }
+
+    right = min(
+      column + (if timber.is_built[from + 1] { 1 } else { hops.most_columns }) + 1,
+      spots.columns,
+    )
     for row in max(tier - hops.most_tiers, 0)..min(tier + hops.most_tiers + 1, spots.tiers) {
       invariant every piece in pieces { timber.is_hop(from, piece) }
       invariant every piece in 0..row * spots.columns {
-        if found[piece] is none and timber.is_hop(from, piece) { pieces.has(piece) }
+        if found[piece] is none and is_direct_hop(timber, from, piece) { pieces.has(piece) }
       }
 
       add_hops(
@@ -195,7 +263,10 @@ fn new_hops(timber: Timber, found: [Finding?], from: Piece) -> List<Piece> {
     }
   }
 
-  add_hops(timber, found, from, spots.first_step, piece_count, edit pieces)
+  for ramp in ramps {
+    if found[ramp] is none and timber.is_hop(from, ramp) { pieces.push(ramp) }
+  }
+
   pieces
 }
 

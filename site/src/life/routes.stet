@@ -3,7 +3,6 @@ import shading { Vec2 }
 import ../rules/spots { Spot }
 import ./barn { Barn }
 import ./hops
-import ./layout
 import ./perch { Perch }
 import ./ramp { Ramp }
 
@@ -16,16 +15,6 @@ const leaving_rails_effort: F32 = 5000
 
 // Timber that's a hop apart has a perch or a step this near to one of the other's steps.
 const longest_stride: F32 = 3.6
-
-data Offset { across: Int, up: Int, effort: F32 }
-
-const offsets = List
-  .filled_by(2 * hops.most_tiers + 1, k => k - hops.most_tiers)
-  .flat_map(up => List.filled_by(2 * hops.most_columns + 1, k => {
-    across = k - hops.most_columns
-    Offset { across, up, effort: F32(across * across) + (F32(up) * layout.tier_height).powi(2) }
-  }))
-  .filter(offset => hops.are_perches_near(offset.across, offset.up))
 
 // The last move of a route. `from` is none for the floor.
 pub data Leg { from: Spot?, to: Spot, effort: F32 }
@@ -75,10 +64,22 @@ pub fn all(barn: Barn) -> List<Leg> {
   legs
 }
 
+// She only makes a long hop from the end of a rail.
 fn Search.leave_perch(edit self, barn: Barn, leg: Leg, perch: Perch) {
-  for offset in offsets {
-    to = perch.offset(offset.across, offset.up).spot(barn) else continue
-    @offer(leg.to, to, leg.effort + offset.effort)
+  left = if perch.offset(-1).spot(barn) is none { hops.most_columns } else { 1 }
+  right = if perch.offset(1).spot(barn) is none { hops.most_columns } else { 1 }
+  for tier in max(perch.tier - hops.most_tiers, 0)..min(
+    perch.tier + hops.most_tiers + 1,
+    spots.tiers,
+  ) {
+    for column in max(perch.column - left, 0)..min(perch.column + right + 1, spots.columns) {
+      to = tier * spots.columns + column
+      if @least_effort[to] <= leg.effort or not barn.flock.roost.is_built[to] { continue }
+      (across, up) = (column - perch.column, tier - perch.tier)
+      if hops.are_perches_near(across, up) {
+        @offer(leg.to, to, leg.effort + F32(across * across + 2 * up * up))
+      }
+    }
   }
 }
 
@@ -93,7 +94,8 @@ fn Search.leave_step(edit self, barn: Barn, leg: Leg, number: Int, step: Int) {
   for up in -3..=3 {
     for across in -4..=4 {
       perch = nearest.offset(across, up)
-      @hop(barn, leg, perch.spot(barn) else continue, perch.position() - at, 0)
+      to = perch.spot(barn) else continue
+      if @least_effort[to] > leg.effort { @hop(barn, leg, to, perch.position() - at, 0) }
     }
   }
 }
@@ -104,6 +106,8 @@ fn Search.hop_to_ramps(edit self, barn: Barn, leg: Leg, raised: [(Int, Ramp)]) {
   at = barn.position(leg.to)
   reluctance: F32 = if spots.is_perch(leg.to) { leaving_rails_effort } else { 0 }
   for (number, ramp) in raised {
+    // There's an easier route to it already.
+    if @least_effort[spots.on_ramp(number, 0)] <= leg.effort + reluctance { continue }
     step = ramp.step_near(at)
     @hop(barn, leg, spots.on_ramp(number, step), ramp.position(step) - at, reluctance)
   }

@@ -18,10 +18,11 @@ pub data Waypoint {
   prospect: F32 = 0,
 }
 
-// Each waypoint comes after the one that leads to it. `timber` is what they were worked out for.
+// Each waypoint comes after the one that leads to it. They're stale if the timber has changed since.
 // `low_rails` has, for each column of the floor, the nearest low perch that leads to room.
 pub data Ways {
-  timber: Timber? = none,
+  last_seen: Timber? = none,
+  is_stale: Bool = false,
   points: List<Waypoint> = [],
   numbers: Map<Spot, Size> = Map(),
   low_rails: List<Spot?> = List.filled(spots.columns, none),
@@ -36,7 +37,7 @@ pub fn Ways.of(barn: Barn) -> Ways {
     if is_needed[leg.to] and leg.from is some(from) { is_needed[from] = true }
   }
 
-  var ways = Ways { timber: barn.reach.timber }
+  var ways = Ways { last_seen: barn.reach.timber }
   for leg in legs {
     if not is_needed[leg.to] { continue }
     from = leg.from.map(spot => ways.numbers[spot])
@@ -75,9 +76,13 @@ pub fn count_room(edit barn: Barn, number: Size) {
   barn.ways.points[number].prospect = prospect
 }
 
-// Works the ways out again if the timber has changed, and looks over the low rails.
+// Looks over the low rails, and works the ways out again if the timber has changed. That takes a
+// frame or two, so it waits for a pause in the viewer's drag.
 pub fn refresh(edit barn: Barn) {
-  if barn.ways.timber != barn.reach.timber {
+  if barn.ways.last_seen != barn.reach.timber {
+    barn.ways.last_seen = barn.reach.timber
+    barn.ways.is_stale = true
+  } else if barn.ways.is_stale {
     barn.ways = Ways.of(barn)
     for number in reverse 0..barn.ways.points.size { count_room(edit barn, number) }
   }
