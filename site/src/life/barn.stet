@@ -202,6 +202,7 @@ pub fn Barn.go(
   walk_seconds: F32 = tick_seconds,
   delay: F32 = 0,
 ) -> ignorable Bool {
+  require hen < @hens.size
   claim result == ((old @flock).is_free(to) and (old self).can_get_to(hen, to))
   claim if result { @flock.spot_of(hen) == to } else { identical(self, old self) }
   claim roost.moves_only(old @flock.roost, @flock.roost, hen, hen)
@@ -274,6 +275,8 @@ pub fn Barn.remove_perches(edit self, perches: [Spot]) {
   if not perches.any(spot => @flock.roost.is_built[spot]) { return }
   var evicted = List<HenId>()
   for spot in perches {
+    invariant every hen in evicted { hen < @hens.size }
+
     at = layout.perch_position(spot % spots.columns, spot / spots.columns)
     if take_down(edit @flock, edit @rng, spot, at) is some(hen) { evicted.push(hen) }
   }

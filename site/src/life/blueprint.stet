@@ -77,6 +77,11 @@ fn Blueprint.restore_rails(self, edit barn: Barn) {
 
   var wanted = List<Spot>(), unwanted = List<Spot>()
   for spot in 0..spots.first_step {
+    invariant every other in 0..spots.count {
+      wanted.has(other) == (other < spot and @has_perch[other])
+        and unwanted.has(other) == (other < spot and not @has_perch[other])
+    }
+
     if @has_perch[spot] { wanted.push(spot) } else { unwanted.push(spot) }
   }
 

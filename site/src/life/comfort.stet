@@ -51,6 +51,7 @@ pub data Opening { perch: Perch, gap: Int, comfort: Int }
 // The best opening that a hen notices around a perch. Nobody looks everywhere, so it's a few
 // perches at random, and those beside any friend who is within calling distance.
 pub fn best_opening(edit barn: Barn, hen: HenId, around: Perch, shuffle: Int) -> Opening? {
+  require hen < barn.hens.size
   claim identical(barn.flock, old barn.flock)
   claim if result is some(found) {
     found.perch.has_gap_at(barn.flock, found.gap) and found.perch.is_open_to(barn, hen)
@@ -68,6 +69,7 @@ pub fn best_opening(edit barn: Barn, hen: HenId, around: Perch, shuffle: Int) ->
 }
 
 pub fn noticed(edit barn: Barn, hen: HenId, around: Perch) -> List<Perch> {
+  require hen < barn.hens.size
   claim every perch in result { perch.is_open_to(barn, hen) }
 
   var perches = List<Perch>()

@@ -29,7 +29,11 @@ pub fn run_slice(edit barn: Barn, slice: Slice) {
 
   if slice == 0 { begin_tick(edit barn) }
   if barn.dusk >= dusk.dark { return }
-  if slice == 0 and barn.ticks % ticks_between_surveys == 1 { ways.refresh(edit barn) }
+  if slice == 0 {
+    ways.count_room(edit barn)
+    if barn.ticks % ticks_between_surveys == 1 { ways.refresh(edit barn) }
+  }
+
   points = barn.ways.points.size
   passing.tick(
     edit barn,

@@ -87,7 +87,12 @@ fn line_of(ramps: [Ramp?], piece: Piece) -> Line {
 
 // Two lines that don't cross are nearest at an end of one of them.
 fn are_lines_near(ramps: [Ramp?], first: Piece, last: Piece) -> Bool {
-  if first < spots.first_step and ramps[last - spots.first_step] is some(ramp) and is_far_aside(ramp, first) { return false }
+  if first < spots.first_step
+      and ramps[last - spots.first_step] is some(ramp)
+      and is_far_aside(ramp, first) {
+    return false
+  }
+
   (one, other) = (line_of(ramps, first), line_of(ramps, last))
   other.is_near(one.from)
     or other.is_near(one.to)

@@ -1,5 +1,6 @@
 // Hens on their way to the far perches. Each holds one real perch or step at a time, so on a full
 // rail the sitters move along, and the gap comes back to where the next hen gets on.
+import ../rules/roost
 import ../rules/spots { HenId, Spot }
 import ./barn { Barn, keeps_memories, tick_seconds, unseats_only_by_contest }
 import ./dusk
@@ -18,6 +19,8 @@ const height_worth_climbing: F32 = 3
 
 // The farthest hen goes first, so that a whole file can move together.
 pub fn tick(edit barn: Barn, first: Size, end: Size) {
+  claim keeps_memories(old barn, barn)
+
   if first == end { return }
   is_anyone_waiting = any hen in 0..barn.hens.size { is_waiting(barn, hen) }
   for number in reverse first..end {
@@ -25,14 +28,10 @@ pub fn tick(edit barn: Barn, first: Size, end: Size) {
     if barn.flock.hen_at(spot) is some(hen) and not barn.is_busy(hen) and barn.is_sleepy(hen) {
       if not spots.is_perch(spot) {
         _ = go_on(edit barn, hen)
-      } else if is_anyone_waiting {
-        _ = move_along(edit barn, hen, number)
-          or set_out(edit barn, hen, number)
-          or step_up(edit barn, hen, number)
+      } else if is_anyone_waiting and not make_way(edit barn, hen, number) {
+        set_out(edit barn, hen, number)
       }
     }
-
-    ways.count_room(edit barn, number)
   }
 }
 
@@ -52,7 +51,7 @@ pub fn hop_up(edit barn: Barn, hen: HenId, column: Int) -> Bool {
       if not barn.go(hen, spot) { continue }
       barn.hens[hen].mood = :calm
       hurry(edit barn, hen)
-      ways.count_room(edit barn, barn.ways.numbers[spot])
+      barn.ways.points[barn.ways.numbers[spot]].room -= 1
       return true
     }
   }
@@ -77,7 +76,7 @@ pub fn go_on(edit barn: Barn, hen: HenId) -> Bool {
   }
 
   barn.hens[hen].mood = :calm
-  _ = advance(edit barn, hen, number, lowest, _ => true)
+  if best_move(barn, hen, number, lowest, _ => true) is some(move) { advance(edit barn, hen, move) }
   true
 }
 
@@ -89,66 +88,66 @@ fn lowest_worth_turning_for(barn: Barn, spot: Spot) -> F32 {
 
 fn has_room_above(point: Waypoint, y: F32) -> Bool { point.room > 0 and point.prospect <= y }
 
-// A sitter moves toward the empty perches. If they're all lower than hers, it's only to make way
-// for a hen who's right behind her.
-fn move_along(edit barn: Barn, hen: HenId, number: Size) -> Bool {
+// A sitter moves toward the empty perches. If they're all lower than hers, it's only for a hen
+// who's right behind her. Returns false if she stays.
+fn make_way(edit barn: Barn, hen: HenId, number: Size) -> Bool {
   proved require spots.is_perch(barn.flock.spot_of(hen))
-  claim keeps_memories(old barn, barn)
-  claim every other, was in old barn.flock.roost.spot_of {
-    if other == hen {
-      spots.is_perch(barn.flock.spot_of(hen))
-    } else {
-      barn.flock.spot_of(other) == was
-    }
-  }
+  claim keeps_memories(old barn, barn) and spots.is_perch(barn.flock.spot_of(hen))
+  claim roost.moves_only(old barn.flock.roost, barn.flock.roost, hen, hen)
 
   point = barn.ways.points[number]
   is_in_the_way = point.from is none
     or (point.from is some(from) and not barn.flock.is_free(barn.ways.points[from].spot))
-  advance(edit barn, hen, number, if is_in_the_way { 0 } else { point.at.y }, spots.is_perch)
+  lowest: F32 = if is_in_the_way { 0 } else { point.at.y }
+  if best_move(barn, hen, number, lowest, spots.is_perch) is some(move) {
+    return advance(edit barn, hen, move)
+  }
+
+  // With no room ahead, she takes an empty perch just above her, so a quick way helps a slow one.
+  above = point.spot + spots.columns
+  point.room <= 0 and above < spots.first_step and barn.go(hen, above)
 }
 
-// She takes a ramp that's the only way to some empty perch, if nobody else is making for that, and
+// She takes a ramp that's the way to some empty perch, if nobody else is making for that, and
 // there's light enough. Nobody behind her can hurry her onto it.
-fn set_out(edit barn: Barn, hen: HenId, number: Size) -> Bool {
-  claim unseats_only_by_contest(old barn, barn, hen)
+fn set_out(edit barn: Barn, hen: HenId, number: Size) {
+  claim keeps_memories(old barn, barn)
+  claim roost.moves_only(old barn.flock.roost, barn.flock.roost, hen, hen)
 
-  barn.dusk <= dusk.last_call
-    and advance(edit barn, hen, number, 0, spot => not spots.is_perch(spot))
+  if barn.dusk > dusk.last_call { return }
+  move = best_move(barn, hen, number, 0, spot => not spots.is_perch(spot)) else return
+  advance(edit barn, hen, move)
 }
 
-// With nowhere else to go, she takes an empty perch just above her, so a quick way helps a slow
-// one.
-fn step_up(edit barn: Barn, hen: HenId, number: Size) -> Bool {
-  above = barn.ways.points[number].spot + spots.columns
-  above < spots.first_step
-    and barn.flock.is_free(above)
-    and barn.ways.points[number].room <= 0
-    and barn.go(hen, above)
-}
+// She lands on the next waypoint, or slips past it to the one after.
+data Move { next: Size, landing: Size, to: Spot }
 
-// One move toward the highest room that she can make for. Returns false if she has to wait.
-fn advance(
-  edit barn: Barn,
+// Toward the highest room that she can make for. It's none if she has to wait.
+fn best_move(
+  barn: Barn,
   hen: HenId,
   number: Size,
   lowest: F32,
   is_allowed: fn(Spot) -> Bool,
-) -> Bool {
-  var best: (Size, Size)? = none, highest = lowest
+) -> Move? {
+  claim if result is some(move) { is_allowed(move.to) }
+
+  var best: Move? = none, highest = lowest
   for next in barn.ways.points[number].onward {
     if not has_room_above(barn.ways.points[next], highest) { continue }
     landing = landing_for(barn, hen, next) else continue
-    if is_allowed(barn.ways.points[landing].spot) {
-      (best, highest) = ((next, landing), barn.ways.points[next].prospect)
-    }
+    move = Move { next, landing, to: barn.ways.points[landing].spot }
+    if is_allowed(move.to) { (best, highest) = (move, barn.ways.points[next].prospect) }
   }
 
-  (next, landing) = best else return false
-  if not barn.go(hen, barn.ways.points[landing].spot) { return false }
+  best
+}
+
+fn advance(edit barn: Barn, hen: HenId, move: Move) -> ignorable Bool {
+  if not barn.go(hen, move.to) { return false }
   hurry(edit barn, hen)
-  ways.count_room(edit barn, landing)
-  if next != landing { ways.count_room(edit barn, next) }
+  barn.ways.points[move.landing].room -= 1
+  if move.next != move.landing { barn.ways.points[move.next].room -= 1 }
   true
 }
 
@@ -158,14 +157,12 @@ pub fn hurry(edit barn: Barn, hen: HenId) {
   motion.seconds = min(motion.seconds, hop_seconds)
 }
 
-// The next waypoint, or one just past it if a hen is there.
 fn landing_for(barn: Barn, hen: HenId, next: Size) -> Size? {
   if can_land(barn, hen, barn.ways.points[next]) { return next }
   barn.ways.points[next].onward.first_where(beyond => can_land(barn, hen, barn.ways.points[beyond]))
 }
 
-// The ways may be stale, and a sawn ramp's number is given to the next one that's
-// built.
+// The ways may be stale, and a sawn ramp's number is given to the next one that's built.
 fn can_land(barn: Barn, hen: HenId, point: Waypoint) -> Bool {
   point.room > 0
     and barn.flock.is_free(point.spot)

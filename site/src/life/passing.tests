@@ -142,6 +142,7 @@ test "sitters make way by a perch at a time, and stay on the rails with their me
   for hen in 0..40 { seat(edit barn, hen, 20 + hen, long_tier) }
   barn.befriend(5, 6)
   barn.ways = ways.Ways.of(barn)
+  ways.count_room(edit barn)
   barn.ticks += 100
   memories = barn.flock.memories
   tick(edit barn, 0, barn.ways.points.size)
@@ -156,6 +157,7 @@ test "sitters stay put once nobody is waiting" {
   var barn = long_rail(40)
   for hen in 0..40 { seat(edit barn, hen, 20 + hen, long_tier) }
   barn.ways = ways.Ways.of(barn)
+  ways.count_room(edit barn)
   barn.ticks += 100
   before = barn.flock
   tick(edit barn, 0, barn.ways.points.size)
@@ -180,7 +182,18 @@ test "a rail fills that's only reached along another, and then up, across or dow
   run_for(edit barn, each(0, 30))
   add_rail(edit barn, tier, 134, 60)
   add_ramp(edit barn, vec2(0, -33), Perch { column: 134, tier }.position())
-  run_for(edit barn, 45)
+
+  // Whoever leaves the first rail for the second ramp gets another perch.
+  var has_perched = List.filled(2000, false)
+  for _ in 0..45 * 8 {
+    evening.tick(edit barn)
+    for fall in barn.falls { has_perched[fall.loser] = false }
+    for hen, spot in barn.flock.roost.spot_of {
+      expect not (has_perched[hen] and spots.is_floor(spot))
+      if spots.is_perch(spot) { has_perched[hen] = true }
+    }
+  }
+
   expect Tally.of(barn).perched >= 97
 }
 

@@ -4,6 +4,7 @@ import ../rules/flock { Flock }
 import ../rules/spots { HenId, Spot }
 import ./barn { Barn }
 import ./layout
+import ./reach
 
 // How many hens will shuffle along to make room for one more.
 pub const longest_shuffle = 26
@@ -37,6 +38,9 @@ pub fn Perch.spot(self, barn: Barn) -> Spot? {
 
 // Whether there's a rail here that she could get to.
 pub fn Perch.is_open_to(self, barn: Barn, hen: HenId) -> Bool {
+  require hen < barn.hens.size
+  claim never panics
+
   @spot(barn) is some(spot) and barn.can_get_to(hen, spot)
 }
 
@@ -96,8 +100,8 @@ spec fn is_nudge(from: Spot, to: Spot) -> Bool {
 
 // A hen takes this perch, and everyone between it and the gap shuffles along by one.
 pub fn Perch.squeeze_in(self, edit barn: Barn, hen: HenId, gap: Int) {
-  proved require @has_gap_at(barn.flock, gap) and @is_open_to(barn, hen)
   require hen < barn.hens.size
+  proved require @has_gap_at(barn.flock, gap) and @is_open_to(barn, hen)
   claim never panics
   claim barn.flock.spot_of(hen) == spots.perch(@column, @tier)
 
@@ -109,7 +113,7 @@ pub fn Perch.squeeze_in(self, edit barn: Barn, hen: HenId, gap: Int) {
   side = if gap < 0 { -1 } else { 1 }
   spec here = @tier * spots.columns + @column
   for distance in reverse 0..gap.abs() {
-    invariant @has_gap_at(barn.flock, side * distance)
+    invariant @has_gap_at(barn.flock, side * distance) and @is_open_to(barn, hen)
     invariant every other, was in old barn.flock.roost.spot_of {
       barn.flock.spot_of(other)
         == (if distance <= (was - here) * side < gap.abs() { was + side } else { was })
@@ -117,6 +121,11 @@ pub fn Perch.squeeze_in(self, edit barn: Barn, hen: HenId, gap: Int) {
 
     nudged = @offset(side * distance).sitter(barn) else panic("the gap wasn't the nearest")
     delay: F32 = if barn.is_busy(nudged) { 0 } else { F32(distance + 3) * nudge_seconds }
+    proof reach.neighbors_share_an_island(
+      barn.reach,
+      here + side * distance,
+      here + side * (distance + 1),
+    )
     @offset(side * (distance + 1)).seat(edit barn, nudged, delay)
     barn.hens[nudged].ruffled_at = barn.time() + delay
   }

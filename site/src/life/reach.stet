@@ -63,6 +63,7 @@ pub fn Reach.leads(self, from: Spot, to: Spot) -> Bool {
 }
 
 pub fn Reach.cut_off_perches(self) -> List<Spot> {
+  claim result.all(spots.is_perch)
   claim every spot in 0..spots.count {
     result.has(spot) == (spots.is_perch(spot) and @timber.is_built[spot] and @is_cut_off(spot))
   }
@@ -291,6 +292,15 @@ fn add_hops(
       pieces.push(piece)
     }
   }
+}
+
+// One rail is never partly within reach.
+pub proof fn neighbors_share_an_island(reach: Reach, one: Spot, other: Spot) {
+  require spots.is_perch(one) and reach.timber.is_built[one] and reach.timber.is_built[other]
+  require one / spots.columns == other / spots.columns and (one - other).abs() == 1
+  claim reach.island_at(one) == reach.island_at(other)
+
+  prove reach.timber.is_hop(one, other)
 }
 
 // A hen could take this way from the floor, one piece after another.

@@ -1,4 +1,5 @@
 // Hens on the rails, who get to know their neighbors and keep an eye out for somewhere better.
+import ../rules/roost
 import ../rules/spots { HenId }
 import ./barn { Barn, unseats_only_by_contest }
 import ./climbing
@@ -34,6 +35,9 @@ pub fn act(edit barn: Barn, hen: HenId, perch: Perch) {
 // whether they fought.
 fn greet(edit barn: Barn, hen: HenId, neighbor: HenId) -> Bool {
   proved require barn.are_together(hen, neighbor)
+  claim result or barn.flock.roost == old barn.flock.roost
+  claim result or barn.contests == old barn.contests
+  claim unseats_only_by_contest(old barn, barn, hen)
 
   if barn.flock.memories.knows(hen, neighbor) {
     barn.befriend(hen, neighbor)
@@ -69,6 +73,9 @@ fn move_to_gap(edit barn: Barn, hen: HenId, perch: Perch) -> Bool {
 
 // A hen gives up her perch for a passing ramp, if it leads to room that's a good way higher.
 fn take_ramp(edit barn: Barn, hen: HenId, perch: Perch) -> Bool {
+  claim result or identical(barn.flock, old barn.flock)
+  claim roost.moves_only(old barn.flock.roost, barn.flock.roost, hen, hen)
+
   at = perch.position()
   for number, slot in barn.ramps {
     ramp = slot else continue
@@ -86,6 +93,10 @@ fn take_ramp(edit barn: Barn, hen: HenId, perch: Perch) -> Bool {
 // Two hens clamber past each other, if one gains by it and the other hardly minds.
 fn trade(edit barn: Barn, hen: HenId, perch: Perch) -> Bool {
   proved require spots.is_perch(barn.flock.spot_of(hen))
+  claim barn.flock.size() == (old barn).flock.size()
+  claim every other, was in old barn.flock.roost.spot_of {
+    spots.is_perch(barn.flock.spot_of(other)) == spots.is_perch(was)
+  }
 
   now = comfort_at(barn, hen, perch)
   for wanted in comfort.noticed(edit barn, hen, perch) {

@@ -19,6 +19,12 @@ const longest_stride: F32 = 3.6
 // The last move of a route. `from` is none for the floor.
 pub data Leg { from: Spot?, to: Spot, effort: F32 }
 
+pub fn Leg.end(self, barn: Barn) -> Vec2 {
+  require barn.flock.roost.is_built[@to]
+
+  barn.position(@to)
+}
+
 data Search { least_effort: List<F32>, legs: Heap<Leg> = Heap() }
 
 fn is_easier(one: Leg, other: Leg) -> Bool { one.effort < other.effort }
@@ -103,7 +109,7 @@ fn Search.leave_step(edit self, barn: Barn, leg: Leg, number: Int, step: Int) {
 // A ramp that stands on the floor is always taken from there, so these are the others.
 fn Search.hop_to_ramps(edit self, barn: Barn, leg: Leg, raised: [(Int, Ramp)]) {
   if raised.is_empty() { return }
-  at = barn.position(leg.to)
+  at = leg.end(barn)
   reluctance: F32 = if spots.is_perch(leg.to) { leaving_rails_effort } else { 0 }
   for (number, ramp) in raised {
     // There's an easier route to it already.

@@ -18,8 +18,8 @@ pub data Waypoint {
   prospect: F32 = 0,
 }
 
-// Each waypoint comes after the one that leads to it. They're stale if the timber has changed since.
-// `low_rails` has, for each column of the floor, the nearest low perch that leads to room.
+// Each waypoint comes after the one that leads to it. They're stale if the timber has changed
+// since. `low_rails` has, for each column of the floor, the nearest low perch that leads to room.
 pub data Ways {
   last_seen: Timber? = none,
   is_stale: Bool = false,
@@ -43,7 +43,7 @@ pub fn Ways.of(barn: Barn) -> Ways {
     from = leg.from.map(spot => ways.numbers[spot])
     if from is some(earlier) { ways.points[earlier].onward.push(ways.points.size) }
     ways.numbers[leg.to] = ways.points.size
-    ways.points.push(Waypoint { spot: leg.to, at: barn.position(leg.to), from })
+    ways.points.push(Waypoint { spot: leg.to, at: leg.end(barn), from })
   }
 
   ways
@@ -55,25 +55,28 @@ pub fn Ways.prospect_from(self, spot: Spot) -> F32? {
   if point.room > 0 { point.prospect } else { none }
 }
 
-// Call this for the later waypoints first.
-pub fn count_room(edit barn: Barn, number: Size) {
-  point = barn.ways.points[number]
-  var room = 0, prospect: F32 = 0
-  for next in point.onward {
-    beyond = barn.ways.points[next]
-    if beyond.room > 0 {
-      (room, prospect) = (room + beyond.room, min(prospect, beyond.prospect))
+// It's all counted at once, or a hen who moved meanwhile could be missed, and one too many would
+// go.
+pub fn count_room(edit barn: Barn) {
+  for number in reverse 0..barn.ways.points.size {
+    point = barn.ways.points[number]
+    var room = 0, prospect: F32 = 0
+    for next in point.onward {
+      beyond = barn.ways.points[next]
+      if beyond.room > 0 {
+        (room, prospect) = (room + beyond.room, min(prospect, beyond.prospect))
+      }
     }
-  }
 
-  if spots.is_perch(point.spot) {
-    if barn.flock.is_free(point.spot) { (room, prospect) = (room + 1, min(prospect, point.at.y)) }
-  } else if barn.flock.hen_at(point.spot) is some(hen) and barn.hens[hen].mood == :calm {
-    room -= 1
-  }
+    if spots.is_perch(point.spot) {
+      if barn.flock.is_free(point.spot) { (room, prospect) = (room + 1, min(prospect, point.at.y)) }
+    } else if barn.flock.hen_at(point.spot) is not none {
+      room -= 1
+    }
 
-  barn.ways.points[number].room = room
-  barn.ways.points[number].prospect = prospect
+    barn.ways.points[number].room = room
+    barn.ways.points[number].prospect = prospect
+  }
 }
 
 // Looks over the low rails, and works the ways out again if the timber has changed. That takes a
@@ -84,7 +87,7 @@ pub fn refresh(edit barn: Barn) {
     barn.ways.is_stale = true
   } else if barn.ways.is_stale {
     barn.ways = Ways.of(barn)
-    for number in reverse 0..barn.ways.points.size { count_room(edit barn, number) }
+    count_room(edit barn)
   }
 
   open = List

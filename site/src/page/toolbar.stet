@@ -13,7 +13,8 @@ pub view Toolbar() {
   <footer class="toolbar">
     if world.tally.out_of_reach + world.tally.ramps_out_of_reach > 0 {
       <p class="hint out-of-reach">
-        <span class="dashes"></span>"Dashed timber is out of reach. Join it to the floor with a ramp or more rails."
+        <span class="dashes"></span>
+        "Dashed timber is out of reach. Join it to the floor with a ramp or more rails."
       </p>
     }
     if keys.is_aiming {
