@@ -54,7 +54,7 @@ pub fn best_opening(edit barn: Barn, hen: HenId, around: Perch, shuffle: Int) ->
   require hen < barn.hens.size
   claim identical(barn.flock, old barn.flock)
   claim if result is some(found) {
-    found.perch.has_gap_at(barn.flock, found.gap) and found.perch.is_open_to(barn, hen)
+    found.perch.has_gap_at(barn.flock, found.gap) and found.perch.is_on_her_island(barn, hen)
   }
 
   var best: Opening? = none
@@ -70,7 +70,7 @@ pub fn best_opening(edit barn: Barn, hen: HenId, around: Perch, shuffle: Int) ->
 
 pub fn noticed(edit barn: Barn, hen: HenId, around: Perch) -> List<Perch> {
   require hen < barn.hens.size
-  claim every perch in result { perch.is_open_to(barn, hen) }
+  claim every perch in result { perch.is_on_her_island(barn, hen) }
 
   var perches = List<Perch>()
   for up in -1..=2 { perches.push(around.offset(barn.rng.between(-5, 5), up)) }
@@ -82,6 +82,5 @@ pub fn noticed(edit barn: Barn, hen: HenId, around: Perch) -> List<Perch> {
     }
   }
 
-  perches.retain(perch => perch.is_open_to(barn, hen))
-  perches
+  perches.filter(perch => perch.is_open_to(barn, hen))
 }

@@ -38,10 +38,13 @@ pub fn Perch.spot(self, barn: Barn) -> Spot? {
 
 // Whether there's a rail here that she could get to.
 pub fn Perch.is_open_to(self, barn: Barn, hen: HenId) -> Bool {
-  require hen < barn.hens.size
-  claim never panics
-
   @spot(barn) is some(spot) and barn.can_get_to(hen, spot)
+}
+
+// This is apart from the code's own question, so that a slip in that can't hide.
+pub spec fn Perch.is_on_her_island(self, barn: Barn, hen: HenId) -> Bool {
+  spots.perch(@column, @tier) is some(spot)
+    and barn.reach.island_at(spot) == barn.reach.island_at(barn.flock.spot_of(hen))
 }
 
 pub fn Perch.sitter(self, barn: Barn) -> HenId? { barn.flock.hen_at(spots.perch(@column, @tier)) }
@@ -101,7 +104,7 @@ spec fn is_nudge(from: Spot, to: Spot) -> Bool {
 // A hen takes this perch, and everyone between it and the gap shuffles along by one.
 pub fn Perch.squeeze_in(self, edit barn: Barn, hen: HenId, gap: Int) {
   require hen < barn.hens.size
-  proved require @has_gap_at(barn.flock, gap) and @is_open_to(barn, hen)
+  proved require @has_gap_at(barn.flock, gap) and @is_on_her_island(barn, hen)
   claim never panics
   claim barn.flock.spot_of(hen) == spots.perch(@column, @tier)
 
@@ -113,7 +116,7 @@ pub fn Perch.squeeze_in(self, edit barn: Barn, hen: HenId, gap: Int) {
   side = if gap < 0 { -1 } else { 1 }
   spec here = @tier * spots.columns + @column
   for distance in reverse 0..gap.abs() {
-    invariant @has_gap_at(barn.flock, side * distance) and @is_open_to(barn, hen)
+    invariant @has_gap_at(barn.flock, side * distance) and @is_on_her_island(barn, hen)
     invariant every other, was in old barn.flock.roost.spot_of {
       barn.flock.spot_of(other)
         == (if distance <= (was - here) * side < gap.abs() { was + side } else { was })
