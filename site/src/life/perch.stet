@@ -2,7 +2,7 @@
 import shading { Vec2 }
 import ../rules/flock { Flock }
 import ../rules/spots { HenId, Spot }
-import ./barn { Barn }
+import ./barn { Barn, keeps_memories }
 import ./layout
 import ./reach
 
@@ -107,6 +107,7 @@ pub fn Perch.squeeze_in(self, edit barn: Barn, hen: HenId, gap: Int) {
   proved require @has_gap_at(barn.flock, gap) and @is_on_her_island(barn, hen)
   claim never panics
   claim barn.flock.spot_of(hen) == spots.perch(@column, @tier)
+  claim keeps_memories(old barn, barn)
 
   // The harm: a shuffle pushes someone off the end of a rail, or drags her along it.
   claim every other, was in old barn.flock.roost.spot_of {
@@ -129,6 +130,10 @@ pub fn Perch.squeeze_in(self, edit barn: Barn, hen: HenId, gap: Int) {
       here + side * distance,
       here + side * (distance + 1),
     )
+    prove barn.flock.spot_of(nudged) == here + side * distance
+    prove @offset(side * (distance + 1)).spot(barn) == here + side * (distance + 1)
+    prove barn.flock.is_free(here + side * (distance + 1))
+    prove barn.can_get_to(nudged, here + side * (distance + 1))
     @offset(side * (distance + 1)).seat(edit barn, nudged, delay)
     barn.hens[nudged].ruffled_at = barn.time() + delay
   }
