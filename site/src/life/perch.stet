@@ -125,6 +125,8 @@ pub fn Perch.squeeze_in(self, edit barn: Barn, hen: HenId, gap: Int) {
 
     nudged = @offset(side * distance).sitter(barn) else panic("the gap wasn't the nearest")
     delay: F32 = if barn.is_busy(nudged) { 0 } else { F32(distance + 3) * nudge_seconds }
+
+    // The next perch is free and on her island, so she isn't refused.
     proof reach.neighbors_share_an_island(
       barn.reach,
       here + side * distance,

@@ -82,7 +82,6 @@ pub fn Reach.of(take timber: Timber) -> Reach {
 
   var found: List<Finding?> = List.filled(piece_count, none)
   for piece in 0..piece_count {
-    invariant is_closed(timber, found) and is_traced(timber, found)
     invariant every other in 0..piece_count {
       if found[other] is some(it) {
         it.island == mainland
@@ -97,7 +96,6 @@ pub fn Reach.of(take timber: Timber) -> Reach {
   }
 
   for piece in 0..piece_count {
-    invariant is_closed(timber, found) and is_traced(timber, found)
     invariant every other in 0..piece_count {
       (if timber.is_entrance(other) { found[other]?.island == mainland })
         and if other < piece and timber.has(other) { found[other] is not none }
@@ -137,7 +135,6 @@ fn flood(timber: Timber, edit found: List<Finding?>, start: Piece, island: Int) 
   var queue: List<Piece> = [start], turn = 0, ramps = ramps_to_find(timber, found)
   found[start] = Finding { island, turn, from: none }
   while turn < queue.size {
-    invariant 0 <= turn <= queue.size and found[start] is not none
     invariant is_queued(old found, found, queue, island) and is_traced(timber, found)
     invariant every done in 0..turn {
       every other in 0..piece_count {
@@ -145,15 +142,11 @@ fn flood(timber: Timber, edit found: List<Finding?>, start: Piece, island: Int) 
       }
     }
 
-    invariant has_ramps_to_find(ramps, timber, found)
-
     from = queue[turn]
     if from >= spots.first_step { ramps = ramps_to_find(timber, found) }
-    spec (before, queued) = (found, queue)
+    spec before = found
     for k, piece in new_hops(timber, found, ramps, from) {
       invariant is_queued(old found, found, queue, island) and is_traced(timber, found)
-      invariant queue.size >= queued.size
-        and every done in 0..queued.size { queue[done] == queued[done] }
       invariant every other in 0..piece_count { before[other] is none or found[other] is not none }
       invariant every other in new_hops(timber, before, ramps, from)[..k] {
         found[other] is not none
@@ -199,7 +192,6 @@ proof fn direct_hops_suffice(timber: Timber, found: [Finding?], from: Piece, to:
 
   if timber.is_hop(from, to) and not is_direct_hop(timber, from, to) {
     nearer = if to % spots.columns > from % spots.columns { from + 1 } else { from - 1 }
-    prove is_direct_hop(timber, from, nearer) and timber.is_hop(nearer, to)
     direct_hops_suffice(timber, found, nearer, to)
   }
 }
@@ -248,7 +240,6 @@ fn new_hops(timber: Timber, found: [Finding?], ramps: [Piece], from: Piece) -> L
       spots.columns,
     )
     for row in max(tier - hops.most_tiers, 0)..min(tier + hops.most_tiers + 1, spots.tiers) {
-      invariant every piece in pieces { timber.is_hop(from, piece) }
       invariant every piece in 0..row * spots.columns {
         if found[piece] is none and is_direct_hop(timber, from, piece) { pieces.has(piece) }
       }
