@@ -47,11 +47,11 @@ pub fn hop_up(edit barn: Barn, hen: HenId, column: Int) -> Bool {
   for across in [0, -1, 1, -2, 2, -3, 3] {
     for tier in 0..hops.low_tiers {
       spot = spots.perch(column + across, tier) else continue
-      if not barn.flock.is_free(spot) or barn.ways.prospect_from(spot) is none { continue }
-      if not barn.go(hen, spot) { continue }
+      number = barn.ways.numbers[spot] else continue
+      if barn.ways.points[number].room <= 0 or not barn.go(hen, spot) { continue }
       barn.hens[hen].mood = :calm
       hurry(edit barn, hen)
-      barn.ways.points[barn.ways.numbers[spot]].room -= 1
+      barn.ways.points[number].room -= 1
       return true
     }
   }
@@ -67,7 +67,7 @@ pub fn go_on(edit barn: Barn, hen: HenId) -> Bool {
 
   if barn.hens[hen].mood is :displaced(ripple) and ripple > 0 { return false }
   spot = barn.flock.spot_of(hen)
-  number = barn.ways.numbers.get(spot) else return false
+  number = barn.ways.numbers[spot] else return false
   lowest = lowest_worth_turning_for(barn, spot)
   if not barn.ways.points[number].onward.any(
     next => has_room_above(barn.ways.points[next], lowest)

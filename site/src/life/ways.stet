@@ -24,7 +24,7 @@ pub data Ways {
   last_seen: Timber? = none,
   is_stale: Bool = false,
   points: List<Waypoint> = [],
-  numbers: Map<Spot, Size> = Map(),
+  numbers: List<Size?> = List.filled(spots.count, none),
   low_rails: List<Spot?> = List.filled(spots.columns, none),
 }
 
@@ -40,7 +40,7 @@ pub fn Ways.of(barn: Barn) -> Ways {
   var ways = Ways { last_seen: barn.reach.timber }
   for leg in legs {
     if not is_needed[leg.to] { continue }
-    from = leg.from.map(spot => ways.numbers[spot])
+    from = if leg.from is some(spot) { ways.numbers[spot] } else { none }
     if from is some(earlier) { ways.points[earlier].onward.push(ways.points.size) }
     ways.numbers[leg.to] = ways.points.size
     ways.points.push(Waypoint { spot: leg.to, at: leg.end(barn), from })
@@ -51,7 +51,7 @@ pub fn Ways.of(barn: Barn) -> Ways {
 
 // The y of the highest room that a spot leads to, or none if there's no more.
 pub fn Ways.prospect_from(self, spot: Spot) -> F32? {
-  point = @points[try @numbers.get(spot)]
+  point = @points[try @numbers[spot]]
   if point.room > 0 { point.prospect } else { none }
 }
 
