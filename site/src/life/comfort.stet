@@ -82,5 +82,6 @@ pub fn noticed(edit barn: Barn, hen: HenId, around: Perch) -> List<Perch> {
     }
   }
 
-  perches.filter(perch => perch.is_open_to(barn, hen))
+  perches.retain(perch => perch.is_open_to(barn, hen))
+  perches
 }

@@ -79,12 +79,13 @@ fn take_ramp(edit barn: Barn, hen: HenId, perch: Perch) -> Bool {
   at = perch.position()
   for number, slot in barn.ramps {
     ramp = slot else continue
-    if ramp.distance_to(at) >= survey.boarding_distance { continue }
     step = ramp.step_near(at)
     prospect = barn.prospect_from(number, step) else continue
     is_worth_it = prospect < at.y - tiers_worth_climbing * layout.tier_height
-    spot = spots.on_ramp(number, step)
-    if is_worth_it and barn.can_get_to(hen, spot) { return barn.go(hen, spot) }
+    if is_worth_it and ramp.distance_to(at) < survey.boarding_distance {
+      spot = spots.on_ramp(number, step)
+      if barn.can_get_to(hen, spot) { return barn.go(hen, spot) }
+    }
   }
 
   false
