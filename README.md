@@ -10,6 +10,13 @@ whatever tapestry of speckled, copper and white feathers they've made.
     stet prove   # proves the rules
     stet test    # runs the tests, some of them in Chromium
 
+## An open question
+Making way must never put a hen off the rails, but hens must also fill perches whose only route is
+along a full rail and then onto a ramp. Each perch holds one hen, so nobody can pass until someone
+steps onto that ramp. Here the hen nearest to it goes, of her own accord and even to a lower rail,
+but only for an empty perch that nobody else is making for, and not in the last of the light. The
+others then move along the rail. Should she stay instead, and leave those perches empty?
+
 ## What you can do
 - **Look.** Drag, scroll or pinch to move about. Tap a hen to see her name, and threads to the hens
   that she remembers. **Follow a ripple** takes you from each falling hen to the next.
@@ -49,7 +56,9 @@ two to the next height up or down, and of one to the height after that.
 
 - **Hens use all of it.** While sleepy hens wait, they make for the empty perches, however far, along
   rails, from rail to rail and from ramp to ramp. They go by a ramp where there is one, and to the
-  highest perches first. Sitters move along to make way. If a route is cut, they choose again.
+  highest perches first. Sitters move along to make way. If a route is cut, they choose again, within
+  a second of a pause in the drag. One ramp carries about eight hens a second, or 1,400 in an evening,
+  and one low perch about three, so a larger roost needs more ways up.
 - **All other timber is out of reach,** and is drawn broken into bright dashes. **Out of reach** counts
   its perches, taken or empty, and a line says how to mend it.
 - **A hen on it is cut off,** as her card says. She keeps her place, on a ramp too, and may move,
@@ -79,6 +88,14 @@ These are proved.
   a hen that she remembers losing to.
 - **Trading and shuffling cost nobody her perch.** Two hens who trade places are both perched, or
   both not. A shuffle moves each sitter by at most one perch along her rail, and can't panic.
+- **Making way puts no hen off the rails, and changes no memory.** That goes for a shuffle, and for a
+  sitter who moves along toward far perches, which moves nobody else.
+- **The timber that the barn takes to be out of reach is exactly the timber that is,** after every
+  change. Any chain of hops from the floor ends within reach, and all that's within reach has such a
+  chain. That a hop is measured as above, and that the page marks and counts this very timber, are
+  only tested.
+- **No hen gets onto timber that's out of reach,** except from timber that's joined to it, whether by
+  a hop, a trade, a contest or a fall. A displaced hen never lands on it.
 - **A hen remembers at most six others,** and one thing about each. A meeting puts that hen first,
   and keeps her five latest others as they were, in order.
 - **Only a meeting changes a memory,** and only those of the two who met. Building, sawing,
@@ -109,13 +126,15 @@ These are only tested:
 - What hens choose: to climb high, make friends and sit by them, shun bullies, follow their own
   kind, shuffle along, pass a displacement down, go to grain, and want a fight once they've fed.
 - That a ramp serves the rails within three widths of it, and how full the ready-made roosts get.
+- That hens fill all that's within reach, a stride at a time, and that one who leaves a rail for a
+  ramp on the way gets another perch. That cut-off hens keep their places.
 - What counts as one change, and that Undo takes back the last 20 in order.
 - That every change is saved and reads back the same, and that a spoiled roost is refused.
 - That each tool puts up or takes down what's under it, by pointer and by keyboard.
 - That a hen's body heads for the spot that the rules gave her, whatever the viewer does. She has the
   spot from the moment that she sets off, so bodies can overlap on the way.
 - The page. Tests read its figures and its card, and look in the picture for hens on the floor, the
-  ramps and the rails, and for timber, grain, streaks, rings, the sun, the moon and a lantern.
+  ramps and the rails, and for timber, its dashes, grain, streaks, rings, the sun, the moon and a lantern.
   Loose feathers are tested only as functions, and the hens' poses were only looked at.
 
 It has only been run on Chromium's software GPU, so its frame rate on a real one is unmeasured.
@@ -126,7 +145,7 @@ It's all in site/src. Each folder uses only those above it.
 | Folder | What's there |
 |-|-|
 | rules | Who stands where, who remembers what, and the grain, in whole numbers |
-| life | What the hens do with that, eight times a second. Start at evening.stet |
+| life | What the hens do with that, eight times a second. Start at evening.stet. reach.stet has what's within reach, and passing.stet the hens who go far |
 | paint | The shaders. There are no images, since every shape is cut from a quad. Start at scene.stet |
 | page | The controls, the view, and the loop in world.stet |
 
