@@ -10,16 +10,10 @@ whatever tapestry of speckled, copper and white feathers they've made.
     stet prove   # proves the rules
     stet test    # runs the tests, some of them in Chromium
 
-## An open question
-Making way must never put a hen off the rails, but hens must also fill perches whose only route is
-along a full rail and then onto a ramp. Each perch holds one hen, so nobody can pass until someone
-steps onto that ramp. Here the hen nearest to it goes, of her own accord and even to a lower rail,
-but only for an empty perch that nobody else is making for, and not in the last of the light. The
-others then move along the rail. Should she stay instead, and leave those perches empty?
-
 ## What you can do
 - **Look.** Drag, scroll or pinch to move about. Tap a hen to see her name, and threads to the hens
   that she remembers. **Follow a ripple** takes you from each falling hen to the next.
+- **Egg a hen on,** with **Peck left** and **Peck right** on her card, as below.
 - **Draw rails and ramps,** or **saw** them away. Hens fill any shape that's within reach, as
   below. **Rebuild** has three ready-made roosts and a bare barn. None has quite enough perches, or
   any that's out of reach. A ramp has to be five hens long, and can't pass outside the walls. Hens
@@ -59,12 +53,31 @@ two to the next height up or down, and of one to the height after that.
   highest perches first. Sitters move along to make way. If a route is cut, they choose again, within
   a second of a pause in the drag. One ramp carries about eight hens a second, or 1,400 in an evening,
   and one low perch about three, so a larger roost needs more ways up.
+- **Where the only route is along a full rail and then onto a ramp,** the hen nearest the ramp may go,
+  of her own accord and even to a lower rail. She goes only for an empty perch that nobody else is
+  making for, and not in the last of the light. The others then move along the rail.
 - **All other timber is out of reach,** and is drawn broken into bright dashes. **Out of reach** counts
   its perches, taken or empty, and a line says how to mend it.
 - **A hen on it is cut off,** as her card says. She keeps her place, on a ramp too, and may move,
   make friends and fight on the timber that's still joined to hers. She flies down for grain and at
   Morning. Nobody joins her, even from other timber that's cut off. A displaced hen lands on a ramp
   within reach, or on the floor.
+
+## Egging a hen on
+A perched hen's card has **Peck left** and **Peck right**, for left and right as you see them. They're
+disabled in the dark. A press sets her on the nearest perched hen on that side, at her own height and
+at most six widths away, middle to middle. It goes by the perches that they hold at the press, even if
+a body is still on its way there.
+
+- **The contest follows at once,** however drowsy they are, with the usual odds, and counts in
+  Contests. If she wins, she takes the other's perch, and the loser falls as hen 1 of a ripple. If she
+  loses, both stay. Between friends, the result replaces the friendship. Undo doesn't take it back.
+- **Two older rules outrank a press.** She won't peck a hen that she remembers losing to. Nor is there
+  a contest if either hen is cut off, unless their timber is joined. In neither case does she pass
+  over that hen for the next.
+- **A line on the card says how it went,** or why there was no contest. It stays until the next press,
+  or until you stop watching her, and tapping her again doesn't clear it.
+- **You go on watching her.** If you came to her by following a ripple, any press ends the following.
 
 ## The rules
 These are proved.
