@@ -50,6 +50,9 @@ h1 { font-style: italic; }
 .hen { position: fixed; top: 12px; right: 12px; width: 236px; padding: 8px 8px 10px 14px; font-size: 12px; }
 .hen header { display: flex; align-items: center; justify-content: space-between; }
 .hen p { margin: 0 0 4px; }
+.pecks { display: grid; grid-template-columns: 1fr 1fr; gap: 6px; margin: 2px 6px 6px 0; }
+.upshot { color: var(--candle); }
+.hen .upshot:empty { margin: 0; }
 .hen ul { margin: 0; padding: 0; list-style: none; }
 .hen li { display: grid; grid-template-columns: 5em 1fr; align-items: center; margin: 0; }
 .hen li button { justify-self: start; font-size: inherit; }

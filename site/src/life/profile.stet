@@ -35,6 +35,7 @@ pub data Profile {
   hen: HenId,
   plumage: Plumage,
   doing: Text,
+  is_perched: Bool,
   is_cut_off: Bool,
   memories: List<Memory>,
 }
@@ -50,6 +51,7 @@ pub fn Profile.of(barn: Barn, hen: HenId) -> Profile {
     hen,
     plumage: barn.hens[hen].plumage,
     doing: doing(barn, hen),
+    is_perched: spots.is_perch(barn.flock.spot_of(hen)),
     is_cut_off: barn.is_cut_off(hen),
     memories,
   }

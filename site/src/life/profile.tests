@@ -34,6 +34,7 @@ test "a profile says that she's cut off, on a rail or a ramp, until the route is
   barn.remove_ramp(0)
   expect [0, 1, 2].map(hen => Profile.of(barn, hen).is_cut_off) == [true, true, false]
   expect Profile.of(barn, 1).doing == "Waiting on a ramp"
+  expect [0, 1, 2].map(hen => Profile.of(barn, hen).is_perched) == [true, false, false]
 
   add_ramp(edit barn, vec2(0, 5), vec2(0, -33))
   expect [0, 1, 2].all(hen => not Profile.of(barn, hen).is_cut_off)

@@ -1,7 +1,9 @@
 // The card about the hen who's being watched.
 import icons { Icon }
+import ../life/egging { Side }
 import ../life/profile { Profile, name_of }
 import ../rules/memory { Bond }
+import ./sun
 import ./watching
 
 table in_words(bond: Bond) -> Str {
@@ -18,6 +20,18 @@ pub view Card(profile: Profile) {
         <Icon name={icons.x}/>
       </button>
     </header>
+    if profile.is_perched {
+      <div class="pecks">
+        for side in Side.all {
+          <button class="small" disabled={sun.is_dark} on.click={watching.egg_on(side)}>
+            "Peck {side.name}"
+          </button>
+        }
+      </div>
+    }
+    <p class="upshot" role="status">
+      if watching.upshot is some(upshot) { {upshot.line()} }
+    </p>
     <p>{profile.doing}</p>
     if profile.is_cut_off { <p class="out-of-reach">"She's cut off from the floor."</p> }
     if profile.memories.is_empty() { <p class="muted">"Every hen is a stranger to her."</p> }

@@ -1,6 +1,7 @@
 // The one hen that the viewer has picked out, and the threads to the hens that she remembers.
 import shading { Rgb, Vec2, rgb, vec2 }
 import widgets/toasts
+import ../life/egging { Side, Upshot }
 import ../life/layout
 import ../life/motion { Motion }
 import ../life/profile { Profile }
@@ -25,6 +26,9 @@ data Sighting { motion: Motion, threads: List<Thread> }
 var watch: Watch? = none
 var sighting: Sighting? = none
 pub var profile: Profile? = none
+
+// What came of the last time that she was egged on.
+pub var upshot: Upshot? = none
 
 fn body_at(motion: Motion, time: F32) -> Vec2 {
   feet = motion.position(time)
@@ -59,6 +63,15 @@ pub fn stop() {
   @watch = none
   @sighting = none
   @profile = none
+  @upshot = none
+}
+
+// This stops following any ripple, or the card would pass to the hen that she beats.
+pub fn egg_on(side: Side) {
+  hen = @watch?.hen else return
+  @watch = Watch { hen }
+  @upshot = world.egg_on(hen, side)
+  if @upshot?.is_contest() == true { catch_up() }
 }
 
 // Call this after each tick.
@@ -69,6 +82,7 @@ pub fn catch_up() {
     if world.barn.hens[fall.loser].mood is :displaced(_) { current.hen = fall.loser }
   }
 
+  if @profile?.hen != current.hen { @upshot = none }
   @watch = current
   @profile = Profile.of(world.barn, current.hen)
   @sighting = Sighting {

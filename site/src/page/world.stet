@@ -6,6 +6,7 @@ import shading { Vec2, vec2 }
 import ../life/barn { Barn, tick_seconds, ticks_a_second }
 import ../life/blueprint { Blueprint }
 import ../life/carpentry { Stroke }
+import ../life/egging { Side, Upshot }
 import ../life/evening
 import ../life/feeding
 import ../life/history { History }
@@ -13,6 +14,7 @@ import ../life/plans { Plan }
 import ../life/ramp { Ramp }
 import ../life/tally { Tally }
 import ../paint/scene { Scene }
+import ../rules/spots { HenId }
 import ./keeping
 import ./keys
 import ./pointer
@@ -78,6 +80,14 @@ pub fn remove_ramp(at: Vec2, reach: F32) -> Bool {
 }
 
 pub fn scatter_grain(from: Vec2) -> Bool { feeding.scatter(edit @barn, from) }
+
+// The sun may have moved since the last slice, and the figures shouldn't wait for the next.
+pub fn egg_on(hen: HenId, side: Side) -> Upshot {
+  @barn.dusk = sun.dusk
+  upshot = egging.egg_on(edit @barn, hen, side)
+  if upshot.is_contest() { @tally = Tally.of(@barn) }
+  upshot
+}
 
 // This is a change of its own, even if another finger is in the middle of a drag.
 pub fn rebuild(plan: Plan) {
