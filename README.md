@@ -99,6 +99,12 @@ These are proved.
 - **In her turn, a hen puts another off the rails only by winning a contest, then and there.** She
   then has that very perch, the contest has been counted, and both have just recorded it. It's never
   a hen that she remembers losing to.
+- **A press brings one contest at most, between her and that nearest hen.** It brings one unless it's
+  dark, nobody is near enough, she remembers losing to that hen, or one is cut off from the other. The
+  contest is counted and both record it. If she wins, she has that perch, the loser is off the rails,
+  and nobody else moves. If she loses, nobody moves. No press costs her a perch, or cuts anyone off.
+- **A press that brings no contest changes nothing in the barn:** no place, memory or count, nor the
+  luck of the rest of the evening.
 - **Trading and shuffling cost nobody her perch.** Two hens who trade places are both perched, or
   both not. A shuffle moves each sitter by at most one perch along her rail, and can't panic.
 - **Making way puts no hen off the rails, and changes no memory.** That goes for a shuffle, and for a
@@ -141,6 +147,8 @@ These are only tested:
 - That a ramp serves the rails within three widths of it, and how full the ready-made roosts get.
 - That hens fill all that's within reach, a stride at a time, and that one who leaves a rail for a
   ramp on the way gets another perch. That cut-off hens keep their places.
+- That each Peck button sends the watched hen to its own side, and that the line and the figures
+  agree with what happened. That the loser begins a ripple, and that you go on watching the same hen.
 - What counts as one change, and that Undo takes back the last 20 in order.
 - That every change is saved and reads back the same, and that a spoiled roost is refused.
 - That each tool puts up or takes down what's under it, by pointer and by keyboard.
@@ -158,7 +166,7 @@ It's all in site/src. Each folder uses only those above it.
 | Folder | What's there |
 |-|-|
 | rules | Who stands where, who remembers what, and the grain, in whole numbers |
-| life | What the hens do with that, eight times a second. Start at evening.stet. reach.stet has what's within reach, and passing.stet the hens who go far |
+| life | What the hens do with that, eight times a second. Start at evening.stet. reach.stet has what's within reach, passing.stet the hens who go far, and egging.stet the Peck buttons' rules |
 | paint | The shaders. There are no images, since every shape is cut from a quad. Start at scene.stet |
 | page | The controls, the view, and the loop in world.stet |
 
