@@ -94,25 +94,24 @@ These are proved.
   the winner has the perch, and nobody else moves. Taking away a perch or a ramp drops its hens to
   the floor, moves nobody else, and can't panic.
 - **A hen who flies down always lands on the floor.** If she's on a rail or a ramp and isn't sleepy,
-  that's how her turn ends. If the spot that a hen aims for on the floor is taken, she's given one in
-  the nearest column that has room.
+  that's how her turn ends. That she lands roughly below where she was is only tested.
 - **In her turn, a hen puts another off the rails only by winning a contest, then and there.** She
-  then has that very perch, the contest has been counted, and both have just recorded it. It's never
-  a hen that she remembers losing to.
-- **A press brings one contest at most, between her and that nearest hen.** It brings one unless it's
-  dark, nobody is near enough, she remembers losing to that hen, or one is cut off from the other. The
-  contest is counted and both record it. If she wins, she has that perch, the loser is off the rails,
-  and nobody else moves. If she loses, nobody moves. No press costs her a perch, or cuts anyone off.
-- **A press that brings no contest changes nothing in the barn:** no place, memory or count, nor the
-  luck of the rest of the evening.
+  takes that hen's perch, the contest is counted, and both record it. The loser is never a hen that
+  she remembers losing to.
+- **Pressing Peck brings one contest at most, with the nearest hen on that side.** A perched hen
+  always fights, unless it's dark, nobody is near enough, she remembers losing to that hen, or one is
+  cut off from the other. The contest is counted and both record it. If she wins, she has that perch,
+  the loser is off the rails, and nobody else moves. If she loses, nobody moves. No press costs her a
+  perch, or cuts anyone off.
+- **A press that brings no contest changes nothing in the barn:** no place, memory or count, nor how
+  the rest of the evening goes.
 - **Trading and shuffling cost nobody her perch.** Two hens who trade places are both perched, or
   both not. A shuffle moves each sitter by at most one perch along her rail, and can't panic.
-- **Making way puts no hen off the rails, and changes no memory.** That goes for a shuffle, and for a
-  sitter who moves along toward far perches, which moves nobody else.
-- **The timber that the barn takes to be out of reach is exactly the timber that is,** after every
-  change. Any chain of hops from the floor ends within reach, and all that's within reach has such a
-  chain. That a hop is measured as above, and that the page marks and counts this very timber, are
-  only tested.
+- **Making way along the rails puts no hen off them, and changes no memory.** That goes for a
+  shuffle, and for a sitter who moves to another perch to let others by.
+- **Timber is out of reach exactly when no chain of hops leads to it from the floor,** after every
+  change. How far a hop goes, which timber a hen can get onto from the floor, and what the page marks
+  and counts are only tested.
 - **No hen gets onto timber that's out of reach,** except from timber that's joined to it, whether by
   a hop, a trade, a contest or a fall. A displaced hen never lands on it.
 - **A hen remembers at most six others,** and one thing about each. A meeting puts that hen first,
@@ -122,18 +121,19 @@ These are proved.
 - **No grain is lost.** Every kernel that's scattered is in a heap on the floor, or has been eaten.
 - **Once it's dark, neither the passing of time nor grain changes any hen's spot, memories or
   feathers.** The saw, Rebuild and Undo still work.
-- **Putting back a record of the timber, for Undo or after a reload, gives exactly its rails and
-  ramps.** A hen whose timber goes is on the floor, and no other hen changes her spot. No memory
-  changes, nor the grain, the barn's light or the count of contests. Which record is put back is only
-  tested.
+- **Undo and a reload put back exactly the rails and ramps of an earlier record.** A hen whose timber
+  goes lands on the floor, and no other hen moves. Undo changes no memory, nor the grain, the
+  barn's light or the count of contests. That it's the right record is only tested.
 
 Where the proofs stop:
+- A hen may give up her own perch for a ramp, and nothing proves that she gets another. In some
+  roosts she doesn't, as REVIEWS.md shows.
 - Spots, memories, ramps and grain can only be changed by site/src/rules and life/barn.stet, and
   package.stet says who may make fresh ones. But code that can edit a whole barn could put back an
   earlier copy, and page/world.stet could make a new one. Neither is done, and tests follow memories
   through Rebuild and Morning, both in the barn and on the page. Another follows 50 quarrels between
   neighbors, and fails if the ones that the challenger lost are undone.
-- That every hen gets her turns, and that she aims for the floor below her, are only tested.
+- That every hen gets her turns is only tested.
 - Who is the stronger is a weighted toss of a coin. The weights and the odds are only tested.
 - That the page tells the barn how dark it is, and draws the ramps that the barn has, is only tested.
 - A whole tick or stroke of a tool isn't proved free of panics. Some indexes and sums are checked as
@@ -145,8 +145,9 @@ These are only tested:
 - What hens choose: to climb high, make friends and sit by them, shun bullies, follow their own
   kind, shuffle along, pass a displacement down, go to grain, and want a fight once they've fed.
 - That a ramp serves the rails within three widths of it, and how full the ready-made roosts get.
-- That hens fill all that's within reach, a stride at a time, and that one who leaves a rail for a
-  ramp on the way gets another perch. That cut-off hens keep their places.
+- That hens fill all that's within reach, a stride at a time. That one who leaves a rail for a ramp
+  on the way gets another perch, which is tried only on two single rails, well before dark. That
+  cut-off hens keep their places.
 - That each Peck button sends the watched hen to its own side, and that the line and the figures
   agree with what happened. That the loser begins a ripple, and that you go on watching the same hen.
 - What counts as one change, and that Undo takes back the last 20 in order.
