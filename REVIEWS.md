@@ -50,3 +50,64 @@ floor to (-80, 33). With life/helpers.tests, that's `add_rail(edit barn, 20, 24,
 - **Should a quick second peck wait for her to land?** With hens six widths apart, a win and then
   another press an eighth of a second later made her body jump five widths at once. The places and
   memories were right.
+
+## 2027-01-09, a second look, at ad2f480
+This left alone what the review above covers. Its bugs weren't tried again, and the code is the same.
+
+**Tried on the barn itself:** README.md's rates, for one ramp at nine angles, for hops of up to three
+widths and for each low height; 48 ready-made roosts cut about in mid-evening, in which every perch
+within reach was then used; a whole wall of rails, with more perches than hens; five evenings in a row;
+the sun moved back up; whether hens who dive for grain get any; and that all 10,000 names differ.
+**On the page:** Morning twice and by keyboard, 25 ripples followed, an hour in a hidden tab, memory
+over three minutes of night, and pictures of a full roost and of its fall. Nothing panicked, and I saw no
+claim broken. A real GPU wasn't tried.
+
+Bugs 4 and 7 use **the block**: Bare barn, 30 rails of 40 perches, and an upright ramp through their
+middle. That's `for tier in 20..50 { add_rail(edit barn, tier, 84, 40) }` and
+`add_ramp(edit barn, vec2(0, 5), vec2(0, -75))`, with 10,000 hens.
+
+### Bug 4: a ramp through a narrow roost carries a third fewer hens, and leaves it unfilled
+- **Input:** leave a whole evening alone in the block.
+- **Right:** it fills. It has 1,200 perches, and README.md says that "one ramp carries about eight hens
+  a second, or 1,400 in an evening".
+- **Seen:** the ramp carried about five a second. In five evenings (`Barn(0)` to `Barn(4)`), 949 to 979
+  hens were perched at dark, with 9,000 on the floor. The same 1,200 perches as 20 rails of 60 filled
+  every time. With 40 rails, a width of 52 seated about 960, and a width of 54 about 1,465. On the
+  page, a tall block drawn with Rails ended at "979 of 1,218", and a wide one at "1,186 of 1,186".
+
+### Bug 5: a low perch at the third height carries about one hen a second, not three
+- **Input:** in Bare barn, add five rails of 100 perches (tiers 12 to 16, from column 54), and a ladder
+  of single perches in column 104, from tier 2 to tier 11. Leave a whole evening alone.
+- **Right:** its 510 perches fill, or nearly. README.md counts "the three lowest heights" alike as ways
+  up, and says that one low perch carries "about three" hens a second.
+- **Seen:** 227 to 246 hens were perched at dark, in five evenings. With the ladder begun at tier 1 it
+  was 462 to 483, and from tier 0 the roost was full each time. On the page, an upright stroke of
+  Rails that ended at the third height had seated 239 hens at dark, of 1,620 perches.
+
+### Bug 6: a double click on Morning calls the morning off
+- **Input:** in the dark, click Morning twice, 150 ms apart, without moving the pointer. Separately,
+  press Morning, and two seconds later press Hold sun, and then press it again to let go.
+- **Right:** Morning "brings everyone down for another evening". A sunrise that's held and let go
+  carries on.
+- **Seen:** the second click landed on Hold sun. Fifteen seconds later the sun stood at 96, with 2,632
+  hens still perched. Letting it go brought back the dark. The sunrise that was held at 59 also
+  turned into a sunset when it was let go, with about 2,900 hens still perched.
+
+### Bug 7 (small): once the sun is moved back up, sleepy hens can't get to the ramp
+- **Input:** in the block, hold the sun at 60 for a minute, and then move it to 10, still held.
+- **Right:** "While sleepy hens wait, they make for the empty perches." With the sun at 10 from the
+  start, all but one at most of the 300 or so sleepy hens are perched in two minutes.
+- **Seen:** in `Barn(0)`, 47 hens were perched, and no more in eight minutes. The ramp was empty, as
+  were 1,153 perches, and 239 cards said "Queuing for a ramp". All five barns stalled with the sun at
+  8, and stalled or crawled at 10 and 11. At 14 they filled, and the Great roost didn't stall. On the
+  page, it stayed at "79 of 1,218" for four minutes, with nobody on the ramp.
+
+### For the owner to decide
+- **Should choosing the roost that's already there knock everyone off it?** In the dark, Rebuild and
+  Great roost took "1,636 of 9,866" to 0, with the same timber. Undo stayed disabled, since that counts
+  as a change that "altered nothing".
+- **Should hens still start up a ramp with the sun held at 96 to 99?** At 96, 9,847 stayed on the floor
+  for a minute under 8,253 empty perches, and at 95 they went up. README.md gives a last call only
+  for sitters.
+- **Should Show all leave the floor in view on a phone on its side?** At 667 by 375, the toolbar and
+  its hint cover all of it, and that's where most hens begin.
