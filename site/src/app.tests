@@ -1,4 +1,6 @@
-import test_tabs { BrowserTab, TestColor, becomes_true, css, open_blank_tab, open_tab, wait }
+import test_tabs {
+  BoundingBox, BrowserTab, TestColor, becomes_true, css, open_blank_tab, open_tab, wait,
+}
 import ./page/tools { Tool }
 
 with test_tabs
@@ -108,6 +110,91 @@ test "dragging the sun down brings out the moon and the lanterns, and stops the 
   tab.click("Morning")
   wait(12s)
   expect tab.is_visible("Afternoon") and figure(tab, "On the floor") == 10_000
+}
+
+// Presses whatever is at the middle of a box, as someone would who hasn't moved the pointer.
+fn press_middle(tab: BrowserTab, box: BoundingBox) {
+  tab.point_at(css("html"), box.x + box.width / 2.0, box.y + box.height / 2.0)
+  tab.pointer_down()
+  tab.pointer_up()
+}
+
+fn open_in_the_dark() -> BrowserTab {
+  tab = open_barn()
+  tab.type("Lower the sun", "100")
+  wait(1s)
+  tab
+}
+
+fn sun_percent(tab: BrowserTab) -> Int {
+  tab.value("Lower the sun").to_int() else panic("the slider has no number")
+}
+
+fn is_sun_held(tab: BrowserTab) -> Bool { tab.attribute("Hold sun", "aria-pressed") == "true" }
+
+type Means = pointer | finger | keyboard
+
+test "two quick presses of Morning are one, by pointer, finger or keyboard" {
+  set_time_limit(20m)
+  means = each(Means.pointer, Means.finger, Means.keyboard)
+  tab = open_in_the_dark()
+  tab.set_frame_rate(20)
+  button = tab.bounding_box("Morning")
+  tab.focus("Morning")
+  for _ in 0..2 {
+    match means {
+      :pointer => press_middle(tab, button)
+      :finger => {
+        tab.finger_down(css("html"), button.x + 20.0, button.y + 10.0)
+        tab.finger_up()
+      }
+      :keyboard => tab.press("enter")
+    }
+
+    wait(150ms)
+  }
+
+  tab.set_frame_rate(4)
+  wait(11700ms)
+  expect tab.is_visible("Afternoon") and figure(tab, "On the floor") == 10_000
+  expect not is_sun_held(tab)
+}
+
+fn hold_a_sunrise() -> BrowserTab {
+  tab = open_in_the_dark()
+  tab.click("Morning")
+  wait(2s)
+  tab.click("Hold sun")
+  tab
+}
+
+test "a sunrise that's held and let go carries on, and the next evening comes by itself" {
+  set_time_limit(20m)
+  tab = hold_a_sunrise()
+  held_at = sun_percent(tab)
+  wait(10s)
+  expect 55 <= held_at <= 65 and sun_percent(tab) == held_at and is_sun_held(tab)
+
+  tab.click("Hold sun")
+  wait(9s)
+  expect tab.is_visible("Afternoon") and figure(tab, "On the floor") == 10_000
+  wait(12s)
+  expect sun_percent(tab) == 4
+}
+
+test "a held sunrise that's moved by hand sinks from there, however often it's held again" {
+  set_time_limit(20m)
+  tab = hold_a_sunrise()
+  tab.type("Lower the sun", "50")
+  for percent in [50, 52] {
+    wait(3s)
+    expect sun_percent(tab) == percent
+    tab.click("Hold sun")
+    wait(5s)
+    tab.click("Hold sun")
+  }
+
+  expect sun_percent(tab) == 54
 }
 
 test "a drag in the field, over where the sun went down, doesn't bring the light back" {
