@@ -160,6 +160,20 @@ test "two quick presses of Morning are one, by pointer, finger or keyboard" {
   expect not is_sun_held(tab)
 }
 
+test "Hold sun is just where Morning was, at any hour, so a second press lands on nothing else" {
+  set_time_limit(20m)
+  tab = open_barn()
+  for width in [320, 390, 520, 667, 888, 1400] {
+    tab.resize(width, 600)
+    tab.type("Lower the sun", "100")
+    morning = tab.bounding_box("Morning")
+    for hour in ["99", "60", "20", "0"] {
+      tab.type("Lower the sun", hour)
+      expect tab.bounding_box("Hold sun") == morning
+    }
+  }
+}
+
 fn hold_a_sunrise() -> BrowserTab {
   tab = open_in_the_dark()
   tab.click("Morning")
