@@ -31,7 +31,9 @@ whatever tapestry of speckled, copper and white feathers they've made.
 - **Scatter grain.** It tempts hens off the rails that it falls past. They go back up stronger, and
   often looking for a fight.
 - **Lower the sun,** by its slider or by dragging it in the sky, or hold it still. After dark,
-  **Morning** brings everyone down for another evening, with their memories intact.
+  **Morning** brings everyone down for another evening, with their memories intact. A second press
+  within half a second is part of the first. A sunrise that's held and let go carries on, and so does
+  a sunset. Moving the sun by hand ends a sunrise, and the sun sinks from there.
 - **Use the keyboard.** Tab to the barn. The arrows aim, in small steps with Shift, and + and - zoom.
   Enter taps, Space begins and ends a drag, and Escape puts the aim away.
 
@@ -121,6 +123,9 @@ These are proved.
 - **No grain is lost.** Every kernel that's scattered is in a heap on the floor, or has been eaten.
 - **Once it's dark, neither the passing of time nor grain changes any hen's spot, memories or
   feathers.** The saw, Rebuild and Undo still work.
+- **Only a move by hand ends a sunrise** before the sun is all the way up. Holding the sun stops it,
+  and changes nothing of where it's going. A press of Hold sun within half a second of Morning does
+  nothing, and any other holds it or lets it go. That every hen then comes down is only tested.
 - **Undo and a reload put back exactly the rails and ramps of an earlier record.** A hen whose timber
   goes lands on the floor, and no other hen moves. Undo changes no memory, nor the grain, the
   barn's light or the count of contests. That it's the right record is only tested.

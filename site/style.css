@@ -41,6 +41,7 @@ h1 { font-style: italic; }
 }
 .sun, .sun label { display: flex; align-items: center; gap: 9px; }
 .sun input { width: 130px; }
+/* These widths are fixed, so that nothing moves between the two halves of a double click. */
 .sun button { width: 7.6em; }
 .hour { width: 6.2em; text-align: right; white-space: nowrap; color: var(--candle); }
 .zoom { position: fixed; right: 0; bottom: 0; width: 10rem; }
@@ -84,9 +85,10 @@ h1 { font-style: italic; }
 @media (max-width: 520px) {
   main:has(.hen) > header { display: none; }
   .segmented button { padding-inline: 8px; }
-  .bar, .sun, .sun label { column-gap: 4px; }
+  .bar, .sun { column-gap: 4px; }
+  .sun label { flex-direction: column; gap: 0; }
   .sun input { width: 72px; }
-  .sun button { width: auto; }
+  .sun button { width: 5.8em; padding-inline: 0; }
   .sun button svg { display: none; }
-  .hour { width: auto; font-size: 12px; }
+  .hour { font-size: 12px; line-height: 1; text-align: center; }
 }

@@ -1,5 +1,4 @@
-// The sun's course. It sinks by itself unless the viewer holds it, moves it or calls for the
-// morning.
+// The sun, which sinks by itself unless the viewer holds it, moves it or calls for the morning.
 import shading { saturate }
 import ./dusk as evening
 
@@ -8,10 +7,17 @@ const sunrise_seconds: F32 = 5
 // The hens need a little while on the floor before the next evening begins.
 const daytime_seconds: F32 = 8
 
-type Course = sinking | held | rising | lingering(seconds: F32)
+const double_press_ms = 500.0
 
-// Presses are timed in milliseconds.
-pub type Sky { pub readonly dusk: F32, course: Course = :sinking, morning_at: F64? = none }
+type Course = sinking | rising | lingering(seconds: F32)
+
+// A sun that's held keeps its course for when it's let go. Presses are timed in milliseconds.
+pub type Sky {
+  pub readonly dusk: F32,
+  pub readonly is_held: Bool = false,
+  course: Course = :sinking,
+  morning_at: F64? = none,
+}
   // Unless the sun is moved by hand, a sunrise goes on to the top, and a whole day follows it.
   claim every method except [move_to] {
     if old @course == :rising {
@@ -25,14 +31,12 @@ pub type Sky { pub readonly dusk: F32, course: Course = :sinking, morning_at: F6
 
 pub fn Sky.new(dusk: F32) -> Sky { Sky { dusk } }
 
-pub fn Sky.is_held(self) -> Bool { @course == :held }
-
 pub fn Sky.advance(edit self, seconds: F32) {
-  claim if (old self).is_held() { identical(self, old self) }
+  claim if old @is_held { identical(self, old self) }
 
+  if @is_held { return }
   match @course {
     :sinking => @dusk = saturate(@dusk + seconds / evening.evening_seconds)
-    :held => {}
     :rising => {
       @dusk = saturate(@dusk - seconds / sunrise_seconds)
       if @dusk == 0 { @course = :lingering(daytime_seconds) }
@@ -41,21 +45,19 @@ pub fn Sky.advance(edit self, seconds: F32) {
   }
 }
 
-pub fn Sky.move_to(edit self, wanted: F32) {
-  @dusk = saturate(wanted)
-  if @course != :held { @course = :sinking }
-}
+pub fn Sky.move_to(edit self, wanted: F32) { (@dusk, @course) = (saturate(wanted), :sinking) }
 
 pub fn Sky.hold_or_release(edit self, pressed_at: F64) {
   // A press within half a second of Morning is part of that one. Any other holds or lets go.
-  claim (@is_held() == (old self).is_held())
-    == (@morning_at is some(morning) and pressed_at - morning <= 500)
+  claim (@is_held == old @is_held) == (@morning_at is some(morning) and pressed_at - morning <= 500)
 
-  @course = if @course == :held { :sinking } else { :held }
+  // Hold sun takes Morning's place at once, so it gets the second half of a double click.
+  if @morning_at is some(morning) and pressed_at - morning <= double_press_ms { return }
+  @is_held = not @is_held
 }
 
 pub fn Sky.rise(edit self, pressed_at: F64) {
-  claim @course == :rising and not @is_held() and identical(@morning_at, some(pressed_at))
+  claim @course == :rising and not @is_held and identical(@morning_at, some(pressed_at))
 
-  (@course, @morning_at) = (:rising, pressed_at)
+  (@course, @is_held, @morning_at) = (:rising, false, pressed_at)
 }
