@@ -1,6 +1,7 @@
 // How many hens each way up carries.
+import random
 import shading { vec2 }
-import ./helpers { add_rail, add_ramp, run_evening }
+import ./helpers { add_rail, add_ramp, run_evening, run_for }
 import ./tally { Tally }
 
 fn perched_by_dark(take barn: Barn) -> Int {
@@ -16,4 +17,24 @@ test "one ramp through a narrow block seats as many in an evening as through a w
   for tier in 20..20 + rails { add_rail(edit barn, tier, 104 - width / 2, width) }
   add_ramp(edit barn, vec2(0, 5), vec2(0, F32(top_y)))
   expect perched_by_dark(barn) >= fewest
+}
+
+// In tenths of a hen a second, once the file has got going.
+fn rate_of(take barn: Barn) -> Int {
+  run_for(edit barn, 35)
+  before = Tally.of(barn).perched
+  run_for(edit barn, 40)
+  (Tally.of(barn).perched - before) / 4
+}
+
+test "a ramp carries about eight hens a second, at any slant and to a roost of any width" (
+  seed: u16,
+) {
+  set_time_limit(20m)
+  var barn = Barn(seed, hen_count: 4000, dusk: 0.6), rng = random.new(seed)
+  width = rng.between(18, 100)
+  for tier in 8..64 { add_rail(edit barn, tier, 104 - width / 2, width) }
+  foot = vec2(F32(rng.between(-90, 90)), F32(rng.between(1, 25)))
+  add_ramp(edit barn, foot, vec2(0, F32(rng.between(-95, -15))))
+  expect 70 <= rate_of(barn) <= 95
 }
