@@ -32,11 +32,8 @@ pub fn board(edit barn: Barn, hen: HenId, number: Int) -> ignorable Bool {
     // Or a long queue of hens who only want a fight would keep everyone from the last perches.
     if barn.surveys[number].is_neglected { barn.hens[hen].mood = :calm }
 
-    // One ramp may have to fill a whole roost.
-    if barn.ways.prospect_from(spots.on_ramp(number, 0)) is not none {
-      passing.hurry(edit barn, hen)
-    }
-
+    // The next hen can't get on until she has landed.
+    passing.hurry(edit barn, hen)
     return true
   }
 

@@ -98,11 +98,11 @@ test "a whole evening seats nine hens in ten, mostly beside friends, and then ho
 
 test "each ready-made roost is nearly full by dark, in an evening as long as the page's" {
   set_time_limit(10m)
-  (plan, fewest) = each((Plan.great_roost, 9550), (Plan.diamonds, 7980), (Plan.rainbow, 9180))
-  var barn = Barn(11)
+  plan = each(Plan.great_roost, Plan.diamonds, Plan.rainbow)
+  var barn = Barn(each(11..16))
   plans.build(edit barn, plan)
   run_evening(edit barn, _ => {})
   tally = Tally.of(barn)
-  expect tally.perched >= fewest and tally.beside_friend * 3 >= tally.perched * 2
+  expect tally.perched * 100 >= tally.perches * 98 and tally.beside_friend * 10 >= tally.perched * 7
   expect tally.longest_ripple >= 8
 }
