@@ -38,3 +38,12 @@ test "a ramp carries about eight hens a second, at any slant and to a roost of a
   add_ramp(edit barn, foot, vec2(0, F32(rng.between(-95, -15))))
   expect 70 <= rate_of(barn) <= 95
 }
+
+test "a ladder of single perches fills five rails, from any of the three lowest heights" {
+  set_time_limit(10m)
+  (lowest, fewest) = each((2, 450), (1, 450), (0, 512))
+  var barn = Barn(each(0..5))
+  for tier in 12..17 { add_rail(edit barn, tier, 54, 100) }
+  for tier in lowest..12 { add_rail(edit barn, tier, 104, 1) }
+  expect perched_by_dark(barn) >= fewest
+}
