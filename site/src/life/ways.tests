@@ -47,3 +47,19 @@ test "a ladder of single perches fills five rails, from any of the three lowest 
   for tier in lowest..12 { add_rail(edit barn, tier, 104, 1) }
   expect perched_by_dark(barn) >= fewest
 }
+
+test "a ladder carries about three hens a second, wherever it begins and whatever its rungs" (
+  seed: u16,
+) {
+  set_time_limit(20m)
+  var barn = Barn(seed, hen_count: 4000, dusk: 0.6), rng = random.new(seed)
+  var tier = rng.below(3)
+  column = rng.between(30, 177)
+  while tier < 12 {
+    add_rail(edit barn, tier, column, 1)
+    tier += rng.between(1, 2)
+  }
+
+  for above in tier..tier + 8 { add_rail(edit barn, above, column - 25, 50) }
+  expect 25 <= rate_of(barn) <= 40
+}
