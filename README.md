@@ -55,7 +55,8 @@ two to the next height up or down, and of one to the height after that.
   highest perches first. Sitters move along to make way. If a route is cut, they choose again, within
   a second of a pause in the drag.
 - **One ramp carries about eight hens a second,** or 1,400 in an evening, whatever the roost's width.
-  One low perch carries about three, so a larger roost needs more ways up.
+  One low perch carries about three, at any of the three lowest heights, and so does an upright ladder
+  of single perches that begins with it. A larger roost needs more ways up.
 - **Where the only route is along a full rail and then onto a ramp,** the hen nearest the ramp may go,
   of her own accord and even to a lower rail. She goes only for an empty perch that nobody else is
   making for, and not in the last of the light. The others then move along the rail.

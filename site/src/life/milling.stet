@@ -43,7 +43,7 @@ pub fn act(edit barn: Barn, hen: HenId, column: Int, row: Int) {
   if (barn.ticks + hen) % ticks_between_choices < 2 {
     think(edit barn, hen)
     if row < hopping_rows and climbing.step_off(edit barn, hen, Perch { column, tier: 0 }, 0) {
-      return
+      return passing.hurry_onto_low_perch(edit barn, hen)
     }
   }
 

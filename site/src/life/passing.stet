@@ -7,9 +7,8 @@ import ./dusk
 import ./hops
 import ./ways { Waypoint }
 
-// A hop is quick, or it would hold up the whole file.
-const hop_widths_a_second: F32 = 18
-const shortest_hop_seconds = 2 * tick_seconds
+// A hop is quick however long it is, or it would hold up the whole file.
+const hop_seconds = 2 * tick_seconds
 
 // This allows for the longest hop, and for slipping past a hen who has just made it.
 const longest_move: F32 = 5.1
@@ -50,7 +49,7 @@ pub fn hop_up(edit barn: Barn, hen: HenId, column: Int) -> Bool {
       number = barn.ways.numbers[spot] else continue
       if barn.ways.points[number].room <= 0 or not barn.go(hen, spot) { continue }
       barn.hens[hen].mood = :calm
-      hurry(edit barn, hen)
+      hurry_onto_low_perch(edit barn, hen)
       barn.ways.points[number].room -= 1
       return true
     }
@@ -153,8 +152,13 @@ fn advance(edit barn: Barn, hen: HenId, move: Move) -> ignorable Bool {
 
 pub fn hurry(edit barn: Barn, hen: HenId) {
   edit motion = barn.hens[hen].motion
-  hop_seconds = max((motion.to - motion.from).length() / hop_widths_a_second, shortest_hop_seconds)
   motion.seconds = min(motion.seconds, hop_seconds)
+}
+
+// Only a hop to the foot of a ladder is quick, so it carries as many whichever height it begins at.
+pub fn hurry_onto_low_perch(edit barn: Barn, hen: HenId) {
+  below = barn.flock.spot_of(hen) - spots.columns
+  if below < 0 or not barn.flock.roost.is_built[below] { hurry(edit barn, hen) }
 }
 
 fn landing_for(barn: Barn, hen: HenId, next: Size) -> Size? {
