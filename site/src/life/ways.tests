@@ -63,3 +63,15 @@ test "a ladder carries about three hens a second, wherever it begins and whateve
   for above in tier..tier + 8 { add_rail(edit barn, above, column - 25, 50) }
   expect 25 <= rate_of(barn) <= 40
 }
+
+test "a ramp carries about eight hens a second, however far they then go along one rail" (
+  seed: u16,
+) {
+  set_time_limit(20m)
+  var barn = Barn(seed, hen_count: 4000, dusk: 0.6), rng = random.new(seed)
+  length = rng.between(10, 110)
+  add_ramp(edit barn, vec2(-80, 5), vec2(-80, -33))
+  add_rail(edit barn, 20, 24, length)
+  for tier in 12..32 { add_rail(edit barn, tier, 24 + length, 50) }
+  expect 70 <= rate_of(barn) <= 95
+}
