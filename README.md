@@ -52,7 +52,8 @@ two to the next height up or down, and of one to the height after that.
 
 - **Hens use all of it.** While sleepy hens wait, they make for the empty perches, however far, along
   rails, from rail to rail and from ramp to ramp. They go by a ramp where there is one, and to the
-  highest perches first. Sitters move along to make way. If a route is cut, they choose again, within
+  highest perches first. Sitters move along to make way, and don't stop to change places while they
+  do. If a route is cut, they choose again, within
   a second of a pause in the drag.
 - **One ramp carries about eight hens a second,** or 1,400 in an evening, whatever the roost's width.
   One low perch carries about three, at any of the three lowest heights, and so does an upright ladder

@@ -38,6 +38,13 @@ fn is_waiting(barn: Barn, hen: HenId) -> Bool {
   not spots.is_perch(barn.flock.spot_of(hen)) and barn.is_sleepy(hen) and not barn.is_cut_off(hen)
 }
 
+// She has only just moved, and there's room ahead. If she stopped to change places, everyone behind
+// her would have to wait.
+pub fn is_filing(barn: Barn, hen: HenId) -> Bool {
+  barn.hens[hen].motion.end() > barn.time() - hop_seconds
+    and barn.ways.prospect_from(barn.flock.spot_of(hen)) is not none
+}
+
 // A hen by the wall hops up to a low perch that leads to room. Returns false if none is free.
 pub fn hop_up(edit barn: Barn, hen: HenId, column: Int) -> Bool {
   claim result or identical(barn.flock, old barn.flock)

@@ -7,6 +7,7 @@ import ./comfort { comfort_at }
 import ./contests
 import ./dusk
 import ./layout
+import ./passing
 import ./perch { Perch }
 import ./survey
 
@@ -26,6 +27,7 @@ pub fn act(edit barn: Barn, hen: HenId, perch: Perch) {
   if barn.rng.chance(F64(dusk.drowsiness(barn.dusk))) { return }
   neighbor = perch.offset(barn.rng.below(2) * 2 - 1).sitter(barn)
   if neighbor is some(other) and greet(edit barn, hen, other) { return }
+  if passing.is_filing(barn, hen) { return }
   _ = move_to_gap(edit barn, hen, perch)
     or take_ramp(edit barn, hen, perch)
     or trade(edit barn, hen, perch)
