@@ -267,3 +267,56 @@ test "nobody is carried to a far ramp that takes the number of one on her way" {
   run_for(edit barn, 1)
   expect barn.flock.roost.spot_of.all(spot => spots.place_of(spot) is not :ramp(1, _))
 }
+
+// The rail that the ramp from the floor serves is the only way to a long second ramp.
+fn long_second_ramp(seed: Int) -> Barn {
+  var barn = Barn(seed)
+  add_rail(edit barn, 20, 24, 40)
+  add_ramp(edit barn, vec2(-80, 5), vec2(-80, -33))
+  for tier in 36..44 { add_rail(edit barn, tier, 20, 170) }
+  add_ramp(edit barn, vec2(-40, -33), vec2(60, -56))
+  barn
+}
+
+// Lets the sun sink until it's dark. Returns the hens who are then on a ramp, having left their
+// last perch with no contest.
+fn sitters_caught_out(edit barn: Barn) -> List<HenId> {
+  var has_perched = List.filled(barn.hens.size, false)
+  while barn.dusk < dusk.dark {
+    contests = barn.contests
+    evening.tick(edit barn)
+    barn.dusk += tick_seconds / dusk.evening_seconds
+    for hen, spot in barn.flock.roost.spot_of {
+      if spots.is_perch(spot) { has_perched[hen] = true }
+    }
+
+    if barn.contests == contests { continue }
+    for fall in barn.falls {
+      if barn.hens[fall.loser].motion == fall.motion { has_perched[fall.loser] = false }
+    }
+  }
+
+  List
+    .filled_by(barn.hens.size, hen => HenId(hen))
+    .filter(hen => has_perched[hen] and spots.place_of(barn.flock.spot_of(hen)) is :ramp(_, _))
+}
+
+test "no sitter sets out up a long second ramp too late to get to a perch" {
+  set_time_limit(10m)
+  var barn = long_second_ramp(each(0..5))
+  barn.dusk = 0.18
+  run_for(edit barn, 20)
+  expect sitters_caught_out(edit barn).is_empty() and Tally.of(barn).perched >= 1100
+}
+
+test "if the sun is hurried, hens on the second ramp sleep where they are" {
+  set_time_limit(10m)
+  var barn = long_second_ramp(0)
+  barn.dusk = 0.6
+  run_for(edit barn, 40)
+  expect barn.flock.roost.spot_of.count(spot => spots.place_of(spot) is :ramp(1, _)) > 20
+  barn.dusk = dusk.dark
+  at_dark = barn.flock
+  run_for(edit barn, 5)
+  expect barn.flock == at_dark
+}
