@@ -1,4 +1,4 @@
-import random
+import random { Rng }
 import shading { vec2 }
 import ./blueprint { Blueprint }
 import ./carpentry { Stroke }
@@ -319,4 +319,43 @@ test "if the sun is hurried, hens on the second ramp sleep where they are" {
   at_dark = barn.flock
   run_for(edit barn, 5)
   expect barn.flock == at_dark
+}
+
+// A ramp from the floor passes a patch of low rails, on its way up to some long ones. Or else ramps
+// zigzag up to those from the end of a first rail, at times by way of other short ones.
+fn draw_a_long_way(edit barn: Barn, edit rng: Rng) {
+  var end = Perch { column: rng.between(40, 168), tier: rng.between(4, 10) }
+  add_rail(edit barn, end.tier, end.column - 20, 21)
+  if rng.chance(0.3) {
+    for tier in 0..end.tier { add_rail(edit barn, tier, end.column - 20, 21) }
+    start = end.position()
+    end = Perch { column: 208 - end.column, tier: rng.between(28, 40) }
+    add_ramp(edit barn, start.mix(end.position(), -0.6), end.position())
+  } else {
+    add_ramp(edit barn, vec2(end.offset(-20).position().x, 5), end.offset(-20).position())
+    for _ in 0..rng.between(1, 3) {
+      start = end.position()
+      end = Perch { column: rng.between(40, 168), tier: end.tier + rng.between(8, 12) }
+      add_ramp(edit barn, start, end.position())
+      if rng.chance(0.3) {
+        add_rail(edit barn, end.tier, end.column, 16)
+        end = end.offset(15)
+      }
+    }
+
+    // Hens have to queue for the long hops of a ladder.
+    for _ in 0..(if rng.chance(0.3) { 3 } else { 0 }) {
+      add_rail(edit barn, end.tier, end.column, 1)
+      end = end.offset(0, 2)
+    }
+  }
+
+  for above in 0..rng.between(3, 8) { add_rail(edit barn, end.tier + above, 24, 160) }
+}
+
+test "however long the way, no sitter sets out on it too late" (seed: u16) {
+  set_time_limit(20m)
+  var barn = Barn(seed, hen_count: 3000, dusk: 0.6), rng = random.new(seed)
+  draw_a_long_way(edit barn, edit rng)
+  expect sitters_caught_out(edit barn).is_empty()
 }
