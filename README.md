@@ -53,14 +53,17 @@ two to the next height up or down, and of one to the height after that.
 - **Hens use all of it.** While sleepy hens wait, they make for the empty perches, however far, along
   rails, from rail to rail and from ramp to ramp. They go by a ramp where there is one, and to the
   highest perches first. Sitters move along to make way, and don't stop to change places while they
-  do. If a route is cut, they choose again, within
-  a second of a pause in the drag.
+  do. If a route is cut, they choose again, within a second of a pause in the drag.
 - **One ramp carries about eight hens a second,** or 1,400 in an evening, whatever the roost's width.
   One low perch carries about three, at any of the three lowest heights, and so does an upright ladder
   of single perches that begins with it. A larger roost needs more ways up.
 - **Where the only route is along a full rail and then onto a ramp,** the hen nearest the ramp may go,
   of her own accord and even to a lower rail. She goes only for an empty perch that nobody else is
-  making for, and not in the last of the light. The others then move along the rail.
+  making for. The others then move along the rail.
+- **A sitter sets out on a ramp only if she'd arrive before the sun reaches 96.** She allows a second
+  for every five widths of ramp on the way to the farthest empty perch, and two where the file has to
+  queue for long hops. She goes by the pace that the sun sinks by itself, even while it's held. If you
+  hurry it, she may be caught out, and sleeps where she is.
 - **All other timber is out of reach,** and is drawn broken into bright dashes. **Out of reach** counts
   its perches, taken or empty, and a line says how to mend it.
 - **A hen on it is cut off,** as her card says. She keeps her place, on a ramp too, and may move,

@@ -5,16 +5,16 @@ import ../rules/spots { HenId, Spot }
 import ./barn { Barn, keeps_memories, tick_seconds, unseats_only_by_contest }
 import ./dusk
 import ./hops
-import ./ways { Waypoint }
+import ./ways { Waypoint, longest_move }
 
 // A hop is quick however long it is, or it would hold up the whole file.
 const hop_seconds = 2 * tick_seconds
 
-// This allows for the longest hop, and for slipping past a hen who has just made it.
-const longest_move: F32 = 5.1
-
 // A hen keeps to her ramp if it has room this much higher than a turning leads to.
 const height_worth_climbing: F32 = 3
+
+// A sitter reckons on this pace along a ramp. It's five widths a second, which allows for hold-ups.
+const strides_a_second: F32 = 6.25
 
 // The farthest hen goes first, so that a whole file can move together.
 pub fn tick(edit barn: Barn, first: Size, end: Size) {
@@ -120,9 +120,16 @@ fn set_out(edit barn: Barn, hen: HenId, number: Size) {
   claim keeps_memories(old barn, barn)
   claim roost.moves_only(old barn.flock.roost, barn.flock.roost, hen, hen)
 
-  if barn.dusk > dusk.last_call { return }
-  move = best_move(barn, hen, number, 0, spot => not spots.is_perch(spot)) else return
+  move = best_move(barn, hen, number, 0, spot => has_time_for_ramp(barn, spot)) else return
   advance(edit barn, hen, move)
+}
+
+// Whether this is a step from which a sitter would get to the farthest room by the last call, if
+// the sun is left to sink. Every sitter asks before she gives up her perch for a ramp.
+pub fn has_time_for_ramp(barn: Barn, spot: Spot) -> Bool {
+  :ramp(number, step) = spots.place_of(spot) else return false
+  strides = max(barn.surveys[number].steps_from(step), barn.ways.strides_from(spot))
+  F32(strides) / strides_a_second <= (dusk.last_call - barn.dusk) * dusk.evening_seconds
 }
 
 // She lands on the next waypoint, or slips past it to the one after.

@@ -73,7 +73,8 @@ fn move_to_gap(edit barn: Barn, hen: HenId, perch: Perch) -> Bool {
   true
 }
 
-// A hen gives up her perch for a passing ramp, if it leads to room that's a good way higher.
+// A hen gives up her perch for a passing ramp, if it leads to room that's a good way higher, and
+// she has time to get there.
 fn take_ramp(edit barn: Barn, hen: HenId, perch: Perch) -> Bool {
   claim result or identical(barn.flock, old barn.flock)
   claim roost.moves_only(old barn.flock.roost, barn.flock.roost, hen, hen)
@@ -86,7 +87,9 @@ fn take_ramp(edit barn: Barn, hen: HenId, perch: Perch) -> Bool {
     is_worth_it = prospect < at.y - tiers_worth_climbing * layout.tier_height
     if is_worth_it and ramp.distance_to(at) < survey.boarding_distance {
       spot = spots.on_ramp(number, step)
-      if barn.can_get_to(hen, spot) { return barn.go(hen, spot) }
+      if barn.can_get_to(hen, spot) and passing.has_time_for_ramp(barn, spot) {
+        return barn.go(hen, spot)
+      }
     }
   }
 

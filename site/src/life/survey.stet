@@ -35,6 +35,11 @@ pub data Survey {
 
 pub fn Survey.room_from(self, step: Int) -> Int { @room.get(step) else 0 }
 
+// How many steps there are from this one up to the last that has room beside it.
+pub fn Survey.steps_from(self, step: Int) -> Int {
+  max((@room.find_last_where(above => above > 0) else 0) - step, 0)
+}
+
 pub fn Survey.of(barn: Barn, number: Int) -> Survey {
   ramp = barn.ramps[number] else return Survey {}
   exits = exits_from(barn, ramp, spots.on_ramp(number, 0))

@@ -7,15 +7,21 @@ import ./hops { Timber }
 import ./routes
 import ./survey
 
-// `room` counts the empty perches from here on that no hen on a ramp is already making for, and
-// `prospect` is the y of the highest. `from` and `onward` are the numbers of other waypoints.
+// This allows for the longest hop, and for slipping past a hen who has just made it.
+pub const longest_move: F32 = 5.1
+
+// `from` and `onward` are the numbers of other waypoints. It's a bottleneck if it's too far from
+// the last but one for a hen to slip past, so that each has to wait out the hop of the one before.
 pub data Waypoint {
   spot: Spot,
   at: Vec2,
   from: Size?,
+  is_bottleneck: Bool,
   onward: List<Size> = [],
-  room: Int = 0,
-  prospect: F32 = 0,
+  room: Int = 0,  // The empty perches from here on that no hen on a ramp is already making for.
+  prospect: F32 = 0,  // The y of the highest of them.
+  past_bottleneck: Int = 0,  // The most of them that lie beyond any one bottleneck.
+  strides: Int = 0,  // The steps of ramps on the way to the farthest. Any in a queue counts twice.
 }
 
 // Each waypoint comes after the one that leads to it. They're stale if the timber has changed
@@ -43,7 +49,11 @@ pub fn Ways.of(barn: Barn) -> Ways {
     from = if leg.from is some(spot) { ways.numbers[spot] } else { none }
     if from is some(earlier) { ways.points[earlier].onward.push(ways.points.size) }
     ways.numbers[leg.to] = ways.points.size
-    ways.points.push(Waypoint { spot: leg.to, at: leg.end(barn), from })
+    at = leg.end(barn)
+    last_but_one = if from is some(earlier) { ways.points[earlier].from } else { none }
+    is_bottleneck =
+      last_but_one is some(number) and (at - ways.points[number].at).length() > longest_move
+    ways.points.push(Waypoint { spot: leg.to, at, from, is_bottleneck })
   }
 
   ways
@@ -55,27 +65,37 @@ pub fn Ways.prospect_from(self, spot: Spot) -> F32? {
   if point.room > 0 { point.prospect } else { none }
 }
 
+pub fn Ways.strides_from(self, spot: Spot) -> Int { @points[@numbers[spot] else return 0].strides }
+
 // It's all counted at once, or a hen who moved meanwhile could be missed, and one too many would
 // go.
 pub fn count_room(edit barn: Barn) {
   for number in reverse 0..barn.ways.points.size {
     point = barn.ways.points[number]
-    var room = 0, prospect: F32 = 0
+    var room = 0, prospect: F32 = 0, past_bottleneck = 0, strides = 0
     for next in point.onward {
       beyond = barn.ways.points[next]
       if beyond.room > 0 {
         (room, prospect) = (room + beyond.room, min(prospect, beyond.prospect))
+        past_bottleneck = max(
+          past_bottleneck,
+          if beyond.is_bottleneck { beyond.room } else { beyond.past_bottleneck },
+        )
+        strides = max(strides, beyond.strides)
       }
     }
 
     if spots.is_perch(point.spot) {
       if barn.flock.is_free(point.spot) { (room, prospect) = (room + 1, min(prospect, point.at.y)) }
-    } else if barn.flock.hen_at(point.spot) is not none {
-      room -= 1
+    } else {
+      // A hop takes as long as two steps, so the file backs up if most of it has to wait for one.
+      strides += if past_bottleneck * 2 > room { 2 } else { 1 }
+      if barn.flock.hen_at(point.spot) is not none { room -= 1 }
     }
 
-    barn.ways.points[number].room = room
-    barn.ways.points[number].prospect = prospect
+    edit counted = barn.ways.points[number]
+    (counted.room, counted.prospect) = (room, prospect)
+    (counted.past_bottleneck, counted.strides) = (past_bottleneck, strides)
   }
 }
 

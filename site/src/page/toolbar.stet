@@ -85,7 +85,9 @@ view SunControls() {
       />
     </label>
     if sun.is_dark {
-      <button class="primary" on.click={sun.rise(event)}><Icon name={icons.sunrise}/>"Morning"</button>
+      <button class="primary" on.click={sun.rise(event)}>
+        <Icon name={icons.sunrise}/>"Morning"
+      </button>
     } else {
       <button aria-pressed={sun.is_held} on.click={sun.hold_or_release(event)}>
         <Icon name={icons.pause}/>"Hold sun"
