@@ -853,3 +853,71 @@ test "a hen who was reached by following a ripple is still watched after she win
 
   panic("no followed hen won a peck")
 }
+
+// Watches a perched hen who remembers six others, and pecks so that her card has its line.
+fn open_longest_card(tab: BrowserTab) {
+  tab.type("Lower the sun", "60")
+  wait(40s)
+  for k in 0..240 {
+    tap(tab, F64(k % 60) - 30.0, F64(k / 60) * 2.8 - 100.0)
+    if tab.count(css(".hen li")) == 6 and not peck_buttons(tab).is_empty() {
+      return tab.click("Peck left")
+    }
+  }
+
+  panic("no perched hen remembers six others")
+}
+
+const toolbar_controls: List<Text> = [
+  "Look", "Rails", "Ramp", "Saw", "Grain", "Rebuild", "Undo", "Follow a ripple", "Lower the sun",
+  "Hold sun", "Zoom in", "Zoom out", "Show all",
+]
+
+const card_controls: List<Text> = ["Peck left", "Peck right", "Stop watching"]
+
+fn is_inside(box: BoundingBox, outer: BoundingBox) -> Bool {
+  outer.x - 0.5 <= box.x
+    and box.x + box.width <= outer.x + outer.width + 0.5
+    and outer.y - 0.5 <= box.y
+    and box.y + box.height <= outer.y + outer.height + 0.5
+}
+
+// `point_at` fails if a press there would land on anything else.
+fn expect_usable(tab: BrowserTab, controls: [Text]) {
+  window = tab.bounding_box(css(canvas))
+  for control in controls {
+    box = tab.bounding_box(control)
+    expect is_inside(box, window)
+    tab.point_at(control, box.width / 2.0, box.height / 2.0)
+  }
+
+  expect tab.bounding_boxes(css(".hint")).all(hint => is_inside(hint, window))
+}
+
+test "on a small phone, every control is in view and works, even beside the longest card" {
+  set_time_limit(20m)
+  (width, height) = each((320, 568), (360, 740), (568, 320), (667, 375))
+  tab = open_barn()
+  tab.resize(width, height)
+  expect_usable(tab, toolbar_controls)
+
+  tab.resize(888, 555)
+  wait(250ms)
+  open_longest_card(tab)
+  tab.resize(width, height)
+  expect peck_line(tab) != ""
+  expect_usable(tab, toolbar_controls + card_controls)
+
+  names = tab.texts(css(".hen li button"))
+  for name in names {
+    tab.focus(name)
+    expect_usable(tab, card_controls + [name])
+  }
+
+  press_middle(tab, tab.bounding_box(names[5]))
+  expect watched(tab) == names[5]
+  press_middle(tab, tab.bounding_box("Zoom in"))
+  expect watched(tab) == names[5] and tab.is_enabled("Zoom out")
+  press_middle(tab, tab.bounding_box("Stop watching"))
+  expect tab.count(css(".hen")) == 0
+}
