@@ -9,8 +9,9 @@ const canvas = "canvas"
 
 // The whole barn, at three pixels to the unit, with the sun held still. Drawing is slow without a
 // real GPU, so it's off until a test looks.
-fn open_barn() -> BrowserTab {
+fn open_barn(has_touch_screen: Bool = false) -> BrowserTab {
   tab = open_blank_tab()
+  if has_touch_screen { tab.add_touch_screen() }
   tab.add_gpu()
   tab.resize(888, 555)
   tab.set_frame_rate(4)
@@ -920,4 +921,28 @@ test "on a small phone, every control is in view and works, even beside the long
   expect watched(tab) == names[5] and tab.is_enabled("Zoom out")
   press_middle(tab, tab.bounding_box("Stop watching"))
   expect tab.count(css(".hen")) == 0
+}
+
+test "no control is cut off or covered in any window, with every hint and the longest card" {
+  set_time_limit(20m)
+  tab = open_barn(has_touch_screen: each(false, true))
+  tab.click("Ramp")
+  drag(tab, (97.0, -11.0), (104.0, -11.0))
+  tab.click("Look")
+  open_longest_card(tab)
+  last_name = tab.texts(css(".hen li button"))[5]
+  for width in [320, 340, 375, 430, 520, 521, 568, 640, 740, 881, 1131, 1361, 1920] {
+    for height in [320, 400, 480, 568, 900] {
+      if max(width, height) < 568 { continue }
+      tab.resize(width, height)
+      tab.press_in(css(canvas), "+")
+      expect tab.count(css(".hint")) == 3
+      expect_usable(tab, toolbar_controls + card_controls)
+      boxes = [".hen", ".hint", ".bar", ".zoom button"].flat_map(it => tab.bounding_boxes(css(it)))
+      expect boxes.all(box => boxes.count(other => other.overlaps(box)) == 1)
+
+      tab.focus(last_name)
+      expect_usable(tab, card_controls + [last_name])
+    }
+  }
 }
