@@ -36,6 +36,8 @@ whatever tapestry of speckled, copper and white feathers they've made.
   a sunset. Moving the sun by hand ends a sunrise, and the sun sinks from there.
 - **Use the keyboard.** Tab to the barn. The arrows aim, in small steps with Shift, and + and - zoom.
   Enter taps, Space begins and ends a drag, and Escape puts the aim away.
+- **Use a phone.** Every control fits in any window from 320 by 568 up, upright or on its side. A long
+  card scrolls, under its name and its Peck buttons.
 
 ## Within reach
 Timber means rails and ramps. It's within reach if a hen could get to it from the floor by these

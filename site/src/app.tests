@@ -899,13 +899,20 @@ test "on a small phone, every control is in view and works, even beside the long
   set_time_limit(20m)
   (width, height) = each((320, 568), (360, 740), (568, 320), (667, 375))
   tab = open_barn()
+
+  // A button that's disabled can't be pointed at, so there has to be a change and a zoom to undo.
+  rebuild(tab, "Diamonds")
+  rebuild(tab, "Great roost")
   tab.resize(width, height)
+  tab.click("Zoom in")
   expect_usable(tab, toolbar_controls)
 
+  tab.click("Show all")
   tab.resize(888, 555)
   wait(250ms)
   open_longest_card(tab)
   tab.resize(width, height)
+  tab.click("Zoom in")
   expect peck_line(tab) != ""
   expect_usable(tab, toolbar_controls + card_controls)
 
@@ -917,8 +924,8 @@ test "on a small phone, every control is in view and works, even beside the long
 
   press_middle(tab, tab.bounding_box(names[5]))
   expect watched(tab) == names[5]
-  press_middle(tab, tab.bounding_box("Zoom in"))
-  expect watched(tab) == names[5] and tab.is_enabled("Zoom out")
+  press_middle(tab, tab.bounding_box("Show all"))
+  expect watched(tab) == names[5] and tab.is_disabled("Zoom out")
   press_middle(tab, tab.bounding_box("Stop watching"))
   expect tab.count(css(".hen")) == 0
 }
@@ -937,12 +944,16 @@ test "no control is cut off or covered in any window, with every hint and the lo
       tab.resize(width, height)
       tab.press_in(css(canvas), "+")
       expect tab.count(css(".hint")) == 3
-      expect_usable(tab, toolbar_controls + card_controls)
-      boxes = [".hen", ".hint", ".bar", ".zoom button"].flat_map(it => tab.bounding_boxes(css(it)))
-      expect boxes.all(box => boxes.count(other => other.overlaps(box)) == 1)
+      window = tab.bounding_box(css(canvas))
+      panels = tab.bounding_boxes(css(".hen, .hint, .bar, .zoom button"))
+      expect panels.all(panel => is_inside(panel, window))
+      expect panels.all(panel => panels.count(other => other.overlaps(panel)) == 1)
+      controls =
+        tab.bounding_boxes(css(".bar button, .bar input, .hen header button, .pecks button"))
+      expect controls.all(control => panels.any(panel => is_inside(control, panel)))
 
       tab.focus(last_name)
-      expect_usable(tab, card_controls + [last_name])
+      expect_usable(tab, [last_name])
     }
   }
 }

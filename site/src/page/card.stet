@@ -29,21 +29,23 @@ pub view Card(profile: Profile) {
         }
       </div>
     }
-    <p class="upshot" role="status">
-      if watching.upshot is some(upshot) { {upshot.line()} }
-    </p>
-    <p>{profile.doing}</p>
-    if profile.is_cut_off { <p class="out-of-reach">"She's cut off from the floor."</p> }
-    if profile.memories.is_empty() { <p class="muted">"Every hen is a stranger to her."</p> }
-    <ul>
-      for known in profile.memories {
-        <li>
-          <span class="bond-{known.bond.name}">{in_words(known.bond)}</span>
-          <button class="plain" on.click={watching.choose(known.hen)}>
-            <span class="swatch plumage-{known.plumage.name}"></span>{name_of(known.hen)}
-          </button>
-        </li>
-      }
-    </ul>
+    <div class="about">
+      <p class="upshot" role="status">
+        if watching.upshot is some(upshot) { {upshot.line()} }
+      </p>
+      <p>{profile.doing}</p>
+      if profile.is_cut_off { <p class="out-of-reach">"She's cut off from the floor."</p> }
+      if profile.memories.is_empty() { <p class="muted">"Every hen is a stranger to her."</p> }
+      <ul>
+        for known in profile.memories {
+          <li>
+            <span class="bond-{known.bond.name}">{in_words(known.bond)}</span>
+            <button class="plain" on.click={watching.choose(known.hen)}>
+              <span class="swatch plumage-{known.plumage.name}"></span>{name_of(known.hen)}
+            </button>
+          </li>
+        }
+      </ul>
+    </div>
   </aside>
 }

@@ -11,18 +11,20 @@ import ./world
 
 pub view Toolbar() {
   <footer class="toolbar">
-    if world.tally.out_of_reach + world.tally.ramps_out_of_reach > 0 {
-      <p class="hint out-of-reach">
-        <span class="dashes"></span>
-        "Dashed timber is out of reach. Join it to the floor with a ramp or more rails."
-      </p>
-    }
-    if keys.is_aiming {
-      <p class="hint">
-        "Arrows aim, in small steps with Shift. Enter taps, and Space begins and ends a drag."
-      </p>
-    }
-    <p class="hint">{tools.chosen.hint}</p>
+    <div class="hints">
+      if world.tally.out_of_reach + world.tally.ramps_out_of_reach > 0 {
+        <p class="hint out-of-reach">
+          <span class="dashes"></span>
+          "Dashed timber is out of reach. Join it to the floor with a ramp or more rails."
+        </p>
+      }
+      if keys.is_aiming {
+        <p class="hint">
+          "Arrows aim, in small steps with Shift. Enter taps, and Space begins and ends a drag."
+        </p>
+      }
+      <p class="hint">{tools.chosen.hint}</p>
+    </div>
     <div class="bar">
       <div class="segmented" role="group" aria-label="Tools">
         for tool in Tool.all {
