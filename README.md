@@ -16,9 +16,9 @@ whatever tapestry of speckled, copper and white feathers they've made.
 - **Egg a hen on,** with **Peck left** and **Peck right** on her card, as below.
 - **Draw rails and ramps,** or **saw** them away. Hens fill any shape that's within reach, as
   below. **Rebuild** has three ready-made roosts and a bare barn. None has quite enough perches, or
-  any that's out of reach. A ramp has to be five hens long, and can't pass outside the walls. Hens
-  use a rail that comes within three hens' widths of a ramp, on any side, as readily as one that it
-  touches.
+  any that's out of reach. It clears the rails even if you choose the roost that's already there. A
+  ramp has to be five hens long, and can't pass outside the walls. Hens use a rail that comes within
+  three hens' widths of a ramp, on any side, as readily as one that it touches.
 - **Undo,** or Ctrl+Z or Cmd+Z, takes back the last change to the rails and ramps, up to 20 in a row,
   even in the dark. One whole drag, tap or Rebuild is one change, unless it altered nothing. A hen on
   timber that Undo takes away lands on the floor, and timber that it puts back is empty. In the
@@ -33,11 +33,13 @@ whatever tapestry of speckled, copper and white feathers they've made.
 - **Lower the sun,** by its slider or by dragging it in the sky, or hold it still. After dark,
   **Morning** brings everyone down for another evening, with their memories intact. A second press
   within half a second is part of the first. A sunrise that's held and let go carries on, and so does
-  a sunset. Moving the sun by hand ends a sunrise, and the sun sinks from there.
+  a sunset. Moving the sun by hand ends a sunrise, and the sun sinks from there. Once the sun reaches
+  96, held or not, hens stop queuing for the ramps.
 - **Use the keyboard.** Tab to the barn. The arrows aim, in small steps with Shift, and + and - zoom.
   Enter taps, Space begins and ends a drag, and Escape puts the aim away.
 - **Use a phone.** Every control fits in any window from 320 by 568 up, upright or on its side. A long
-  card scrolls, under its name and its Peck buttons.
+  card scrolls, under its name and its Peck buttons. On a phone on its side, Show all may leave the
+  floor behind the toolbar.
 
 ## Within reach
 Timber means rails and ramps. It's within reach if a hen could get to it from the floor by these
@@ -66,6 +68,7 @@ two to the next height up or down, and of one to the height after that.
   for every five widths of ramp on the way to the farthest empty perch, and two where the file has to
   queue for long hops. She goes by the pace that the sun sinks by itself, even while it's held. If you
   hurry it, she may be caught out, and sleeps where she is.
+- **A sitter may gamble her perch** for another, find it taken, and end on the floor.
 - **All other timber is out of reach,** and is drawn broken into bright dashes. **Out of reach** counts
   its perches, taken or empty, and a line says how to mend it.
 - **A hen on it is cut off,** as her card says. She keeps her place, on a ramp too, and may move,
@@ -73,18 +76,21 @@ two to the next height up or down, and of one to the height after that.
   Morning. Nobody joins her, even from other timber that's cut off. A displaced hen lands on a ramp
   within reach, or on the floor.
 
+**A known limit:** with one ramp, moving a held sun back up to about 10 can stall the queue until the
+sun is lowered again.
+
 ## Egging a hen on
 A perched hen's card has **Peck left** and **Peck right**, for left and right as you see them. They're
 disabled in the dark. A press sets her on the nearest perched hen on that side, at her own height and
 at most six widths away, middle to middle. It goes by the perches that they hold at the press, even if
-a body is still on its way there.
+a body is still on its way there, so a peck doesn't wait for her to land.
 
 - **The contest follows at once,** however drowsy they are, with the usual odds, and counts in
   Contests. If she wins, she takes the other's perch, and the loser falls as hen 1 of a ripple. If she
   loses, both stay. Between friends, the result replaces the friendship. Undo doesn't take it back.
 - **Two older rules outrank a press.** She won't peck a hen that she remembers losing to. Nor is there
-  a contest if either hen is cut off, unless their timber is joined. In neither case does she pass
-  over that hen for the next.
+  a contest if either hen is cut off, unless their timber is joined, so a cut-off hen can't peck her
+  way out. In neither case does she pass over that hen for the next.
 - **A line on the card says how it went,** or why there was no contest. It stays until the next press,
   or until you stop watching her, and tapping her again doesn't clear it.
 - **You go on watching her.** If you came to her by following a ripple, any press ends the following.
@@ -133,14 +139,14 @@ These are proved.
   feathers.** The saw, Rebuild and Undo still work.
 - **Only a move by hand ends a sunrise** before the sun is all the way up. Holding the sun stops it,
   and changes nothing of where it's going. A press of Hold sun within half a second of Morning does
-  nothing, and any other holds it or lets it go. That every hen then comes down is only tested.
+  nothing, and any other holds it or lets it go. That the sun does move, and that the page passes on
+  each press, are only tested.
 - **Undo and a reload put back exactly the rails and ramps of an earlier record.** A hen whose timber
   goes lands on the floor, and no other hen moves. Undo changes no memory, nor the grain, the
   barn's light or the count of contests. That it's the right record is only tested.
 
 Where the proofs stop:
-- A hen may give up her own perch for a ramp, and nothing proves that she gets another. In some
-  roosts she doesn't, as REVIEWS.md shows.
+- A hen may give up her own perch for a ramp, and nothing proves that she gets another.
 - Spots, memories, ramps and grain can only be changed by site/src/rules and life/barn.stet, and
   package.stet says who may make fresh ones. But code that can edit a whole barn could put back an
   earlier copy, and page/world.stet could make a new one. Neither is done, and tests follow memories
@@ -158,9 +164,11 @@ These are only tested:
 - What hens choose: to climb high, make friends and sit by them, shun bullies, follow their own
   kind, shuffle along, pass a displacement down, go to grain, and want a fight once they've fed.
 - That a ramp serves the rails within three widths of it, and how full the ready-made roosts get.
-- That hens fill all that's within reach, a stride at a time. That one who leaves a rail for a ramp
-  on the way gets another perch, which is tried only on two single rails, well before dark. That
-  cut-off hens keep their places.
+- How many hens a ramp or a ladder carries, for ones that are drawn at random.
+- That hens fill all that's within reach, a stride at a time. That in an evening left alone, no sitter
+  who has set out is still on a ramp at dark. That cut-off hens keep their places.
+- That Morning brings every hen down, however the sun is held and let go.
+- That no control is cut off or covered, in 47 sizes of window, with and without a touch screen.
 - That each Peck button sends the watched hen to its own side, and that the line and the figures
   agree with what happened. That the loser begins a ripple, and that you go on watching the same hen.
 - What counts as one change, and that Undo takes back the last 20 in order.
@@ -180,7 +188,7 @@ It's all in site/src. Each folder uses only those above it.
 | Folder | What's there |
 |-|-|
 | rules | Who stands where, who remembers what, and the grain, in whole numbers |
-| life | What the hens do with that, eight times a second. Start at evening.stet. reach.stet has what's within reach, passing.stet the hens who go far, and egging.stet the Peck buttons' rules |
+| life | What the hens do with that, eight times a second. Start at evening.stet. reach.stet has what's within reach, passing.stet the hens who go far, egging.stet the Peck buttons' rules, and sky.stet the sun's |
 | paint | The shaders. There are no images, since every shape is cut from a quad. Start at scene.stet |
 | page | The controls, the view, and the loop in world.stet |
 

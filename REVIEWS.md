@@ -1,4 +1,6 @@
 # Reviews
+Bugs 2 to 6 below have since been fixed. The owner has chosen to keep bugs 1 and 7, and all that was
+left for the owner to decide, as README.md says.
 
 ## 2027-01-09, at c5e1a28
 **Tried on the barn itself:** whole evenings in 40 scribbles, 20 drawn shapes and the three ready-made
