@@ -28,6 +28,8 @@ pub type Sky {
   claim every method except [advance, move_to, rise] {
     identical(@dusk, old @dusk) and identical(@course, old @course)
   }
+  claim every method except [rise] { identical(@morning_at, old @morning_at) }
+  claim every method except [hold_or_release, rise] { @is_held == old @is_held }
 
 pub fn Sky.new(dusk: F32) -> Sky { Sky { dusk } }
 
