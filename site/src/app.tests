@@ -1,72 +1,13 @@
-import test_tabs {
-  BoundingBox, BrowserTab, TestColor, becomes_true, css, open_blank_tab, open_tab, wait,
-}
+import test_tabs { BoundingBox, BrowserTab, TestColor, becomes_true, css, open_tab, wait }
 import ./page/tools { Tool }
+import ./page_tests/helpers {
+  canvas, color_at, colors_below, drag, draw_a_frame, figure, is_copper, is_golden, is_speckled,
+  is_white, kept_roost, memories, move_sun, open_barn, open_in_the_dark, peck_buttons, peck_line,
+  perched_row, perches, point_at, press_keys, press_middle, rebuild, reload, remembered_names, tap,
+  watched,
+}
 
 with test_tabs
-
-const canvas = "canvas"
-
-// The whole barn, at three pixels to the unit, with the sun held still. Drawing is slow without a
-// real GPU, so it's off until a test looks.
-fn open_barn(has_touch_screen: Bool = false) -> BrowserTab {
-  tab = open_blank_tab()
-  if has_touch_screen { tab.add_touch_screen() }
-  tab.add_gpu()
-  tab.resize(888, 555)
-  tab.set_frame_rate(4)
-  tab.set_gpu_drawing(false)
-  tab.visit("/")
-  hold_and_show_all(tab)
-  tab
-}
-
-fn hold_and_show_all(tab: BrowserTab) {
-  tab.click("Hold sun")
-  tab.click("Show all")
-  wait(500ms)
-}
-
-fn draw_a_frame(tab: BrowserTab) {
-  wait(250ms)
-  tab.set_gpu_drawing(true)
-  wait(250ms)
-  tab.set_gpu_drawing(false)
-}
-
-// These take the barn's units.
-fn color_at(tab: BrowserTab, x: F64, y: F64) -> TestColor {
-  tab.color_at(css(canvas), (x + 148.0) * 3.0, (y + 130.0) * 3.0)
-}
-
-fn point_at(tab: BrowserTab, x: F64, y: F64) {
-  tab.point_at(css(canvas), (x + 148.0) * 3.0, (y + 130.0) * 3.0)
-}
-
-fn tap(tab: BrowserTab, x: F64, y: F64) {
-  point_at(tab, x, y)
-  tab.pointer_down()
-  tab.pointer_up()
-}
-
-fn drag(tab: BrowserTab, from: (F64, F64), to: (F64, F64)) {
-  point_at(tab, from.0, from.1)
-  tab.pointer_down()
-  point_at(tab, to.0, to.1)
-  tab.pointer_up()
-}
-
-// The first number in one row of the figures.
-fn figure(tab: BrowserTab, title: Str) -> Int {
-  row = tab.texts(css(".figures div", showing: title))[0]
-  (row[title.size..].trim().cut(' ').0).replace(",", "").to_int() else panic("no number in {row}")
-}
-
-fn is_white(color: TestColor) -> Bool { color.r > 170 and color.g > 160 and color.b > 130 }
-
-fn is_copper(color: TestColor) -> Bool { color.r > 150 and color.r > color.g + 45 and color.b < 80 }
-
-fn is_speckled(color: TestColor) -> Bool { color.r < 120 and color.b > color.r + 10 }
 
 test "a browser without WebGPU is told so" {
   expect open_tab("/").is_visible("This page needs WebGPU.")
@@ -113,20 +54,6 @@ test "dragging the sun down brings out the moon and the lanterns, and stops the 
   expect tab.is_visible("Afternoon") and figure(tab, "On the floor") == 10_000
 }
 
-// Presses whatever is at the middle of a box, as someone would who hasn't moved the pointer.
-fn press_middle(tab: BrowserTab, box: BoundingBox) {
-  tab.point_at(css("html"), box.x + box.width / 2.0, box.y + box.height / 2.0)
-  tab.pointer_down()
-  tab.pointer_up()
-}
-
-fn open_in_the_dark() -> BrowserTab {
-  tab = open_barn()
-  tab.type("Lower the sun", "100")
-  wait(1s)
-  tab
-}
-
 fn sun_percent(tab: BrowserTab) -> Int {
   tab.value("Lower the sun").to_int() else panic("the slider has no number")
 }
@@ -166,10 +93,10 @@ test "Hold sun is just where Morning was, at any hour, so a second press lands o
   tab = open_barn()
   for width in [320, 390, 520, 667, 888, 1400] {
     tab.resize(width, 600)
-    tab.type("Lower the sun", "100")
+    move_sun(tab, 100)
     morning = tab.bounding_box("Morning")
-    for hour in ["99", "60", "20", "0"] {
-      tab.type("Lower the sun", hour)
+    for hour in [99, 60, 20, 0] {
+      move_sun(tab, hour)
       expect tab.bounding_box("Hold sun") == morning
     }
   }
@@ -200,7 +127,7 @@ test "a sunrise that's held and let go carries on, and the next evening comes by
 test "a held sunrise that's moved by hand sinks from there, however often it's held again" {
   set_time_limit(20m)
   tab = hold_a_sunrise()
-  tab.type("Lower the sun", "50")
+  move_sun(tab, 50)
   for percent in [50, 52] {
     wait(3s)
     expect sun_percent(tab) == percent
@@ -214,8 +141,7 @@ test "a held sunrise that's moved by hand sinks from there, however often it's h
 
 test "a drag in the field, over where the sun went down, doesn't bring the light back" {
   set_time_limit(20m)
-  tab = open_barn()
-  tab.type("Lower the sun", "100")
+  tab = open_in_the_dark()
   drag(tab, (130.0, 5.0), (130.0, -3.0))
   expect tab.is_visible("Dark")
 }
@@ -223,26 +149,24 @@ test "a drag in the field, over where the sun went down, doesn't bring the light
 test "the arrow keys step the sun through every notch of its slider, and only the last is dark" {
   set_time_limit(20m)
   tab = open_barn()
-  tab.type("Lower the sun", "0")
+  move_sun(tab, 0)
   for notch in 1..=100 {
     tab.press_in("Lower the sun", "right")
     expect tab.value("Lower the sun") == "{notch}" and tab.is_visible("Dark") == (notch == 100)
   }
 }
 
-// The most red in a short line down from a point, which finds a beam that's thinner than a pixel.
 fn most_red_below(tab: BrowserTab, x: F64, y: F64) -> Int {
-  List.filled_by(5, k => color_at(tab, x, y + F64(k) / 3.0).r).max() else 0
+  colors_below(tab, x, y, 5).map(color => color.r).max() else 0
 }
 
 test "hens climb a ramp that the viewer draws to the viewer's rails, and fall when they're sawn" {
   set_time_limit(20m)
   tab = open_barn()
-  tab.click("Rebuild")
-  tab.click("Bare barn")
+  rebuild(tab, "Bare barn")
   wait(5s)
   draw_a_frame(tab)
-  expect tab.has_text(css(".figures"), "0 of 0") and figure(tab, "On the floor") == 10_000
+  expect perched_row(tab) == "0 of 0" and figure(tab, "On the floor") == 10_000
   (bare_wall, bare_air) = (most_red_below(tab, -50.0, -35.0), most_red_below(tab, -40.0, -17.0))
 
   tab.click("Rails")
@@ -264,19 +188,19 @@ test "hens climb a ramp that the viewer draws to the viewer's rails, and fall wh
   drag(tab, (-60.0, -37.0), (-40.0, -37.0))
   tap(tab, -40.0, -16.5)
   wait(1s)
-  expect tab.has_text(css(".figures"), "0 of 0") and figure(tab, "On the floor") == 10_000
+  expect perched_row(tab) == "0 of 0" and figure(tab, "On the floor") == 10_000
 }
 
-fn press_keys(tab: BrowserTab, keys: [Str]) {
-  for key in keys { tab.press(key) }
+// How many of eight points on a short level line have grain on them.
+fn grain_along(tab: BrowserTab, x: F64, y: F64) -> Int {
+  List.filled_by(8, k => color_at(tab, x + F64(k) / 2.0, y)).count(is_golden)
 }
 
 // In this window, an arrow moves the aim about 30 units across or 18 up, from (0, -37.5).
 test "the keyboard alone can work every tool" {
   set_time_limit(20m)
   tab = open_barn()
-  tab.click("Rebuild")
-  tab.click("Bare barn")
+  rebuild(tab, "Bare barn")
   wait(5s)
   for tool in Tool.all {
     tab.press_in(tool.title, "enter")
@@ -290,7 +214,7 @@ test "the keyboard alone can work every tool" {
       :rails => {
         press_keys(tab, ["left", "space", "right", "space"])
         wait(1s)
-        expect not tab.has_text(css(".figures"), "0 of 0") and figure(tab, "Perched") == 0
+        expect perched_row(tab) != "0 of 0" and figure(tab, "Perched") == 0
       }
       :ramp => {
         press_keys(tab, ["down", "down", "down", "space", "up", "up", "up", "left", "space"])
@@ -300,7 +224,7 @@ test "the keyboard alone can work every tool" {
       :saw => {
         press_keys(tab, ["left", "enter", "space", "right", "space"])
         wait(1s)
-        expect tab.has_text(css(".figures"), "0 of 0") and figure(tab, "On the floor") == 10_000
+        expect perched_row(tab) == "0 of 0" and figure(tab, "On the floor") == 10_000
       }
       :grain => {
         press_keys(tab, ["down", "down", "down", "shift+right", "shift+right", "enter"])
@@ -310,13 +234,11 @@ test "the keyboard alone can work every tool" {
         tab.press("escape")
         wait(750ms)
         draw_a_frame(tab)
-        expect List.filled_by(8, k => color_at(tab, F64(k) / 2.0 + 4.0, 17.0)).count(is_golden) >= 4
+        expect grain_along(tab, 4.0, 17.0) >= 4
       }
     }
   }
 }
-
-fn is_golden(color: TestColor) -> Bool { color.r > 200 and color.g > 170 and color.b < 135 }
 
 test "grain lies where it's scattered, until the hens have eaten it" {
   set_time_limit(20m)
@@ -325,55 +247,52 @@ test "grain lies where it's scattered, until the hens have eaten it" {
   tap(tab, -30.0, 20.0)
   wait(1250ms)
   draw_a_frame(tab)
-  expect List.filled_by(8, k => color_at(tab, F64(k) / 2.0 - 32.0, 19.5)).count(is_golden) >= 4
+  expect grain_along(tab, -32.0, 19.5) >= 4
 
   wait(20s)
   draw_a_frame(tab)
-  expect List.filled_by(8, k => color_at(tab, F64(k) / 2.0 - 32.0, 19.5)).count(is_golden) == 0
+  expect grain_along(tab, -32.0, 19.5) == 0
 }
 
 fn is_thread_green(color: TestColor) -> Bool { color.g > 200 and color.r < 150 }
 
 test "tapping a hen rings her, and shows whom she remembers" {
   set_time_limit(20m)
-  tab = open_barn()
-  tab.type("Lower the sun", "100")
-  wait(2s)
+  tab = open_in_the_dark()
+  wait(1s)
   tap(tab, 0.0, 28.0)
   expect tab.has_text(css(".hen"), "Asleep on the floor")
-  friend = tab.texts(css(".hen li button"))[0]
-  expect tab.texts(css(".hen li"))[0] == "Friend of {friend}"
+  friend = remembered_names(tab)[0]
+  expect memories(tab)[0] == "Friend of {friend}"
 
   // The rings have a radius of about two units, and her friends are close by.
   draw_a_frame(tab)
   around = List.filled_by(60, k => color_at(tab, F64(k % 30) / 3.0 - 5.0, 27.5 + F64(k / 30)))
   expect around.any(color => color.r > 240 and color.g > 225) and around.any(is_thread_green)
 
-  name = tab.texts(css(".hen h2"))[0]
+  name = watched(tab)
   tab.click(friend)
-  expect tab.texts(css(".hen h2")) == [friend] and tab.texts(css(".hen li")).has("Friend of {name}")
+  expect watched(tab) == friend and memories(tab).has("Friend of {name}")
   tab.click("Stop watching")
   expect tab.count(css(".hen")) == 0
 }
 
 test "a hen keeps her memories through Rebuild and Morning" {
   set_time_limit(20m)
-  tab = open_barn()
-  tab.type("Lower the sun", "100")
-  wait(2s)
+  tab = open_in_the_dark()
+  wait(1s)
   tap(tab, 0.0, 28.0)
-  at_dark = tab.texts(css(".hen li"))
+  at_dark = memories(tab)
   expect not at_dark.is_empty()
 
-  tab.click("Rebuild")
-  tab.click("Bare barn")
+  rebuild(tab, "Bare barn")
   wait(1s)
-  expect tab.has_text(css(".figures"), "0 of 0") and tab.texts(css(".hen li")) == at_dark
+  expect perched_row(tab) == "0 of 0" and memories(tab) == at_dark
 
   // She may make new friends on the floor, but only a seventh could crowd out an old one.
   tab.click("Morning")
   wait(7s)
-  next_day = tab.texts(css(".hen li"))
+  next_day = memories(tab)
   expect tab.is_visible("Afternoon") and next_day.has(at_dark[0])
   expect next_day.size == 6 or at_dark.all(known => next_day.has(known))
 }
@@ -383,29 +302,29 @@ test "falling hens leave streaks, and the view can follow a ripple from one hen 
   tab = open_barn()
   tab.click("Follow a ripple")
   expect tab.is_visible("Nobody is falling just now.")
-  tab.type("Lower the sun", "50")
+  move_sun(tab, 50)
   wait(60s)
   expect figure(tab, "Contests") > 100 and figure(tab, "Longest ripple") >= 3
 
   // Nothing else in the roost is as bright as a streak, once it's dark.
-  tab.type("Lower the sun", "100")
+  move_sun(tab, 100)
   draw_a_frame(tab)
   expect any k in 0..240 { is_golden(color_at(tab, F64(k) / 2.0 - 60.0, -90.0)) }
 
-  tab.type("Lower the sun", "50")
+  move_sun(tab, 50)
   wait(3s)
 
   // About one falling hen in eight finds an empty perch, which ends her ripple.
-  var first = List<Text>()
+  var first = ""
   for _ in 0..4 {
     tab.click("Follow a ripple")
     expect tab.has_text(css(".hen"), "Knocked off her perch")
-    first = tab.texts(css(".hen h2"))
-    if becomes_true(10s, () => tab.texts(css(".hen h2")) != first) { break }
+    first = watched(tab)
+    if becomes_true(10s, () => watched(tab) != first) { break }
   }
 
-  expect tab.texts(css(".hen h2")) != first
-  expect tab.texts(css(".hen li")).has("Lost to {first[0]}") and tab.is_enabled("Show all")
+  expect watched(tab) != first
+  expect memories(tab).has("Lost to {first}") and tab.is_enabled("Show all")
 }
 
 test "every control can be reached on a phone" {
@@ -439,18 +358,6 @@ test "the evening goes on where it was after the GPU is lost" {
   wait(3s)
   draw_a_frame(tab)
   expect figure(tab, "Perched") > perched and color_at(tab, 128.0, -83.0).g > 240
-}
-
-fn rebuild(tab: BrowserTab, plan: Str) {
-  tab.click("Rebuild")
-  tab.click(plan)
-}
-
-// The second number in "12 of 345", once the figures have caught up.
-fn perches(tab: BrowserTab) -> Int {
-  wait(750ms)
-  row = tab.texts(css(".figures dd"))[0]
-  (row.cut_last(' ').1 else "").replace(",", "").to_int() else panic("no number in {row}")
 }
 
 test "Undo takes back one whole drag or Rebuild at a time, and skips what altered nothing" {
@@ -494,7 +401,7 @@ test "Ctrl+Z and Cmd+Z put back sawn rails in the dark, with nobody on them" {
   set_time_limit(20m)
   tab = open_barn()
   wait(10s)
-  tab.type("Lower the sun", "100")
+  move_sun(tab, 100)
   tab.click("Saw")
   for (keys, x) in [("ctrl+z", -30.0), ("meta+z", 20.0)] {
     wait(1s)
@@ -512,8 +419,7 @@ test "Ctrl+Z and Cmd+Z put back sawn rails in the dark, with nobody on them" {
 
 test "each tap or drag is one change, by keyboard or by finger, however it ends" {
   set_time_limit(20m)
-  tab = open_barn()
-  tab.type("Lower the sun", "100")
+  tab = open_in_the_dark()
   rebuild(tab, "Bare barn")
   tab.click("Rails")
   tab.focus(css(canvas))
@@ -541,11 +447,6 @@ test "each tap or drag is one change, by keyboard or by finger, however it ends"
 
 const unreadable_notice = "The saved roost couldn't be read."
 
-fn reload(tab: BrowserTab) {
-  tab.reload()
-  hold_and_show_all(tab)
-}
-
 test "a reload brings back the viewer's rails and ramp, or a bare barn, with nothing to undo" {
   set_time_limit(20m)
   tab = open_barn()
@@ -557,7 +458,7 @@ test "a reload brings back the viewer's rails and ramp, or a bare barn, with not
   drag(tab, (-30.0, 5.0), (-45.0, -38.0))
   tab.click("Saw")
   tap(tab, -55.0, -40.0)
-  (notched, left) = (perches(tab), tab.stored(:local, "roost"))
+  (notched, left) = (perches(tab), kept_roost(tab))
   expect 0 < notched < unsawn
 
   reload(tab)
@@ -566,26 +467,26 @@ test "a reload brings back the viewer's rails and ramp, or a bare barn, with not
 
   // Undo saves the timber that this page opened with, which shows that it's the very same.
   rebuild(tab, "Rainbow")
-  expect tab.stored(:local, "roost") != left
+  expect kept_roost(tab) != left
   tab.click("Undo")
-  expect tab.stored(:local, "roost") == left
+  expect kept_roost(tab) == left
 
   rebuild(tab, "Bare barn")
   reload(tab)
-  expect tab.texts(css(".figures dd"))[0] == "0 of 0" and not tab.is_visible(unreadable_notice)
+  expect perched_row(tab) == "0 of 0" and not tab.is_visible(unreadable_notice)
 }
 
 test "a ramp is kept as soon as it's put up or taken down, and rails even before the drag ends" {
   set_time_limit(20m)
   tab = open_barn()
   rebuild(tab, "Bare barn")
-  bare = tab.stored(:local, "roost")
+  bare = kept_roost(tab)
   tab.click("Ramp")
   drag(tab, (0.0, 5.0), (0.0, -38.0))
-  expect tab.stored(:local, "roost") != bare
+  expect kept_roost(tab) != bare
   tab.click("Saw")
   tap(tab, 0.0, -20.0)
-  expect tab.stored(:local, "roost") == bare
+  expect kept_roost(tab) == bare
 
   tab.click("Rails")
   tab.focus(css(canvas))
@@ -600,7 +501,7 @@ test "a spoiled roost gives way to the Great roost, and the page says so" {
   tab = open_barn()
   expect not tab.is_visible(unreadable_notice)
   rebuild(tab, "Diamonds")
-  kept = tab.stored(:local, "roost") else panic("nothing was kept")
+  kept = kept_roost(tab) else panic("nothing was kept")
   for spoiled in [Text("cluck"), kept.replace(`"foot":{"x":-105`, `"foot":{"x":-145`)] {
     tab.store(:local, "roost", spoiled)
     tab.reload()
@@ -616,7 +517,7 @@ test "building and Undo work in a browser that keeps nothing" {
   rebuild(tab, "Rainbow")
   expect perches(tab) == 9760 and tab.is_visible("This browser won't keep what you build.")
   tab.click("Undo")
-  expect perches(tab) == 8406 and tab.stored(:local, "roost") is none
+  expect perches(tab) == 8406 and kept_roost(tab) is none
 }
 
 test "with two tabs open, the last change is kept, and neither barn follows the other" {
@@ -641,8 +542,7 @@ const marking_line =
 fn blues_along(tab: BrowserTab, x: F64, y: F64) -> List<Int> {
   List.filled_by(
     12,
-    k => List.filled_by(4, down => color_at(tab, x + F64(k) / 3.0, y + F64(down) / 3.0).b).max()
-      else 0,
+    k => colors_below(tab, x + F64(k) / 3.0, y, 4).map(color => color.b).max() else 0,
   )
 }
 
@@ -677,7 +577,7 @@ test "marks, figure and line follow a drag, a ramp, the saw in the dark, Undo an
 
   // The marks show over the hens, too.
   wait(25s)
-  tab.type("Lower the sun", "100")
+  move_sun(tab, 100)
   tab.click("Saw")
   tap(tab, 20.0, -15.0)
   expect perches(tab) == drawn and figure(tab, "Out of reach") == drawn
@@ -717,14 +617,14 @@ test "a stray ramp is marked and explained though no perch is out of reach, on a
 test "an empty rail within reach stands out from the wall, by day and in the dark" {
   set_time_limit(20m)
   tab = open_barn()
-  tab.type("Lower the sun", "0")
+  move_sun(tab, 0)
   rebuild(tab, "Bare barn")
   rebuild(tab, "Great roost")
-  for hour in ["0", "100"] {
-    tab.type("Lower the sun", hour)
+  for hour in [0, 100] {
+    move_sun(tab, hour)
     wait(4s)
     draw_a_frame(tab)
-    reds = List.filled_by(13, k => color_at(tab, 31.5, F64(k) / 3.0 - 84.0).r)
+    reds = colors_below(tab, 31.5, -84.0, 13).map(color => color.r)
     expect (reds.max() else 0) > (reds.min() else 0) + 50
   }
 }
@@ -732,16 +632,10 @@ test "an empty rail within reach stands out from the wall, by day and in the dar
 // The Great roost with the sun held at 60, once its highest rails have filled.
 fn open_at_sunset() -> BrowserTab {
   tab = open_barn()
-  tab.type("Lower the sun", "60")
+  move_sun(tab, 60)
   wait(20s)
   tab
 }
-
-fn watched(tab: BrowserTab) -> Text { tab.texts(css(".hen h2")).join("") }
-
-fn peck_line(tab: BrowserTab) -> Text { tab.texts(css(".hen [role=status]")).join("") }
-
-fn peck_buttons(tab: BrowserTab) -> List<Text> { tab.texts(css(".pecks button")) }
 
 // Taps along a level line until the card has these words, and returns where.
 fn find_hen(tab: BrowserTab, doing: Str, y: F64, from_x: F64 = -30.0) -> F64 {
@@ -768,22 +662,22 @@ test "only a perched hen can be egged on, and the card, the line and Contests ag
     expect peck_buttons(tab) == ["Peck left", "Peck right"] and peck_line(tab) == ""
     (name, contests) = (watched(tab), figure(tab, "Contests"))
     tab.click("Peck left")
-    rival = tab.texts(css(".hen li button"))[0]
+    rival = remembered_names(tab)[0]
     expect watched(tab) == name and tab.is_disabled("Undo")
 
     // The figures may have been a few ticks old before the first press.
     added = figure(tab, "Contests") - contests
     expect added == 1 or (wins + losses == 0 and added > 1)
-    if tab.texts(css(".hen li"))[0] == "Beat {rival}" {
+    if memories(tab)[0] == "Beat {rival}" {
       wins += 1
       expect peck_line(tab) == "She beat {rival}."
       tab.click(rival)
       expect tab.is_visible("Knocked off her perch, as hen 1 of a ripple")
-      expect tab.texts(css(".hen li"))[0] == "Lost to {name}"
+      expect memories(tab)[0] == "Lost to {name}"
       expect peck_line(tab) == "" and peck_buttons(tab).is_empty()
     } else {
       losses += 1
-      expect tab.texts(css(".hen li"))[0] == "Lost to {rival}"
+      expect memories(tab)[0] == "Lost to {rival}"
       expect peck_line(tab) == "She lost to {rival}."
       shown = tab.texts(css(".figures, .hen li"))
       tab.click("Peck left")
@@ -812,7 +706,7 @@ test "on a phone both pecks are in full view, and Tab and Enter press them, each
   press_keys(tab, ["tab", "enter"])
   expect tab.is_focused("Peck left") and peck_line(tab) == "Nobody is near enough on her left."
   press_keys(tab, ["tab", "enter"])
-  rival = tab.texts(css(".hen li button"))[0]
+  rival = remembered_names(tab)[0]
   expect peck_line(tab) == "She beat {rival}." or peck_line(tab) == "She lost to {rival}."
   expect tab.is_focused("Peck right") and tab.bounding_box("Peck right") == right
 }
@@ -826,9 +720,9 @@ test "the pecks are disabled in the dark and gone at Morning, and the line stays
   tap(tab, x, -100.0)
   expect line != "" and watched(tab) == name and peck_line(tab) == line
 
-  tab.type("Lower the sun", "99")
+  move_sun(tab, 99)
   expect tab.is_enabled("Peck left") and tab.is_enabled("Peck right")
-  tab.type("Lower the sun", "100")
+  move_sun(tab, 100)
   expect tab.is_disabled("Peck left") and tab.is_disabled("Peck right")
   wait(2s)
   tab.click("Morning")
@@ -857,11 +751,11 @@ test "a hen who was reached by following a ripple is still watched after she win
 
 // Watches a perched hen who remembers six others, and pecks so that her card has its line.
 fn open_longest_card(tab: BrowserTab) {
-  tab.type("Lower the sun", "60")
+  move_sun(tab, 60)
   wait(40s)
   for k in 0..240 {
     tap(tab, F64(k % 60) - 30.0, F64(k / 60) * 2.8 - 100.0)
-    if tab.count(css(".hen li")) == 6 and not peck_buttons(tab).is_empty() {
+    if memories(tab).size == 6 and not peck_buttons(tab).is_empty() {
       return tab.click("Peck left")
     }
   }
@@ -916,7 +810,7 @@ test "on a small phone, every control is in view and works, even beside the long
   expect peck_line(tab) != ""
   expect_usable(tab, toolbar_controls + card_controls)
 
-  names = tab.texts(css(".hen li button"))
+  names = remembered_names(tab)
   for name in names {
     tab.focus(name)
     expect_usable(tab, card_controls + [name])
@@ -937,7 +831,7 @@ test "no control is cut off or covered in any window, with every hint and the lo
   drag(tab, (97.0, -11.0), (104.0, -11.0))
   tab.click("Look")
   open_longest_card(tab)
-  last_name = tab.texts(css(".hen li button"))[5]
+  last_name = remembered_names(tab)[5]
   for width in [320, 340, 375, 430, 520, 521, 568, 640, 740, 881, 1131, 1361, 1920] {
     for height in [320, 400, 480, 568, 900] {
       if max(width, height) < 568 { continue }
