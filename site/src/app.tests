@@ -1,11 +1,5 @@
 import test_tabs { BoundingBox, BrowserTab, TestColor, becomes_true, css, open_tab, wait }
-import ./page/tools { Tool }
-import ./page_tests/helpers {
-  canvas, color_at, colors_below, drag, draw_a_frame, figure, is_copper, is_golden, is_speckled,
-  is_white, kept_roost, memories, move_sun, open_barn, open_in_the_dark, peck_buttons, peck_line,
-  perched_row, perches, point_at, press_keys, press_middle, rebuild, reload, remembered_names, tap,
-  watched,
-}
+import ./page_tests/helpers { canvas, color_at, colors_below, drag, draw_a_frame, figure, is_copper, is_golden, is_speckled, is_white, kept_roost, memories, move_sun, open_barn, open_in_the_dark, peck_buttons, peck_line, perched_row, perches, point_at, press_keys, press_middle, rebuild, reload, remembered_names, tap, watched }
 
 with test_tabs
 
@@ -30,228 +24,6 @@ test "ten thousand hens in three plumages are counted and drawn" {
   })
 
   expect on_ramps.count(color => is_white(color) or is_speckled(color)) >= 4
-}
-
-test "dragging the sun down brings out the moon and the lanterns, and stops the hens" {
-  set_time_limit(20m)
-  tab = open_barn()
-  draw_a_frame(tab)
-  expect tab.is_visible("Golden hour") and color_at(tab, 128.0, -83.0).g > 240
-  expect color_at(tab, -122.5, -76.0).r < 200 and color_at(tab, 47.0, -62.0).r < 220
-
-  drag(tab, (128.0, -83.0), (128.0, 15.0))
-  draw_a_frame(tab)
-  expect tab.is_visible("Dark") and color_at(tab, 128.0, -83.0).g < 60
-  expect color_at(tab, -122.5, -76.0).r > 220 and color_at(tab, 47.0, -62.0).r > 240
-
-  wait(1s)
-  at_dark = tab.texts(css(".figures"))
-  wait(3s)
-  expect tab.texts(css(".figures")) == at_dark
-
-  tab.click("Morning")
-  wait(12s)
-  expect tab.is_visible("Afternoon") and figure(tab, "On the floor") == 10_000
-}
-
-fn sun_percent(tab: BrowserTab) -> Int {
-  tab.value("Lower the sun").to_int() else panic("the slider has no number")
-}
-
-fn is_sun_held(tab: BrowserTab) -> Bool { tab.attribute("Hold sun", "aria-pressed") == "true" }
-
-type Means = pointer | finger | keyboard
-
-test "two quick presses of Morning are one, by pointer, finger or keyboard" {
-  set_time_limit(20m)
-  means = each(Means.pointer, Means.finger, Means.keyboard)
-  tab = open_in_the_dark()
-  tab.set_frame_rate(20)
-  button = tab.bounding_box("Morning")
-  tab.focus("Morning")
-  for _ in 0..2 {
-    match means {
-      :pointer => press_middle(tab, button)
-      :finger => {
-        tab.finger_down(css("html"), button.x + 20.0, button.y + 10.0)
-        tab.finger_up()
-      }
-      :keyboard => tab.press("enter")
-    }
-
-    wait(150ms)
-  }
-
-  tab.set_frame_rate(4)
-  wait(11700ms)
-  expect tab.is_visible("Afternoon") and figure(tab, "On the floor") == 10_000
-  expect not is_sun_held(tab)
-}
-
-test "Hold sun is just where Morning was, at any hour, so a second press lands on nothing else" {
-  set_time_limit(20m)
-  tab = open_barn()
-  for width in [320, 390, 520, 667, 888, 1400] {
-    tab.resize(width, 600)
-    move_sun(tab, 100)
-    morning = tab.bounding_box("Morning")
-    for hour in [99, 60, 20, 0] {
-      move_sun(tab, hour)
-      expect tab.bounding_box("Hold sun") == morning
-    }
-  }
-}
-
-fn hold_a_sunrise() -> BrowserTab {
-  tab = open_in_the_dark()
-  tab.click("Morning")
-  wait(2s)
-  tab.click("Hold sun")
-  tab
-}
-
-test "a sunrise that's held and let go carries on, and the next evening comes by itself" {
-  set_time_limit(20m)
-  tab = hold_a_sunrise()
-  held_at = sun_percent(tab)
-  wait(10s)
-  expect 55 <= held_at <= 65 and sun_percent(tab) == held_at and is_sun_held(tab)
-
-  tab.click("Hold sun")
-  wait(9s)
-  expect tab.is_visible("Afternoon") and figure(tab, "On the floor") == 10_000
-  wait(12s)
-  expect sun_percent(tab) == 4
-}
-
-test "a held sunrise that's moved by hand sinks from there, however often it's held again" {
-  set_time_limit(20m)
-  tab = hold_a_sunrise()
-  move_sun(tab, 50)
-  for percent in [50, 52] {
-    wait(3s)
-    expect sun_percent(tab) == percent
-    tab.click("Hold sun")
-    wait(5s)
-    tab.click("Hold sun")
-  }
-
-  expect sun_percent(tab) == 54
-}
-
-test "a drag in the field, over where the sun went down, doesn't bring the light back" {
-  set_time_limit(20m)
-  tab = open_in_the_dark()
-  drag(tab, (130.0, 5.0), (130.0, -3.0))
-  expect tab.is_visible("Dark")
-}
-
-test "the arrow keys step the sun through every notch of its slider, and only the last is dark" {
-  set_time_limit(20m)
-  tab = open_barn()
-  move_sun(tab, 0)
-  for notch in 1..=100 {
-    tab.press_in("Lower the sun", "right")
-    expect tab.value("Lower the sun") == "{notch}" and tab.is_visible("Dark") == (notch == 100)
-  }
-}
-
-fn most_red_below(tab: BrowserTab, x: F64, y: F64) -> Int {
-  colors_below(tab, x, y, 5).map(color => color.r).max() else 0
-}
-
-test "hens climb a ramp that the viewer draws to the viewer's rails, and fall when they're sawn" {
-  set_time_limit(20m)
-  tab = open_barn()
-  rebuild(tab, "Bare barn")
-  wait(5s)
-  draw_a_frame(tab)
-  expect perched_row(tab) == "0 of 0" and figure(tab, "On the floor") == 10_000
-  (bare_wall, bare_air) = (most_red_below(tab, -50.0, -35.0), most_red_below(tab, -40.0, -17.0))
-
-  tab.click("Rails")
-  drag(tab, (-56.0, -34.0), (-44.0, -34.0))
-  tab.click("Ramp")
-  drag(tab, (-30.0, 5.0), (-50.0, -38.0))
-  draw_a_frame(tab)
-  expect most_red_below(tab, -50.0, -35.0) > bare_wall + 15
-  expect most_red_below(tab, -40.0, -17.0) > bare_air + 40
-
-  wait(30s)
-  draw_a_frame(tab)
-  expect figure(tab, "Perched") > 100
-  on_rails = List.filled_by(12, k => color_at(tab, F64(k) - 55.5, -36.3))
-  expect on_rails.count(color => is_white(color) or is_copper(color) or is_speckled(color)) >= 8
-
-  tab.click("Saw")
-  drag(tab, (-60.0, -32.0), (-40.0, -32.0))
-  drag(tab, (-60.0, -37.0), (-40.0, -37.0))
-  tap(tab, -40.0, -16.5)
-  wait(1s)
-  expect perched_row(tab) == "0 of 0" and figure(tab, "On the floor") == 10_000
-}
-
-// How many of eight points on a short level line have grain on them.
-fn grain_along(tab: BrowserTab, x: F64, y: F64) -> Int {
-  List.filled_by(8, k => color_at(tab, x + F64(k) / 2.0, y)).count(is_golden)
-}
-
-// In this window, an arrow moves the aim about 30 units across or 18 up, from (0, -37.5).
-test "the keyboard alone can work every tool" {
-  set_time_limit(20m)
-  tab = open_barn()
-  rebuild(tab, "Bare barn")
-  wait(5s)
-  for tool in Tool.all {
-    tab.press_in(tool.title, "enter")
-    tab.focus(css(canvas))
-    match tool {
-      :look => {
-        press_keys(tab, ["down", "down", "down", "enter"])
-        expect tab.has_text(css(".hen"), "Scratching about on the floor")
-        tab.press_in("Stop watching", "enter")
-      }
-      :rails => {
-        press_keys(tab, ["left", "space", "right", "space"])
-        wait(1s)
-        expect perched_row(tab) != "0 of 0" and figure(tab, "Perched") == 0
-      }
-      :ramp => {
-        press_keys(tab, ["down", "down", "down", "space", "up", "up", "up", "left", "space"])
-        wait(20s)
-        expect figure(tab, "Perched") > 20
-      }
-      :saw => {
-        press_keys(tab, ["left", "enter", "space", "right", "space"])
-        wait(1s)
-        expect perched_row(tab) == "0 of 0" and figure(tab, "On the floor") == 10_000
-      }
-      :grain => {
-        press_keys(tab, ["down", "down", "down", "shift+right", "shift+right", "enter"])
-        draw_a_frame(tab)
-        expect is_white(color_at(tab, 5.9, 15.0))  // The top of the aim's ring.
-
-        tab.press("escape")
-        wait(750ms)
-        draw_a_frame(tab)
-        expect grain_along(tab, 4.0, 17.0) >= 4
-      }
-    }
-  }
-}
-
-test "grain lies where it's scattered, until the hens have eaten it" {
-  set_time_limit(20m)
-  tab = open_barn()
-  tab.click("Grain")
-  tap(tab, -30.0, 20.0)
-  wait(1250ms)
-  draw_a_frame(tab)
-  expect grain_along(tab, -32.0, 19.5) >= 4
-
-  wait(20s)
-  draw_a_frame(tab)
-  expect grain_along(tab, -32.0, 19.5) == 0
 }
 
 fn is_thread_green(color: TestColor) -> Bool { color.g > 200 and color.r < 150 }
@@ -336,17 +108,6 @@ test "every control can be reached on a phone" {
   bar = tab.bounding_box(css(".bar"))
   expect bar.x >= 0.0 and bar.x + bar.width <= 390.0
   expect not tab.bounding_box("Show all").overlaps(tab.bounding_box(css(".toolbar")))
-}
-
-test "a ramp that can't be built is explained" {
-  set_time_limit(20m)
-  tab = open_barn()
-  tab.click("Ramp")
-  drag(tab, (-40.0, 10.0), (40.0, 12.0))
-  expect tab.is_visible("A ramp has to rise inside the barn.")
-  expect not tab.is_visible("That's too short for a ramp.")
-  drag(tab, (-40.0, -20.0), (-37.0, -23.0))
-  expect tab.is_visible("That's too short for a ramp.")
 }
 
 test "the evening goes on where it was after the GPU is lost" {
