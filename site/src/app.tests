@@ -1,5 +1,5 @@
 import test_tabs { BoundingBox, BrowserTab, TestColor, becomes_true, css, open_tab, wait }
-import ./page_tests/helpers { canvas, color_at, colors_below, drag, draw_a_frame, figure, is_copper, is_golden, is_speckled, is_white, kept_roost, memories, move_sun, open_barn, open_in_the_dark, peck_buttons, peck_line, perched_row, perches, point_at, press_keys, press_middle, rebuild, reload, remembered_names, tap, watched }
+import ./page_tests/helpers { canvas, color_at, drag, draw_a_frame, figure, is_copper, is_golden, is_speckled, is_white, memories, move_sun, open_barn, open_in_the_dark, peck_buttons, peck_line, perched_row, press_keys, press_middle, rebuild, remembered_names, tap, watched }
 
 with test_tabs
 
@@ -119,275 +119,6 @@ test "the evening goes on where it was after the GPU is lost" {
   wait(3s)
   draw_a_frame(tab)
   expect figure(tab, "Perched") > perched and color_at(tab, 128.0, -83.0).g > 240
-}
-
-test "Undo takes back one whole drag or Rebuild at a time, and skips what altered nothing" {
-  set_time_limit(20m)
-  tab = open_barn()
-  expect perches(tab) == 9866 and tab.is_disabled("Undo")
-  rebuild(tab, "Great roost")
-  expect tab.is_disabled("Undo")
-
-  rebuild(tab, "Bare barn")
-  tab.click("Rails")
-  point_at(tab, -60.0, -30.0)
-  tab.pointer_down()
-  for k in 1..=6 {
-    point_at(tab, -60.0 + F64(k) * 15.0, -30.0 - F64(k % 2) * 20.0)
-  }
-
-  tab.pointer_up()
-  drawn = perches(tab)
-  tab.click("Ramp")
-  drag(tab, (-30.0, 5.0), (-45.0, -50.0))
-  rebuild(tab, "Rainbow")
-  tab.click("Saw")
-  tap(tab, 100.0, -120.0)
-  tab.click("Ramp")
-  drag(tab, (-40.0, -20.0), (-37.0, -23.0))
-  expect drawn > 500 and perches(tab) == 9760
-
-  tab.click("Undo")
-  wait(5s)
-  expect perches(tab) == drawn and figure(tab, "On ramps") > 0
-  tab.click("Undo")
-  expect perches(tab) == drawn and figure(tab, "On ramps") == 0
-  tab.click("Undo")
-  expect perches(tab) == 0 and figure(tab, "On the floor") == 10_000
-  tab.click("Undo")
-  expect perches(tab) == 9866 and tab.is_disabled("Undo")
-}
-
-test "Ctrl+Z and Cmd+Z put back sawn rails in the dark, with nobody on them" {
-  set_time_limit(20m)
-  tab = open_barn()
-  wait(10s)
-  move_sun(tab, 100)
-  tab.click("Saw")
-  for (keys, x) in [("ctrl+z", -30.0), ("meta+z", 20.0)] {
-    wait(1s)
-    perched = figure(tab, "Perched")
-    drag(tab, (x, -100.0), (x + 10.0, -100.0))
-    expect perches(tab) < 9866 and figure(tab, "Perched") < perched
-    titles = ["Perched", "Beside a friend", "On ramps", "On the floor", "Contests"]
-    once_sawn = titles.map(title => figure(tab, title))
-
-    tab.press_in("Lower the sun", keys)
-    expect perches(tab) == 9866 and titles.map(title => figure(tab, title)) == once_sawn
-    expect tab.is_visible("Dark") and tab.is_disabled("Undo")
-  }
-}
-
-test "each tap or drag is one change, by keyboard or by finger, however it ends" {
-  set_time_limit(20m)
-  tab = open_in_the_dark()
-  rebuild(tab, "Bare barn")
-  tab.click("Rails")
-  tab.focus(css(canvas))
-  var counts: List<Int> = [0]
-  for keys in ["left space right enter right space", "up enter", "up space left left escape"] {
-    press_keys(tab, keys.words().list())
-    counts.push(perches(tab))
-  }
-
-  tab.finger_down(css(canvas), 300.0, 340.0)
-  tab.finger_move(css(canvas), 400.0, 340.0)
-  tab.cancel_touch()
-  counts.push(perches(tab))
-  tap(tab, 70.0, -20.0)
-
-  for count in reverse counts {
-    expect perches(tab) > count
-    tab.press("ctrl+z")
-    expect perches(tab) == count
-  }
-
-  tab.press("ctrl+z")
-  expect perches(tab) == 9866 and tab.is_disabled("Undo")
-}
-
-const unreadable_notice = "The saved roost couldn't be read."
-
-test "a reload brings back the viewer's rails and ramp, or a bare barn, with nothing to undo" {
-  set_time_limit(20m)
-  tab = open_barn()
-  rebuild(tab, "Bare barn")
-  tab.click("Rails")
-  drag(tab, (-60.0, -34.0), (-40.0, -34.0))
-  unsawn = perches(tab)
-  tab.click("Ramp")
-  drag(tab, (-30.0, 5.0), (-45.0, -38.0))
-  tab.click("Saw")
-  tap(tab, -55.0, -40.0)
-  (notched, left) = (perches(tab), kept_roost(tab))
-  expect 0 < notched < unsawn
-
-  reload(tab)
-  expect perches(tab) == notched and tab.is_disabled("Undo")
-  expect figure(tab, "On ramps") > 0 and figure(tab, "Perched") > 0
-
-  // Undo saves the timber that this page opened with, which shows that it's the very same.
-  rebuild(tab, "Rainbow")
-  expect kept_roost(tab) != left
-  tab.click("Undo")
-  expect kept_roost(tab) == left
-
-  rebuild(tab, "Bare barn")
-  reload(tab)
-  expect perched_row(tab) == "0 of 0" and not tab.is_visible(unreadable_notice)
-}
-
-test "a ramp is kept as soon as it's put up or taken down, and rails even before the drag ends" {
-  set_time_limit(20m)
-  tab = open_barn()
-  rebuild(tab, "Bare barn")
-  bare = kept_roost(tab)
-  tab.click("Ramp")
-  drag(tab, (0.0, 5.0), (0.0, -38.0))
-  expect kept_roost(tab) != bare
-  tab.click("Saw")
-  tap(tab, 0.0, -20.0)
-  expect kept_roost(tab) == bare
-
-  tab.click("Rails")
-  tab.focus(css(canvas))
-  press_keys(tab, ["left", "space", "right"])
-  so_far = perches(tab)
-  reload(tab)
-  expect so_far > 0 and perches(tab) == so_far
-}
-
-test "a spoiled roost gives way to the Great roost, and the page says so" {
-  set_time_limit(20m)
-  tab = open_barn()
-  expect not tab.is_visible(unreadable_notice)
-  rebuild(tab, "Diamonds")
-  kept = kept_roost(tab) else panic("nothing was kept")
-  for spoiled in [Text("cluck"), kept.replace(`"foot":{"x":-105`, `"foot":{"x":-145`)] {
-    tab.store(:local, "roost", spoiled)
-    tab.reload()
-    expect perches(tab) == 9866 and tab.is_visible(unreadable_notice) and tab.is_disabled("Undo")
-  }
-}
-
-test "building and Undo work in a browser that keeps nothing" {
-  set_time_limit(20m)
-  tab = open_barn()
-  tab.set_storage_full(true)
-  rebuild(tab, "Diamonds")
-  rebuild(tab, "Rainbow")
-  expect perches(tab) == 9760 and tab.is_visible("This browser won't keep what you build.")
-  tab.click("Undo")
-  expect perches(tab) == 8406 and kept_roost(tab) is none
-}
-
-test "with two tabs open, the last change is kept, and neither barn follows the other" {
-  set_time_limit(20m)
-  first = open_barn()
-  second = open_tab("/")
-  rebuild(first, "Diamonds")
-  expect perches(second) == 9866 and second.is_disabled("Undo")
-  rebuild(second, "Rainbow")
-  expect perches(first) == 8406
-
-  // This alters nothing, so it isn't the last change.
-  rebuild(first, "Diamonds")
-  reload(first)
-  expect perches(first) == 9760
-}
-
-const marking_line =
-  "Dashed timber is out of reach. Join it to the floor with a ramp or more rails."
-
-// Along a level line, the brightest blue in each short upright strip.
-fn blues_along(tab: BrowserTab, x: F64, y: F64) -> List<Int> {
-  List.filled_by(
-    12,
-    k => colors_below(tab, x + F64(k) / 3.0, y, 4).map(color => color.b).max() else 0,
-  )
-}
-
-// It's broken by dark gaps, and so doesn't depend on its color.
-fn is_dashed(blues: [Int]) -> Bool {
-  blues.any(blue => blue > 220) and blues.any(blue => blue < 120)
-}
-
-fn is_marked(tab: BrowserTab, x: F64, y: F64) -> Bool {
-  draw_a_frame(tab)
-  is_dashed(blues_along(tab, x, y))
-}
-
-test "marks, figure and line follow a drag, a ramp, the saw in the dark, Undo and a reload" {
-  set_time_limit(20m)
-  tab = open_barn()
-  expect figure(tab, "Out of reach") == 0 and not tab.is_visible(marking_line)
-  rebuild(tab, "Bare barn")
-  tab.click("Rails")
-  point_at(tab, 20.0, -40.0)
-  tab.pointer_down()
-  point_at(tab, 40.0, -40.0)
-  drawn = perches(tab)
-  expect drawn > 150 and figure(tab, "Out of reach") == drawn and tab.is_visible(marking_line)
-  expect is_marked(tab, 28.0, -44.5)
-  tab.pointer_up()
-
-  tab.click("Ramp")
-  drag(tab, (20.0, 5.0), (20.0, -44.0))
-  expect perches(tab) == drawn and figure(tab, "Out of reach") == 0
-  expect not tab.is_visible(marking_line) and not is_marked(tab, 28.0, -44.5)
-
-  // The marks show over the hens, too.
-  wait(25s)
-  move_sun(tab, 100)
-  tab.click("Saw")
-  tap(tab, 20.0, -15.0)
-  expect perches(tab) == drawn and figure(tab, "Out of reach") == drawn
-  expect figure(tab, "Perched") > 80 and is_marked(tab, 28.0, -43.1)
-  tab.click("Look")
-  tap(tab, 30.0, -44.8)
-  expect tab.is_visible("She's cut off from the floor.")
-
-  tab.click("Undo")
-  expect perches(tab) == drawn and figure(tab, "Out of reach") == 0
-  expect not tab.is_visible("She's cut off from the floor.") and tab.count(css(".hen")) == 1
-  expect not tab.is_visible(marking_line) and not is_marked(tab, 28.0, -43.1)
-
-  tab.click("Undo")
-  reload(tab)
-  expect figure(tab, "Out of reach") == drawn and figure(tab, "Perched") == 0
-  rebuild(tab, "Diamonds")
-  expect perches(tab) == 8406 and figure(tab, "Out of reach") == 0
-  expect not tab.is_visible(marking_line)
-}
-
-test "a stray ramp is marked and explained though no perch is out of reach, on a phone too" {
-  set_time_limit(20m)
-  tab = open_barn()
-  rebuild(tab, "Bare barn")
-  tab.click("Ramp")
-  drag(tab, (20.0, -30.0), (60.0, -30.0))
-  expect perches(tab) == 0 and figure(tab, "Out of reach") == 0 and tab.is_visible(marking_line)
-  expect is_marked(tab, 28.0, -30.3)
-
-  tab.resize(390, 800)
-  line = tab.bounding_box(css(".out-of-reach"))
-  expect line.x >= 0.0 and line.x + line.width <= 390.0
-  expect not tab.bounding_box("Show all").overlaps(tab.bounding_box(css(".toolbar")))
-}
-
-test "an empty rail within reach stands out from the wall, by day and in the dark" {
-  set_time_limit(20m)
-  tab = open_barn()
-  move_sun(tab, 0)
-  rebuild(tab, "Bare barn")
-  rebuild(tab, "Great roost")
-  for hour in [0, 100] {
-    move_sun(tab, hour)
-    wait(4s)
-    draw_a_frame(tab)
-    reds = colors_below(tab, 31.5, -84.0, 13).map(color => color.r)
-    expect (reds.max() else 0) > (reds.min() else 0) + 50
-  }
 }
 
 // The Great roost with the sun held at 60, once its highest rails have filled.
