@@ -148,6 +148,38 @@ pub fn peck_line(tab: BrowserTab) -> Text { tab.texts(css(".hen [role=status]"))
 
 pub fn peck_buttons(tab: BrowserTab) -> List<Text> { tab.texts(css(".pecks button")) }
 
+// Checking the layout.
+
+// Every panel is in the window, clear of the others, with its controls inside it. A press on the
+// middle of each of these controls would land on it, or `point_at` fails.
+pub fn expect_usable(tab: BrowserTab, controls: [Text]) {
+  window = tab.bounding_box(css(canvas))
+  panels = tab.bounding_boxes(css(".hen, .hint, .bar, .zoom button"))
+  expect panels.all(panel => is_inside(panel, window))
+  expect panels.all(panel => panels.count(other => other.overlaps(panel)) == 1)
+  fittings = tab.bounding_boxes(css(".bar button, .bar input, .hen header button, .pecks button"))
+  expect fittings.all(fitting => panels.any(panel => is_inside(fitting, panel)))
+
+  // The toolbar takes in the gaps around its hints. In a low window, it has no box of its own.
+  if window.height > 520.0 {
+    toolbar = tab.bounding_box(css(".toolbar"))
+    expect not tab.bounding_boxes(css(".hen, .zoom button")).any(panel => panel.overlaps(toolbar))
+  }
+
+  for control in controls {
+    box = tab.bounding_box(control)
+    expect is_inside(box, window)
+    tab.point_at(control, box.width / 2.0, box.height / 2.0)
+  }
+}
+
+fn is_inside(box: BoundingBox, outer: BoundingBox) -> Bool {
+  outer.x <= box.x
+    and box.x + box.width <= outer.x + outer.width
+    and outer.y <= box.y
+    and box.y + box.height <= outer.y + outer.height
+}
+
 // Reading the browser's storage.
 
 pub fn kept_roost(tab: BrowserTab) -> Text? { tab.stored(:local, "roost") }

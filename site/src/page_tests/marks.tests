@@ -1,8 +1,8 @@
 // How timber that's out of reach is marked, counted and explained.
 import test_tabs { BrowserTab, css, wait }
 import ./helpers {
-  colors_below, drag, draw_a_frame, figure, move_sun, open_barn, perches, point_at, rebuild, reload,
-  tap,
+  colors_below, drag, draw_a_frame, expect_usable, figure, move_sun, open_barn, perches, point_at,
+  rebuild, reload, tap,
 }
 
 with test_tabs
@@ -81,9 +81,8 @@ test "a stray ramp is marked and explained though no perch is out of reach, on a
   expect is_marked(tab, 28.0, -30.3)
 
   tab.resize(390, 800)
-  line = tab.bounding_box(css(".out-of-reach"))
-  expect line.x >= 0.0 and line.x + line.width <= 390.0
-  expect not tab.bounding_box("Show all").overlaps(tab.bounding_box(css(".toolbar")))
+  expect tab.is_visible(marking_line)
+  expect_usable(tab, [])
 }
 
 test "an empty rail within reach stands out from the wall, by day and in the dark" {

@@ -1,7 +1,7 @@
 // Egging a hen on, with Peck left and Peck right.
 import test_tabs { BrowserTab, becomes_true, css, wait }
 import ./helpers {
-  drag, figure, memories, move_sun, open_barn, peck_buttons, peck_line, press_keys,
+  drag, expect_usable, figure, memories, move_sun, open_barn, peck_buttons, peck_line, press_keys,
   remembered_names, tap, watched,
 }
 
@@ -74,11 +74,9 @@ test "on a phone both pecks are in full view, and Tab and Enter press them, each
   tab.click("Saw")
   drag(tab, (x - 12.0, -100.0), (x - 5.7, -100.0))
   tab.resize(390, 800)
+  expect_usable(tab, ["Peck left", "Peck right"])
   (left, right) = (tab.bounding_box("Peck left"), tab.bounding_box("Peck right"))
-  expect 0.0 <= left.x and left.x + left.width <= right.x and right.x + right.width <= 390.0
-  for box in [left, right] {
-    expect box.y >= 0.0 and box.y + box.height <= tab.bounding_box(css(".toolbar")).y
-  }
+  expect left.x + left.width <= right.x
 
   tab.focus("Stop watching")
   press_keys(tab, ["tab", "enter"])

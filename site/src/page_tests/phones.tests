@@ -1,8 +1,8 @@
 // The layout of the controls, on phones and in windows of every size.
-import test_tabs { BoundingBox, BrowserTab, css, wait }
+import test_tabs { BrowserTab, css, wait }
 import ./helpers {
-  canvas, drag, memories, move_sun, open_barn, peck_buttons, peck_line, press_middle, rebuild,
-  remembered_names, tap, watched,
+  canvas, drag, expect_usable, memories, move_sun, open_barn, peck_buttons, peck_line, press_middle,
+  rebuild, remembered_names, tap, watched,
 }
 
 with test_tabs
@@ -28,34 +28,15 @@ const toolbar_controls: List<Text> = [
 
 const card_controls: List<Text> = ["Peck left", "Peck right", "Stop watching"]
 
-fn is_inside(box: BoundingBox, outer: BoundingBox) -> Bool {
-  outer.x - 0.5 <= box.x
-    and box.x + box.width <= outer.x + outer.width + 0.5
-    and outer.y - 0.5 <= box.y
-    and box.y + box.height <= outer.y + outer.height + 0.5
-}
-
-// `point_at` fails if a press there would land on anything else.
-fn expect_usable(tab: BrowserTab, controls: [Text]) {
-  window = tab.bounding_box(css(canvas))
-  for control in controls {
-    box = tab.bounding_box(control)
-    expect is_inside(box, window)
-    tab.point_at(control, box.width / 2.0, box.height / 2.0)
-  }
-
-  expect tab.bounding_boxes(css(".hint")).all(hint => is_inside(hint, window))
-}
-
 test "every control can be reached on a phone" {
   set_time_limit(20m)
   tab = open_barn()
   tab.resize(390, 800)
   rebuild(tab, "Diamonds")
-  for label in ["Zoom in", "Show all", "Look", "Grain", "Undo", "Hold sun"] { tab.click(label) }
-  bar = tab.bounding_box(css(".bar"))
-  expect bar.x >= 0.0 and bar.x + bar.width <= 390.0
-  expect not tab.bounding_box("Show all").overlaps(tab.bounding_box(css(".toolbar")))
+  tab.click("Zoom in")
+  expect_usable(tab, toolbar_controls)
+  for label in ["Show all", "Look", "Grain", "Undo", "Hold sun"] { tab.click(label) }
+  expect_usable(tab, [])
 }
 
 test "on a small phone, every control is in view and works, even beside the longest card" {
@@ -107,14 +88,6 @@ test "no control is cut off or covered in any window, with every hint and the lo
       tab.resize(width, height)
       tab.press_in(css(canvas), "+")
       expect tab.count(css(".hint")) == 3
-      window = tab.bounding_box(css(canvas))
-      panels = tab.bounding_boxes(css(".hen, .hint, .bar, .zoom button"))
-      expect panels.all(panel => is_inside(panel, window))
-      expect panels.all(panel => panels.count(other => other.overlaps(panel)) == 1)
-      controls =
-        tab.bounding_boxes(css(".bar button, .bar input, .hen header button, .pecks button"))
-      expect controls.all(control => panels.any(panel => is_inside(control, panel)))
-
       tab.focus(last_name)
       expect_usable(tab, [last_name])
     }
