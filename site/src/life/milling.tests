@@ -1,5 +1,7 @@
 import shading { vec2 }
 import ./helpers { add_rail, add_ramp, barn_at_bedtime, run_for, seat }
+import ./plans
+import ./tally { Tally }
 
 // Hen 0 stands midway between two ramps that lead to the same empty rail.
 fn between_two_ramps() -> Barn {
@@ -41,4 +43,18 @@ test "hens on the floor make friends, but only with their own kind" {
   for hen in 0..2000 {
     expect memories[hen].all(known => known.bond == :friend and barn.are_alike(hen, known.hen))
   }
+}
+
+test "nobody leaves the floor with the sun held at 96, and they stream up at 95" {
+  set_time_limit(5m)
+  var barn = Barn(1, dusk: dusk.from_percent(96))
+  plans.build(edit barn, :great_roost)
+  for _ in 0..60 {
+    run_for(edit barn, 1)
+    expect Tally.of(barn).on_floor == 10_000
+  }
+
+  barn.dusk = dusk.from_percent(95)
+  run_for(edit barn, 30)
+  expect Tally.of(barn).climbing + Tally.of(barn).perched > 2500
 }

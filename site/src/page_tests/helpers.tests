@@ -25,6 +25,14 @@ pub fn open_barn(has_touch_screen: Bool = false) -> BrowserTab {
   tab
 }
 
+// The Great roost with the sun held at 60, once its highest rails have filled.
+pub fn open_at_sunset() -> BrowserTab {
+  tab = open_barn()
+  move_sun(tab, 60)
+  wait(20s)
+  tab
+}
+
 pub fn open_in_the_dark() -> BrowserTab {
   tab = open_barn()
   move_sun(tab, 100)

@@ -1,19 +1,11 @@
 // Egging a hen on, with Peck left and Peck right.
 import test_tabs { BrowserTab, becomes_true, css, wait }
 import ./helpers {
-  drag, expect_usable, figure, memories, move_sun, open_barn, peck_buttons, peck_line, press_keys,
-  remembered_names, tap, watched,
+  drag, expect_usable, figure, memories, move_sun, open_at_sunset, peck_buttons, peck_line,
+  press_keys, remembered_names, tap, watched,
 }
 
 with test_tabs
-
-// The Great roost with the sun held at 60, once its highest rails have filled.
-fn open_at_sunset() -> BrowserTab {
-  tab = open_barn()
-  move_sun(tab, 60)
-  wait(20s)
-  tab
-}
 
 // Taps along a level line until the card has these words, and returns where.
 fn find_hen(tab: BrowserTab, doing: Str, y: F64, from_x: F64 = -30.0) -> F64 {

@@ -129,3 +129,20 @@ test "the arrow keys step the sun through every notch of its slider, and only th
     expect tab.value("Lower the sun") == "{notch}" and tab.is_visible("Dark") == (notch == 100)
   }
 }
+
+test "the hour's name changes at 10, 55, 80 and 100" {
+  set_time_limit(20m)
+  tab = open_barn()
+  for (first, last, hour) in [
+    (0, 9, "Afternoon"),
+    (10, 54, "Golden hour"),
+    (55, 79, "Sunset"),
+    (80, 99, "Twilight"),
+    (100, 100, "Dark"),
+  ] {
+    for percent in [first, last] {
+      move_sun(tab, percent)
+      expect tab.texts(css(".hour")) == [hour]
+    }
+  }
+}

@@ -1,15 +1,29 @@
 // Rails, Ramp, Saw and Grain, by pointer and by keyboard.
 import test_tabs { BrowserTab, css, wait }
+import ../life/blueprint { Blueprint }
 import ../page/tools { Tool }
 import ./helpers {
   canvas, color_at, colors_below, drag, draw_a_frame, figure, is_copper, is_golden, is_speckled,
-  is_white, open_barn, perched_row, press_keys, rebuild, tap,
+  is_white, kept_roost, open_barn, open_in_the_dark, perched_row, press_keys, rebuild, tap,
 }
 
 with test_tabs
 
 fn most_red_below(tab: BrowserTab, x: F64, y: F64) -> Int {
   colors_below(tab, x, y, 5).map(color => color.r).max() else 0
+}
+
+// The words of all that are showing, without their buttons.
+fn notices(tab: BrowserTab) -> Text { tab.texts(css(".toasts")).join("").replace("×", "").trim() }
+
+fn draw_upright_ramp(tab: BrowserTab, number: Int) {
+  x = F64(number) * 3.0 - 72.0
+  drag(tab, (x, 5.0), (x, -20.0))
+}
+
+fn kept_ramps(tab: BrowserTab) -> Int {
+  kept = Blueprint.read(kept_roost(tab) else "") else panic("no roost is kept")
+  kept.ramps.count(slot => slot is not none)
 }
 
 // How many of eight points on a short level line have grain on them.
@@ -115,4 +129,40 @@ test "a ramp that can't be built is explained" {
   expect not tab.is_visible("That's too short for a ramp.")
   drag(tab, (-40.0, -20.0), (-37.0, -23.0))
   expect tab.is_visible("That's too short for a ramp.")
+}
+
+test "grain is refused outside the barn, and after eight handfuls, and is nothing to undo" {
+  set_time_limit(20m)
+  tab = open_in_the_dark()
+  tab.click("Grain")
+  tap(tab, -130.0, -30.0)
+  expect notices(tab) == "Scatter the grain inside the barn."
+  wait(6s)
+  for k in 0..8 {
+    tap(tab, F64(k) * 10.0 - 60.0, 15.0)
+    expect notices(tab) == ""
+  }
+
+  tap(tab, 20.0, 15.0)
+  expect notices(tab) == "Let them finish what's on the floor first." and tab.is_disabled("Undo")
+}
+
+test "a 49th ramp is refused and changes nothing, until Undo makes room for it" {
+  set_time_limit(20m)
+  tab = open_barn()
+  rebuild(tab, "Bare barn")
+  tab.click("Ramp")
+  for number in 0..48 { draw_upright_ramp(tab, number) }
+  expect notices(tab) == ""
+
+  with_48 = kept_roost(tab)
+  draw_upright_ramp(tab, 48)
+  expect notices(tab) == "There's no timber left. Saw down a ramp first."
+  expect kept_roost(tab) == with_48
+
+  wait(6s)
+  tab.click("Undo")
+  expect kept_ramps(tab) == 47
+  draw_upright_ramp(tab, 48)
+  expect kept_ramps(tab) == 48 and kept_roost(tab) != with_48 and notices(tab) == ""
 }

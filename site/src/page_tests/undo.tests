@@ -1,8 +1,8 @@
 // Undo, and what counts as one change.
 import test_tabs { css, wait }
 import ./helpers {
-  canvas, drag, figure, move_sun, open_barn, open_in_the_dark, perches, point_at, press_keys,
-  rebuild, tap,
+  canvas, drag, figure, move_sun, open_at_sunset, open_barn, open_in_the_dark, perched_row, perches,
+  point_at, press_keys, rebuild, tap,
 }
 
 with test_tabs
@@ -90,4 +90,17 @@ test "each tap or drag is one change, by keyboard or by finger, however it ends"
 
   tab.press("ctrl+z")
   expect perches(tab) == 9866 and tab.is_disabled("Undo")
+}
+
+test "choosing the roost that's already there clears its rails, and is nothing to undo" {
+  set_time_limit(20m)
+  tab = open_at_sunset()
+  move_sun(tab, 100)
+  wait(1s)
+  contests = figure(tab, "Contests")
+  expect figure(tab, "Perched") > 500 and contests > 0
+  rebuild(tab, "Great roost")
+  wait(1s)
+  expect perched_row(tab) == "0 of 9,866" and figure(tab, "On the floor") == 10_000
+  expect figure(tab, "Contests") == contests and tab.is_disabled("Undo")
 }
