@@ -1,7 +1,7 @@
 import random
 import shading { Vec2, vec2 }
 import ./feeding
-import ./helpers { add_rail, add_ramp, barn_at_bedtime, run_for, seat }
+import ./helpers { add_rail, add_ramp, barn_at_bedtime, hens_where, run_for, seat }
 import ./layout
 import ./tally { Tally }
 
@@ -75,8 +75,8 @@ test "a ramp that passes between two patches fills both alike" {
 
   add_ramp(edit barn, vec2(0, 5), vec2(0, -38))
   run_for(edit barn, 60)
-  columns = List.filled_by(100, hen => Perch.of(barn, hen)).filter_map(perch => perch?.column)
-  expect columns.count(column => column < 104) >= 40 and columns.count(column => column > 104) >= 40
+  expect hens_where(barn, hen => Perch.of(barn, hen) is some(it) and it.column < 104).size >= 40
+  expect hens_where(barn, hen => Perch.of(barn, hen) is some(it) and it.column > 104).size >= 40
 }
 
 // Of 400 tries by a cross hen on an upright ramp at `x`, at a full rail from x = -10 to 10.

@@ -1,7 +1,7 @@
 import shading { vec2 }
 import ../rules/memory { Bond }
 import ./evening
-import ./helpers { add_rail, add_ramp, perch_at, run_for, seat }
+import ./helpers { add_rail, add_ramp, hens_where, perch_at, run_for, seat }
 import ./plans
 import ./profile { Profile }
 import ./tally { Tally }
@@ -174,9 +174,7 @@ test "presses between the slices of a busy evening each begin a ripple, and lose
     }
 
     // The hen who has moved last may still be in the air, or may have just won in a ripple.
-    perched = List
-      .filled_by(barn.hens.size, hen => HenId(hen))
-      .filter(hen => Perch.of(barn, hen) is not none)
+    perched = hens_where(barn, hen => Perch.of(barn, hen) is not none)
     hen = perched.max_by(hen => barn.hens[hen].motion.end()) else panic("nobody is perched")
     upshot = egg_on(edit barn, hen, Side.all[press % 2])
     expect barn.hens[hen].motion.to == barn.position_of(hen)

@@ -1,6 +1,8 @@
 import shading { vec2 }
 import ./carpentry
-import ./helpers { add_rail, add_ramp, barn_at_bedtime, count_on_tier, run_evening, run_for, seat }
+import ./helpers {
+  add_rail, add_ramp, barn_at_bedtime, count_on_tier, run_evening, run_for, run_until_dark, seat,
+}
 import ./plans { Plan }
 import ./tally { Tally }
 
@@ -79,13 +81,9 @@ test "memories last through the night, the morning and a rebuilt barn" {
 
 test "a whole evening seats nine hens in ten, mostly beside friends, and then holds still" {
   set_time_limit(3m)
-  var barn = Barn(7)
+  var barn = Barn(7, dusk: 0.1)
   plans.build(edit barn, :great_roost)
-  for second in 0..=200 {
-    barn.dusk = 0.1 + F32(second) / dusk.evening_seconds
-    run_for(edit barn, 1)
-  }
-
+  run_until_dark(edit barn, _ => {})
   tally = Tally.of(barn)
   expect tally.perched > 9000 and tally.beside_friend > 6000
   expect tally.climbing < 30

@@ -1,5 +1,5 @@
 import ./climbing
-import ./helpers { add_rail, barn_at_bedtime, run_for, seat }
+import ./helpers { add_rail, barn_at_bedtime, hens_where, run_for, seat }
 
 test "hens gather to a handful and eat all of it" {
   var barn = barn_at_bedtime(2000)
@@ -29,7 +29,7 @@ fn drop_between_rails(at_dusk: F32) -> Barn {
 
 test "grain tempts down only the hens that it falls past" {
   barn = drop_between_rails(0.6)
-  tempted = List.filled_by(200, hen => hen).filter(hen => spots.is_floor(barn.flock.spot_of(hen)))
+  tempted = hens_where(barn, hen => spots.is_floor(barn.flock.spot_of(hen)))
   expect not tempted.is_empty() and tempted.all(hen => 142 <= hen <= 157)
 }
 

@@ -1,7 +1,7 @@
 import random { Rng }
 import shading { Vec2, vec2 }
 import ../rules/spots { HenId, Spot }
-import ./barn { Barn, ticks_a_second }
+import ./barn { Barn, tick_seconds, ticks_a_second }
 import ./carpentry { Stroke }
 import ./dusk
 import ./evening
@@ -12,6 +12,31 @@ pub fn barn_at_bedtime(hen_count: Int) -> Barn { Barn(1, hen_count: hen_count, d
 
 pub fn run_for(edit barn: Barn, seconds: Int) {
   for _ in 0..seconds * ticks_a_second { evening.tick(edit barn) }
+}
+
+// The sun sinks by itself from where it is. `look` is called after each tick.
+pub fn run_until_dark(edit barn: Barn, look: fn(Barn)) {
+  while barn.dusk < dusk.dark {
+    evening.tick(edit barn)
+    barn.dusk += tick_seconds / dusk.evening_seconds
+    look(barn)
+  }
+}
+
+// Takes a barn to where the page opens.
+pub fn give_head_start(edit barn: Barn) {
+  barn.dusk = 0.18
+  run_for(edit barn, 20)
+}
+
+// As the page opens with a roost that it has kept, and is left alone.
+pub fn run_evening(edit barn: Barn, look: fn(Barn)) {
+  give_head_start(edit barn)
+  run_until_dark(edit barn, look)
+}
+
+pub fn hens_where(barn: Barn, is_wanted: fn(HenId) -> Bool) -> List<HenId> {
+  List.filled_by(barn.hens.size, hen => HenId(hen)).filter(is_wanted)
 }
 
 pub fn perch_at(column: Int, tier: Int) -> Spot {
@@ -38,17 +63,16 @@ pub fn seat(edit barn: Barn, hen: HenId, column: Int, tier: Int) {
 }
 
 pub fn count_on_tier(barn: Barn, tier: Int) -> Int {
-  List.filled_by(barn.hens.size, hen => Perch.of(barn, hen)?.tier).count(found => found == tier)
+  hens_where(barn, hen => Perch.of(barn, hen)?.tier == tier).size
 }
 
 // Fills every spot on the floor in these columns, with the last hens who are standing elsewhere.
 pub fn pack_floor(edit barn: Barn, first_column: Int, width: Int) {
-  var spare = List
-    .filled_by(barn.hens.size, hen => HenId(hen))
-    .filter(
-      hen => spots.place_of(barn.flock.spot_of(hen)) is :floor(column, _)
-        and not (first_column <= column < first_column + width)
-    )
+  var spare = hens_where(
+    barn,
+    hen => spots.place_of(barn.flock.spot_of(hen)) is :floor(column, _)
+      and not (first_column <= column < first_column + width),
+  )
   for column in first_column..first_column + width {
     for row in 0..spots.floor_rows {
       spot = spots.on_floor(column, row) else panic("that's outside the barn")
@@ -75,16 +99,5 @@ pub fn scribble(edit barn: Barn, edit rng: Rng) {
     }
 
     ends.push(to)
-  }
-}
-
-// As the page opens with a roost that it has kept, and is left alone. `look` is called each second.
-pub fn run_evening(edit barn: Barn, look: fn(Barn)) {
-  barn.dusk = 0.18
-  run_for(edit barn, 20)
-  while barn.dusk < dusk.dark {
-    barn.dusk += 1 / dusk.evening_seconds
-    run_for(edit barn, 1)
-    look(barn)
   }
 }

@@ -4,7 +4,8 @@ import ./blueprint { Blueprint }
 import ./carpentry { Stroke }
 import ./evening
 import ./helpers {
-  add_rail, add_ramp, barn_at_bedtime, count_on_tier, perch_at, run_evening, run_for, seat,
+  add_rail, add_ramp, barn_at_bedtime, count_on_tier, give_head_start, hens_where, perch_at,
+  run_evening, run_for, run_until_dark, seat,
 }
 import ./perch { Perch }
 import ./profile { Profile }
@@ -281,31 +282,29 @@ fn long_second_ramp(seed: Int) -> Barn {
 // Lets the sun sink until it's dark. Returns the hens who are then on a ramp, having left their
 // last perch with no contest.
 fn sitters_caught_out(edit barn: Barn) -> List<HenId> {
-  var has_perched = List.filled(barn.hens.size, false)
-  while barn.dusk < dusk.dark {
-    contests = barn.contests
-    evening.tick(edit barn)
-    barn.dusk += tick_seconds / dusk.evening_seconds
-    for hen, spot in barn.flock.roost.spot_of {
+  var has_perched = List.filled(barn.hens.size, false), contests = barn.contests
+  run_until_dark(edit barn, now => {
+    for hen, spot in now.flock.roost.spot_of {
       if spots.is_perch(spot) { has_perched[hen] = true }
     }
 
-    if barn.contests == contests { continue }
-    for fall in barn.falls {
-      if barn.hens[fall.loser].motion == fall.motion { has_perched[fall.loser] = false }
+    if now.contests == contests { return }
+    contests = now.contests
+    for fall in now.falls {
+      if now.hens[fall.loser].motion == fall.motion { has_perched[fall.loser] = false }
     }
-  }
+  })
 
-  List
-    .filled_by(barn.hens.size, hen => HenId(hen))
-    .filter(hen => has_perched[hen] and spots.place_of(barn.flock.spot_of(hen)) is :ramp(_, _))
+  hens_where(
+    barn,
+    hen => has_perched[hen] and spots.place_of(barn.flock.spot_of(hen)) is :ramp(_, _),
+  )
 }
 
 test "no sitter sets out up a long second ramp too late to get to a perch" {
   set_time_limit(10m)
   var barn = long_second_ramp(each(0..5))
-  barn.dusk = 0.18
-  run_for(edit barn, 20)
+  give_head_start(edit barn)
   expect sitters_caught_out(edit barn).is_empty() and Tally.of(barn).perched >= 1100
 }
 
