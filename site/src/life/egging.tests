@@ -44,7 +44,7 @@ fn refusal(edit barn: Barn, side: Side) -> Text {
   upshot.line()
 }
 
-test "case 1: a press brings one contest, which either hen may win, and the line agrees" {
+test "a press brings one contest, which either hen may win, and the line agrees" {
   set_time_limit(5m)
   var wins = 0
   for seed in 0..200 {
@@ -67,14 +67,14 @@ test "case 1: a press brings one contest, which either hen may win, and the line
   expect 0 < wins < 200
 }
 
-test "case 2: the contest is with the nearest hen on that side, and nobody else is touched" {
+test "the contest is with the nearest hen on that side, and nobody else is touched" {
   var barn = barn_with([102, 103, 100, 101], seed: each(0..6))
   expect is_contest_with(egg_on(edit barn, ada, :left), dot)
   expect barn.flock.spot_of(cora) == perch_at(100, rail) and card(barn, cora).is_empty()
   expect barn.flock.spot_of(bess) == perch_at(103, rail) and card(barn, bess).is_empty()
 }
 
-test "case 3: she turns on a friend, and the result replaces their friendship" {
+test "she turns on a friend, and the result replaces their friendship" {
   (strong, hers, theirs) = each((ada, Bond.beat, Bond.lost_to), (bess, Bond.lost_to, Bond.beat))
   var barn = barn_with([100, 101, 110])
   barn.hens[strong].pluck = 1_000_000
@@ -85,7 +85,7 @@ test "case 3: she turns on a friend, and the result replaces their friendship" {
   expect card(barn, bess) == [(ada, theirs), (cora, Bond.friend)]
 }
 
-test "case 4: she goes six widths past empty perches, or across a gap of two" {
+test "she goes six widths past empty perches, or across a gap of two" {
   side = each(Side.left, Side.right)
   var far = barn_with([103, if side == :left { 97 } else { 109 }])
   expect is_contest_with(egg_on(edit far, ada, side), bess)
@@ -95,7 +95,7 @@ test "case 4: she goes six widths past empty perches, or across a gap of two" {
   expect is_contest_with(egg_on(edit sawn, ada, side), bess)
 }
 
-test "case 5: seven widths is too far, and a hen at another height doesn't count" {
+test "seven widths is too far, and a hen at another height doesn't count" {
   var barn = barn_with([103, 96, 94, 110])
   add_rail(edit barn, rail + 1, 94, 20)
   seat(edit barn, cora, 102, rail + 1)

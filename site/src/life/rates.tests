@@ -1,6 +1,7 @@
 // How many hens each way up carries.
 import random
 import shading { vec2 }
+import ./barn { Barn }
 import ./helpers { add_rail, add_ramp, run_evening, run_for }
 import ./tally { Tally }
 
