@@ -4,15 +4,12 @@ import ./barn { Barn, unseats_only_by_contest }
 import ./comfort
 import ./contests
 import ./dusk
+import ./hops
 import ./passing
 import ./perch { Perch, longest_shuffle }
-import ./survey
 
 // A hen who is cross would sooner fight than wait for more than this many to shuffle along.
 const impatient_shuffle = 3
-
-// A hen's body may be a stride or two behind her spot when she hops on.
-const longest_hop = survey.boarding_distance + 2
 
 // Returns false if the first steps are all taken, or are out of reach. They can be, since a sawn
 // ramp's number is given to the next one that's built.
@@ -20,11 +17,11 @@ pub fn board(edit barn: Barn, hen: HenId, number: Int) -> ignorable Bool {
   require hen < barn.hens.size
   claim result or identical(barn.flock, old barn.flock)
   claim if result {
-    (barn.ramp(number).foot - (old barn).position_of(hen)).length() < longest_hop
+    (barn.ramp(number).foot - (old barn).position_of(hen)).length() < hops.longest_boarding
   }
 
   ramp = barn.ramps[number] else return false
-  is_in_reach = (ramp.foot - barn.position_of(hen)).length() < longest_hop
+  is_in_reach = (ramp.foot - barn.position_of(hen)).length() < hops.longest_boarding
   if not is_in_reach { return false }
   for step in 0..min(3, ramp.steps) {
     if not barn.go(hen, spots.on_ramp(number, step)) { continue }

@@ -5,8 +5,25 @@ import ../rules/spots { Spot }
 import ./layout
 import ./ramp { Ramp }
 
-// Three widths, and a little for rounding.
-const longest: F32 = 3.001
+// These five are the limits on a hop, in widths. Only the first says which timber is joined. The
+// rest are measured between the points where hens stand, so they have to be longer than it is.
+
+// Between the lines of two pieces: three widths, and a little for rounding.
+const widest_gap: F32 = 3.001
+
+// Across the widest gap, between a ramp's step and the middle of a perch, or another step. It adds
+// the half width of rail beyond that middle, and allows for the spaces between steps.
+pub const longest_at_a_step: F32 = 3.6
+
+// Along a way to the far perches. Across the widest gap, two perches are four widths apart, and a
+// hen may go one more to slip past another who has just landed.
+pub const longest_slip: F32 = 5.1
+
+// How near a ramp has to be for a hen to try for it, from the floor or from a perch that it passes.
+pub const boarding_distance: F32 = 4
+
+// `board` refuses any hop from the floor that's longer. It leaves a stride or two to spare.
+pub const longest_boarding = boarding_distance + 2
 
 // No hop between two perches crosses more columns or tiers than these.
 pub const most_columns = 4
@@ -106,12 +123,12 @@ fn is_far_aside(ramp: Ramp, perch: Piece) -> Bool {
   at = layout.perch_position(perch % spots.columns, perch / spots.columns)
   (run, rise) = (ramp.top.x - ramp.foot.x, ramp.top.y - ramp.foot.y)
   aside = (at.x - ramp.foot.x) * rise - (at.y - ramp.foot.y) * run
-  aside * aside > (longest + 1) * (longest + 1) * (run * run + rise * rise)
+  aside * aside > (widest_gap + 1) * (widest_gap + 1) * (run * run + rise * rise)
 }
 
 fn Line.is_near(self, at: Vec2) -> Bool {
   along = saturate((at - @from).dot(@to - @from) / (@to - @from).length_squared())
-  (at - @from.mix(@to, along)).length_squared() <= longest * longest
+  (at - @from.mix(@to, along)).length_squared() <= widest_gap * widest_gap
 }
 
 // Whether the other's ends are on opposite sides of this line, and too far from it for rounding to

@@ -7,11 +7,11 @@ import ./climbing
 import ./dusk
 import ./feeding
 import ./hen { Queue }
+import ./hops
 import ./layout
 import ./motion { Motion }
 import ./passing
 import ./perch { Perch }
-import ./survey
 
 const stride_seconds = 2 * tick_seconds
 
@@ -51,7 +51,7 @@ pub fn act(edit barn: Barn, hen: HenId, column: Int, row: Int) {
     none => potter(edit barn, hen, column, row)
     some(:ramp(number)) => {
       ramp = barn.ramps[number] else return
-      is_near = (ramp.foot - barn.hens[hen].motion.to).length() < survey.boarding_distance
+      is_near = (ramp.foot - barn.hens[hen].motion.to).length() < hops.boarding_distance
       if is_near and climbing.board(edit barn, hen, number) { return }
       walk_toward(edit barn, hen, column, row, ramp.foot)
     }

@@ -5,7 +5,7 @@ import ../rules/spots { HenId, Spot }
 import ./barn { Barn, keeps_memories, tick_seconds, unseats_only_by_contest }
 import ./dusk
 import ./hops
-import ./ways { Waypoint, longest_move }
+import ./ways { Waypoint }
 
 // A hop is quick however long it is, or it would hold up the whole file.
 const hop_seconds = 2 * tick_seconds
@@ -184,5 +184,5 @@ fn landing_for(barn: Barn, hen: HenId, next: Size) -> Size? {
 fn can_land(barn: Barn, hen: HenId, point: Waypoint) -> Bool {
   point.room > 0
     and barn.flock.is_free(point.spot)
-    and (barn.position(point.spot) - barn.position_of(hen)).length() <= longest_move
+    and (barn.position(point.spot) - barn.position_of(hen)).length() <= hops.longest_slip
 }

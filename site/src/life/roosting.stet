@@ -6,10 +6,10 @@ import ./climbing
 import ./comfort { comfort_at }
 import ./contests
 import ./dusk
+import ./hops
 import ./layout
 import ./passing
 import ./perch { Perch }
-import ./survey
 
 // A hen who already has a perch won't put many others to the trouble of shuffling.
 const polite_shuffle = 5
@@ -85,7 +85,7 @@ fn take_ramp(edit barn: Barn, hen: HenId, perch: Perch) -> Bool {
     step = ramp.step_near(at)
     prospect = barn.prospect_from(number, step) else continue
     is_worth_it = prospect < at.y - tiers_worth_climbing * layout.tier_height
-    if is_worth_it and ramp.distance_to(at) < survey.boarding_distance {
+    if is_worth_it and ramp.distance_to(at) < hops.boarding_distance {
       spot = spots.on_ramp(number, step)
       if barn.can_get_to(hen, spot) and passing.has_time_for_ramp(barn, spot) {
         return barn.go(hen, spot)

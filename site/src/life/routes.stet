@@ -13,9 +13,6 @@ const step_effort: F32 = 0.2
 const low_rail_effort: F32 = 15
 const leaving_rails_effort: F32 = 5000
 
-// Timber that's a hop apart has a perch or a step this near to one of the other's steps.
-const longest_stride: F32 = 3.6
-
 // The last move of a route. `from` is none for the floor.
 pub data Leg { from: Spot?, to: Spot, effort: F32 }
 
@@ -119,9 +116,9 @@ fn Search.hop_to_ramps(edit self, barn: Barn, leg: Leg, raised: [(Int, Ramp)]) {
   }
 }
 
-fn Search.hop(edit self, barn: Barn, leg: Leg, to: Spot, stride: Vec2, reluctance: F32) {
-  effort = leg.effort + stride.length_squared() + reluctance + step_effort
-  if effort >= @least_effort[to] or stride.length() > longest_stride { return }
+fn Search.hop(edit self, barn: Barn, leg: Leg, to: Spot, span: Vec2, reluctance: F32) {
+  effort = leg.effort + span.length_squared() + reluctance + step_effort
+  if effort >= @least_effort[to] or span.length() > hops.longest_at_a_step { return }
   (one, other) = (hops.piece_at(leg.to) else return, hops.piece_at(to) else return)
   if barn.reach.timber.is_hop(one, other) { @offer(leg.to, to, effort) }
 }

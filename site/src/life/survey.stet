@@ -3,16 +3,10 @@ import shading { Vec2, vec2 }
 import ../rules/spots { Spot }
 import ./barn { Barn }
 import ./hen { Plumage }
+import ./hops { longest_at_a_step }
 import ./layout
 import ./perch { Perch, longest_shuffle }
 import ./ramp { Ramp }
-
-// How far a hen will hop to reach the foot of a ramp.
-pub const boarding_distance: F32 = 4
-
-// Hens use a rail that comes within three widths of a ramp. This is measured from a step to the
-// middle of a perch, so it allows for the half width of rail beyond, and the gaps between steps.
-const reach: F32 = 3.6
 
 // A few stray perches don't make a ramp look any better from the floor.
 const room_worth_noticing = 14
@@ -101,11 +95,13 @@ data Exit { step: Int, perch: Perch, room: Int }
 
 fn exits_from(barn: Barn, ramp: Ramp, foot: Spot) -> List<Exit> {
   var exits = List<Exit>()
-  for tier in layout.tier_at(ramp.foot + reach)..=layout.tier_at(ramp.top - reach) {
+  for tier in layout.tier_at(ramp.foot + longest_at_a_step)..=layout.tier_at(
+    ramp.top - longest_at_a_step
+  ) {
     y = layout.perch_position(0, tier).y
-    (low_x, high_x) = (ramp.x_at(y + reach), ramp.x_at(y - reach))
-    var next = Perch.near(vec2(min(low_x, high_x) - reach, y))
-    while next.position().x <= max(low_x, high_x) + reach {
+    (low_x, high_x) = (ramp.x_at(y + longest_at_a_step), ramp.x_at(y - longest_at_a_step))
+    var next = Perch.near(vec2(min(low_x, high_x) - longest_at_a_step, y))
+    while next.position().x <= max(low_x, high_x) + longest_at_a_step {
       perch = nearest_in_stretch(barn, ramp, edit next) else continue
       if perch.spot(barn) is some(spot) and not barn.reach.leads(foot, spot) { continue }
       exits.push(Exit { step: ramp.step_near(perch.position()), perch, room: perch.room(barn) })
@@ -115,15 +111,15 @@ fn exits_from(barn: Barn, ramp: Ramp, foot: Spot) -> List<Exit> {
   exits
 }
 
-// Moves `next` past a stretch of rail that's within reach of a ramp, and returns its nearest perch.
+// Moves `next` past a stretch of rail that's a hop from a ramp, and returns its nearest perch.
 // A rail that runs alongside the ramp has several stretches, since a shuffle only goes so far.
 fn nearest_in_stretch(barn: Barn, ramp: Ramp, edit next: Perch) -> Perch? {
-  var nearest: Perch? = none, least_distance = reach
+  var nearest: Perch? = none, least_distance = longest_at_a_step
   for _ in 0..longest_shuffle {
     perch = replace(edit next, next.offset(1))
     if perch.spot(barn) is none { break }
     distance = ramp.distance_to(perch.position())
-    if distance >= reach { break }
+    if distance >= longest_at_a_step { break }
     if distance < least_distance { (nearest, least_distance) = (perch, distance) }
   }
 

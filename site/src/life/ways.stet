@@ -7,9 +7,6 @@ import ./hops { Timber }
 import ./routes
 import ./survey
 
-// This allows for the longest hop, and for slipping past a hen who has just made it.
-pub const longest_move: F32 = 5.1
-
 // `from` and `onward` are the numbers of other waypoints. It's a bottleneck if it's too far from
 // the last but one for a hen to slip past, so that each has to wait out the hop of the one before.
 pub data Waypoint {
@@ -52,7 +49,7 @@ pub fn Ways.of(barn: Barn) -> Ways {
     at = leg.end(barn)
     last_but_one = if from is some(earlier) { ways.points[earlier].from } else { none }
     is_bottleneck =
-      last_but_one is some(number) and (at - ways.points[number].at).length() > longest_move
+      last_but_one is some(number) and (at - ways.points[number].at).length() > hops.longest_slip
     ways.points.push(Waypoint { spot: leg.to, at, from, is_bottleneck })
   }
 
