@@ -19,6 +19,9 @@ import ./ways { Ways }
 pub const ticks_a_second = 8
 pub const tick_seconds: F32 = 1 / F32(ticks_a_second)
 
+// A quick hop takes no longer than this, however far it goes.
+const quick_seconds = 2 * tick_seconds
+
 // A ramp's number is its place in `ramps` and in `surveys`.
 pub type Barn {
   pub readonly flock: Flock,
@@ -212,6 +215,15 @@ pub fn Barn.go(
 
   if not (@flock.is_free(to) and @can_get_to(hen, to) and @flock.move(hen, to)) { return false }
   @catch_up(hen, delay, walk_seconds)
+  true
+}
+
+// The same, where others are waiting their turn. Nobody can follow her until she has landed, so a
+// slow flutter would hold up the whole file.
+pub fn Barn.go_quickly(edit self, hen: HenId, to: Spot) -> ignorable Bool {
+  if not @go(hen, to) { return false }
+  edit motion = @hens[hen].motion
+  motion.seconds = min(motion.seconds, quick_seconds)
   true
 }
 

@@ -4,38 +4,11 @@ import ./barn { Barn, unseats_only_by_contest }
 import ./comfort
 import ./contests
 import ./dusk
-import ./hops
 import ./passing
 import ./perch { Perch, longest_shuffle }
 
 // A hen who is cross would sooner fight than wait for more than this many to shuffle along.
 const impatient_shuffle = 3
-
-// Returns false if the first steps are all taken, or are out of reach. They can be, since a sawn
-// ramp's number is given to the next one that's built.
-pub fn board(edit barn: Barn, hen: HenId, number: Int) -> ignorable Bool {
-  require hen < barn.hens.size
-  claim result or identical(barn.flock, old barn.flock)
-  claim if result {
-    (barn.ramp(number).foot - (old barn).position_of(hen)).length() < hops.longest_boarding
-  }
-
-  ramp = barn.ramps[number] else return false
-  is_in_reach = (ramp.foot - barn.position_of(hen)).length() < hops.longest_boarding
-  if not is_in_reach { return false }
-  for step in 0..min(3, ramp.steps) {
-    if not barn.go(hen, spots.on_ramp(number, step)) { continue }
-
-    // Or a long queue of hens who only want a fight would keep everyone from the last perches.
-    if barn.surveys[number].is_neglected { barn.hens[hen].mood = :calm }
-
-    // The next hen can't get on until she has landed.
-    passing.hurry(edit barn, hen)
-    return true
-  }
-
-  false
-}
 
 // The highest hen goes first, so that a whole file can move up together.
 pub fn tick(edit barn: Barn, number: Int) {
@@ -154,7 +127,7 @@ pub fn fly_down(edit barn: Barn, hen: HenId) {
 }
 
 // Returns false if she sees no room on the rails nearby.
-pub fn step_off(edit barn: Barn, hen: HenId, around: Perch, shuffle: Int) -> Bool {
+fn step_off(edit barn: Barn, hen: HenId, around: Perch, shuffle: Int) -> Bool {
   claim result or identical(barn.flock, old barn.flock)
   claim unseats_only_by_contest(old barn, barn, hen)
 

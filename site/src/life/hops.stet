@@ -22,7 +22,8 @@ pub const longest_slip: F32 = 5.1
 // How near a ramp has to be for a hen to try for it, from the floor or from a perch that it passes.
 pub const boarding_distance: F32 = 4
 
-// `board` refuses any hop from the floor that's longer. It leaves a stride or two to spare.
+// `boarding.board` refuses any hop from the floor that's longer. It leaves a stride or two to
+// spare.
 pub const longest_boarding = boarding_distance + 2
 
 // No hop between two perches crosses more columns or tiers than these.

@@ -3,15 +3,13 @@
 import shading { Vec2, random, vec2 }
 import ../rules/spots { HenId, Spot }
 import ./barn { Barn, tick_seconds, unseats_only_by_contest }
-import ./climbing
+import ./boarding
 import ./dusk
 import ./feeding
 import ./hen { Queue }
 import ./hops
 import ./layout
 import ./motion { Motion }
-import ./passing
-import ./perch { Perch }
 
 const stride_seconds = 2 * tick_seconds
 
@@ -42,9 +40,7 @@ pub fn act(edit barn: Barn, hen: HenId, column: Int, row: Int) {
   if not barn.is_sleepy(hen) { return potter(edit barn, hen, column, row) }
   if (barn.ticks + hen) % ticks_between_choices < 2 {
     think(edit barn, hen)
-    if row < hopping_rows and climbing.step_off(edit barn, hen, Perch { column, tier: 0 }, 0) {
-      return passing.hurry_onto_low_perch(edit barn, hen)
-    }
+    if row < hopping_rows and boarding.hop_up_to_opening(edit barn, hen, column) { return }
   }
 
   match barn.hens[hen].queue {
@@ -52,11 +48,11 @@ pub fn act(edit barn: Barn, hen: HenId, column: Int, row: Int) {
     some(:ramp(number)) => {
       ramp = barn.ramps[number] else return
       is_near = (ramp.foot - barn.hens[hen].motion.to).length() < hops.boarding_distance
-      if is_near and climbing.board(edit barn, hen, number) { return }
+      if is_near and boarding.board(edit barn, hen, number) { return }
       walk_toward(edit barn, hen, column, row, ramp.foot)
     }
     some(:low_rail(goal)) => {
-      if row < wall_rows and passing.hop_up(edit barn, hen, column) { return }
+      if row < wall_rows and boarding.hop_up_to_way(edit barn, hen, column) { return }
       walk_toward(edit barn, hen, column, row, below_rail(goal))
     }
   }

@@ -7,8 +7,8 @@ import ./dusk
 import ./hops
 import ./ways { Waypoint }
 
-// A hop is quick however long it is, or it would hold up the whole file.
-const hop_seconds = 2 * tick_seconds
+// A hen still counts as part of a file for this long after she has moved.
+const filing_seconds = 2 * tick_seconds
 
 // A hen keeps to her ramp if it has room this much higher than a turning leads to.
 const height_worth_climbing: F32 = 3
@@ -41,28 +41,8 @@ fn is_waiting(barn: Barn, hen: HenId) -> Bool {
 // She has only just moved, and there's room ahead. If she stopped to change places, everyone behind
 // her would have to wait.
 pub fn is_filing(barn: Barn, hen: HenId) -> Bool {
-  barn.hens[hen].motion.end() > barn.time() - hop_seconds
+  barn.hens[hen].motion.end() > barn.time() - filing_seconds
     and barn.ways.prospect_from(barn.flock.spot_of(hen)) is not none
-}
-
-// A hen by the wall hops up to a low perch that leads to room. Returns false if none is free.
-pub fn hop_up(edit barn: Barn, hen: HenId, column: Int) -> Bool {
-  claim result or identical(barn.flock, old barn.flock)
-  claim unseats_only_by_contest(old barn, barn, hen)
-
-  for across in [0, -1, 1, -2, 2, -3, 3] {
-    for tier in 0..hops.low_tiers {
-      spot = spots.perch(column + across, tier) else continue
-      number = barn.ways.numbers[spot] else continue
-      if barn.ways.points[number].room <= 0 or not barn.go(hen, spot) { continue }
-      barn.hens[hen].mood = :calm
-      hurry_onto_low_perch(edit barn, hen)
-      barn.ways.points[number].room -= 1
-      return true
-    }
-  }
-
-  false
 }
 
 // A hen on a ramp follows the way to any far room, even if she was looking for a fight. Returns
@@ -157,22 +137,10 @@ fn best_move(
 }
 
 fn advance(edit barn: Barn, hen: HenId, move: Move) -> ignorable Bool {
-  if not barn.go(hen, move.to) { return false }
-  hurry(edit barn, hen)
+  if not barn.go_quickly(hen, move.to) { return false }
   barn.ways.points[move.landing].room -= 1
   if move.next != move.landing { barn.ways.points[move.next].room -= 1 }
   true
-}
-
-pub fn hurry(edit barn: Barn, hen: HenId) {
-  edit motion = barn.hens[hen].motion
-  motion.seconds = min(motion.seconds, hop_seconds)
-}
-
-// Only a hop to the foot of a ladder is quick, so it carries as many whichever height it begins at.
-pub fn hurry_onto_low_perch(edit barn: Barn, hen: HenId) {
-  below = barn.flock.spot_of(hen) - spots.columns
-  if below < 0 or not barn.flock.roost.is_built[below] { hurry(edit barn, hen) }
 }
 
 fn landing_for(barn: Barn, hen: HenId, next: Size) -> Size? {
