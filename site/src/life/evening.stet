@@ -4,6 +4,7 @@ import ./barn { Barn, is_undisturbed }
 import ./climbing
 import ./contests
 import ./dusk
+import ./journeys
 import ./milling
 import ./passing
 import ./perch { Perch }
@@ -29,10 +30,7 @@ pub fn run_slice(edit barn: Barn, slice: Slice) {
 
   if slice == 0 { begin_tick(edit barn) }
   if barn.dusk >= dusk.dark { return }
-  if slice == 0 {
-    ways.count_room(edit barn)
-    if barn.ticks % ticks_between_surveys == 1 { ways.refresh(edit barn) }
-  }
+  if slice == 0 { look_over_ways(edit barn) }
 
   points = barn.ways.points.size
   passing.tick(
@@ -50,6 +48,14 @@ fn begin_tick(edit barn: Barn) {
   barn.ticks += 1
   time = barn.time()
   barn.falls.retain(fall => time < fall.motion.start + contests.fall_lingers)
+}
+
+fn look_over_ways(edit barn: Barn) {
+  is_survey_due = barn.ticks % ticks_between_surveys == 1
+  if is_survey_due { ways.follow_timber(edit barn) }
+  ways.count_room(edit barn)
+  journeys.measure_all(edit barn.ways)
+  if is_survey_due { ways.find_low_rails(edit barn) }
 }
 
 fn stir_ramp(edit barn: Barn, number: Int) {

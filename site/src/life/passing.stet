@@ -3,8 +3,8 @@
 import ../rules/roost
 import ../rules/spots { HenId, Spot }
 import ./barn { Barn, keeps_memories, tick_seconds, unseats_only_by_contest }
-import ./dusk
 import ./hops
+import ./journeys
 import ./ways { Waypoint }
 
 // A hen still counts as part of a file for this long after she has moved.
@@ -12,9 +12,6 @@ const filing_seconds = 2 * tick_seconds
 
 // A hen keeps to her ramp if it has room this much higher than a turning leads to.
 const height_worth_climbing: F32 = 3
-
-// A sitter reckons on this pace along a ramp. It's five widths a second, which allows for hold-ups.
-const strides_a_second: F32 = 6.25
 
 // The farthest hen goes first, so that a whole file can move together.
 pub fn tick(edit barn: Barn, first: Size, end: Size) {
@@ -100,16 +97,8 @@ fn set_out(edit barn: Barn, hen: HenId, number: Size) {
   claim keeps_memories(old barn, barn)
   claim roost.moves_only(old barn.flock.roost, barn.flock.roost, hen, hen)
 
-  move = best_move(barn, hen, number, 0, spot => has_time_for_ramp(barn, spot)) else return
+  move = best_move(barn, hen, number, 0, spot => journeys.has_time_for_ramp(barn, spot)) else return
   advance(edit barn, hen, move)
-}
-
-// Whether this is a step from which a sitter would get to the farthest room by the last call, if
-// the sun is left to sink. Every sitter asks before she gives up her perch for a ramp.
-pub fn has_time_for_ramp(barn: Barn, spot: Spot) -> Bool {
-  :ramp(number, step) = spots.place_of(spot) else return false
-  strides = max(barn.surveys[number].steps_from(step), barn.ways.strides_from(spot))
-  F32(strides) / strides_a_second <= (dusk.last_call - barn.dusk) * dusk.evening_seconds
 }
 
 // She lands on the next waypoint, or slips past it to the one after.

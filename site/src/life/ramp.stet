@@ -4,7 +4,7 @@ import shading { Vec2, saturate }
 import ../rules/spots
 import ./layout
 
-const step_length: F32 = 0.8
+pub const step_length: F32 = 0.8
 pub const shortest: F32 = 5
 
 pub type StepCount = Int where 2 <= it <= spots.most_steps

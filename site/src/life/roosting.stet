@@ -7,6 +7,7 @@ import ./comfort { comfort_at }
 import ./contests
 import ./dusk
 import ./hops
+import ./journeys
 import ./layout
 import ./passing
 import ./perch { Perch }
@@ -87,7 +88,7 @@ fn take_ramp(edit barn: Barn, hen: HenId, perch: Perch) -> Bool {
     is_worth_it = prospect < at.y - tiers_worth_climbing * layout.tier_height
     if is_worth_it and ramp.distance_to(at) < hops.boarding_distance {
       spot = spots.on_ramp(number, step)
-      if barn.can_get_to(hen, spot) and passing.has_time_for_ramp(barn, spot) {
+      if barn.can_get_to(hen, spot) and journeys.has_time_for_ramp(barn, spot) {
         return barn.go(hen, spot)
       }
     }

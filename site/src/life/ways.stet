@@ -4,6 +4,7 @@ import shading { Vec2 }
 import ../rules/spots { Spot }
 import ./barn { Barn }
 import ./hops { Timber }
+import ./journeys { Journey }
 import ./routes
 import ./survey
 
@@ -17,8 +18,7 @@ pub data Waypoint {
   onward: List<Size> = [],
   room: Int = 0,  // The empty perches from here on that no hen on a ramp is already making for.
   prospect: F32 = 0,  // The y of the highest of them.
-  past_bottleneck: Int = 0,  // The most of them that lie beyond any one bottleneck.
-  strides: Int = 0,  // The steps of ramps on the way to the farthest. Any in a queue counts twice.
+  journey: Journey = Journey {},  // To the farthest of them.
 }
 
 // Each waypoint comes after the one that leads to it. They're stale if the timber has changed
@@ -62,51 +62,42 @@ pub fn Ways.prospect_from(self, spot: Spot) -> F32? {
   if point.room > 0 { point.prospect } else { none }
 }
 
-pub fn Ways.strides_from(self, spot: Spot) -> Int { @points[@numbers[spot] else return 0].strides }
+// Works the ways out again if the timber has changed. That takes a frame or two, so it waits for a
+// pause in the viewer's drag. New ways have no room until it's counted.
+pub fn follow_timber(edit barn: Barn) {
+  if barn.ways.last_seen != barn.reach.timber {
+    barn.ways.last_seen = barn.reach.timber
+    barn.ways.is_stale = true
+  } else if barn.ways.is_stale {
+    barn.ways = Ways.of(barn)
+  }
+}
 
 // It's all counted at once, or a hen who moved meanwhile could be missed, and one too many would
 // go.
 pub fn count_room(edit barn: Barn) {
   for number in reverse 0..barn.ways.points.size {
     point = barn.ways.points[number]
-    var room = 0, prospect: F32 = 0, past_bottleneck = 0, strides = 0
+    var room = 0, prospect: F32 = 0
     for next in point.onward {
       beyond = barn.ways.points[next]
       if beyond.room > 0 {
         (room, prospect) = (room + beyond.room, min(prospect, beyond.prospect))
-        past_bottleneck = max(
-          past_bottleneck,
-          if beyond.is_bottleneck { beyond.room } else { beyond.past_bottleneck },
-        )
-        strides = max(strides, beyond.strides)
       }
     }
 
     if spots.is_perch(point.spot) {
       if barn.flock.is_free(point.spot) { (room, prospect) = (room + 1, min(prospect, point.at.y)) }
-    } else {
-      // A hop takes as long as two steps, so the file backs up if most of it has to wait for one.
-      strides += if past_bottleneck * 2 > room { 2 } else { 1 }
-      if barn.flock.hen_at(point.spot) is not none { room -= 1 }
+    } else if barn.flock.hen_at(point.spot) is not none {
+      room -= 1
     }
 
     edit counted = barn.ways.points[number]
     (counted.room, counted.prospect) = (room, prospect)
-    (counted.past_bottleneck, counted.strides) = (past_bottleneck, strides)
   }
 }
 
-// Looks over the low rails, and works the ways out again if the timber has changed. That takes a
-// frame or two, so it waits for a pause in the viewer's drag.
-pub fn refresh(edit barn: Barn) {
-  if barn.ways.last_seen != barn.reach.timber {
-    barn.ways.last_seen = barn.reach.timber
-    barn.ways.is_stale = true
-  } else if barn.ways.is_stale {
-    barn.ways = Ways.of(barn)
-    count_room(edit barn)
-  }
-
+pub fn find_low_rails(edit barn: Barn) {
   open = List
     .filled_by(hops.low_tiers * spots.columns, spot => Spot(spot))
     .filter(spot => barn.ways.prospect_from(spot) is not none)
