@@ -11,6 +11,7 @@ import ./hops
 import ./layout
 import ./motion { Motion }
 
+// A stride is a move from one spot on the floor to the next.
 const stride_seconds = 2 * tick_seconds
 
 // A hen thinks again about which queue to join once in this many ticks.
@@ -23,7 +24,7 @@ const hopping_rows = 10
 const wall_rows = 4
 
 // She'd sooner file up a ramp, so a low rail seems this much farther than it is.
-const low_rail_effort: F32 = 30
+const low_rail_detour: F32 = 30
 
 // Each time that she thinks, a plucky hen may resolve to fight for a high perch. That's likelier
 // when there's no other way to get one.
@@ -72,18 +73,18 @@ fn think(edit barn: Barn, hen: HenId) {
 }
 
 fn chosen_queue(barn: Barn, hen: HenId) -> Queue? {
-  var chosen: Queue? = none, least_effort: F32 = 10_000
+  var chosen: Queue? = none, least_distance: F32 = 10_000
   at = barn.hens[hen].motion.to
   low_perch = barn.ways.low_rails[layout.column_at(at).clamp(0, spots.columns - 1)]
   if low_perch is some(spot) and barn.ways.prospect_from(spot) is some(prospect) {
     chosen = :low_rail(spot % spots.columns)
-    least_effort =
-      (below_rail(spot % spots.columns) - at).length() + prospect * 0.25 + low_rail_effort
+    least_distance =
+      (below_rail(spot % spots.columns) - at).length() + prospect * 0.25 + low_rail_detour
   }
 
   for number in 0..spots.most_ramps {
-    effort = effort_of(barn, hen, number) else continue
-    if effort < least_effort { (chosen, least_effort) = (Queue.ramp(number), effort) }
+    distance = seeming_distance(barn, hen, number) else continue
+    if distance < least_distance { (chosen, least_distance) = (Queue.ramp(number), distance) }
   }
 
   chosen
@@ -91,7 +92,7 @@ fn chosen_queue(barn: Barn, hen: HenId) -> Queue? {
 
 // How far away a ramp seems, or none if it's no use to her. It seems nearer if it has room high up,
 // or hens of her own kind on it. The later it gets, the more she minds a long queue.
-fn effort_of(barn: Barn, hen: HenId, number: Int) -> F32? {
+fn seeming_distance(barn: Barn, hen: HenId, number: Int) -> F32? {
   ramp = try barn.ramps[number]
   if not ramp.is_grounded() { return none }
   seen = barn.surveys[number]
@@ -108,8 +109,8 @@ fn effort_of(barn: Barn, hen: HenId, number: Int) -> F32? {
     + random(hen * spots.most_ramps + number) * 8
 }
 
-// One step toward a point. If someone is in the way, she steps to one side or pushes past. Rows
-// are close together, so a step crosses two.
+// One stride toward a point. If someone is in the way, she goes to one side or pushes past. Rows
+// are close together, so a stride crosses two.
 pub fn walk_toward(edit barn: Barn, hen: HenId, column: Int, row: Int, goal: Vec2) {
   proved require spots.is_floor(barn.flock.spot_of(hen))
   claim unseats_only_by_contest(old barn, barn, hen)

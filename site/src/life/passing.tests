@@ -119,7 +119,7 @@ test "nobody joins the hens on a half that's cut off, until it's mended" {
   expect Tally.of(barn).out_of_reach == 0 and Tally.of(barn).perched >= 164
 }
 
-test "a hen goes a stride at a time, and stops where she is when it's dark" {
+test "a hen goes a short move at a time, and stops where she is when it's dark" {
   var barn = long_rail(600)
   while on_right_half(barn).size < 20 and barn.time() < 60 {
     before = barn.flock.roost.spot_of

@@ -10,7 +10,7 @@ import ./ramp { Ramp }
 // short ones where she can. Ramps are far the easiest, and a hen only leaves the rails for one
 // where there's no other way.
 const step_effort: F32 = 0.2
-const low_rail_effort: F32 = 15
+const leaving_floor_effort: F32 = 15  // For a low perch, as against a ramp.
 const leaving_rails_effort: F32 = 5000
 
 // The last move of a route. `from` is none for the floor.
@@ -47,7 +47,7 @@ pub fn all(barn: Barn) -> List<Leg> {
 
   for spot in 0..hops.low_tiers * spots.columns {
     if barn.flock.roost.is_built[spot] {
-      search.offer(none, spot, low_rail_effort + F32(spot / spots.columns) * 3)
+      search.offer(none, spot, leaving_floor_effort + F32(spot / spots.columns) * 3)
     }
   }
 

@@ -1,6 +1,6 @@
 // The sun, which sinks by itself unless the viewer holds it, moves it or calls for the morning.
 import shading { saturate }
-import ./dusk as evening
+import ./dusk { dark, evening_seconds }
 
 const sunrise_seconds: F32 = 5
 
@@ -33,12 +33,14 @@ pub type Sky {
 
 pub fn Sky.new(dusk: F32) -> Sky { Sky { dusk } }
 
+pub fn Sky.is_dark(self) -> Bool { @dusk >= dark }
+
 pub fn Sky.advance(edit self, seconds: F32) {
   claim if old @is_held { identical(self, old self) }
 
   if @is_held { return }
   match @course {
-    :sinking => @dusk = saturate(@dusk + seconds / evening.evening_seconds)
+    :sinking => @dusk = saturate(@dusk + seconds / evening_seconds)
     :rising => {
       @dusk = saturate(@dusk - seconds / sunrise_seconds)
       if @dusk == 0 { @course = :lingering(daytime_seconds) }

@@ -2,7 +2,7 @@ import shading { vec2 }
 import ../rules/spots
 import ./helpers { add_rail, add_ramp, barn_at_bedtime, run_for }
 import ./barn { Barn, tick_seconds }
-import ./evening as life
+import ./evening
 
 // The sun runs free for so many ticks, and is then held for so many.
 data Pause { after: Int, ticks: Int } where 5 <= after <= 40 and 0 <= ticks <= 40
@@ -10,14 +10,14 @@ data Pause { after: Int, ticks: Int } where 5 <= after <= 40 and 0 <= ticks <= 4
 fn pass_tick(edit sky: Sky, edit barn: Barn) {
   sky.advance(tick_seconds)
   barn.dusk = sky.dusk
-  life.tick(edit barn)
+  evening.tick(edit barn)
 }
 
 fn now(barn: Barn) -> F64 { F64(barn.time()) * 1000 }
 
 test "Morning brings every hen down, however the sun is held and let go" (pauses: List<Pause>) {
   set_time_limit(5m)
-  var barn = barn_at_bedtime(60), sky = Sky(evening.dark)
+  var barn = barn_at_bedtime(60), sky = Sky(dark)
   add_rail(edit barn, 10, 84, 40)
   add_ramp(edit barn, vec2(0, 5), vec2(0, -20))
   run_for(edit barn, 30)

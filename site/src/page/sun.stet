@@ -1,5 +1,4 @@
 // The one sun that the page shows.
-import ../life/dusk as evening
 import ../life/sky { Sky }
 
 pub const opening_dusk: F32 = 0.18
@@ -7,7 +6,7 @@ pub const opening_dusk: F32 = 0.18
 var overhead = Sky(opening_dusk)
 pub live dusk = @overhead.dusk
 pub live is_held = @overhead.is_held
-pub live is_dark = @dusk >= evening.dark
+pub live is_dark = @overhead.is_dark()
 
 pub fn advance(seconds: F32) { @overhead.advance(seconds) }
 

@@ -1,6 +1,6 @@
 // The light at one moment. Everything in the barn is colored by it, which makes it one place.
 import shading { Rgb, Rgba, Vec2, exp, noise, rgb, sin, smoothstep, vec2 }
-import ../life/dusk as evening
+import ../life/dusk { sun_position }
 import ./shapes { coverage, disc, ellipse, stroke }
 
 pub const lanterns: [Vec2; _] = [
@@ -57,14 +57,7 @@ pub fn Light.new(time: F32, dusk: F32, pixel: F32) -> Light {
     .mix(golden, smoothstep(0, 0.4, dusk))
     .mix(sunset, smoothstep(0.45, 0.78, dusk))
     .mix(moonlit, smoothstep(0.76, 1, dusk))
-  Light {
-    time,
-    dusk,
-    night: smoothstep(0.74, 0.98, dusk),
-    pixel,
-    sun_at: evening.sun_position(dusk),
-    hour,
-  }
+  Light { time, dusk, night: smoothstep(0.74, 0.98, dusk), pixel, sun_at: sun_position(dusk), hour }
 }
 
 // The sun comes in between the boards of the west wall, in shafts that swing up as it sinks.
