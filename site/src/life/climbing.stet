@@ -39,7 +39,7 @@ fn act(edit barn: Barn, hen: HenId, number: Int, step: Int, hens_ahead: Int) {
     } else {
       insist(edit barn, hen, number, step)
     }
-    :displaced(_) => insist(edit barn, hen, number, step)
+    :thwarted | :displaced(_) => insist(edit barn, hen, number, step)
   }
 }
 

@@ -5,9 +5,12 @@ import ./motion { Motion }
 
 pub type Plumage = speckled | copper | white
 
-// An ambitious hen climbs past the empty perches to fight for one near the top. A displaced
-// hen has just lost hers, as the latest of so many in a ripple.
-pub type Mood = calm | ambitious | displaced(ripple: Int)
+// An ambitious hen climbs past the empty perches to fight for one near the top, and is thwarted if
+// she gets none there. A displaced hen has just lost hers, as the latest of so many in a ripple.
+pub type Mood = calm | ambitious | thwarted | displaced(ripple: Int)
+
+// A cross hen works her way down a ramp, and tries for any perch that she passes.
+pub fn Mood.is_cross(self) -> Bool { self is :thwarted | :displaced(_) }
 
 // The way up that a hen on the floor is making for.
 pub type Queue = ramp(number: Int) | low_rail(column: Int)
@@ -42,9 +45,9 @@ pub fn Hen.strength(self, time: F32) -> F32 {
   (0.5 + @pluck) * (if @mood == :calm { 1 } else { 2 }) * (if time < @full_until { 2 } else { 1 })
 }
 
-// She gives up on the height that she wanted, but is as cross as if she had lost a perch there.
+// She gives up on the height that she wanted.
 pub fn Hen.give_way(edit self) {
-  if @mood is :ambitious { @mood = :displaced(0) }
+  if @mood is :ambitious { @mood = :thwarted }
 }
 
 pub fn Hen.face(edit self, toward: Vec2) {
@@ -79,7 +82,8 @@ test "there are as many hens of each plumage" {
 test "a temper doubles a hen's strength, and so does a full crop while it lasts" {
   calm = Hen { ..Hen(0, vec2(0, 0), :white), pluck: 0.5 }
   expect calm.strength(10) == 1
-  expect Hen { ..calm, mood: each(Mood.ambitious, Mood.displaced(1)) }.strength(10) == 2
+  expect Hen { ..calm, mood: each(Mood.ambitious, Mood.thwarted, Mood.displaced(1)) }.strength(10)
+    == 2
   fed = Hen { ..calm, full_until: 60 }
   expect fed.strength(59) == 2 and fed.strength(60) == 1
 }

@@ -36,7 +36,7 @@ pub fn act(edit barn: Barn, hen: HenId, column: Int, row: Int) {
   claim unseats_only_by_contest(old barn, barn, hen)
 
   // A ripple ends when it reaches the floor.
-  if barn.hens[hen].mood is :displaced(_) { barn.hens[hen].mood = :calm }
+  if barn.hens[hen].mood.is_cross() { barn.hens[hen].mood = :calm }
   if feeding.forage(edit barn, hen, column, row) { return }
   if not barn.is_sleepy(hen) { return potter(edit barn, hen, column, row) }
   if (barn.ticks + hen) % ticks_between_choices < 2 {

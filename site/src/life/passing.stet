@@ -48,7 +48,7 @@ pub fn go_on(edit barn: Barn, hen: HenId) -> Bool {
   claim result or identical(barn.flock, old barn.flock)
   claim unseats_only_by_contest(old barn, barn, hen)
 
-  if barn.hens[hen].mood is :displaced(ripple) and ripple > 0 { return false }
+  if barn.hens[hen].mood is :displaced(_) { return false }
   spot = barn.flock.spot_of(hen)
   number = barn.ways.numbers[spot] else return false
   lowest = lowest_worth_turning_for(barn, spot)

@@ -71,8 +71,7 @@ fn doing(barn: Barn, hen: HenId) -> Text {
     }
     :ramp(_, _) if is_dark => "Asleep on a ramp"
     :floor(_, _) if is_dark => "Asleep on the floor"
-    _ if mood is :displaced(ripple) and ripple > 0 =>
-      "Knocked off her perch, as hen {ripple} of a ripple"
+    _ if mood is :displaced(ripple) => "Knocked off her perch, as hen {ripple} of a ripple"
     :ramp(_, _) if barn.is_cut_off(hen) => "Waiting on a ramp"
     :ramp(_, _) if mood == :calm => "Filing up a ramp"
     :ramp(_, _) => "On a ramp, and spoiling for a fight"

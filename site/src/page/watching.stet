@@ -47,7 +47,7 @@ pub fn choose(hen: HenId) { begin(Watch { hen }, viewing.lens.zoom) }
 
 // The highest hen who is falling has the longest way for her ripple to run.
 pub fn follow_ripple() {
-  fresh = world.barn.falls.filter(fall => world.barn.hens[fall.loser].mood is :displaced(_))
+  fresh = world.barn.falls.filter(fall => world.barn.hens[fall.loser].mood.is_cross())
   highest =
     fresh.min_by(fall => fall.motion.to.y) else return toasts.show("Nobody is falling just now.")
   begin(Watch { hen: highest.loser, follows_ripple: true }, max(viewing.lens.zoom, ripple_zoom))
@@ -79,7 +79,7 @@ pub fn catch_up() {
   var current = @watch else return
   if current.follows_ripple
       and world.barn.falls.last_where(fall => fall.winner == current.hen) is some(fall) {
-    if world.barn.hens[fall.loser].mood is :displaced(_) { current.hen = fall.loser }
+    if world.barn.hens[fall.loser].mood.is_cross() { current.hen = fall.loser }
   }
 
   if @profile?.hen != current.hen { @upshot = none }
