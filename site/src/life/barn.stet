@@ -22,7 +22,7 @@ pub const tick_seconds: F32 = 1 / F32(ticks_a_second)
 // A quick hop takes no longer than this, however far it goes.
 const quick_seconds = 2 * tick_seconds
 
-// A ramp's number is its place in `ramps` and in `surveys`.
+// A ramp's number is its place in `ramps` and in `surveys`. Nobody reads a missing ramp's survey.
 pub type Barn {
   pub readonly flock: Flock,
   pub hens: List<Hen>,
@@ -318,6 +318,9 @@ pub fn Barn.add_ramp(edit self, number: Int, ramp: Ramp) {
 
   @ramps[number] = ramp
   @reach = reach_of(@flock, @ramps)
+
+  // Until its next turn to be surveyed, hens would go by the last ramp that had this number.
+  @surveys[number] = Survey.of(self, number)
 }
 
 pub fn Barn.remove_ramp(edit self, number: Int) {

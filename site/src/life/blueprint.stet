@@ -4,7 +4,6 @@ import ../rules/spots { Spot }
 import ./barn { Barn, keeps_memories }
 import ./carpentry
 import ./ramp { Ramp }
-import ./survey { Survey }
 
 // `has_perch` goes by spot. Each ramp keeps its number, which tells apart two that are drawn alike.
 pub data Blueprint { has_perch: List<Bool>, ramps: List<Ramp?> }
@@ -108,6 +107,5 @@ fn Blueprint.restore_ramps(self, edit barn: Barn) {
     if barn.ramps[number] == @ramps[number] { continue }
     barn.remove_ramp(number)
     if @ramps[number] is some(ramp) { barn.add_ramp(number, ramp) }
-    barn.surveys[number] = Survey.of(barn, number)
   }
 }

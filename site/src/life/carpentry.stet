@@ -4,7 +4,6 @@ import ../rules/spots { Spot }
 import ./barn { Barn, only_takes_down, keeps_memories }
 import ./layout
 import ./ramp { Ramp }
-import ./survey { Survey }
 
 // The mark of a round brush that's dragged from one point to another.
 pub data Stroke { from: Vec2, to: Vec2, radius: F32 }
@@ -74,7 +73,6 @@ pub fn add_ramp(edit barn: Barn, ramp: Ramp) -> ignorable Bool {
 
   number = barn.ramps.find_where(slot => slot is none) else return false
   barn.add_ramp(number, ramp)
-  barn.surveys[number] = Survey.of(barn, number)
   true
 }
 

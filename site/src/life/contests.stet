@@ -112,7 +112,7 @@ fn ramp_below(barn: Barn, from: Vec2) -> Spot? {
   var best: Spot? = none, least_distance = farthest_glide
   for number, slot in barn.ramps {
     ramp = slot else continue
-    if barn.reach.is_cut_off(spots.on_ramp(number, 0)) { continue }
+    if barn.reach.is_ramp_cut_off(number) { continue }
     nearest = ramp.step_near(aim)
     for step in reverse max(nearest - 20, 0)..=nearest {
       (at, spot) = (ramp.position(step), spots.on_ramp(number, step))

@@ -57,6 +57,16 @@ pub fn Reach.island_at(self, spot: Spot) -> Int {
 
 pub fn Reach.is_cut_off(self, spot: Spot) -> Bool { @island_at(spot) != mainland }
 
+// A ramp is all one piece, so its steps are on the same island.
+pub fn Reach.island_of_ramp(self, number: Int) -> Int {
+  require 0 <= number < spots.most_ramps
+  claim every step in 0..spots.most_steps { @island_at(spots.on_ramp(number, step)) == result }
+
+  @island_of(spots.first_step + number)
+}
+
+pub fn Reach.is_ramp_cut_off(self, number: Int) -> Bool { @island_of_ramp(number) != mainland }
+
 // Whether a hen at one spot could get to the other. She can always fly down to the floor.
 pub fn Reach.leads(self, from: Spot, to: Spot) -> Bool {
   spots.is_floor(to) or @island_at(from) == @island_at(to)

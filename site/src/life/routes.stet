@@ -40,7 +40,7 @@ pub fn all(barn: Barn) -> List<Leg> {
     ramp = slot else continue
     if ramp.is_grounded() {
       search.offer(none, spots.on_ramp(number, 0), 0)
-    } else if not barn.reach.is_cut_off(spots.on_ramp(number, 0)) {
+    } else if not barn.reach.is_ramp_cut_off(number) {
       raised.push((number, ramp))
     }
   }

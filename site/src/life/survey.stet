@@ -1,6 +1,6 @@
 // What the hens can tell about a ramp by looking up it.
 import shading { Vec2, vec2 }
-import ../rules/spots { Spot }
+import ../rules/spots
 import ./barn { Barn }
 import ./hen { Plumage }
 import ./hops { longest_at_a_step }
@@ -36,7 +36,7 @@ pub fn Survey.steps_from(self, step: Int) -> Int {
 
 pub fn Survey.of(barn: Barn, number: Int) -> Survey {
   ramp = barn.ramps[number] else return Survey {}
-  exits = exits_from(barn, ramp, spots.on_ramp(number, 0))
+  exits = exits_from(barn, ramp, barn.reach.island_of_ramp(number))
   room = room_beside(ramp, exits)
   climbers = List
     .filled_by(ramp.steps, step => barn.flock.hen_at(spots.on_ramp(number, step)))
@@ -63,7 +63,7 @@ pub fn near_perches(barn: Barn) -> List<Bool> {
   for number, slot in barn.ramps {
     ramp = slot else continue
     if not ramp.is_grounded() { continue }
-    for exit in exits_from(barn, ramp, spots.on_ramp(number, 0)) {
+    for exit in exits_from(barn, ramp, barn.reach.island_of_ramp(number)) {
       for side in [-1, 1] {
         for distance in 0..=longest_shuffle {
           is_near[exit.perch.offset(side * distance).spot(barn) else break] = true
@@ -93,17 +93,17 @@ fn crowd_at(barn: Barn, foot: Vec2) -> Int {
 // Where a rail comes nearest to a ramp, and how many empty perches can be reached from there.
 data Exit { step: Int, perch: Perch, room: Int }
 
-fn exits_from(barn: Barn, ramp: Ramp, foot: Spot) -> List<Exit> {
+fn exits_from(barn: Barn, ramp: Ramp, island: Int) -> List<Exit> {
   var exits = List<Exit>()
-  for tier in layout.tier_at(ramp.foot + longest_at_a_step)..=layout.tier_at(
-    ramp.top - longest_at_a_step
-  ) {
+  lowest = layout.tier_at(ramp.foot + longest_at_a_step)
+  highest = layout.tier_at(ramp.top - longest_at_a_step)
+  for tier in lowest..=highest {
     y = layout.perch_position(0, tier).y
     (low_x, high_x) = (ramp.x_at(y + longest_at_a_step), ramp.x_at(y - longest_at_a_step))
     var next = Perch.near(vec2(min(low_x, high_x) - longest_at_a_step, y))
     while next.position().x <= max(low_x, high_x) + longest_at_a_step {
       perch = nearest_in_stretch(barn, ramp, edit next) else continue
-      if perch.spot(barn) is some(spot) and not barn.reach.leads(foot, spot) { continue }
+      if perch.spot(barn) is some(spot) and barn.reach.island_at(spot) != island { continue }
       exits.push(Exit { step: ramp.step_near(perch.position()), perch, room: perch.room(barn) })
     }
   }

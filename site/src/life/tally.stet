@@ -24,7 +24,7 @@ pub fn Tally.of(barn: Barn) -> Tally {
   }
 
   for number in 0..spots.most_ramps {
-    if barn.reach.is_cut_off(spots.on_ramp(number, 0)) { tally.ramps_out_of_reach += 1 }
+    if barn.reach.is_ramp_cut_off(number) { tally.ramps_out_of_reach += 1 }
   }
 
   for hen, spot in barn.flock.roost.spot_of {

@@ -36,6 +36,12 @@ pub fn advance(seconds: F32, window: Vec2, watched: Vec2?) {
   @lens.look_at(@lens.center)
 }
 
+// Goes straight to where it ends, with the whole barn in view.
+pub fn skip_opening_shot() {
+  @lens = Lens { window: @lens.window }
+  hold_still()
+}
+
 pub fn start_tracking(zoom: F32) { @movement = :tracking(zoom) }
 
 pub fn hold_still() { @movement = :still }

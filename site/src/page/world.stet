@@ -51,7 +51,7 @@ fn opening_barn(seed: Int) -> Barn {
 
 pub fn show_on(canvas: HTMLCanvasElement) {
   @screen = canvas
-  if window.match_media("(prefers-reduced-motion: reduce)").matches { viewing.zoom_by(0.0) }
+  if window.match_media("(prefers-reduced-motion: reduce)").matches { viewing.skip_opening_shot() }
 }
 
 // Call this as a drag or a tap begins. All that's built or sawn until the next is undone together.

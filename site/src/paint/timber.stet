@@ -20,7 +20,7 @@ pub fn ramps(barn: Barn) -> List<Beam> {
   var beams = List<Beam>()
   for number, slot in barn.ramps {
     ramp = slot else continue
-    is_cut_off = barn.reach.is_cut_off(spots.on_ramp(number, 0))
+    is_cut_off = barn.reach.is_ramp_cut_off(number)
     beams.push(Beam { from: ramp.foot, to: ramp.top, is_ramp: true, is_cut_off })
   }
 
