@@ -289,7 +289,7 @@ pub fn Barn.remove_perches(edit self, perches: [Spot]) {
   for spot in perches {
     invariant every hen in evicted { hen < @hens.size }
 
-    at = layout.perch_position(spot % spots.columns, spot / spots.columns)
+    at = layout.perch_position(spots.column_of(spot), spots.tier_of(spot))
     if take_down(edit @flock, edit @rng, spot, at) is some(hen) { evicted.push(hen) }
   }
 

@@ -22,7 +22,7 @@ fn perches_where(is_wanted: fn(Vec2) -> Bool) -> List<Spot> {
     for column in 0..spots.columns {
       at = layout.perch_position(column, tier)
       if is_wanted(at) and layout.outside_barn(at) < -2.5 {
-        found.push(tier * spots.columns + column)
+        found.push(spots.perch(column, tier) else panic("there's no such perch"))
       }
     }
   }

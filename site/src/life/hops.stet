@@ -22,8 +22,7 @@ pub const longest_slip: F32 = 5.1
 // How near a ramp has to be for a hen to try for it, from the floor or from a perch that it passes.
 pub const boarding_distance: F32 = 4
 
-// `boarding.board` refuses any hop from the floor that's longer. It leaves a stride or two to
-// spare.
+// No hen gets onto a ramp from farther across the floor. It leaves a stride or two to spare.
 pub const longest_boarding = boarding_distance + 2
 
 // No hop between two perches crosses more columns or tiers than these.
@@ -32,6 +31,7 @@ pub const most_tiers = 2
 
 // A hen can get onto this many of the lowest rails from the floor.
 pub const low_tiers = 3
+pub const low_perches = spots.lowest_perches(low_tiers)
 
 // A perch has its spot's number, and the ramps come after the perches.
 pub const piece_count = spots.first_step + spots.most_ramps
@@ -62,9 +62,7 @@ pub fn Timber.has(self, piece: Piece) -> Bool {
 
 // Whether a hen can get onto it straight from the floor.
 pub fn Timber.is_entrance(self, piece: Piece) -> Bool {
-  if piece < spots.first_step {
-    return @is_built[piece] and piece / spots.columns < low_tiers
-  }
+  if piece < spots.first_step { return @is_built[piece] and spots.tier_of(piece) < low_tiers }
 
   @ramps[piece - spots.first_step] is some(ramp) and ramp.is_grounded()
 }
@@ -77,8 +75,8 @@ pub fn Timber.is_hop(self, one: Piece, other: Piece) -> Bool {
   if not @has(first) or not @has(last) { return false }
   if last < spots.first_step {
     return are_perches_near(
-      last % spots.columns - first % spots.columns,
-      last / spots.columns - first / spots.columns,
+      spots.column_of(last) - spots.column_of(first),
+      spots.tier_of(last) - spots.tier_of(first),
     )
   }
 
@@ -99,7 +97,7 @@ fn line_of(ramps: [Ramp?], piece: Piece) -> Line {
     return Line { from: ramp.foot, to: ramp.top }
   }
 
-  middle = layout.perch_position(piece % spots.columns, piece / spots.columns)
+  middle = layout.perch_position(spots.column_of(piece), spots.tier_of(piece))
   Line { from: middle - vec2(0.5, 0), to: middle + vec2(0.5, 0) }
 }
 
@@ -121,7 +119,7 @@ fn are_lines_near(ramps: [Ramp?], first: Piece, last: Piece) -> Bool {
 
 // A quick way to rule out most perches.
 fn is_far_aside(ramp: Ramp, perch: Piece) -> Bool {
-  at = layout.perch_position(perch % spots.columns, perch / spots.columns)
+  at = layout.perch_position(spots.column_of(perch), spots.tier_of(perch))
   (run, rise) = (ramp.top.x - ramp.foot.x, ramp.top.y - ramp.foot.y)
   aside = (at.x - ramp.foot.x) * rise - (at.y - ramp.foot.y) * run
   aside * aside > (widest_gap + 1) * (widest_gap + 1) * (run * run + rise * rise)

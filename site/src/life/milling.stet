@@ -77,9 +77,9 @@ fn chosen_queue(barn: Barn, hen: HenId) -> Queue? {
   at = barn.hens[hen].motion.to
   low_perch = barn.ways.low_rails[layout.column_at(at).clamp(0, spots.columns - 1)]
   if low_perch is some(spot) and barn.ways.prospect_from(spot) is some(prospect) {
-    chosen = :low_rail(spot % spots.columns)
+    chosen = :low_rail(spots.column_of(spot))
     least_distance =
-      (below_rail(spot % spots.columns) - at).length() + prospect * 0.25 + low_rail_detour
+      (below_rail(spots.column_of(spot)) - at).length() + prospect * 0.25 + low_rail_detour
   }
 
   for number in 0..spots.most_ramps {

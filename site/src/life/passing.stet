@@ -87,8 +87,9 @@ fn make_way(edit barn: Barn, hen: HenId, number: Size) -> Bool {
   }
 
   // With no room ahead, she takes an empty perch just above her, so a quick way helps a slow one.
-  above = point.spot + spots.columns
-  point.room <= 0 and above < spots.first_step and barn.go(hen, above)
+  if point.room > 0 { return false }
+  above = spots.perch(spots.column_of(point.spot), spots.tier_of(point.spot) + 1)
+  above is some(spot) and barn.go(hen, spot)
 }
 
 // She takes a ramp that's the way to some empty perch, if nobody else is making for that, and

@@ -225,7 +225,7 @@ test "an evening fills an upright stroke of rails that has no ramp" {
 test "nobody perches on it once its five lowest heights are sawn away" {
   set_time_limit(10m)
   var sawn = upright_stroke(), barn = Barn(6)
-  sawn.remove_perches(List.filled_by(5 * spots.columns, spot => Spot(spot)))
+  sawn.remove_perches(spots.lowest_perches(5))
   Blueprint.of(sawn).restore(edit barn)
   expect Tally.of(barn).out_of_reach == Tally.of(barn).perches > 250
   run_evening(edit barn, now => expect Tally.of(now).perched == 0)

@@ -49,7 +49,8 @@ pub spec fn Perch.is_on_her_island(self, barn: Barn, hen: HenId) -> Bool {
 
 pub fn Perch.sitter(self, barn: Barn) -> HenId? { barn.flock.hen_at(spots.perch(@column, @tier)) }
 
-// There's an empty perch this far along the rail, and a hen on every perch before it.
+// There's an empty perch this far along the rail, and a hen on every perch before it. The proofs
+// here work in spots' numbers, since a stretch of rail is then one range of them.
 pub spec fn Perch.has_gap_at(self, flock: Flock, gap: Int) -> Bool {
   here = @tier * spots.columns + @column
   0 <= @tier < spots.tiers

@@ -225,7 +225,8 @@ fn ramps_to_find(timber: Timber, found: [Finding?]) -> List<Piece> {
 }
 
 // The pieces that are a hop away, and haven't been found yet. This runs for every perch at each
-// stroke of a drag, so it leaves the longer hops to the perches beside this one.
+// stroke of a drag, so it leaves the longer hops to the perches beside this one. It works in spots'
+// numbers, since a stretch of rail is then one range of them, for the loop and for its proof.
 fn new_hops(timber: Timber, found: [Finding?], ramps: [Piece], from: Piece) -> List<Piece> {
   proved require found.size == piece_count and has_ramps_to_find(ramps, timber, found)
   claim never panics

@@ -45,9 +45,9 @@ pub fn all(barn: Barn) -> List<Leg> {
     }
   }
 
-  for spot in 0..hops.low_tiers * spots.columns {
+  for spot in hops.low_perches {
     if barn.flock.roost.is_built[spot] {
-      search.offer(none, spot, leaving_floor_effort + F32(spot / spots.columns) * 3)
+      search.offer(none, spot, leaving_floor_effort + F32(spots.tier_of(spot)) * 3)
     }
   }
 
@@ -71,14 +71,10 @@ pub fn all(barn: Barn) -> List<Leg> {
 fn Search.leave_perch(edit self, barn: Barn, leg: Leg, perch: Perch) {
   left = if perch.offset(-1).spot(barn) is none { hops.most_columns } else { 1 }
   right = if perch.offset(1).spot(barn) is none { hops.most_columns } else { 1 }
-  for tier in max(perch.tier - hops.most_tiers, 0)..min(
-    perch.tier + hops.most_tiers + 1,
-    spots.tiers,
-  ) {
-    for column in max(perch.column - left, 0)..min(perch.column + right + 1, spots.columns) {
-      to = tier * spots.columns + column
+  for up in -hops.most_tiers..=hops.most_tiers {
+    for across in -left..=right {
+      to = spots.perch(perch.column + across, perch.tier + up) else continue
       if @least_effort[to] <= leg.effort or not barn.flock.roost.is_built[to] { continue }
-      (across, up) = (column - perch.column, tier - perch.tier)
       if hops.are_perches_near(across, up) {
         @offer(leg.to, to, leg.effort + F32(across * across + 2 * up * up))
       }

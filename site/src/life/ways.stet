@@ -98,11 +98,9 @@ pub fn count_room(edit barn: Barn) {
 }
 
 pub fn find_low_rails(edit barn: Barn) {
-  open = List
-    .filled_by(hops.low_tiers * spots.columns, spot => Spot(spot))
-    .filter(spot => barn.ways.prospect_from(spot) is not none)
+  open = hops.low_perches.filter(spot => barn.ways.prospect_from(spot) is not none)
   barn.ways.low_rails = List.filled_by(
     spots.columns,
-    column => open.min_by(spot => (spot % spots.columns - column).abs()),
+    column => open.min_by(spot => (spots.column_of(spot) - column).abs()),
   )
 }

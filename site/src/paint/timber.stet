@@ -33,7 +33,7 @@ pub fn rails(barn: Barn) -> List<Beam> {
   for tier in 0..spots.tiers {
     var is_in_run = false
     for column in 0..spots.columns {
-      spot = tier * spots.columns + column
+      spot = spots.perch(column, tier) else panic("there's no such perch")
       is_built = barn.flock.roost.is_built[spot]
       if is_built {
         at = layout.perch_position(column, tier)
