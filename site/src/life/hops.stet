@@ -33,7 +33,8 @@ pub const most_tiers = 2
 pub const low_tiers = 3
 pub const low_perches = spots.lowest_perches(low_tiers)
 
-// A perch has its spot's number, and the ramps come after the perches.
+// A perch has its spot's number, and the ramps come after the perches. The sums on those numbers
+// are written out here, for speed, since each stroke of a drag asks about every perch.
 pub const piece_count = spots.first_step + spots.most_ramps
 
 pub type Piece = Int where 0 <= it < piece_count
@@ -62,7 +63,9 @@ pub fn Timber.has(self, piece: Piece) -> Bool {
 
 // Whether a hen can get onto it straight from the floor.
 pub fn Timber.is_entrance(self, piece: Piece) -> Bool {
-  if piece < spots.first_step { return @is_built[piece] and spots.tier_of(piece) < low_tiers }
+  if piece < spots.first_step {
+    return @is_built[piece] and piece / spots.columns < low_tiers
+  }
 
   @ramps[piece - spots.first_step] is some(ramp) and ramp.is_grounded()
 }
@@ -75,8 +78,8 @@ pub fn Timber.is_hop(self, one: Piece, other: Piece) -> Bool {
   if not @has(first) or not @has(last) { return false }
   if last < spots.first_step {
     return are_perches_near(
-      spots.column_of(last) - spots.column_of(first),
-      spots.tier_of(last) - spots.tier_of(first),
+      last % spots.columns - first % spots.columns,
+      last / spots.columns - first / spots.columns,
     )
   }
 
@@ -97,7 +100,7 @@ fn line_of(ramps: [Ramp?], piece: Piece) -> Line {
     return Line { from: ramp.foot, to: ramp.top }
   }
 
-  middle = layout.perch_position(spots.column_of(piece), spots.tier_of(piece))
+  middle = layout.perch_position(piece % spots.columns, piece / spots.columns)
   Line { from: middle - vec2(0.5, 0), to: middle + vec2(0.5, 0) }
 }
 
@@ -119,7 +122,7 @@ fn are_lines_near(ramps: [Ramp?], first: Piece, last: Piece) -> Bool {
 
 // A quick way to rule out most perches.
 fn is_far_aside(ramp: Ramp, perch: Piece) -> Bool {
-  at = layout.perch_position(spots.column_of(perch), spots.tier_of(perch))
+  at = layout.perch_position(perch % spots.columns, perch / spots.columns)
   (run, rise) = (ramp.top.x - ramp.foot.x, ramp.top.y - ramp.foot.y)
   aside = (at.x - ramp.foot.x) * rise - (at.y - ramp.foot.y) * run
   aside * aside > (widest_gap + 1) * (widest_gap + 1) * (run * run + rise * rise)

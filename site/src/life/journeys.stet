@@ -30,15 +30,24 @@ pub fn has_time_for_ramp(barn: Barn, spot: Spot) -> Bool {
   F32(max(to_near_room, to_far_room)) / steps_a_second <= seconds_left
 }
 
+// The numbers of the waypoints that are at or before a step or a bottleneck, farthest first. From
+// any other, the journey is always nothing, and in a large roost that's nearly all of them.
+pub fn worth_measuring(points: [Waypoint]) -> List<Size> {
+  var is_before_one = List.filled(points.size, false), numbers = List<Size>()
+  for number, point in reverse points {
+    if is_before_one[number] or point.is_bottleneck or not spots.is_perch(point.spot) {
+      numbers.push(number)
+      if point.from is some(from) { is_before_one[from] = true }
+    }
+  }
+
+  numbers
+}
+
 // Call this once the room has been counted, and before anyone moves.
 pub fn measure_all(edit ways: Ways) {
-  for number in reverse 0..ways.points.size {
+  for number in ways.measured {
     point = ways.points[number]
-
-    // A journey only begins on a ramp, and passes no perch that has no room.
-    is_step = not spots.is_perch(point.spot)
-    if not is_step and point.room <= 0 { continue }
-
     var steps = 0, past_bottleneck = 0, room = 0
     for next in point.onward {
       beyond = ways.points[next]
@@ -49,7 +58,7 @@ pub fn measure_all(edit ways: Ways) {
     }
 
     // A hop takes as long as two steps, so the file backs up if most of it has to wait for one.
-    if is_step {
+    if not spots.is_perch(point.spot) {
       steps += if past_bottleneck * 2 > room { 2 } else { 1 }
     }
 

@@ -87,9 +87,7 @@ fn make_way(edit barn: Barn, hen: HenId, number: Size) -> Bool {
   }
 
   // With no room ahead, she takes an empty perch just above her, so a quick way helps a slow one.
-  if point.room > 0 { return false }
-  above = spots.perch(spots.column_of(point.spot), spots.tier_of(point.spot) + 1)
-  above is some(spot) and barn.go(hen, spot)
+  point.room <= 0 and spots.perch_above(point.spot) is some(above) and barn.go(hen, above)
 }
 
 // She takes a ramp that's the way to some empty perch, if nobody else is making for that, and

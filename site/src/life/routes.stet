@@ -67,14 +67,19 @@ pub fn all(barn: Barn) -> List<Leg> {
   legs
 }
 
-// She only makes a long hop from the end of a rail.
+// She only makes a long hop from the end of a rail. This is the search's busiest loop, so it keeps
+// inside the barn by its bounds, and works out each spot itself.
 fn Search.leave_perch(edit self, barn: Barn, leg: Leg, perch: Perch) {
   left = if perch.offset(-1).spot(barn) is none { hops.most_columns } else { 1 }
   right = if perch.offset(1).spot(barn) is none { hops.most_columns } else { 1 }
-  for up in -hops.most_tiers..=hops.most_tiers {
-    for across in -left..=right {
-      to = spots.perch(perch.column + across, perch.tier + up) else continue
+  for tier in max(perch.tier - hops.most_tiers, 0)..min(
+    perch.tier + hops.most_tiers + 1,
+    spots.tiers,
+  ) {
+    for column in max(perch.column - left, 0)..min(perch.column + right + 1, spots.columns) {
+      to = tier * spots.columns + column
       if @least_effort[to] <= leg.effort or not barn.flock.roost.is_built[to] { continue }
+      (across, up) = (column - perch.column, tier - perch.tier)
       if hops.are_perches_near(across, up) {
         @offer(leg.to, to, leg.effort + F32(across * across + 2 * up * up))
       }

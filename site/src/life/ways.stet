@@ -28,6 +28,7 @@ pub data Ways {
   is_stale: Bool = false,
   points: List<Waypoint> = [],
   numbers: List<Size?> = List.filled(spots.count, none),
+  measured: List<Size> = [],  // The waypoints whose journeys have to be kept up to date.
   low_rails: List<Spot?> = List.filled(spots.columns, none),
 }
 
@@ -53,6 +54,7 @@ pub fn Ways.of(barn: Barn) -> Ways {
     ways.points.push(Waypoint { spot: leg.to, at, from, is_bottleneck })
   }
 
+  ways.measured = journeys.worth_measuring(ways.points)
   ways
 }
 

@@ -27,13 +27,14 @@ pub fn ramps(barn: Barn) -> List<Beam> {
   beams
 }
 
-// A beam for each unbroken run of perches.
+// A beam for each unbroken run of perches. It goes over them all at every tick, so for speed it
+// works out each spot itself.
 pub fn rails(barn: Barn) -> List<Beam> {
   var beams = List<Beam>()
   for tier in 0..spots.tiers {
     var is_in_run = false
     for column in 0..spots.columns {
-      spot = spots.perch(column, tier) else panic("there's no such perch")
+      spot = tier * spots.columns + column
       is_built = barn.flock.roost.is_built[spot]
       if is_built {
         at = layout.perch_position(column, tier)

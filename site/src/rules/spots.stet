@@ -30,7 +30,7 @@ pub fn place_of(spot: Spot) -> Place {
   claim (result is :perch(_, _)) == is_perch(spot)
   claim (result is :floor(_, _)) == is_floor(spot)
 
-  if is_perch(spot) { return :perch(column_of(spot), tier_of(spot)) }
+  if is_perch(spot) { return :perch(spot % columns, spot / columns) }
   if is_floor(spot) {
     return :floor((spot - first_on_floor) % columns, (spot - first_on_floor) / columns)
   }
@@ -44,10 +44,14 @@ pub fn perch(column: Int, tier: Int) -> Spot? {
   if 0 <= column < columns and 0 <= tier < tiers { tier * columns + column } else { none }
 }
 
-// These two are for a spot that's known to be a perch.
+// These three are for a spot that's known to be a perch.
 pub fn column_of(perch_spot: Spot) -> Int { perch_spot % columns }
 
 pub fn tier_of(perch_spot: Spot) -> Int { perch_spot / columns }
+
+pub fn perch_above(perch_spot: Spot) -> Spot? {
+  if perch_spot + columns < first_step { perch_spot + columns } else { none }
+}
 
 // Every perch at so many of the lowest heights, built or not.
 pub fn lowest_perches(heights: Int) -> List<Spot> {
