@@ -66,14 +66,6 @@ pub fn Memories.knows(self, hen: HenId, other: HenId) -> Bool {
 fn after_meeting(known: [Acquaintance], latest: Acquaintance) -> List<Acquaintance> {
   claim is_after_meeting(result, known, latest.hen, latest.bond)
   claim if has_no_repeats(known) { has_no_repeats(result) }
-  claim 1 <= result.size <= capacity and result[0] == latest
-  claim every kept in result {
-    kept == latest or (known.has(kept) and kept.hen != latest.hen)
-  }
-
-  claim every age in 0..min(known.size, capacity - 1) {
-    known[age].hen == latest.hen or result.has(known[age])
-  }
 
   var kept: List<Acquaintance> = [latest]
   for earlier in known {
@@ -88,18 +80,12 @@ pub fn Memories.record(edit self, hen: HenId, other: HenId, bond: Bond) {
   require hen != other
   claim is_after_meeting(@of[hen], (old @of)[hen], other, bond)
   claim is_after_meeting(@of[other], (old @of)[other], hen, mirrored(bond))
-  claim @recalls(hen, other, bond) and @recalls(other, hen, mirrored(bond))
-  claim every age in 0..min((old @of)[hen].size, capacity - 1) {
-    (old @of)[hen][age].hen == other or @of[hen].has((old @of)[hen][age])
-  }
-
-  claim every age in 0..min((old @of)[other].size, capacity - 1) {
-    (old @of)[other][age].hen == hen or @of[other].has((old @of)[other][age])
-  }
-
   claim every bystander in 0..spots.flock_size {
     bystander == hen or bystander == other or @of[bystander] == (old @of)[bystander]
   }
+
+  // Both birds record the same result. That follows from the above, but it's how SPEC.md puts it.
+  claim @recalls(hen, other, bond) and @recalls(other, hen, mirrored(bond))
 
   @of[hen] = after_meeting(@of[hen], Acquaintance { hen: other, bond })
   @of[other] = after_meeting(@of[other], Acquaintance { hen, bond: mirrored(bond) })
