@@ -1,7 +1,8 @@
 // The page as it opens. The rest of its tests are in page_tests, by subject.
-import test_tabs { open_tab, wait }
+import test_tabs { becomes_true, open_tab, wait }
 import ./page_tests/helpers {
-  color_at, draw_a_frame, figure, is_copper, is_speckled, is_white, open_barn,
+  color_at, drag, draw_a_frame, figure, is_copper, is_speckled, is_white, open_barn, open_window,
+  perches, rebuild,
 }
 
 with test_tabs
@@ -38,4 +39,30 @@ test "the evening goes on where it was after the GPU is lost" {
   wait(3s)
   draw_a_frame(tab)
   expect figure(tab, "Perched") > perched and color_at(tab, 128.0, -83.0).g > 240
+}
+
+test "the first evening in README.md goes as it says" {
+  set_time_limit(20m)
+  tab = open_window()
+  tab.visit("/")
+  tab.click("Hold sun")
+  wait(12s)
+  rebuild(tab, "Bare barn")
+  tab.click("Rails")
+  drag(tab, (-40.0, -45.0), (40.0, -45.0))
+  drawn = perches(tab)
+  expect drawn > 0 and figure(tab, "Out of reach") == drawn and figure(tab, "Perched") == 0
+
+  tab.click("Ramp")
+  drag(tab, (-40.0, 10.0), (0.0, -45.0))
+  expect perches(tab) == drawn and figure(tab, "Out of reach") == 0
+  wait(30s)
+  expect figure(tab, "Perched") > 100
+
+  tab.click("Hold sun")
+  expect becomes_true(3m, () => tab.is_visible("Dark"))
+  expect figure(tab, "Perched") * 10 >= drawn * 9
+  tab.click("Morning")
+  wait(12s)
+  expect figure(tab, "On the floor") == 10_000
 }
