@@ -180,9 +180,10 @@ These are proved.
   feathers.**
 - **Only a move by hand ends a sunrise** before the sun is all the way up. Holding the sun stops it,
   and changes nothing of where it's going, so a sunrise or a sunset carries on when it's let go.
-- **A double press of Morning counts once.** Hold sun takes its place, and a press of that within
-  half a second does nothing. Any other holds the sun or lets it go. That the sun does move, and that
-  the page passes on each press, are only tested.
+  That the sun does move is only tested.
+- **A press of Hold sun within half a second of Morning does nothing,** and any other holds the sun or
+  lets it go. That Hold sun takes Morning's place, so that a double press counts once, and that the
+  page passes on each press, are only tested.
 
 ## Known limits
 - With one ramp, moving a held sun back up to about 10 can stall the queue until the sun is lowered
